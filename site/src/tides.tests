@@ -1,0 +1,32 @@
+import ./samples { at, between, tide_table }
+
+test "on a rising tide the water crests no sooner than the surge" {
+  expect tide_table().soonest_crest(between(68, 80)) == at(68)
+  expect tide_table().soonest_crest(between(66, 80)) == at(66)
+}
+
+test "on a falling tide it may crest at the high tide before" {
+  expect tide_table().soonest_crest(between(65, 80)) == at(60)
+  expect tide_table().soonest_crest(between(60, 60)) == at(60)
+}
+
+test "the surge rides on the highest tide in its window or next to it" {
+  expect tide_table().highest_around(between(67, 77)) == 1.40
+  expect tide_table().highest_around(between(65, 77)) == 1.80
+  expect tide_table().highest_around(between(67, 79)) == 1.90
+}
+
+test "a table covers a window only if it has a tide on each side" {
+  expect tide_table().covers(between(48, 101))
+  expect not tide_table().covers(between(47, 60))
+  expect not tide_table().covers(between(60, 102))
+  expect not TideTable().covers(between(60, 61))
+}
+
+test "a tide that's out of order, out of turn, upside down or days later is refused" {
+  var built = tide_table()
+  expect not built.add(Tide { at: at(102), height: 1.50, turn: :high })
+  expect not built.add(Tide { at: at(108), height: 0.10, turn: :low })
+  expect not built.add(Tide { at: at(108), height: 0.10, turn: :high })
+  expect not built.add(Tide { at: at(132), height: 1.50, turn: :high })
+}
