@@ -1,0 +1,71 @@
+// A duty: when it's due, which bulletins take its place, and when its numbers have gone stale.
+import json { Json }
+import ./forecast { Anchor, Forecast }
+import ./units { Rise, hour }
+
+// A week is as far ahead as storms are forecast.
+pub type Hours = Int where 0 <= it <= 168, "Enter whole hours, from 0 to 168."
+
+pub data Tolerance { height: Rise, hours: Hours }
+pub type Kind = task | bulletin(series: Text) | briefing(Tolerance)
+pub data Duty { title: Text, kind: Kind, anchor: Anchor, hours_before: Hours }
+Duty is Json
+
+pub fn Duty.deadline(self, forecast: Forecast) -> Int {
+  claim result == forecast.time_of(@anchor) - @hours_before * 60
+  claim if @anchor == :wind { result == forecast.wind.earliest - @hours_before * 60 }
+
+  // However early in its range the storm comes, a duty that's done on time has all of its lead.
+  claim result + @hours_before * 60
+    <= if @anchor == :water { forecast.surge_peak.earliest } else { forecast.wind.earliest }
+
+  forecast.time_of(@anchor) - @hours_before * hour
+}
+
+// Whether this is a later bulletin in the other's series. Both have to count down to the same
+// moment, or a new forecast could swap them, and an old bulletin would stand in for a newer one.
+pub fn Duty.follows(self, other: Duty) -> Bool {
+  claim if result { @kind is :bulletin(_) and @kind == other.kind }
+
+  @kind is :bulletin(_)
+    and @kind == other.kind
+    and @anchor == other.anchor
+    and @hours_before < other.hours_before
+}
+
+pub proof fn a_later_bulletin_is_always_due_later(later: Duty, earlier: Duty, forecast: Forecast) {
+  claim if later.follows(earlier) { later.deadline(forecast) > earlier.deadline(forecast) }
+}
+
+// A number that a briefing goes out with.
+pub type Figure = height | time(Anchor)
+
+const figures: List<Figure> = [:height, :time(:wind), :time(:water), :time(:daylight)]
+
+fn Duty.has_drifted(self, figure: Figure, briefed: Forecast, current: Forecast) -> Bool {
+  :briefing(tolerance) = @kind else return false
+  match figure {
+    :height => (current.highest_water() - briefed.highest_water()).abs() > tolerance.height
+    // The last daylight jumps by a whole day, which only matters to those who count down to it.
+    :time(:daylight) if @anchor != :daylight => false
+    :time(anchor) =>
+      (current.time_of(anchor) - briefed.time_of(anchor)).abs() > tolerance.hours * hour
+  }
+}
+
+// The numbers that have moved beyond this duty's tolerance since it was done.
+pub fn Duty.stale_figures(self, briefed: Forecast, current: Forecast) -> List<Figure> {
+  claim result.is_empty() == still_stands(self, briefed, current)
+
+  figures.filter(figure => @has_drifted(figure, briefed, current))
+}
+
+pub spec fn still_stands(duty: Duty, briefed: Forecast, current: Forecast) -> Bool {
+  :briefing(tolerance) = duty.kind else return true
+  slack = tolerance.hours * 60
+  current.highest_water() <= briefed.highest_water() + tolerance.height
+    and briefed.highest_water() <= current.highest_water() + tolerance.height
+    and -slack <= current.wind.earliest - briefed.wind.earliest <= slack
+    and -slack <= current.time_of(:water) - briefed.time_of(:water) <= slack
+    and -slack <= duty.deadline(current) - duty.deadline(briefed) <= slack
+}

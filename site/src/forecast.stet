@@ -1,0 +1,51 @@
+// A forecast, and the three moments in it that duties count down to.
+import json { Json }
+import ./tides { TideTable }
+import ./units { Meters, Minute, Rise, Window, day }
+
+pub table Anchor | label: Str      | phrase: Str {
+  daylight       | "Last daylight" | "last daylight"
+  wind           | "Wind arrives"  | "the wind"
+  water          | "Highest water" | "highest water"
+}
+
+// Any one sunrise and sunset near the storm. They're taken to repeat every 24 hours.
+pub data Sun { rise: Minute, set: Minute }
+
+pub data Forecast {
+  name: Text,
+  entered_at: Minute,
+  wind: Window,
+  surge_peak: Window,
+  surge: Rise,
+  tide_table: TideTable,
+  sun: Sun,
+} where tide_table.covers(surge_peak)
+
+Forecast is Json
+
+pub fn Forecast.time_of(self, anchor: Anchor) -> Int {
+  match anchor {
+    :daylight => @last_sunset()
+    :wind => @wind.earliest
+    :water => @tide_table.soonest_crest(@surge_peak)
+  }
+}
+
+// The last sunset that's sure to come before the wind. The part of a day that's left before a
+// morning's wind doesn't count, or work that needs light would fall due in the night before it.
+fn Forecast.last_sunset(self) -> Int {
+  claim @wind.earliest - day < result <= @wind.earliest
+  claim (result - @sun.set) % day == 0
+
+  @wind.earliest - (@wind.earliest - @sun.set).floor_mod(day)
+}
+
+pub fn Forecast.highest_tide(self) -> Meters { @tide_table.highest_around(@surge_peak) }
+
+// The worst case, in which the surge peaks at high tide.
+pub fn Forecast.highest_water(self) -> Meters {
+  claim result == @tide_table.highest_around(@surge_peak) + @surge
+
+  @highest_tide() + @surge
+}
