@@ -1,0 +1,102 @@
+// The record of one storm: its duties, each forecast that came in, and what was done under which.
+import json { Json }
+import ./duty { Duty }
+import ./forecast { Forecast }
+import ./units { Minute }
+
+// A completion has its own copy of the title, since its duty may be renamed or removed later.
+pub data Completion {
+  duty_id: Int,
+  title: Text,
+  at: Minute,
+  forecast_index: Size,
+  withdrawn_at: Minute? = none,
+}
+
+pub type Watch {
+  pub readonly storm: Text,
+  pub readonly zone: Text,
+  pub readonly duties: Map<Int, Duty> = Map(),
+  pub readonly forecasts: List<Forecast> = [],
+  pub readonly completions: List<Completion> = [],
+  next_id: Int = 1,
+}
+  claim every completion in @completions { completion.forecast_index < @forecasts.size }
+  // An id is never used twice, so a new duty can't inherit a removed one's completions.
+  claim every id, _ in @duties { id < @next_id }
+  claim every completion in @completions { completion.duty_id < @next_id }
+  claim every method { keeps_record(old self, self) }
+
+pub Watch is Json
+
+// Every completion is still there, and still leads to the very forecast that it was done under.
+spec fn keeps_record(before: Watch, after: Watch) -> Bool {
+  after.completions.size >= before.completions.size and every i in 0..before.completions.size {
+    (was, now) = (before.completions[i], after.completions[i])
+    (now.duty_id, now.title, now.at) == (was.duty_id, was.title, was.at)
+      and after.forecasts.get(now.forecast_index) == before.forecasts.get(was.forecast_index)
+  }
+}
+
+pub fn Watch.new(storm: Str, zone: Str, duties: [Duty]) -> Watch {
+  var watch = Watch { storm, zone }
+  for duty in duties { watch.add_duty(duty) }
+  watch
+}
+
+pub fn Watch.add_forecast(edit self, take forecast: Forecast) {
+  claim @forecasts == old @forecasts + [forecast]
+
+  @forecasts.push(forecast)
+}
+
+pub fn Watch.add_duty(edit self, take duty: Duty) {
+  @duties[@next_id] = duty
+  @next_id += 1
+}
+
+// Returns false if the duty has been removed.
+pub fn Watch.change_duty(edit self, id: Int, take duty: Duty) -> Bool {
+  if not @duties.has(id) { return false }
+  @duties[id] = duty
+  true
+}
+
+pub fn Watch.remove_duty(edit self, id: Int) { @duties.retain((other, _) => other != id) }
+
+pub fn Watch.forecast_of(self, completion: Completion) -> read Forecast {
+  @forecasts[completion.forecast_index]
+}
+
+// A duty's latest completion that hasn't been withdrawn.
+pub fn Watch.standing(self, duty_id: Int) -> Completion? {
+  @completions[try @find_standing(duty_id)]
+}
+
+fn Watch.find_standing(self, duty_id: Int) -> Size? {
+  @completions.find_last_where(it => it.duty_id == duty_id and it.withdrawn_at is none)
+}
+
+// Records a duty as done under the forecast that was on the person's screen, even if another tab
+// has just added a newer one. A second completion under the same forecast is ignored.
+pub fn Watch.complete(edit self, duty_id: Int, forecast_index: Size, at: Minute) {
+  spec is_repeat = old @standing(duty_id) is some(last) and last.forecast_index >= forecast_index
+  claim if @duties.get(duty_id) is some(duty)
+      and forecast_index < @forecasts.size
+      and not is_repeat {
+    @standing(duty_id) == Completion { duty_id, title: duty.title, at, forecast_index }
+  } else {
+    identical(self, old self)
+  }
+
+  duty = @duties.get(duty_id) else return
+  if forecast_index >= @forecasts.size { return }
+  if @standing(duty_id) is some(last) and last.forecast_index >= forecast_index { return }
+  @completions.push(Completion { duty_id, title: duty.title, at, forecast_index })
+}
+
+// Takes back a completion that was ticked by mistake. It stays in the record, marked as withdrawn.
+pub fn Watch.withdraw(edit self, duty_id: Int, at: Minute) {
+  position = @find_standing(duty_id) else return
+  @completions[position].withdrawn_at = at
+}

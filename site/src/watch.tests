@@ -1,0 +1,47 @@
+import ./samples { at, briefing, chore, storm }
+
+// Duty 1 is a briefing that went out under the first of two forecasts.
+fn briefed_once() -> Watch {
+  var watch = Watch("Test", "UTC", [briefing(24)])
+  watch.add_forecast(storm(wind: 60))
+  watch.complete(1, 0, at(10))
+  watch.add_forecast(storm(wind: 50))
+  watch
+}
+
+test "each completion keeps its own forecast" {
+  var watch = briefed_once()
+  watch.complete(1, 1, at(12))
+  expect watch.completions.map(it => watch.forecast_of(it).name) == ["Wind at 60", "Wind at 50"]
+}
+
+test "ticking twice under one forecast counts once" {
+  var watch = briefed_once()
+  watch.complete(1, 1, at(12))
+  watch.complete(1, 1, at(13))
+  expect watch.completions.map(it => it.at) == [at(10), at(12)]
+}
+
+test "withdrawing a second briefing leaves the first one standing" {
+  var watch = briefed_once()
+  watch.complete(1, 1, at(12))
+  watch.withdraw(1, at(13))
+  expect watch.standing(1)?.at == at(10)
+  expect watch.completions[1].withdrawn_at == at(13)
+}
+
+test "a removed duty's completions stay, and no new duty inherits them" {
+  var watch = briefed_once()
+  watch.remove_duty(1)
+  expect not watch.change_duty(1, chore(3))
+  watch.add_duty(chore(6))
+  expect watch.duties.keys() == [2]
+  expect watch.standing(2) is none
+  expect watch.completions.map(it => it.title) == ["Briefing"]
+}
+
+test "a watch reads back as it was saved, unless a completion's forecast is missing" {
+  saved = json.encode(briefed_once())
+  expect json.try_decode<Watch>(saved) == briefed_once()
+  expect json.try_decode<Watch>(saved.replace(`"forecast_index":0`, `"forecast_index":2`)) is none
+}
