@@ -1,0 +1,137 @@
+// Where each duty stands. None of this is saved: it's worked out afresh from the record and the
+// time.
+import ./duty { Duty, still_stands }
+import ./forecast { Forecast }
+import ./units { Minute }
+import ./watch { Completion, Watch }
+
+pub type Status = upcoming | overdue | superseded(by_id: Int) | reopened | done
+pub data Item { key id: Int, duty: Duty, deadline: Int, completion: Completion?, status: Status }
+
+// Every duty under this forecast, with the soonest deadline first.
+pub fn items(watch: Watch, forecast: Forecast, now: Minute) -> List<Item> {
+  claim result.size == watch.duties.size
+  claim every id, duty in watch.duties {
+    any item in result { item.id == id and item.duty == duty }
+  }
+
+  claim every item in result { is_true_to_record(item, watch, forecast, now) }
+  claim every item in result { is_well_folded(item, result) }
+  claim every i in 1..result.size { result[i - 1].deadline <= result[i].deadline }
+
+  var alone = watch.duties.map((id, duty) => judge_alone(id, duty, watch, forecast, now))
+  alone.sort_by(item => item.deadline)
+  fold_bulletins(alone)
+}
+
+spec fn is_true_to_record(item: Item, watch: Watch, forecast: Forecast, now: Minute) -> Bool {
+  watch.duties.get(item.id) == item.duty
+    and item.deadline == item.duty.deadline(forecast)
+    and item.completion == watch.standing(item.id)
+    and if item.completion is some(completion) {
+      stands = still_stands(item.duty, watch.forecasts[completion.forecast_index], forecast)
+      item.status == if stands { Status.done } else { Status.reopened }
+    } else if item.deadline <= now {
+      item.status is :overdue | :superseded(_)
+    } else {
+      item.status is :upcoming | :superseded(_)
+    }
+}
+
+// A bulletin is superseded just when a later one is due or has gone out. It then names the latest
+// of those, which isn't superseded itself.
+spec fn is_well_folded(item: Item, all: [Item]) -> Bool {
+  if item.status is :superseded(by_id) {
+    item.completion is none and any latest in all {
+      latest.id == by_id
+        and latest.duty.follows(item.duty)
+        and latest.status is :overdue | :done
+        and not is_overtaken(latest, all)
+    }
+  } else {
+    item.completion is not none or not is_overtaken(item, all)
+  }
+}
+
+spec fn is_overtaken(item: Item, all: [Item]) -> Bool {
+  any later in all {
+    later.duty.follows(item.duty) and later.status is :overdue | :done
+  }
+}
+
+fn judge_alone(id: Int, duty: Duty, watch: Watch, forecast: Forecast, now: Minute) -> Item {
+  deadline = duty.deadline(forecast)
+  completion = watch.standing(id)
+  status: Status = if completion is some(last) {
+    if duty.stale_figures(watch.forecast_of(last), forecast).is_empty() { :done } else { :reopened }
+  } else {
+    if deadline <= now { :overdue } else { :upcoming }
+  }
+
+  Item { id, duty, deadline, completion, status }
+}
+
+fn fold_bulletins(alone: [Item]) -> List<Item> {
+  proved require every item in alone { item.status is not :superseded(_) }
+  claim every item in result { is_well_folded(item, result) }
+
+  folded = alone.map(item => Item { ..item, status: status_among(item, alone) })
+  prove every i in 0..alone.size {
+    if not is_overtaken(alone[i], alone) {
+      folded[i] == alone[i] and not is_overtaken(folded[i], folded)
+    }
+  }
+
+  folded
+}
+
+fn status_among(item: Item, alone: [Item]) -> Status {
+  proved require item.status is not :superseded(_)
+  claim is_well_folded(Item { ..item, status: result }, alone)
+
+  if item.completion is not none { return item.status }
+  later = alone.filter(other => other.duty.follows(item.duty) and other.status is :overdue | :done)
+  latest = later.min_by(other => other.duty.hours_before) else return item.status
+  :superseded(latest.id)
+}
+
+pub type Section = now | next | done
+
+// A superseded bulletin is in no section, since it's shown under the one that replaces it.
+table section_of(status: Status) -> Section? {
+  :overdue or :reopened => :now
+  :upcoming             => :next
+  :done                 => :done
+  :superseded(_)        => none
+}
+
+pub fn in_section(all: [Item], section: Section) -> List<Item> {
+  all.filter(item => section_of(item.status) == section)
+}
+
+pub fn folded_into(all: [Item], id: Int) -> List<Item> {
+  all.filter(item => item.status == :superseded(id))
+}
+
+// The harm to rule out is a missed duty that drops out of sight. One that's past its deadline and
+// not done is under Now, or else it's listed under a duty that's there or that has been done.
+pub proof fn no_missed_duty_is_hidden(watch: Watch, forecast: Forecast, now: Minute, id: Int) {
+  require watch.duties.get(id) is some(duty) and duty.deadline(forecast) <= now
+  require every it in watch.completions { it.duty_id != id or it.withdrawn_at is not none }
+
+  spec all = items(watch, forecast, now)
+  claim any item in all { item.id == id }
+  claim every item in all {
+    if item.id == id { is_in_sight(item, all) }
+  }
+}
+
+spec fn is_in_sight(item: Item, all: [Item]) -> Bool {
+  if item.status is :superseded(by_id) {
+    folded_into(all, by_id).has(item) and any host in all {
+      host.id == by_id and (in_section(all, :now).has(host) or in_section(all, :done).has(host))
+    }
+  } else {
+    item.status == :overdue and in_section(all, :now).has(item)
+  }
+}
