@@ -1,0 +1,34 @@
+// Instants as the station's clocks show them, whatever zone this device is in.
+import locale
+import time { Date, TimeOfDay }
+import zone { LocalTime }
+import ./units { Minute }
+
+pub fn minute_of(moment: Moment) -> Minute? { Minute.of(moment.ms().floor_div(60_000)) }
+
+// A time that the clocks repeat in autumn is taken the first time, which is the safer for a
+// deadline.
+pub fn instant(date: Date, clock: TimeOfDay, zone_name: Str) -> Minute? {
+  minute_of(try locale.moment_at(date, clock, zone: zone_name))
+}
+
+pub fn on_wall(at: Int, zone_name: Str) -> LocalTime {
+  moment = shifted(at, zone_name)
+  LocalTime { date: time.date(moment), time: time.time_of_day(moment) }
+}
+
+// "Mon 14:05"
+pub fn short(at: Int, zone_name: Str) -> Text { format("%a %H:%M", at, zone_name) }
+
+// "Mon 14 Sep, 14:05"
+pub fn long(at: Int, zone_name: Str) -> Text { format("%a %-d %b, %H:%M", at, zone_name) }
+
+pub fn format(pattern: Str, at: Int, zone_name: Str) -> Text {
+  zone.format(pattern, shifted(at, zone_name))
+}
+
+// The moment at which UTC shows what the station's clocks do at this one.
+fn shifted(at: Int, zone_name: Str) -> Moment {
+  moment = Moment.checked_from_ms(at * 60_000) else panic("a deadline is near a forecast's times")
+  moment + (locale.utc_offset(moment, zone: zone_name) else panic("a watch's zone is a known one"))
+}

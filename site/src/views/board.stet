@@ -1,0 +1,140 @@
+// The checklist: what needs doing now, what's next and what has been done.
+import icons { Icon }
+import ../checklist { Item, Section }
+import ../desk
+import ../duty { Figure }
+import ../forecast { Forecast }
+import ../units { hour }
+import ../watch { Completion }
+import ../words
+
+table heading(section: Section) -> Str {
+  :now  => "Now"
+  :next => "Next"
+  :done => "Done"
+}
+
+table when_empty(section: Section) -> Str {
+  :now  => "Nothing is overdue, and no briefing has reopened."
+  :next => "No deadlines are left."
+  :done => "Nothing is ticked off."
+}
+
+pub view Board(forecast: Forecast) {
+  <div class="board">
+    for section in Section.all {
+      items = checklist.in_section(desk.items, section)
+      <section class="section-{section.name}" aria-label={heading(section)} tabindex="-1">
+        <h2>"{heading(section)} " <span class="count">"{items.size}"</span></h2>
+        if items.is_empty() { <p class="nothing">{when_empty(section)}</p> }
+        <ol>
+          for item in items { <DutyRow item={item} forecast={forecast}/> }
+        </ol>
+      </section>
+    }
+  </div>
+}
+
+view DutyRow(item: Item, forecast: Forecast) {
+  <li
+    class="duty"
+    class.overdue={item.status == :overdue}
+    class.reopened={item.status == :reopened}
+  >
+    <div class="about">
+      <header><h3>{item.duty.title}</h3><StatusBadge item={item}/></header>
+      if item.completion is some(completion) {
+        <Receipt item={item} completion={completion} forecast={forecast}/>
+      } else {
+        <Deadline item={item}/>
+      }
+      <Folded items={checklist.folded_into(desk.items, item.id)}/>
+    </div>
+    <TickButton item={item}/>
+  </li>
+}
+
+view StatusBadge(item: Item) {
+  left = item.deadline - desk.now
+
+  match item.status {
+    :overdue => <span class="badge danger">
+      if left == 0 { "Overdue as of now" } else { "Overdue by {words.span(left)}" }
+    </span>
+    :reopened => <span class="badge warning">"Reopened"</span>
+    :upcoming => <span class="badge" class.primary={left <= 2 * hour}>{words.countdown(left)}</span>
+    :done | :superseded(_) => {}
+  }
+}
+
+view Deadline(item: Item) {
+  moved =
+    desk.previous_forecast.map(previous => item.deadline - item.duty.deadline(previous)) else 0
+
+  <p class="detail">
+    "Due {desk.short_time(item.deadline)} · {words.lead(item.duty)}"
+    if moved != 0 { " · moved {words.time_shift(moved)}" }
+  </p>
+}
+
+view Receipt(item: Item, completion: Completion, forecast: Forecast) {
+  briefed = desk.watch.forecast_of(completion)
+
+  <p class="detail">
+    "Done {desk.short_time(completion.at)} under {briefed.name}"
+    if item.duty.kind is :briefing(tolerance) { " · tolerance {words.limits(tolerance)}" }
+  </p>
+  if item.status == :reopened {
+    <ul class="drift" aria-label="What has changed since">
+      for i, figure in item.duty.stale_figures(briefed, forecast) key i {
+        <li>
+          <strong>"{words.drift(figure, briefed, forecast)}: "</strong>
+          "{quote(figure, briefed)} → {quote(figure, forecast)}"
+        </li>
+      }
+    </ul>
+  }
+}
+
+fn quote(figure: Figure, forecast: Forecast) -> Text {
+  match figure {
+    :height => "{forecast.highest_water()} m"
+    :time(anchor) => desk.short_time(forecast.time_of(anchor))
+  }
+}
+
+view Folded(items: [Item]) {
+  if items.is_empty() { return }
+  <ul class="folded" aria-label="Superseded by this one">
+    for item in items {
+      <li>
+        <Icon name={icons.corner_down_right}/>
+        <span>"Supersedes " <s>{item.duty.title}</s> ", due {desk.short_time(item.deadline)}"</span>
+      </li>
+    }
+  </ul>
+}
+
+view TickButton(item: Item) {
+  // A ticked row leaves at once, so the second half of a double click would land on the next one.
+  fn press(click: PointerEvent) {
+    if click.click_count > 1 { return }
+    if item.status == :done { desk.withdraw(item.id) } else { desk.complete(item.id) }
+  }
+
+  live label = match item.status {
+    :done => "Undo"
+    :reopened => "Briefed again"
+    else => "Mark done"
+  }
+
+  <button
+    class="small"
+    class.ghost={item.status is :done | :upcoming}
+    aria-label="{@label}: {item.duty.title}"
+    on.click={press(event)}
+  >
+    <Icon name={if item.status == :done { icons.undo_2 } else { icons.check }}/>
+    <span class="wide-only">{@label}</span>
+  </button>
+}

@@ -1,0 +1,68 @@
+// The drill opens on Monday at 11:00. The wind is then due on Wednesday at 04:00, the highest water
+// at 11:00 that day, and the last sunset is Tuesday's, at 19:20.
+import test_tabs { browser_only, css, open_tab }
+import ../reading { done_titles, next_titles, now_titles }
+
+with test_tabs
+
+test "a faster storm has reopened a briefing, and folded one overdue bulletin into another" {
+  tab = open_tab("/")
+  expect now_titles(tab) == ["Brief emergency managers", "Public bulletin 3"]
+  expect tab.texts(css(".section-now .badge")) == ["Reopened", "Overdue by 1 h"]
+  expect tab.texts(css(".folded li")) == ["Supersedes Public bulletin 2, due Mon 04:00"]
+  expect tab.texts(css(".drift li")) == [
+    "Water 0.55 m higher: 2.87 m → 3.42 m",
+    "Wind arrives 8 h earlier: Wed 12:00 → Wed 04:00",
+    "Highest water 9 h earlier: Wed 20:00 → Wed 11:00",
+  ]
+  expect done_titles(tab)
+    == ["Call in the storm roster", "Public bulletin 1", "Brief the harbor master"]
+  expect tab.texts(css(".board h2")) == ["Now 2", "Next 12", "Done 3"]
+}
+
+test "what's next is in order, each counted from its own moment" {
+  tab = open_tab("/")
+  expect tab.texts(css(".section-next .detail"))[..3] == [
+    "Due Mon 13:00 · 46 h before highest water · moved 9 h earlier",
+    "Due Mon 15:20 · 28 h before last daylight",
+    "Due Mon 16:00 · 36 h before the wind · moved 8 h earlier",
+  ]
+  expect tab.texts(css(".section-next .badge"))[..3] == ["in 2 h", "in 4 h 20 min", "in 5 h"]
+  for _ in 0..2 { tab.click("+1 hour") }
+  expect now_titles(tab).last() == "Run the surge model ensemble"
+  expect next_titles(tab).first() == "Brief hospitals and care homes"
+}
+
+test "a superseded bulletin stays in sight once its successor has gone out, and Undo brings both back" {
+  tab = open_tab("/")
+  tab.click("Mark done: Public bulletin 3")
+  expect tab.texts(css(".section-done .folded s")) == ["Public bulletin 2"]
+  tab.click("Undo: Public bulletin 3")
+  expect tab.texts(css(".section-now .folded s")) == ["Public bulletin 2"]
+}
+
+test "briefing again closes a briefing, until the storm moves once more" {
+  tab = open_tab("/")
+  tab.click("Briefed again: Brief emergency managers")
+  tab.click("Mark done: Public bulletin 3")
+  expect tab.is_visible("Nothing is overdue, and no briefing has reopened.")
+  tab.click("Next advisory")
+  expect tab.texts(css(".duty.reopened .detail")) == [
+    "Done Mon 11:00 under Advisory 12 · tolerance 0.30 m or 4 h",
+    "Done Mon 10:15 under Advisory 11 · tolerance 0.75 m or 12 h",
+  ]
+}
+
+test "when the wind beats Tuesday's sunset, the daylight work jumps a day into the past" {
+  tab = open_tab("/")
+  for _ in 0..2 { tab.click("Next advisory") }
+  expect now_titles(tab).has("Shutter the station")
+  expect tab.is_visible("Due Mon 16:20 · 3 h before last daylight · moved 24 h earlier")
+}
+
+test "a double click ticks one duty, and not the one that slides under the pointer" {
+  browser_only()
+  tab = open_tab("/")
+  tab.double_click("Mark done: Run the surge model ensemble")
+  expect done_titles(tab).size == 4
+}

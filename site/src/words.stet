@@ -1,0 +1,48 @@
+// How the page words spans of time, heights and rules.
+import ./duty { Duty, Figure, Kind, Tolerance }
+import ./forecast { Forecast }
+import ./units { Meters, hour }
+
+// Long spans stay in hours, which is how forecasters count.
+pub fn span(minutes: Int) -> Text {
+  match (minutes.abs() / hour, minutes.abs() % hour) {
+    (0, rest) => "{rest} min"
+    (hours, 0) => "{hours} h"
+    (hours, rest) => "{hours} h {rest} min"
+  }
+}
+
+pub fn countdown(minutes: Int) -> Text {
+  if minutes == 0 { return "now" }
+  if minutes > 0 { "in {span(minutes)}" } else { "{span(minutes)} ago" }
+}
+
+pub fn time_shift(minutes: Int) -> Text {
+  "{span(minutes)} {if minutes < 0 { "earlier" } else { "later" }}"
+}
+
+pub fn height_shift(change: Meters) -> Text {
+  "{change.abs()} m {if change < 0 { "lower" } else { "higher" }}"
+}
+
+pub fn drift(figure: Figure, briefed: Forecast, current: Forecast) -> Text {
+  match figure {
+    :height => "Water {height_shift(current.highest_water() - briefed.highest_water())}"
+    :time(anchor) =>
+      "{anchor.label} {time_shift(current.time_of(anchor) - briefed.time_of(anchor))}"
+  }
+}
+
+pub fn lead(duty: Duty) -> Text { "{duty.hours_before} h before {duty.anchor.phrase}" }
+
+pub fn limits(tolerance: Tolerance) -> Text { "{tolerance.height} m or {tolerance.hours} h" }
+
+pub table kind_name(kind: Kind) -> Str {
+  :task        => "Task"
+  :bulletin(_) => "Bulletin"
+  :briefing(_) => "Briefing"
+}
+
+expect [-61, 0, 59, 3000].map(countdown) == ["1 h 1 min ago", "now", "in 59 min", "in 50 h"]
+expect time_shift(-90) == "1 h 30 min earlier" and time_shift(60) == "1 h later"
+expect height_shift(-0.05) == "0.05 m lower" and height_shift(1.20) == "1.20 m higher"
