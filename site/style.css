@@ -5,7 +5,12 @@
 :root {
   --gutter: max(1rem, (100vw - 78rem) / 2);
   --deep-sea: #0b2236;
+  --sea-mist: #9fbdd3;
 }
+
+.anchor-daylight { --anchor: #f3dfa2 }
+.anchor-wind { --anchor: #c3b3ff }
+.anchor-water { --anchor: #6fd0f6 }
 
 body { background: var(--sidebar); font-variant-numeric: tabular-nums }
 p { margin: 0 }
@@ -22,18 +27,27 @@ p { margin: 0 }
   flex-wrap: wrap;
   gap: 0.5rem 1rem;
   align-items: center;
-  padding: 0.5rem var(--gutter);
 }
 
-.masthead { padding-block: 0.75rem; background: var(--deep-sea); color: var(--foreground) }
+.storm {
+  display: grid;
+  grid-template-columns: minmax(0, 1fr);
+  gap: 1rem;
+  padding: 0.9rem var(--gutter);
+  background: linear-gradient(#07182a, var(--deep-sea));
+  color: var(--foreground);
+  print-color-adjust: exact;
+}
+
 .masthead hgroup { flex: 1 1 14rem; display: block }
 .masthead h1 { margin: 0; font-size: 1.4rem; line-height: 1.2; overflow-wrap: anywhere }
-.masthead hgroup p, .clock small { margin: 0; color: #9fbdd3; font-size: 0.78rem }
+.masthead hgroup p, .clock small { margin: 0; color: var(--sea-mist); font-size: 0.78rem }
+.masthead h1 span { color: var(--sea-mist); font-weight: 400 }
 .emblem svg { display: block; width: 2.1rem; height: 2.1rem; color: #6fd0f6 }
 .clock { display: grid; line-height: 1.25; text-align: end }
 .clock strong { font-size: 1.1rem }
 
-.drill-bar { background: var(--selected); border-bottom: 1px solid var(--border) }
+.drill-bar { padding: 0.4rem var(--gutter); background: var(--selected); border-bottom: 1px solid var(--border) }
 .drill-bar p { flex: 1 1 20rem }
 
 @media (max-width: 40rem) {

@@ -4,11 +4,17 @@ import widgets/dialog
 import ./desk
 import ./views/board { Board }
 import ./views/drill_bar { DrillBar }
+import ./views/outlook { Outlook }
 
 view Page() {
   <div class="desk">
-    <Masthead/>
     <DrillBar/>
+    <div class="storm dark">
+      <Masthead/>
+      if desk.forecast is some(forecast) {
+        <Outlook forecast={forecast}/>
+      }
+    </div>
     <main>
       if desk.forecast is some(forecast) { <Board forecast={forecast}/> }
     </main>
@@ -17,11 +23,14 @@ view Page() {
 }
 
 view Masthead() {
-  <header class="masthead dark">
+  <header class="masthead">
     <span class="emblem"><Icon name={icons.tornado}/></span>
     <hgroup>
       <p>"Countdown to a Moving Storm"</p>
-      <h1>{desk.watch.storm}</h1>
+      <h1>
+        {desk.watch.storm}
+        if desk.forecast is some(forecast) { <span>" · {forecast.name}"</span> }
+      </h1>
     </hgroup>
     <p class="clock">
       <strong>{desk.long_time(desk.now)}</strong>

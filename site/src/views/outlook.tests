@@ -1,0 +1,21 @@
+import test_tabs { css, open_tab }
+
+test "the countdowns run to the early end of each range, and say how it moved" with test_tabs {
+  tab = open_tab("/")
+  expect tab.texts(css(".outlook .figure")) == ["in 32 h 20 min", "in 41 h", "in 48 h", "3.42 m"]
+  expect tab.texts(css(".outlook .note")) == [
+    "Sunset Tue 19:20",
+    "Wed 04:00 to Wed 14:00",
+    "Wed 11:00 at the earliest",
+    "1.62 tide + 1.80 surge",
+  ]
+  expect tab.texts(css(".outlook .worse")) == ["8 h earlier", "9 h earlier", "0.55 m higher"]
+
+  // The last two advisories both peak on the ebb after Tuesday's 22:51 high, so that time stays
+  // put.
+  for _ in 0..3 { tab.click("Next advisory") }
+  expect tab.texts(css(".outlook .figure"))
+    == ["in 14 h 20 min", "in 15 h", "in 17 h 51 min", "4.22 m"]
+  expect tab.texts(css(".outlook .shift")) == ["24 h later", "3 h later", "0.10 m lower"]
+  expect tab.count(css(".outlook .worse")) == 0
+}
