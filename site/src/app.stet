@@ -1,10 +1,12 @@
 // A storm duty checklist whose deadlines move with each new forecast.
 import icons { Icon }
 import widgets/dialog
+import widgets/tooltips
 import ./desk
 import ./views/board { Board }
 import ./views/drill_bar { DrillBar }
 import ./views/outlook { Outlook }
+import ./views/timeline { Timeline }
 
 view Page() {
   <div class="desk">
@@ -13,12 +15,14 @@ view Page() {
       <Masthead/>
       if desk.forecast is some(forecast) {
         <Outlook forecast={forecast}/>
+        <Timeline forecast={forecast}/>
       }
     </div>
     <main>
       if desk.forecast is some(forecast) { <Board forecast={forecast}/> }
     </main>
     <dialog.ConfirmDialog/>
+    <tooltips.Tooltips/>
   </div>
 }
 

@@ -17,6 +17,13 @@ pub fn on_wall(at: Int, zone_name: Str) -> LocalTime {
   LocalTime { date: time.date(moment), time: time.time_of_day(moment) }
 }
 
+// The start of each day after the one that `from` is in, up to `to`.
+pub fn midnights(from: Int, to: Int, zone_name: Str) -> List<Minute> {
+  midnight = TimeOfDay { hour: 0, minute: 0, second: 0, ms: 0 }
+  days = on_wall(from, zone_name).date.through(on_wall(to, zone_name).date)
+  days[1..].filter_map(date => instant(date, midnight, zone_name))
+}
+
 // "Mon 14:05"
 pub fn short(at: Int, zone_name: Str) -> Text { format("%a %H:%M", at, zone_name) }
 

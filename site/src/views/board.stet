@@ -116,9 +116,7 @@ view Folded(items: [Item]) {
 }
 
 view TickButton(item: Item) {
-  // A ticked row leaves at once, so the second half of a double click would land on the next one.
-  fn press(click: PointerEvent) {
-    if click.click_count > 1 { return }
+  fn press() {
     if item.status == :done { desk.withdraw(item.id) } else { desk.complete(item.id) }
   }
 
@@ -132,7 +130,7 @@ view TickButton(item: Item) {
     class="small"
     class.ghost={item.status is :done | :upcoming}
     aria-label="{@label}: {item.duty.title}"
-    on.click={press(event)}
+    on.click={press()}
   >
     <Icon name={if item.status == :done { icons.undo_2 } else { icons.check }}/>
     <span class="wide-only">{@label}</span>

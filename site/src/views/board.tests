@@ -1,6 +1,6 @@
 // The drill opens on Monday at 11:00. The wind is then due on Wednesday at 04:00, the highest water
 // at 11:00 that day, and the last sunset is Tuesday's, at 19:20.
-import test_tabs { browser_only, css, open_tab }
+import test_tabs { css, open_tab }
 import ../reading { done_titles, next_titles, now_titles }
 
 with test_tabs
@@ -61,8 +61,10 @@ test "when the wind beats Tuesday's sunset, the daylight work jumps a day into t
 }
 
 test "a double click ticks one duty, and not the one that slides under the pointer" {
-  browser_only()
   tab = open_tab("/")
+
+  // Asking for the layout moves the test to a real browser, where rows do slide.
+  _ = tab.bounding_box(css(".board"))
   tab.double_click("Mark done: Run the surge model ensemble")
   expect done_titles(tab).size == 4
 }
