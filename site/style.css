@@ -50,6 +50,11 @@ p { margin: 0 }
 .drill-bar { padding: 0.4rem var(--gutter); background: var(--selected); border-bottom: 1px solid var(--border) }
 .drill-bar p { flex: 1 1 20rem }
 
+dialog.roomy { width: min(44rem, 100vw - 1.5rem); max-width: none }
+dialog form { max-width: none; margin-top: 1rem }
+.pair { display: grid; grid-template-columns: repeat(auto-fit, minmax(min(12rem, 100%), 1fr)); gap: 0.75rem 1rem; align-items: start }
+.tide-text { height: 9.5rem; font-family: ui-monospace, monospace; font-size: 0.82rem }
+
 @media (max-width: 40rem) {
-  .clock { flex: 1 1 100%; text-align: start }
+  .clock { flex: 1; text-align: start }
 }

@@ -5,8 +5,11 @@ import widgets/tooltips
 import ./desk
 import ./views/board { Board }
 import ./views/drill_bar { DrillBar }
+import ./views/forecast_form { ForecastForm }
 import ./views/outlook { Outlook }
 import ./views/timeline { Timeline }
+
+var is_entering_forecast = false
 
 view Page() {
   <div class="desk">
@@ -21,6 +24,7 @@ view Page() {
     <main>
       if desk.forecast is some(forecast) { <Board forecast={forecast}/> }
     </main>
+    if @is_entering_forecast { <ForecastForm on.close={@is_entering_forecast = false}/> }
     <dialog.ConfirmDialog/>
     <tooltips.Tooltips/>
   </div>
@@ -40,5 +44,8 @@ view Masthead() {
       <strong>{desk.long_time(desk.now)}</strong>
       <small>{desk.watch.zone.replace("_", " ")}</small>
     </p>
+    <button class="primary" on.click={@is_entering_forecast = true}>
+      <Icon name={icons.plus}/>"New forecast"
+    </button>
   </header>
 }

@@ -3,6 +3,7 @@
 import storage
 import ./checklist { Item }
 import ./drill { Drill }
+import ./forecast { Forecast }
 import ./local_time
 import ./units { Minute, hour }
 
@@ -23,6 +24,8 @@ pub live next_drill_advisory = @saved_drill.value.next_advisory_at()
 
 pub fn short_time(at: Int) -> Text { local_time.short(at, @watch.zone) }
 pub fn long_time(at: Int) -> Text { local_time.long(at, @watch.zone) }
+
+pub fn add_forecast(entered: Forecast) { @saved_drill.change(it => it.watch.add_forecast(entered)) }
 
 pub fn complete(duty_id: Int) {
   (on_screen, at) = (@watch.forecasts.size - 1, @now)

@@ -16,11 +16,11 @@ const monday = 20_710 * day + 4 * hour
 
 // The storm speeds up three times, which costs it Tuesday's daylight, and then it eases.
 const advisories: List<Forecast> = [
-  advisory(11, issued: 5, wind: between(60, 72), surge_peak: between(68, 76), surge: 1.40),
-  advisory(12, issued: 11, wind: between(52, 62), surge_peak: between(59, 67), surge: 1.80),
-  advisory(13, issued: 17, wind: between(46, 54), surge_peak: between(55, 61), surge: 2.30),
-  advisory(14, issued: 23, wind: between(41, 47), surge_peak: between(48, 54), surge: 2.70),
-  advisory(15, issued: 29, wind: between(44, 48), surge_peak: between(50, 54), surge: 2.60),
+  advisory(issued: 5, wind: between(60, 72), surge_peak: between(68, 76), surge: 1.40),
+  advisory(issued: 11, wind: between(52, 62), surge_peak: between(59, 67), surge: 1.80),
+  advisory(issued: 17, wind: between(46, 54), surge_peak: between(55, 61), surge: 2.30),
+  advisory(issued: 23, wind: between(41, 47), surge_peak: between(48, 54), surge: 2.70),
+  advisory(issued: 29, wind: between(44, 48), surge_peak: between(50, 54), surge: 2.60),
 ]
 
 // It opens just after the second advisory, with the morning's work done under the first.
@@ -38,10 +38,19 @@ pub fn Drill.new() -> Drill {
 pub fn Drill.advance_to(edit self, later: Minute) {
   if later <= @now { return }
   for forecast in advisories {
-    if @now < forecast.entered_at <= later { @watch.add_forecast(forecast) }
+    if @now < forecast.entered_at <= later {
+      @watch.add_forecast(Forecast { ..forecast, name: @unused_name() })
+    }
   }
 
   @now = later
+}
+
+// An advisory is numbered as it comes in, since the forecaster may have entered some of their own.
+fn Drill.unused_name(self) -> Text {
+  var number = 11 + @watch.forecasts.size
+  while @watch.forecasts.any(it => it.name == "Advisory {number}") { number += 1 }
+  "Advisory {number}"
 }
 
 pub fn Drill.next_advisory_at(self) -> Minute? {
@@ -55,9 +64,9 @@ fn Drill.work(edit self, title: Str, time: Minute) {
   @watch.complete(id, @watch.forecasts.size - 1, time)
 }
 
-fn advisory(number: Int, issued: Int, wind: Window, surge_peak: Window, surge: Rise) -> Forecast {
+fn advisory(issued: Int, wind: Window, surge_peak: Window, surge: Rise) -> Forecast {
   Forecast {
-    name: "Advisory {number}",
+    name: "Advisory",
     entered_at: at(issued),
     wind,
     surge_peak,

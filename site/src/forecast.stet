@@ -20,9 +20,14 @@ pub data Forecast {
   surge: Rise,
   tide_table: TideTable,
   sun: Sun,
-} where tide_table.covers(surge_peak)
+} where tide_table.covers(surge_peak) and is_one_storm(wind, surge_peak)
 
 Forecast is Json
+
+// Times that are over a week apart have a slip in a date.
+pub fn is_one_storm(wind: Window, surge_peak: Window) -> Bool {
+  max(wind.latest, surge_peak.latest) - min(wind.earliest, surge_peak.earliest) <= 7 * day
+}
 
 pub fn Forecast.time_of(self, anchor: Anchor) -> Int {
   match anchor {

@@ -1,0 +1,116 @@
+// A forecast as it's being typed, and the checks that turn it into a real one.
+import time { TimeOfDay }
+import zone { LocalTime }
+import ./forecast { Forecast, Sun, is_one_storm }
+import ./local_time
+import ./tide_text { Problem }
+import ./units { Minute, Rise, Window }
+
+pub data DraftWindow { earliest: Text = "", latest: Text = "" }
+
+pub data Draft {
+  name: Text = "Advisory 1",
+  wind: DraftWindow = DraftWindow {},
+  surge_peak: DraftWindow = DraftWindow {},
+  surge: Rise? = none,
+  tides: Text = "",
+  sunrise: Text = "",
+  sunset: Text = "",
+}
+
+// Most of a forecast is as it was in the one before, so that's what a draft starts from.
+pub fn Draft.after(previous: Forecast?, zone_name: Str) -> Draft {
+  last = previous else return Draft {}
+  Draft {
+    name: next_name(last.name),
+    wind: write_window(last.wind, zone_name),
+    surge_peak: write_window(last.surge_peak, zone_name),
+    surge: last.surge,
+    tides: tide_text.write(last.tide_table, zone_name),
+    sunrise: local_time.format("%H:%M", last.sun.rise, zone_name),
+    sunset: local_time.format("%H:%M", last.sun.set, zone_name),
+  }
+}
+
+fn next_name(name: Str) -> Text {
+  (start, some(ending)) = name.cut_last(' ') else return ""
+  number = ending.parse_digits(10) else return ""
+  "{start} {number.checked_add(1) else return ""}"
+}
+
+fn write_window(window: Window, zone_name: Str) -> DraftWindow {
+  DraftWindow {
+    earliest: local_time.format("%Y-%m-%dT%H:%M", window.earliest, zone_name),
+    latest: local_time.format("%Y-%m-%dT%H:%M", window.latest, zone_name),
+  }
+}
+
+pub fn Draft.finish(self, earlier: [Forecast], zone_name: Str, now: Minute) -> Forecast {
+  name = @name.trim()
+  if name.is_empty() { fail problem("Give the forecast a name.") }
+  if earlier.any(it => it.name == name) {
+    fail problem("There's already a forecast named {name}. The log needs to tell them apart.")
+  }
+
+  surge = @surge else fail problem("Enter the height of the surge.")
+  wind = read_window(@wind, "the wind", zone_name)
+  surge_peak = read_window(@surge_peak, "the surge's peak", zone_name)
+  if not is_one_storm(wind, surge_peak) {
+    fail problem("These times are more than a week apart. Check their dates.")
+  }
+
+  tide_table = tide_text.parse(@tides, zone_name)
+  if not tide_table.covers(surge_peak) {
+    from = local_time.long(surge_peak.earliest, zone_name)
+    to = local_time.long(surge_peak.latest, zone_name)
+    fail problem("The tide table has to start by {from} and go on past {to}.")
+  }
+
+  sun = @read_sun(wind.earliest, earlier.last()?.sun, zone_name)
+    else fail problem("Enter a sunrise, and a sunset that's later in the day.")
+  Forecast { name, entered_at: now, wind, surge_peak, surge, tide_table, sun }
+}
+
+fn read_window(typed: DraftWindow, subject: Str, zone_name: Str) -> Window {
+  (some(earliest), some(latest)) = (
+    read_time(typed.earliest, zone_name),
+    read_time(typed.latest, zone_name),
+  ) else fail problem("Enter the earliest and the latest time for {subject}.")
+  if earliest > latest {
+    fail problem("The earliest time for {subject} is after the latest.")
+  }
+
+  Window { earliest, latest }
+}
+
+fn read_time(typed: Str, zone_name: Str) -> Minute? {
+  wall = try LocalTime.read(typed)
+  local_time.instant(wall.date, wall.time, zone_name)
+}
+
+fn Draft.read_sun(self, wind_at: Minute, previous: Sun?, zone_name: Str) -> Sun? {
+  if @sunrise >= @sunset { return none }
+  Sun {
+    rise: try read_sun_time(@sunrise, wind_at, previous?.rise, zone_name),
+    set: try read_sun_time(@sunset, wind_at, previous?.set, zone_name),
+  }
+}
+
+// A time that was carried over keeps its instant. Reading it on the wind's new day would move the
+// sun by an hour, if the storm had crossed a change of the clocks.
+fn read_sun_time(typed: Str, wind_at: Minute, previous: Minute?, zone_name: Str) -> Minute? {
+  if previous is some(carried) and local_time.format("%H:%M", carried, zone_name) == typed {
+    return carried
+  }
+
+  local_time.instant(
+    local_time.on_wall(wind_at, zone_name).date,
+    try TimeOfDay.parse(typed),
+    zone_name,
+  )
+}
+
+fn problem(message: Str) -> Problem { Problem { message } }
+
+expect ["Advisory 9", "Advisory 12A", "Noon"].map(name => next_name(name))
+  == ["Advisory 10", "", ""]

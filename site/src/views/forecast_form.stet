@@ -1,0 +1,100 @@
+// The dialog in which a new forecast and its tide table are entered.
+import uploads
+import widgets/dialog
+import ../desk
+import ../draft { Draft, DraftWindow }
+
+pub view ForecastForm(on.close) {
+  var untouched = Draft.after(desk.forecast, desk.watch.zone)
+  var typed = Draft.after(desk.forecast, desk.watch.zone)
+  var complaint = ""
+
+  fn submit() {
+    forecast = @typed.finish(desk.watch.forecasts, desk.watch.zone, desk.now) catch problem {
+      @complaint = problem.message
+      return
+    }
+
+    desk.add_forecast(forecast)
+    on.close()
+  }
+
+  action cancel() {
+    skip if running
+
+    if @typed != @untouched {
+      if not await dialog.confirm(
+        "Discard this forecast?",
+        accept: "Discard",
+        decline: "Keep editing",
+      ) {
+        return
+      }
+    }
+
+    await on.close()
+  }
+
+  action load_tides(file: File) {
+    restart if running
+
+    if await Files.read_text(file) is some(text) {
+      @typed.tides = text
+    } else {
+      @complaint = "That file isn't plain text. Save the table as CSV, and try again."
+    }
+  }
+
+  <dialog.AlertDialog class="roomy" aria-label="Enter a forecast" on.close={cancel()}>
+    <h2>"Enter a forecast"</h2>
+    <p class="muted">
+      "Times are on the station's clocks, in {desk.watch.zone.replace("_", " ")}."
+    </p>
+    <form on.submit={submit()} on.input={@complaint = ""}>
+      <div class="pair">
+        <label>"Name" <input value={edit @typed.name}/></label>
+        <label>
+          "Surge above the tide, in meters" <input inputmode="decimal" value={edit @typed.surge}/>
+        </label>
+      </div>
+      <WindowFields subject="wind" window={edit @typed.wind}/>
+      <WindowFields subject="surge peak" window={edit @typed.surge_peak}/>
+      <div class="pair">
+        <label>
+          "Tide table"
+          <textarea
+            class="tide-text"
+            aria-label="Tide table"
+            spellcheck="false"
+            placeholder="2026-09-14 09:33 1.48 H"
+            value={edit @typed.tides}
+          ></textarea>
+          <small>"A line per tide: date, time, meters, H or L."</small>
+        </label>
+        <div class="stack">
+          <label>"Sunrise" <input type="time" value={edit @typed.sunrise}/></label>
+          <label>"Sunset" <input type="time" value={edit @typed.sunset}/></label>
+          <uploads.FileButton
+            accept=".csv,.txt"
+            multiple={false}
+            on.files={for file in value { load_tides(file) }}
+          >
+            "Load tides from a file"
+          </uploads.FileButton>
+        </div>
+      </div>
+      if not @complaint.is_empty() { <p class="alert danger" role="alert">{@complaint}</p> }
+      <footer>
+        <button type="button" class="ghost" on.click={cancel()}>"Cancel"</button>
+        <button class="primary">"Save forecast"</button>
+      </footer>
+    </form>
+  </dialog.AlertDialog>
+}
+
+view WindowFields(subject: Str, edit window: DraftWindow) {
+  <div class="pair">
+    <label>"Earliest {subject}" <input type="datetime-local" value={edit @window.earliest}/></label>
+    <label>"Latest {subject}" <input type="datetime-local" value={edit @window.latest}/></label>
+  </div>
+}

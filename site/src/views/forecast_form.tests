@@ -1,0 +1,89 @@
+import test_tabs { BrowserTab, css, open_tab }
+import ../reading { now_titles }
+
+with test_tabs
+
+fn open_form() -> BrowserTab {
+  tab = open_tab("/")
+  tab.click("New forecast")
+  tab
+}
+
+test "a new forecast starts from the last one, and saved as it is moves nothing" {
+  tab = open_form()
+  expect tab.value("Earliest wind") == "2026-09-16T04:00" and tab.value("Sunset") == "19:20"
+  tab.click("Save forecast")
+  expect tab.texts(css("h1")) == ["Hurricane Marlow · Advisory 13"]
+  expect tab.texts(css(".outlook .figure")) == ["in 32 h 20 min", "in 41 h", "in 48 h", "3.42 m"]
+}
+
+test "the early end of a range moves deadlines, and the late end doesn't" {
+  tab = open_form()
+  tab.type("Latest wind", "2026-09-17T14:00")
+  tab.click("Save forecast")
+  expect now_titles(tab) == ["Brief emergency managers", "Public bulletin 3"]
+
+  tab.click("New forecast")
+  tab.type("Earliest wind", "2026-09-15T20:00")
+  tab.type("Sunset", "19:00")
+  tab.type("Surge above the tide, in meters", "2.5")
+  tab.click("Save forecast")
+  expect tab.texts(css(".outlook .figure")) == ["in 32 h", "in 33 h", "in 48 h", "4.12 m"]
+  expect now_titles(tab)
+    == ["Brief emergency managers", "Brief the harbor master", "Public bulletin 4"]
+  expect tab.texts(css(".folded s")) == ["Public bulletin 2", "Public bulletin 3"]
+}
+
+test "a tide table from a file changes the time and height of the water" {
+  tab = open_form()
+  tab.add_file("tides.csv", "text/csv", "2026-09-16 09:00,2.00,H\n2026-09-16 21:00,0.10,L".bytes)
+  tab.type(css("input[type=file]"), "tides.csv")
+  tab.click("Save forecast")
+  expect tab.texts(css(".outlook .figure"))[2..] == ["in 46 h", "3.80 m"]
+}
+
+test "a mistake is explained, and nothing is saved" {
+  (field, typed, complaint) = each(
+    ("Name", " ", "Give the forecast a name."),
+    (
+      "Name",
+      "Advisory 11",
+      "There's already a forecast named Advisory 11. The log needs to tell them apart.",
+    ),
+    ("Surge above the tide, in meters", "", "Enter the height of the surge."),
+    ("Earliest wind", "", "Enter the earliest and the latest time for the wind."),
+    (
+      "Latest surge peak",
+      "2026-09-16T10:59",
+      "The earliest time for the surge's peak is after the latest.",
+    ),
+    (
+      "Earliest wind",
+      "2026-08-16T04:00",
+      "These times are more than a week apart. Check their dates.",
+    ),
+    (
+      "Tide table",
+      "",
+      "The tide table has to start by Wed 16 Sep, 11:00 and go on past Wed 16 Sep, 19:00.",
+    ),
+    ("Sunset", "06:00", "Enter a sunrise, and a sunset that's later in the day."),
+  )
+  tab = open_form()
+  tab.type(field, typed)
+  tab.click("Save forecast")
+  expect tab.texts(css("form .alert")) == [complaint]
+  expect tab.texts(css("h1")) == ["Hurricane Marlow · Advisory 12"]
+}
+
+test "a half-typed forecast isn't lost to a stray Escape" {
+  tab = open_form()
+  tab.type("Name", "Special")
+  tab.press("escape")
+  tab.click("Keep editing")
+  expect tab.value("Name") == "Special"
+  tab.click("Cancel")
+  tab.click("Discard")
+  tab.click("New forecast")
+  expect tab.value("Name") == "Advisory 13"
+}
