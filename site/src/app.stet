@@ -8,12 +8,22 @@ import ./views/drill_bar { DrillBar }
 import ./views/forecast_form { ForecastForm }
 import ./views/outlook { Outlook }
 import ./views/timeline { Timeline }
+import ./views/watch_form { WatchForm }
+import ./views/watch_menu { WatchMenu }
 
-var is_entering_forecast = false
+// A watch is only ever deleted after the forecaster has said yes.
+claim before desk.delete_watch(_) { dialog.confirm returned true }
+
+// The forecast's form names its watch, so that it closes if another tab deletes that.
+type Form = new_watch | new_forecast(watch_id: Text)
+
+var form: Form? = none
+
+fn enter_forecast() { @form = :new_forecast(desk.open_id) }
 
 view Page() {
   <div class="desk">
-    <DrillBar/>
+    if desk.is_drill { <DrillBar on.start={@form = :new_watch}/> }
     <div class="storm dark">
       <Masthead/>
       if desk.forecast is some(forecast) {
@@ -22,9 +32,15 @@ view Page() {
       }
     </div>
     <main>
-      if desk.forecast is some(forecast) { <Board forecast={forecast}/> }
+      if desk.is_unreadable {
+        <p class="alert danger" role="alert">
+          "The watches that were saved in this browser couldn't be read."
+        </p>
+      }
+      if desk.forecast is some(forecast) { <Board forecast={forecast}/> } else { <NoForecast/> }
     </main>
-    if @is_entering_forecast { <ForecastForm on.close={@is_entering_forecast = false}/> }
+    if @form == :new_watch { <WatchForm on.close={@form = none}/> }
+    if @form == :new_forecast(desk.open_id) { <ForecastForm on.close={@form = none}/> }
     <dialog.ConfirmDialog/>
     <tooltips.Tooltips/>
   </div>
@@ -44,8 +60,18 @@ view Masthead() {
       <strong>{desk.long_time(desk.now)}</strong>
       <small>{desk.watch.zone.replace("_", " ")}</small>
     </p>
-    <button class="primary" on.click={@is_entering_forecast = true}>
+    <WatchMenu on.start={@form = :new_watch}/>
+    <button class.primary={not desk.is_drill} on.click={enter_forecast()}>
       <Icon name={icons.plus}/>"New forecast"
     </button>
   </header>
+}
+
+view NoForecast() {
+  <div class="empty">
+    <Icon name={icons.radar}/>
+    <h2>"No forecast yet"</h2>
+    <p>"Enter the latest forecast and a tide table, and each duty will get its deadline."</p>
+    <button on.click={enter_forecast()}>"Enter the first forecast"</button>
+  </div>
 }

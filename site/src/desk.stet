@@ -1,40 +1,90 @@
-// What the page knows: the watch that's open and the time. Every change to a watch goes through
+// What the page knows: the watches, which one is open, and the time. Every change goes through
 // here.
+import page
 import storage
 import ./checklist { Item }
 import ./drill { Drill }
 import ./forecast { Forecast }
 import ./local_time
 import ./units { Minute, hour }
+import ./watch { Watch }
 
+// The drill is kept apart, so that nothing that's done in it can reach a real watch.
 live saved_drill = storage.slot("drill", Drill())
+live saved_watches = storage.slot("watches", Map<Text, Watch>(), area: :unsent)
 
-pub live watch = @saved_drill.value.watch
-pub live now: Minute = @saved_drill.value.now
-pub live forecast = @watch.forecasts.last()
-pub live previous_forecast = @watch.forecasts.get(@watch.forecasts.size - 2)
+pub const drill_id = "drill"
 
-pub live items: List<Item> = if @forecast is some(latest) {
-  checklist.items(@watch, latest, @now)
-} else {
-  []
+pub live watches = @saved_watches.value
+pub live is_unreadable = @saved_watches.is_unreadable
+
+// Each tab has its own choice. A new one opens on the newest real watch, and then stays with it.
+live chosen = storage.slot("open", "", area: :session)
+live wanted_id: Text = @chosen.found else @watches.keys().last() else drill_id
+
+task stay_with_first_watch {
+  run while @chosen.found is none and not @is_drill
+
+  open(@open_id)
 }
 
+pub live open_id: Text = if @watches.has(@wanted_id) { @wanted_id } else { drill_id }
+pub live is_drill = @open_id == drill_id
+pub live watch = @watches.get(@open_id) else @saved_drill.value.watch
+
+var clock = read_clock()
+pub live now: Minute = if @is_drill { @saved_drill.value.now } else { @clock }
+
+pub live forecast = @watch.forecasts.last()
+pub live previous_forecast = @watch.forecasts.get(@watch.forecasts.size - 2)
 pub live next_drill_advisory = @saved_drill.value.next_advisory_at()
+pub live items: List<Item> = @forecast.map(latest => checklist.items(@watch, latest, @now)) else []
+
+task keep_time {
+  loop {
+    await sleep(1s)
+    @clock = read_clock()
+  }
+}
+
+fn read_clock() -> Minute {
+  local_time.minute_of(Clock.now()) else panic("this device's clock is outside the calendar")
+}
 
 pub fn short_time(at: Int) -> Text { local_time.short(at, @watch.zone) }
 pub fn long_time(at: Int) -> Text { local_time.long(at, @watch.zone) }
 
-pub fn add_forecast(entered: Forecast) { @saved_drill.change(it => it.watch.add_forecast(entered)) }
+pub fn open(id: Str) { @chosen.set(id) }
+
+pub fn add_watch(added: Watch) {
+  id = page.uuid()
+  @saved_watches.change(it => it[id] = added)
+  open(id)
+}
+
+pub fn delete_watch(id: Str) {
+  @saved_watches.change(it => it.retain((other, _) => other != id))
+}
+
+fn change(make_change: pure fn(edit Watch)) {
+  id = @open_id
+  if @is_drill {
+    @saved_drill.change(it => make_change(edit it.watch))
+  } else {
+    @saved_watches.change(it => if edit it.get(id) is some(found) { make_change(edit found) })
+  }
+}
+
+pub fn add_forecast(entered: Forecast) { change(it => it.add_forecast(entered)) }
 
 pub fn complete(duty_id: Int) {
   (on_screen, at) = (@watch.forecasts.size - 1, @now)
-  @saved_drill.change(it => it.watch.complete(duty_id, on_screen, at))
+  change(it => it.complete(duty_id, on_screen, at))
 }
 
 pub fn withdraw(duty_id: Int) {
   at = @now
-  @saved_drill.change(it => it.watch.withdraw(duty_id, at))
+  change(it => it.withdraw(duty_id, at))
 }
 
 pub fn skip_an_hour() { @saved_drill.change(it => it.advance_to(it.now + hour)) }

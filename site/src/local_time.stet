@@ -4,6 +4,10 @@ import time { Date, TimeOfDay }
 import zone { LocalTime }
 import ./units { Minute }
 
+pub fn is_known(zone_name: Str) -> Bool {
+  not zone_name.is_empty() and locale.utc_offset(Moment.from_ms(0), zone: zone_name) is not none
+}
+
 pub fn minute_of(moment: Moment) -> Minute? { Minute.of(moment.ms().floor_div(60_000)) }
 
 // A time that the clocks repeat in autumn is taken the first time, which is the safer for a

@@ -12,7 +12,7 @@ action restart() {
   }
 }
 
-pub view DrillBar() {
+pub view DrillBar(on.start) {
   <aside class="drill-bar" aria-label="Drill">
     <p>
       <strong>"This is a drill. "</strong>
@@ -24,14 +24,15 @@ pub view DrillBar() {
     </p>
     <div class="row">
       <button
-        class="small"
+        class="small primary"
         disabled={desk.next_drill_advisory is none}
         on.click={desk.skip_to_next_advisory()}
       >
         <Icon name={icons.fast_forward}/>"Next advisory"
       </button>
-      <button class="small" on.click={desk.skip_an_hour()}>"+1 hour"</button>
+      <button class="small ghost" on.click={desk.skip_an_hour()}>"+1 hour"</button>
       <button class="small ghost" on.click={restart()}>"Restart"</button>
+      <button class="small ghost" on.click={on.start()}>"Start a real watch"</button>
     </div>
   </aside>
 }

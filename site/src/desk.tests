@@ -1,0 +1,117 @@
+import messages
+import test_tabs { BrowserTab, css, open_tab, wait }
+import ./reading { done_titles, now_titles, start_watch }
+
+with test_tabs, Intl = messages.English {}
+
+// The wind is due this many minutes from now, and the surge an hour after it, on a rising tide.
+fn enter_forecast(tab: BrowserTab, minutes: Int) {
+  wind = read_clock() + minutes
+  tab.click("New forecast")
+  for field in ["Earliest wind", "Latest wind", "Earliest surge peak", "Latest surge peak"] {
+    at = if field.ends_with("wind") { wind } else { wind + hour }
+    tab.type(field, local_time.format("%Y-%m-%dT%H:%M", at, "UTC"))
+  }
+
+  low = local_time.format("%Y-%m-%d %H:%M 0.10 L", wind, "UTC")
+  high = local_time.format("%Y-%m-%d %H:%M 1.00 H", wind + 6 * hour, "UTC")
+  finish_forecast(tab, "{low}\n{high}")
+}
+
+fn finish_forecast(tab: BrowserTab, tides: Str) {
+  tab.type("Tide table", tides)
+  tab.type("Surge above the tide, in meters", "1")
+  tab.type("Sunrise", "07:00")
+  tab.type("Sunset", "18:00")
+  tab.click("Save forecast")
+}
+
+test "a real watch starts empty, and its duties fall due by the real clock" {
+  tab = open_tab("/")
+  start_watch(tab, "Ines")
+  expect tab.is_visible("No forecast yet") and tab.count(css(".drill-bar")) == 0
+  enter_forecast(tab, 57 * hour + 2)
+  expect now_titles(tab) == [] and done_titles(tab) == []
+  wait(121s)
+  expect now_titles(tab) == ["Call in the storm roster"]
+}
+
+test "a watch needs a name and a known zone" {
+  tab = open_tab("/")
+  start_watch(tab, " ", zone: "Atlantis")
+  expect tab.is_visible("Give the storm a name.")
+  tab.type("Storm", "Ines")
+  tab.click("Start")
+  expect tab.has_text(css("form .alert"), "pick its zone")
+  tab.type("The station's time zone", "hong kong")
+  tab.click("Asia/Hong_Kong")
+  tab.click("Start")
+  expect tab.texts(css(".clock small")) == ["Asia/Hong Kong"]
+}
+
+test "leads are real hours, and the sun stays put, across a change of the clocks" {
+  tab = open_tab("/")
+  start_watch(tab, "Ines", zone: "America/New_York")
+  tab.click("New forecast")
+  for field in ["Earliest wind", "Latest wind", "Earliest surge peak", "Latest surge peak"] {
+    tab.type(field, "2026-11-01T12:00")
+  }
+
+  tab.type("Earliest wind", "2026-10-31T20:00")
+  finish_forecast(tab, "2026-11-01 08:00 0.10 L\n2026-11-01 14:00 1.00 H")
+  tab.click("New forecast")
+  tab.type("Earliest wind", "2026-11-01T06:00")
+  tab.click("Save forecast")
+  expect tab.is_visible("Sunset Sat 18:00")
+  expect tab.is_visible("Due Sat 19:00 · 12 h before the wind · moved 11 h later")
+}
+
+test "two tabs work on one watch without losing each other's ticks" {
+  first = open_tab("/")
+  start_watch(first, "Ines")
+  enter_forecast(first, 70 * hour)
+  second = open_tab("/")
+  second.click("New forecast")
+  first.click("Mark done: Call in the storm roster")
+  second.click("Save forecast")
+  second.click("Mark done: Public bulletin 1")
+  for tab in [first, second] {
+    details = tab.texts(css(".section-done .detail"))
+    expect details.size == 2
+      and details[0].ends_with("Advisory 1")
+      and details[1].ends_with("Advisory 2")
+  }
+}
+
+test "a tab stays with its watch while another starts one, and over a reload" {
+  first = open_tab("/")
+  start_watch(first, "Ines")
+  second = open_tab("/")
+  start_watch(first, "Jonas")
+  expect second.texts(css("h1")) == ["Ines"]
+  second.reload()
+  expect second.texts(css("h1")) == ["Ines"]
+  first.click("Watches")
+  first.click("The drill")
+  first.reload()
+  expect first.count(css(".drill-bar")) == 1
+}
+
+test "a form closes if its watch is deleted, so that it can't be saved to another" {
+  first = open_tab("/")
+  start_watch(first, "Ines")
+  second = open_tab("/")
+  second.click("New forecast")
+  first.click("Watches")
+  first.click("Delete this watch…")
+  expect second.is_visible("Save forecast")
+  first.click("Delete")
+  expect not second.is_visible("Save forecast")
+  expect second.count(css(".drill-bar")) == 1
+}
+
+test "the page says so if its saved watches can't be read" {
+  tab = open_tab("/")
+  tab.store(:unsent, "watches", "[oops")
+  expect tab.has_text(css("main > .alert"), "couldn't be read")
+}

@@ -1,0 +1,58 @@
+// The dialog that starts a watch on a real storm.
+import locale
+import text_search
+import tzdata
+import widgets/combobox
+import widgets/dialog
+import ../desk
+import ../local_time
+import ../watch { Watch }
+
+const zone_names: List<Text> = tzdata.names()
+
+pub view WatchForm(on.close) {
+  var storm = ""
+  var zone: Text = locale.zone_name() else "UTC"
+  var complaint = ""
+  live typed_zone = @zone.trim().replace(" ", "_")
+  live matches = zone_names.filter(name => text_search.contains(name, @typed_zone))
+
+  fn submit() {
+    if @storm.is_blank() {
+      @complaint = "Give the storm a name."
+    } else if not local_time.is_known(@typed_zone) {
+      @complaint =
+        "Type the name of a large city near the station, and pick its zone from the list."
+    } else {
+      desk.add_watch(Watch(@storm.trim(), @typed_zone, desk.watch.duties.values()))
+      on.close()
+    }
+  }
+
+  <dialog.Dialog aria-label="Start a watch" on.close={on.close()}>
+    <h2>"Start a watch"</h2>
+    <p class="muted">
+      "It runs on the real clock, with a fresh copy of the duties from {desk.watch.storm}."
+    </p>
+    <form on.submit={submit()} on.input={@complaint = ""}>
+      <label>"Storm" <input value={edit @storm}/></label>
+      <label>
+        "The station's time zone"
+        <combobox.Combobox
+          aria-label="The station's time zone"
+          text={@zone}
+          options={@matches[..min(8, @matches.size)]}
+          on.input={@zone = value}
+          on.pick={@zone = value}
+        >
+          view row(name) { {name} }
+        </combobox.Combobox>
+      </label>
+      if not @complaint.is_empty() { <p class="alert danger" role="alert">{@complaint}</p> }
+      <footer>
+        <button type="button" class="ghost" on.click={on.close()}>"Cancel"</button>
+        <button class="primary">"Start"</button>
+      </footer>
+    </form>
+  </dialog.Dialog>
+}
