@@ -19,7 +19,7 @@ p { margin: 0 }
   display: grid;
   grid-template-columns: minmax(0, 1fr);
   gap: 1rem;
-  padding: 1rem var(--gutter) 4rem;
+  padding: 0.5rem var(--gutter) 4rem;
 }
 
 .masthead, .drill-bar {
@@ -49,6 +49,12 @@ p { margin: 0 }
 
 .drill-bar { padding: 0.4rem var(--gutter); background: var(--selected); border-bottom: 1px solid var(--border) }
 .drill-bar p { flex: 1 1 20rem }
+
+.pane { display: grid; grid-template-columns: minmax(0, 1fr); gap: 0.75rem; padding: 0 }
+button.link { font-size: inherit }
+.facts { display: grid; grid-template-columns: auto 1fr; gap: 0.3rem 1rem; margin: 1rem 0; font-size: 0.82rem }
+.facts dt { color: var(--muted-foreground) }
+.facts dt, .facts dd { margin: 0 }
 
 dialog.roomy { width: min(44rem, 100vw - 1.5rem); max-width: none }
 dialog form { max-width: none; margin-top: 1rem }

@@ -1,11 +1,15 @@
 // A storm duty checklist whose deadlines move with each new forecast.
 import icons { Icon }
 import widgets/dialog
+import widgets/tabs
 import widgets/tooltips
 import ./desk
 import ./views/board { Board }
 import ./views/drill_bar { DrillBar }
 import ./views/forecast_form { ForecastForm }
+import ./views/forecast_list { ForecastList }
+import ./views/forecast_sheet { ForecastSheet }
+import ./views/log { CompletionLog }
 import ./views/outlook { Outlook }
 import ./views/timeline { Timeline }
 import ./views/watch_form { WatchForm }
@@ -17,7 +21,14 @@ claim before desk.delete_watch(_) { dialog.confirm returned true }
 // The forecast's form names its watch, so that it closes if another tab deletes that.
 type Form = new_watch | new_forecast(watch_id: Text)
 
+table Pane  | title: Str {
+  checklist | "Checklist"
+  forecasts | "Forecasts"
+  log       | "Log"
+}
+
 var form: Form? = none
+var pane = Pane.checklist
 
 fn enter_forecast() { @form = :new_forecast(desk.open_id) }
 
@@ -37,10 +48,11 @@ view Page() {
           "The watches that were saved in this browser couldn't be read."
         </p>
       }
-      if desk.forecast is some(forecast) { <Board forecast={forecast}/> } else { <NoForecast/> }
+      <Panes/>
     </main>
     if @form == :new_watch { <WatchForm on.close={@form = none}/> }
     if @form == :new_forecast(desk.open_id) { <ForecastForm on.close={@form = none}/> }
+    <ForecastSheet/>
     <dialog.ConfirmDialog/>
     <tooltips.Tooltips/>
   </div>
@@ -65,6 +77,29 @@ view Masthead() {
       <Icon name={icons.plus}/>"New forecast"
     </button>
   </header>
+}
+
+view Panes() {
+  <tabs.Tabs
+    id="panes"
+    aria-label="Views"
+    items={Pane.all}
+    selected={@pane}
+    on.select={@pane = value}
+  >
+    view label(choice) { {choice.title} }
+  </tabs.Tabs>
+  <tabs.Panel id="panes" class="pane">
+    match @pane {
+      :checklist => if desk.forecast is some(forecast) {
+        <Board forecast={forecast}/>
+      } else {
+        <NoForecast/>
+      }
+      :forecasts => <ForecastList/>
+      :log => <CompletionLog/>
+    }
+  </tabs.Panel>
 }
 
 view NoForecast() {

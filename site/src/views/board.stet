@@ -7,6 +7,7 @@ import ../forecast { Forecast }
 import ../units { hour }
 import ../watch { Completion }
 import ../words
+import ./forecast_sheet { ForecastLink }
 
 table heading(section: Section) -> Str {
   :now  => "Now"
@@ -81,7 +82,8 @@ view Receipt(item: Item, completion: Completion, forecast: Forecast) {
   briefed = desk.watch.forecast_of(completion)
 
   <p class="detail">
-    "Done {desk.short_time(completion.at)} under {briefed.name}"
+    "Done {desk.short_time(completion.at)} under "
+    <ForecastLink index={completion.forecast_index}/>
     if item.duty.kind is :briefing(tolerance) { " · tolerance {words.limits(tolerance)}" }
   </p>
   if item.status == :reopened {

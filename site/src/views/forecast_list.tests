@@ -1,0 +1,10 @@
+import test_tabs { css, open_tab, role }
+
+test "the forecasts are listed newest first" with test_tabs {
+  tab = open_tab("/")
+  tab.click(role(:tab, "Forecasts"))
+  expect tab.texts(css("tbody td")).chunks(7).map(cells => cells.join(" | ")) == [
+    "Advisory 12 | Mon 14 Sep, 11:00 | Tue 19:20 | Wed 04:00 | Wed 11:00 | 1.80 m | 3.42 m",
+    "Advisory 11 | Mon 14 Sep, 05:00 | Tue 19:20 | Wed 12:00 | Wed 20:00 | 1.40 m | 2.87 m",
+  ]
+}

@@ -1,0 +1,69 @@
+// A forecast in full, exactly as it was entered.
+import fields
+import extra/data_table
+import widgets/dialog
+import ../desk
+import ../forecast { Forecast }
+import ../local_time
+import ../units { Meters, Window }
+
+data TideRow { time: Text, turn: Text, height: Meters }
+pub TideRow is fields.Fields
+
+// The watch and the position of the forecast that's being looked at.
+var shown: (Text, Size)? = none
+
+pub view ForecastLink(index: Size) {
+  forecast = desk.watch.forecasts.get(index) else return
+
+  <button class="link" on.click={@shown = (desk.open_id, index)}>{forecast.name}</button>
+}
+
+pub view ForecastSheet() {
+  (watch_id, index) = @shown else return
+
+  if watch_id != desk.open_id { return }
+
+  forecast = desk.watch.forecasts.get(index) else return
+
+  <dialog.Sheet side={:right} aria-label={forecast.name} on.close={@shown = none}>
+    <header class="row">
+      <h2>{forecast.name}</h2>
+      <button class="ghost end" on.click={@shown = none}>"Close"</button>
+    </header>
+    <dl class="facts">
+      <dt>"Entered"</dt><dd>{desk.long_time(forecast.entered_at)}</dd>
+      <dt>"Wind arrives"</dt><dd>{window_text(forecast.wind)}</dd>
+      <dt>"Surge peaks"</dt><dd>{window_text(forecast.surge_peak)}</dd>
+      <dt>"Surge"</dt><dd>"{forecast.surge} m above the tide"</dd>
+      <dt>"Daylight"</dt>
+      <dd>"{clock_text(forecast.sun.rise)} to {clock_text(forecast.sun.set)}"</dd>
+      <dt>"Highest water"</dt>
+      <dd>"{forecast.highest_water()} m, from {desk.long_time(forecast.time_of(:water))}"</dd>
+    </dl>
+    <Tides forecast={forecast}/>
+  </dialog.Sheet>
+}
+
+view Tides(forecast: Forecast) {
+  live rows = forecast.tide_table.tides.map(tide => TideRow {
+    time: desk.long_time(tide.at),
+    turn: tide.turn.name,
+    height: tide.height,
+  })
+
+  live columns = [
+    data_table.column("time", "Time", sortable: false),
+    data_table.column("turn", "Tide", sortable: false),
+    data_table.column("height", "Meters", sortable: false, numeric: true),
+  ]
+  live tides = data_table.table(@rows, row => "{row.time} {row.turn}", @columns, is_paged: false)
+
+  <data_table.Table table={@tides} label="Tide table" cards={false} style.max-height="62vh"/>
+}
+
+fn window_text(window: Window) -> Text {
+  "{desk.long_time(window.earliest)} to {desk.long_time(window.latest)}"
+}
+
+fn clock_text(at: Int) -> Text { local_time.format("%H:%M", at, desk.watch.zone) }

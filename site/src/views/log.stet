@@ -1,0 +1,68 @@
+// Everything that has been ticked off, with the forecast that it was done under.
+import fields
+import extra/data_table
+import ../desk
+import ../units { Meters }
+import ./forecast_sheet { ForecastLink }
+
+data LogRow {
+  position: Size,
+  at: Int,
+  title: Text,
+  forecast_index: Size,
+  wind: Int,
+  water: Int,
+  height: Meters,
+  note: Text,
+}
+
+pub LogRow is fields.Fields
+
+fn row_for(position: Size) -> LogRow {
+  completion = desk.watch.completions[position]
+  forecast = desk.watch.forecast_of(completion)
+  LogRow {
+    position,
+    at: completion.at,
+    title: completion.title,
+    forecast_index: completion.forecast_index,
+    wind: forecast.time_of(:wind),
+    water: forecast.time_of(:water),
+    height: forecast.highest_water(),
+    note: completion.withdrawn_at.map(at => "Withdrawn {desk.short_time(at)}") else "",
+  }
+}
+
+pub view CompletionLog() {
+  live rows = List.filled_by(desk.watch.completions.size, position => row_for(position))
+  live columns = [
+    data_table.column("title", "Duty", width: 400),
+    data_table.column("position", "Done"),
+    data_table.column("forecast_index", "Under"),
+    data_table.column("wind", "Earliest wind"),
+    data_table.column("water", "Highest water"),
+    data_table.column("height", "Height", numeric: true),
+  ]
+  live entries =
+    data_table.table(@rows, row => "{row.position}", @columns, default_sort: "-position")
+
+  <p class="muted">
+    "Each entry keeps the forecast that it was done under, whatever has come in since."
+  </p>
+  <data_table.Table table={@entries} label="Log" empty="Nothing has been ticked off.">
+    view cell(row, field) {
+      match field {
+        "title" => {
+          "{row.title}"
+          if not row.note.is_empty() { " " <span class="badge">{row.note}</span> }
+        }
+        "position" => "{desk.long_time(row.at)}"
+        "forecast_index" => <ForecastLink index={row.forecast_index}/>
+        "wind" => "{desk.short_time(row.wind)}"
+        "water" => "{desk.short_time(row.water)}"
+        else => "{row.height} m"
+      }
+    }
+  </data_table.Table>
+  if @entries.page_count > 1 { <data_table.Footer table={@entries}/> }
+}

@@ -1,0 +1,33 @@
+import test_tabs { css, in_row, open_tab, role }
+
+with test_tabs
+
+test "a briefing that's given twice is logged twice, each with its own numbers" {
+  tab = open_tab("/")
+  tab.click("Briefed again: Brief emergency managers")
+  tab.click("Next advisory")
+  tab.click("Undo: Public bulletin 1")
+  tab.click(role(:tab, "Log"))
+  expect tab.texts(css("tbody td")).chunks(6).map(cells => cells.join(" | ")) == [
+    "Brief emergency managers | Mon 14 Sep, 11:00 | Advisory 12 | Wed 04:00 | Wed 11:00 | 3.42 m",
+    "Brief the harbor master | Mon 14 Sep, 10:15 | Advisory 11 | Wed 12:00 | Wed 20:00 | 2.87 m",
+    "Brief emergency managers | Mon 14 Sep, 08:30 | Advisory 11 | Wed 12:00 | Wed 20:00 | 2.87 m",
+    "Public bulletin 1 Withdrawn Mon 17:00 | Mon 14 Sep, 05:45 | Advisory 11 | Wed 12:00 | Wed 20:00 | 2.87 m",
+    "Call in the storm roster | Mon 14 Sep, 05:10 | Advisory 11 | Wed 12:00 | Wed 20:00 | 2.87 m",
+  ]
+}
+
+test "a completed duty opens the whole forecast that it was done under" {
+  tab = open_tab("/")
+  tab.click("Next advisory")
+  tab.click(in_row("Call in the storm roster", "Advisory 11"))
+  expect tab.texts(css(".facts dd")) == [
+    "Mon 14 Sep, 05:00",
+    "Wed 16 Sep, 12:00 to Thu 17 Sep, 00:00",
+    "Wed 16 Sep, 20:00 to Thu 17 Sep, 04:00",
+    "1.40 m above the tide",
+    "06:50 to 19:20",
+    "2.87 m, from Wed 16 Sep, 20:00",
+  ]
+  expect tab.texts(css("dialog tbody td"))[..3] == ["Sun 13 Sep, 14:54", "low", "0.33"]
+}
