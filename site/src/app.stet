@@ -6,6 +6,7 @@ import widgets/tooltips
 import ./desk
 import ./views/board { Board }
 import ./views/drill_bar { DrillBar }
+import ./views/duty_list { DutyList }
 import ./views/forecast_form { ForecastForm }
 import ./views/forecast_list { ForecastList }
 import ./views/forecast_sheet { ForecastSheet }
@@ -25,6 +26,7 @@ table Pane  | title: Str {
   checklist | "Checklist"
   forecasts | "Forecasts"
   log       | "Log"
+  duties    | "Duties"
 }
 
 var form: Form? = none
@@ -98,6 +100,7 @@ view Panes() {
       }
       :forecasts => <ForecastList/>
       :log => <CompletionLog/>
+      :duties => <DutyList key={desk.open_id}/>
     }
   </tabs.Panel>
 }

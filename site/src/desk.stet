@@ -4,6 +4,7 @@ import page
 import storage
 import ./checklist { Item }
 import ./drill { Drill }
+import ./duty { Duty }
 import ./forecast { Forecast }
 import ./local_time
 import ./units { Minute, hour }
@@ -76,6 +77,10 @@ fn change(make_change: pure fn(edit Watch)) {
 }
 
 pub fn add_forecast(entered: Forecast) { change(it => it.add_forecast(entered)) }
+
+pub fn add_duty(added: Duty) { change(it => it.add_duty(added)) }
+pub fn change_duty(id: Int, changed: Duty) { change(it => it.change_duty(id, changed)) }
+pub fn remove_duty(id: Int) { change(it => it.remove_duty(id)) }
 
 pub fn complete(duty_id: Int) {
   (on_screen, at) = (@watch.forecasts.size - 1, @now)

@@ -55,11 +55,8 @@ pub fn Watch.add_duty(edit self, take duty: Duty) {
   @next_id += 1
 }
 
-// Returns false if the duty has been removed.
-pub fn Watch.change_duty(edit self, id: Int, take duty: Duty) -> Bool {
-  if not @duties.has(id) { return false }
-  @duties[id] = duty
-  true
+pub fn Watch.change_duty(edit self, id: Int, take duty: Duty) {
+  if @duties.has(id) { @duties[id] = duty }
 }
 
 pub fn Watch.remove_duty(edit self, id: Int) { @duties.retain((other, _) => other != id) }

@@ -33,7 +33,7 @@ test "withdrawing a second briefing leaves the first one standing" {
 test "a removed duty's completions stay, and no new duty inherits them" {
   var watch = briefed_once()
   watch.remove_duty(1)
-  expect not watch.change_duty(1, chore(3))
+  watch.change_duty(1, chore(3))
   watch.add_duty(chore(6))
   expect watch.duties.keys() == [2]
   expect watch.standing(2) is none

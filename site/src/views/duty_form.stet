@@ -1,0 +1,128 @@
+// The dialog that adds a duty, or changes or removes one.
+import widgets/dialog
+import ../desk
+import ../duty { Duty, Hours, Kind, Tolerance }
+import ../forecast { Anchor }
+import ../units { Rise }
+
+table Choice | label: Str | hint: Str {
+  task       | "Task"     | "Once it's done, it stays done."
+  bulletin   | "Bulletin" | "It's superseded by a later one of its series that counts down to the same moment."
+  briefing   | "Briefing" | "It reopens if the forecast moves by more than either tolerance."
+}
+
+data Typed {
+  title: Text = "",
+  hours_before: Hours? = 12,
+  anchor: Anchor = :wind,
+  choice: Choice = :task,
+  series: Text = "Public",
+  height_tolerance: Rise? = 0.30,
+  hours_tolerance: Hours? = 3,
+}
+
+fn Typed.of(existing: Duty?) -> Typed {
+  duty = existing else return Typed {}
+  typed = Typed { title: duty.title, hours_before: duty.hours_before, anchor: duty.anchor }
+  match duty.kind {
+    :task => typed
+    :bulletin(series) => Typed { ..typed, choice: :bulletin, series }
+    :briefing(tolerance) => Typed {
+      ..typed,
+      choice: :briefing,
+      height_tolerance: tolerance.height,
+      hours_tolerance: tolerance.hours,
+    }
+  }
+}
+
+// This is none while a field that the duty needs is blank.
+fn Typed.to_duty(self) -> Duty? {
+  if @title.is_blank() or (@choice == :bulletin and @series.is_blank()) { return none }
+  kind: Kind = match @choice {
+    :task => :task
+    :bulletin => :bulletin(@series.trim())
+    :briefing => :briefing(Tolerance { height: try @height_tolerance, hours: try @hours_tolerance })
+  }
+
+  Duty { title: @title.trim(), kind, anchor: @anchor, hours_before: try @hours_before }
+}
+
+pub view DutyForm(duty_id: Int?, on.close) {
+  var typed = Typed.of(if duty_id is some(id) { desk.watch.duties.get(id) } else { none })
+  var complaint = ""
+  live heading = if duty_id is none { "Add a duty" } else { "Change a duty" }
+
+  fn submit() {
+    finished = @typed.to_duty() else {
+      @complaint = "Fill in every field."
+      return
+    }
+
+    if duty_id is some(id) { desk.change_duty(id, finished) } else { desk.add_duty(finished) }
+    on.close()
+  }
+
+  action remove(id: Int) {
+    skip if running
+
+    detail = "Its entries in the log will stay."
+    if await dialog.confirm(
+      "Remove this duty?",
+      detail: detail,
+      accept: "Remove it",
+      is_destructive: true,
+    ) {
+      desk.remove_duty(id)
+    }
+  }
+
+  <dialog.AlertDialog aria-label={@heading} on.close={on.close()}>
+    <h2>{@heading}</h2>
+    <form on.submit={submit()} on.input={@complaint = ""}>
+      <label>"Title" <input value={edit @typed.title}/></label>
+      <div class="pair">
+        <label>"Hours before" <input inputmode="numeric" value={edit @typed.hours_before}/></label>
+        <label>
+          "Counts down to"
+          <select aria-label="Counts down to" value={edit @typed.anchor}>
+            for anchor in Anchor.all { <option value={anchor.name}>{anchor.label}</option> }
+          </select>
+        </label>
+      </div>
+      <KindFields typed={edit @typed}/>
+      if not @complaint.is_empty() { <p class="alert danger" role="alert">{@complaint}</p> }
+      <footer>
+        if duty_id is some(id) {
+          <button type="button" class="ghost danger" on.click={remove(id)}>"Remove"</button>
+        }
+        <button type="button" class="ghost" on.click={on.close()}>"Cancel"</button>
+        <button class="primary">"Save duty"</button>
+      </footer>
+    </form>
+  </dialog.AlertDialog>
+}
+
+view KindFields(edit typed: Typed) {
+  <label>
+    "Kind"
+    <select aria-label="Kind of duty" value={edit @typed.choice}>
+      for choice in Choice.all { <option value={choice.name}>{choice.label}</option> }
+    </select>
+    <small>{@typed.choice.hint}</small>
+  </label>
+  match @typed.choice {
+    :task => {}
+    :bulletin => <label>"Series" <input value={edit @typed.series}/></label>
+    :briefing => <div class="pair">
+      <label>
+        "Height tolerance, in meters"
+        <input inputmode="decimal" value={edit @typed.height_tolerance}/>
+      </label>
+      <label>
+        "Timing tolerance, in hours"
+        <input inputmode="numeric" value={edit @typed.hours_tolerance}/>
+      </label>
+    </div>
+  }
+}

@@ -1,0 +1,59 @@
+import test_tabs { BrowserTab, css, open_tab, role }
+import ../reading { done_titles, now_titles, start_watch }
+
+with test_tabs
+
+fn open_duties() -> BrowserTab {
+  tab = open_tab("/")
+  tab.click(role(:tab, "Duties"))
+  tab
+}
+
+test "a new duty needs a title, and is overdue at once if its time has passed" {
+  tab = open_duties()
+  tab.click("Add a duty")
+  tab.click("Save duty")
+  expect tab.is_visible("Fill in every field.")
+  tab.type("Title", "Fill sandbags")
+  tab.type("Hours before", "34")
+  tab.type("Counts down to", "Last daylight")
+  tab.click("Save duty")
+  expect tab.is_visible("34 h before last daylight")
+  tab.click(role(:tab, "Checklist"))
+  expect now_titles(tab) == ["Brief emergency managers", "Fill sandbags", "Public bulletin 3"]
+  expect tab.is_visible("Overdue by 1 h 40 min")
+}
+
+test "a tighter tolerance reopens a briefing" {
+  tab = open_duties()
+  tab.click("Change Brief the harbor master")
+  tab.type("Height tolerance, in meters", "0.54")
+  tab.click("Save duty")
+  expect tab.is_visible("Reopens beyond 0.54 m or 12 h")
+  tab.click(role(:tab, "Checklist"))
+  expect now_titles(tab).has("Brief the harbor master")
+}
+
+test "a bulletin that's moved to another series is no longer superseded" {
+  tab = open_duties()
+  tab.click("Change Public bulletin 2")
+  tab.type("Series", "Marine")
+  tab.click("Save duty")
+  tab.click(role(:tab, "Checklist"))
+  expect now_titles(tab) == ["Brief emergency managers", "Public bulletin 2", "Public bulletin 3"]
+}
+
+test "a removed duty stays in the log, and isn't copied to the next watch" {
+  tab = open_duties()
+  tab.click("Change Call in the storm roster")
+  tab.click("Remove")
+  tab.click("Remove it")
+  tab.click(role(:tab, "Checklist"))
+  expect done_titles(tab) == ["Public bulletin 1", "Brief the harbor master"]
+  tab.click(role(:tab, "Log"))
+  expect tab.is_visible("Call in the storm roster")
+  start_watch(tab, "Ines")
+  expect tab.is_visible("Nothing has been ticked off.")
+  tab.click(role(:tab, "Duties"))
+  expect tab.count(css("tbody button")) == 17
+}
