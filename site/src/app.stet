@@ -2,6 +2,7 @@
 import icons { Icon }
 import widgets/dialog
 import widgets/tabs
+import widgets/toasts
 import widgets/tooltips
 import ./desk
 import ./views/board { Board }
@@ -56,6 +57,7 @@ view Page() {
     if @form == :new_forecast(desk.open_id) { <ForecastForm on.close={@form = none}/> }
     <ForecastSheet/>
     <dialog.ConfirmDialog/>
+    <toasts.ToastList/>
     <tooltips.Tooltips/>
   </div>
 }

@@ -7,7 +7,7 @@ pub fn done_titles(tab: BrowserTab) -> List<Text> { tab.texts(css(".section-done
 
 pub fn start_watch(tab: BrowserTab, storm: Str, zone: Str = "UTC") {
   tab.click("Watches")
-  tab.click("Start a watch…")
+  tab.click("Start or load a watch…")
   tab.type("The station's time zone", zone)
   tab.type("Storm", storm)
   tab.click("Start")

@@ -1,7 +1,9 @@
-// The dialog that starts a watch on a real storm.
+// The dialog that starts a watch on a real storm, or takes one over from a file.
+import json
 import locale
 import text_search
 import tzdata
+import uploads
 import widgets/combobox
 import widgets/dialog
 import ../desk
@@ -29,6 +31,19 @@ pub view WatchForm(on.close) {
     }
   }
 
+  // A file always becomes a watch of its own, so loading an old one can't erase newer work.
+  action load(file: File) {
+    skip if running
+
+    text = await Files.read_text(file) else ""
+    if json.try_decode<Watch>(text) is some(watch) and local_time.is_known(watch.zone) {
+      desk.add_watch(watch)
+      await on.close()
+    } else {
+      @complaint = "That file isn't a watch that was downloaded from this page."
+    }
+  }
+
   <dialog.Dialog aria-label="Start a watch" on.close={on.close()}>
     <h2>"Start a watch"</h2>
     <p class="muted">
@@ -50,6 +65,14 @@ pub view WatchForm(on.close) {
       </label>
       if not @complaint.is_empty() { <p class="alert danger" role="alert">{@complaint}</p> }
       <footer>
+        <uploads.FileButton
+          class="ghost"
+          accept=".json"
+          multiple={false}
+          on.files={for file in value { load(file) }}
+        >
+          "Load from a file"
+        </uploads.FileButton>
         <button type="button" class="ghost" on.click={on.close()}>"Cancel"</button>
         <button class="primary">"Start"</button>
       </footer>

@@ -1,8 +1,27 @@
-// The menu for moving between watches, and for starting and deleting them.
+// The menu for moving between watches, and for starting, handing over and deleting them.
+import browser
 import icons { Icon }
+import json
 import widgets/dialog
 import widgets/menus
+import widgets/toasts
 import ../desk
+import ../handover
+
+action copy_note() {
+  skip if running
+
+  forecast = desk.forecast else return
+  if await Clipboard.write(handover.note(desk.watch, forecast, desk.now)) {
+    toasts.show("The handover note is on the clipboard.", kind: :success)
+  } else {
+    toasts.show("This browser wouldn't copy the note.", kind: :error)
+  }
+}
+
+fn download() {
+  Files.download(File([json.encode(desk.watch)], "{desk.watch.storm}.json"))
+}
 
 action delete(id: Text, storm: Text) {
   skip if running
@@ -24,13 +43,18 @@ pub view WatchMenu(on.start) {
     for id, watch in desk.watches {
       <menus.RadioItem checked={id == desk.open_id} on.click={desk.open(id)}>
         {watch.storm}
+        if watch.forecasts.last() is some(latest) { <small class="muted">" {latest.name}"</small> }
       </menus.RadioItem>
     }
     <menus.RadioItem checked={desk.is_drill} on.click={desk.open(desk.drill_id)}>
       "The drill"
     </menus.RadioItem>
     <hr/>
-    <menus.MenuItem on.click={on.start()}>"Start a watch…"</menus.MenuItem>
+    <menus.MenuItem on.click={on.start()}>"Start or load a watch…"</menus.MenuItem>
+    <menus.MenuItem disabled={desk.forecast is none} on.click={copy_note()}>
+      "Copy a handover note"
+    </menus.MenuItem>
+    <menus.MenuItem on.click={download()}>"Download this watch"</menus.MenuItem>
     if not desk.is_drill {
       <menus.MenuItem on.click={delete(desk.open_id, desk.watch.storm)}>
         "Delete this watch…"

@@ -1,0 +1,39 @@
+// A plain-text note of where things stand, for the next shift.
+import ./checklist { Item, Section }
+import ./forecast { Anchor, Forecast }
+import ./local_time
+import ./units { Minute }
+import ./watch { Watch }
+
+pub fn note(watch: Watch, forecast: Forecast, now: Minute) -> Text {
+  var text =
+    "{watch.storm}, {forecast.name}\nAs of {local_time.long(now, watch.zone)} ({watch.zone})\n\n"
+  for anchor in Anchor.all {
+    text += "{anchor.label}: {local_time.long(forecast.time_of(anchor), watch.zone)} at the earliest\n"
+  }
+
+  text += "Water may reach {forecast.highest_water()} m\n"
+  items = checklist.items(watch, forecast, now)
+  for section in Section.all {
+    listed = checklist.in_section(items, section)
+    text += "\n{section.name.upper_ascii()} ({listed.size})\n"
+    for item in listed {
+      text += "- {item.duty.title}: {standing(item, watch)}\n"
+      for folded in checklist.folded_into(items, item.id) {
+        text += "  supersedes {folded.duty.title}\n"
+      }
+    }
+  }
+
+  text
+}
+
+fn standing(item: Item, watch: Watch) -> Text {
+  if item.completion is some(completion) {
+    done = "done {local_time.short(completion.at, watch.zone)} under {watch.forecast_of(completion).name}"
+    return if item.status == :reopened { "REOPENED, last {done}" } else { done }
+  }
+
+  due = "due {local_time.short(item.deadline, watch.zone)}"
+  if item.status == :overdue { "OVERDUE, was {due}" } else { due }
+}

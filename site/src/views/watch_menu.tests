@@ -1,0 +1,56 @@
+import test_tabs { BrowserTab, css, open_tab }
+
+with test_tabs
+
+fn load(tab: BrowserTab, contents: [u8]) {
+  tab.add_file("watch.json", "application/json", contents)
+  tab.click("Start a real watch")
+  tab.type(css("input[type=file]"), "watch.json")
+}
+
+fn downloaded_drill() -> List<u8> {
+  tab = open_tab("/", browser: "day shift")
+  tab.click("Watches")
+  tab.click("Download this watch")
+  tab.downloads()[0].body
+}
+
+test "the handover note says what's open, what's folded and what's done" {
+  tab = open_tab("/")
+  tab.click("Watches")
+  tab.click("Copy a handover note")
+  note = tab.copied() else ""
+  expect note.lines()[..15] == [
+    "Hurricane Marlow, Advisory 12",
+    "As of Mon 14 Sep, 11:00 (America/New_York)",
+    "",
+    "Last daylight: Tue 15 Sep, 19:20 at the earliest",
+    "Wind arrives: Wed 16 Sep, 04:00 at the earliest",
+    "Highest water: Wed 16 Sep, 11:00 at the earliest",
+    "Water may reach 3.42 m",
+    "",
+    "NOW (2)",
+    "- Brief emergency managers: REOPENED, last done Mon 08:30 under Advisory 11",
+    "- Public bulletin 3: OVERDUE, was due Mon 10:00",
+    "  supersedes Public bulletin 2",
+    "",
+    "NEXT (12)",
+    "- Run the surge model ensemble: due Mon 13:00",
+  ]
+  expect note.ends_with("- Brief the harbor master: done Mon 10:15 under Advisory 11\n")
+}
+
+test "a downloaded watch opens in another browser with its record" {
+  tab = open_tab("/")
+  load(tab, downloaded_drill())
+  expect tab.count(css(".drill-bar")) == 0
+  expect tab.texts(css(".section-done .detail"))[0] == "Done Mon 05:10 under Advisory 11"
+  expect tab.texts(css(".duty.reopened h3")) == ["Brief emergency managers"]
+}
+
+test "a damaged file is refused" {
+  (good, bad) = each(("America/New_York", "Atlantis"), (`"low"`, `"high"`), ("storm", "strom"))
+  tab = open_tab("/")
+  load(tab, downloaded_drill().replace(good, bad))
+  expect tab.is_visible("That file isn't a watch that was downloaded from this page.")
+}
