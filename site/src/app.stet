@@ -4,6 +4,7 @@ import widgets/dialog
 import widgets/tabs
 import widgets/toasts
 import widgets/tooltips
+import ./checklist
 import ./desk
 import ./views/board { Board }
 import ./views/drill_bar { DrillBar }
@@ -36,7 +37,11 @@ var pane = Pane.checklist
 fn enter_forecast() { @form = :new_forecast(desk.open_id) }
 
 view Page() {
+  // The count shows on the browser's tab, for when the forecaster is working in another.
+  live due_now = checklist.in_section(desk.items, :now).size
+
   <div class="desk">
+    <title>"{@due_now} due now · {desk.watch.storm}"</title>
     if desk.is_drill { <DrillBar on.start={@form = :new_watch}/> }
     <div class="storm dark">
       <Masthead/>

@@ -25,3 +25,10 @@ test "the drill outlasts a reload, runs out of advisories, and restarts only whe
   expect tab.texts(css(".clock strong")) == ["Mon 14 Sep, 11:00"]
   expect not done_titles(tab).has("Public bulletin 3")
 }
+
+test "the browser's tab counts what's due now" {
+  tab = open_tab("/")
+  expect tab.title() == "2 due now · Hurricane Marlow"
+  tab.click("Mark done: Public bulletin 3")
+  expect tab.title() == "1 due now · Hurricane Marlow"
+}

@@ -1,4 +1,5 @@
 // How the page words spans of time, heights and rules.
+import ./checklist { Item }
 import ./duty { Duty, Figure, Kind, Tolerance }
 import ./forecast { Forecast }
 import ./units { Meters, hour }
@@ -31,6 +32,13 @@ pub fn drift(figure: Figure, briefed: Forecast, current: Forecast) -> Text {
     :time(anchor) =>
       "{anchor.label} {time_shift(current.time_of(anchor) - briefed.time_of(anchor))}"
   }
+}
+
+pub fn tally(items: [Item]) -> Text {
+  overdue = items.count(item => item.status == :overdue)
+  reopened = items.count(item => item.status == :reopened)
+  superseded = items.count(item => item.status is :superseded(_))
+  "{overdue} overdue, {reopened} reopened and {superseded} superseded"
 }
 
 pub fn lead(duty: Duty) -> Text { "{duty.hours_before} h before {duty.anchor.phrase}" }

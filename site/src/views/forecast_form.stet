@@ -1,8 +1,11 @@
 // The dialog in which a new forecast and its tide table are entered.
 import uploads
 import widgets/dialog
+import ../checklist
 import ../desk
 import ../draft { Draft, DraftWindow }
+import ../forecast { Forecast }
+import ../words
 
 pub view ForecastForm(on.close) {
   var untouched = Draft.after(desk.forecast, desk.watch.zone)
@@ -83,13 +86,32 @@ pub view ForecastForm(on.close) {
           </uploads.FileButton>
         </div>
       </div>
-      if not @complaint.is_empty() { <p class="alert danger" role="alert">{@complaint}</p> }
+      if not @complaint.is_empty() {
+        <p class="alert danger" role="alert">{@complaint}</p>
+      } else {
+        <Preview typed={@typed}/>
+      }
       <footer>
         <button type="button" class="ghost" on.click={cancel()}>"Cancel"</button>
         <button class="primary">"Save forecast"</button>
       </footer>
     </form>
   </dialog.AlertDialog>
+}
+
+// A forecast can't be edited once it's saved, so its effect is shown first, where a slip stands
+// out.
+view Preview(typed: Draft) {
+  forecast = finished(typed) else return
+
+  <p class="alert preview">
+    "The water may reach {forecast.highest_water()} m from {desk.long_time(forecast.time_of(:water))}. "
+    "Saving leaves {words.tally(checklist.items(desk.watch, forecast, desk.now))}."
+  </p>
+}
+
+fn finished(typed: Draft) -> Forecast? {
+  typed.finish(desk.watch.forecasts, desk.watch.zone, desk.now) catch _ { return none }
 }
 
 view WindowFields(subject: Str, edit window: DraftWindow) {

@@ -87,3 +87,13 @@ test "a half-typed forecast isn't lost to a stray Escape" {
   tab.click("New forecast")
   expect tab.value("Name") == "Advisory 13"
 }
+
+test "the form shows what a forecast will do before it's saved" {
+  tab = open_form()
+  tab.type("Earliest wind", "2026-09-15T11:00")
+  expect tab.texts(css(".preview")) == [
+    "The water may reach 3.42 m from Wed 16 Sep, 11:00. Saving leaves 2 overdue, 2 reopened and 4 superseded.",
+  ]
+  tab.type("Earliest surge peak", "2026-09-16T08:00")
+  expect tab.has_text(css(".preview"), "08:00. Saving leaves 3 overdue, 2 reopened and 4")
+}
