@@ -12,7 +12,7 @@
 .anchor-wind { --anchor: #c3b3ff }
 .anchor-water { --anchor: #6fd0f6 }
 
-body { background: var(--sidebar); font-variant-numeric: tabular-nums }
+html, body { background: var(--sidebar); font-variant-numeric: tabular-nums }
 p { margin: 0 }
 
 .desk > main {
@@ -47,20 +47,51 @@ p { margin: 0 }
 .clock { display: grid; line-height: 1.25; text-align: end }
 .clock strong { font-size: 1.1rem }
 
-.drill-bar { padding: 0.4rem var(--gutter); background: var(--selected); border-bottom: 1px solid var(--border) }
+.drill-bar {
+  padding: 0.4rem var(--gutter);
+  background: var(--selected);
+  border-bottom: 1px solid var(--border);
+}
+
 .drill-bar p { flex: 1 1 20rem }
 
 .pane { display: grid; grid-template-columns: minmax(0, 1fr); gap: 0.75rem; padding: 0 }
+
+.ledger {
+  padding-inline: 1rem;
+  border: 1px solid var(--border);
+  border-radius: var(--radius);
+  background: var(--background);
+}
+
 button.link { font-size: inherit }
-.facts { display: grid; grid-template-columns: auto 1fr; gap: 0.3rem 1rem; margin: 1rem 0; font-size: 0.82rem }
+
+.facts {
+  display: grid;
+  grid-template-columns: auto 1fr;
+  gap: 0.3rem 1rem;
+  margin: 1rem 0;
+  font-size: 0.82rem;
+}
+
 .facts dt { color: var(--muted-foreground) }
 .facts dt, .facts dd { margin: 0 }
 
 dialog.roomy { width: min(44rem, 100vw - 1.5rem); max-width: none }
 dialog form { max-width: none; margin-top: 1rem }
-.pair { display: grid; grid-template-columns: repeat(auto-fit, minmax(min(12rem, 100%), 1fr)); gap: 0.75rem 1rem; align-items: start }
+
+.pair {
+  display: grid;
+  grid-template-columns: repeat(auto-fit, minmax(min(11rem, 100%), 1fr));
+  gap: 0.75rem 1rem;
+  align-items: start;
+}
+
 .tide-text { height: 9.5rem; font-family: ui-monospace, monospace; font-size: 0.82rem }
 
 @media (max-width: 40rem) {
-  .clock { flex: 1; text-align: start }
+  .masthead { column-gap: 0.5rem }
+  .clock { flex: 1; text-align: start; white-space: nowrap }
+  .clock strong { font-size: 0.85rem }
+  .masthead > button { padding-inline: 0.5rem }
 }

@@ -1,4 +1,4 @@
-import test_tabs { css, open_blank_tab, open_tab }
+import test_tabs { css, open_blank_tab, open_tab, role }
 import ./reading { done_titles }
 
 with test_tabs
@@ -31,4 +31,13 @@ test "the browser's tab counts what's due now" {
   expect tab.title() == "2 due now · Hurricane Marlow"
   tab.click("Mark done: Public bulletin 3")
   expect tab.title() == "1 due now · Hurricane Marlow"
+}
+
+test "every pane fits a phone" {
+  tab = open_tab("/")
+  tab.resize(360, 740)
+  for choice in Pane.all {
+    tab.click(role(:tab, choice.title))
+    expect not tab.overflows_horizontally(css("html"))
+  }
 }

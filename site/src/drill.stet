@@ -78,14 +78,14 @@ fn advisory(issued: Int, wind: Window, surge_peak: Window, surge: Rise) -> Forec
 
 fn tide_table() -> TideTable {
   heights: List<Height> = [
-    0.33, 1.31, 0.22, 1.48, 0.28, 1.36, 0.17, 1.55, 0.22, 1.42, 0.12, 1.62, 0.18, 1.47, 0.09, 1.66,
-    0.15, 1.50,
+    0.28, 1.41, 0.33, 1.31, 0.22, 1.48, 0.28, 1.36, 0.17, 1.55, 0.22, 1.42, 0.12, 1.62, 0.18, 1.47,
+    0.09, 1.66, 0.15, 1.50,
   ]
 
   var built = TideTable()
   for i, height in heights {
     tide = Tide {
-      at: at(3, 20 + 373 * (i - 2)),
+      at: at(3, 20 + 373 * (i - 4)),
       height,
       turn: if i % 2 == 0 { :low } else { :high },
     }

@@ -49,5 +49,7 @@ ol { display: grid; gap: 0.4rem }
 .folded li { display: flex; gap: 0.35rem; align-items: center; margin: 0 }
 
 @media (max-width: 56rem) {
+  .duty > .ghost { background: var(--secondary) }
+  .drift strong { display: block }
   .board { grid-template: "now" "next" "done" / minmax(0, 1fr) }
 }

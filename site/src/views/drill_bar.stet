@@ -32,7 +32,7 @@ pub view DrillBar(on.start) {
       </button>
       <button class="small ghost" on.click={desk.skip_an_hour()}>"+1 hour"</button>
       <button class="small ghost" on.click={restart()}>"Restart"</button>
-      <button class="small ghost" on.click={on.start()}>"Start a real watch"</button>
+      <button class="small ghost wide-only" on.click={on.start()}>"Start a real watch"</button>
     </div>
   </aside>
 }

@@ -7,6 +7,7 @@ import ./forecast_sheet { ForecastLink }
 
 data ForecastRow {
   index: Size,
+  name: Text,
   entered: Int,
   daylight: Int,
   wind: Int,
@@ -21,6 +22,7 @@ fn row_for(index: Size) -> ForecastRow {
   forecast = desk.watch.forecasts[index]
   ForecastRow {
     index,
+    name: forecast.name,
     entered: forecast.entered_at,
     daylight: forecast.time_of(:daylight),
     wind: forecast.time_of(:wind),
@@ -33,8 +35,8 @@ fn row_for(index: Size) -> ForecastRow {
 pub view ForecastList() {
   live rows = List.filled_by(desk.watch.forecasts.size, index => row_for(index))
   live columns = [
-    data_table.column("index", "Forecast"),
-    data_table.column("entered", "Entered"),
+    data_table.column("name", "Forecast"),
+    data_table.column("index", "Entered"),
     data_table.column("daylight", "Last daylight"),
     data_table.column("wind", "Earliest wind"),
     data_table.column("water", "Highest water"),
@@ -44,11 +46,16 @@ pub view ForecastList() {
   live forecasts = data_table.table(@rows, row => "{row.index}", @columns, default_sort: "-index")
 
   <p class="muted">"A forecast can't be edited. To correct one, enter another."</p>
-  <data_table.Table table={@forecasts} label="Forecasts" empty="No forecast has been entered.">
+  <data_table.Table
+    class="ledger"
+    table={@forecasts}
+    label="Forecasts"
+    empty="No forecast has been entered."
+  >
     view cell(row, field) {
       match field {
-        "index" => <ForecastLink index={row.index}/>
-        "entered" => "{desk.long_time(row.entered)}"
+        "name" => <ForecastLink index={row.index}/>
+        "index" => "{desk.long_time(row.entered)}"
         "daylight" => "{desk.short_time(row.daylight)}"
         "wind" => "{desk.short_time(row.wind)}"
         "water" => "{desk.short_time(row.water)}"

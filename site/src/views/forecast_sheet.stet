@@ -53,7 +53,7 @@ view Tides(forecast: Forecast) {
   })
 
   live columns = [
-    data_table.column("time", "Time", sortable: false),
+    data_table.column("time", "Time", sortable: false, width: 170),
     data_table.column("turn", "Tide", sortable: false),
     data_table.column("height", "Meters", sortable: false, numeric: true),
   ]

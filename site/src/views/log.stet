@@ -49,7 +49,12 @@ pub view CompletionLog() {
   <p class="muted">
     "Each entry keeps the forecast that it was done under, whatever has come in since."
   </p>
-  <data_table.Table table={@entries} label="Log" empty="Nothing has been ticked off.">
+  <data_table.Table
+    class="ledger"
+    table={@entries}
+    label="Log"
+    empty="Nothing has been ticked off."
+  >
     view cell(row, field) {
       match field {
         "title" => {

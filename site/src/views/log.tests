@@ -29,5 +29,5 @@ test "a completed duty opens the whole forecast that it was done under" {
     "06:50 to 19:20",
     "2.87 m, from Wed 16 Sep, 20:00",
   ]
-  expect tab.texts(css("dialog tbody td"))[..3] == ["Sun 13 Sep, 14:54", "low", "0.33"]
+  expect tab.texts(css("dialog tbody td"))[..3] == ["Sun 13 Sep, 02:28", "low", "0.28"]
 }

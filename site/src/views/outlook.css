@@ -10,9 +10,25 @@
   font-size: 0.82rem;
 }
 
-dt { display: flex; flex: 1 1 100%; gap: 0.4rem; align-items: center; color: var(--anchor); font-weight: 600 }
+dt {
+  display: flex;
+  flex: 1 1 100%;
+  gap: 0.4rem;
+  align-items: center;
+  color: var(--anchor);
+  font-weight: 600;
+}
+
 dd { margin: 0; color: var(--sea-mist) }
-.figure { flex: 1 1 100%; color: white; font-size: clamp(1.15rem, 2.3vw, 1.8rem); font-weight: 650; line-height: 1.3 }
+
+.figure {
+  flex: 1 1 100%;
+  color: white;
+  font-size: clamp(1.15rem, 2.3vw, 1.8rem);
+  font-weight: 650;
+  line-height: 1.3;
+}
+
 .shift { font-weight: 600 }
 .worse { color: var(--destructive) }
 
