@@ -28,9 +28,9 @@ test "the drill outlasts a reload, runs out of advisories, and restarts only whe
 
 test "the browser's tab counts what's due now" {
   tab = open_tab("/")
-  expect tab.title() == "2 due now · Hurricane Marlow"
+  expect tab.title() == "2 due now · Exercise Marlow"
   tab.click("Mark done: Public bulletin 3")
-  expect tab.title() == "1 due now · Hurricane Marlow"
+  expect tab.title() == "1 due now · Exercise Marlow"
 }
 
 test "every pane fits a phone" {

@@ -25,7 +25,7 @@ const advisories: List<Forecast> = [
 
 // It opens just after the second advisory, with the morning's work done under the first.
 pub fn Drill.new() -> Drill {
-  var drill = Drill { watch: Watch("Hurricane Marlow", zone, standard_duties()), now: at(0) }
+  var drill = Drill { watch: Watch("Exercise Marlow", zone, standard_duties()), now: at(0) }
   drill.work("Call in the storm roster", at(5, 10))
   drill.work("Public bulletin 1", at(5, 45))
   drill.work("Brief emergency managers", at(8, 30))

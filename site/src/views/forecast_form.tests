@@ -13,7 +13,7 @@ test "a new forecast starts from the last one, and saved as it is moves nothing"
   tab = open_form()
   expect tab.value("Earliest wind") == "2026-09-16T04:00" and tab.value("Sunset") == "19:20"
   tab.click("Save forecast")
-  expect tab.texts(css("h1")) == ["Hurricane Marlow · Advisory 13"]
+  expect tab.texts(css("h1")) == ["Exercise Marlow · Advisory 13"]
   expect tab.texts(css(".outlook .figure")) == ["in 32 h 20 min", "in 41 h", "in 48 h", "3.42 m"]
 }
 
@@ -73,7 +73,7 @@ test "a mistake is explained, and nothing is saved" {
   tab.type(field, typed)
   tab.click("Save forecast")
   expect tab.texts(css("form .alert")) == [complaint]
-  expect tab.texts(css("h1")) == ["Hurricane Marlow · Advisory 12"]
+  expect tab.texts(css("h1")) == ["Exercise Marlow · Advisory 12"]
 }
 
 test "a half-typed forecast isn't lost to a stray Escape" {

@@ -21,7 +21,7 @@ test "the handover note says what's open, what's folded and what's done" {
   tab.click("Copy a handover note")
   note = tab.copied() else ""
   expect note.lines()[..15] == [
-    "Hurricane Marlow, Advisory 12",
+    "Exercise Marlow, Advisory 12",
     "As of Mon 14 Sep, 11:00 (America/New_York)",
     "",
     "Last daylight: Tue 15 Sep, 19:20 at the earliest",
