@@ -22,6 +22,14 @@ pub fn Duty.deadline(self, forecast: Forecast) -> Int {
   forecast.time_of(@anchor) - @hours_before * hour
 }
 
+// The late ends of the ranges aren't mentioned, so it follows that they can't move a deadline.
+pub proof fn a_faster_storm_never_puts_a_duty_off(duty: Duty, faster: Forecast, slower: Forecast) {
+  require faster.tide_table == slower.tide_table and faster.sun == slower.sun
+  require faster.wind.earliest <= slower.wind.earliest
+  require faster.surge_peak.earliest <= slower.surge_peak.earliest
+  claim duty.deadline(faster) <= duty.deadline(slower)
+}
+
 // Whether this is a later bulletin in the other's series. Both have to count down to the same
 // moment, or a new forecast could swap them, and an old bulletin would stand in for a newer one.
 pub fn Duty.follows(self, other: Duty) -> Bool {

@@ -67,6 +67,8 @@ pub fn Watch.forecast_of(self, completion: Completion) -> read Forecast {
 
 // A duty's latest completion that hasn't been withdrawn.
 pub fn Watch.standing(self, duty_id: Int) -> Completion? {
+  claim result == @completions.last_where(it => it.duty_id == duty_id and it.withdrawn_at is none)
+
   @completions[try @find_standing(duty_id)]
 }
 
