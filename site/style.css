@@ -58,6 +58,7 @@ p { margin: 0 }
 .pane { display: grid; grid-template-columns: minmax(0, 1fr); gap: 0.75rem; padding: 0 }
 
 .ledger {
+  margin-inline: 0;
   padding-inline: 1rem;
   border: 1px solid var(--border);
   border-radius: var(--radius);

@@ -41,3 +41,8 @@ test "every pane fits a phone" {
     expect not tab.overflows_horizontally(css("html"))
   }
 }
+
+test "random clicks and keys never break the page" {
+  set_time_limit(120s)
+  open_tab("/").run_random_steps(80)
+}

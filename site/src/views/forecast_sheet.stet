@@ -53,9 +53,9 @@ view Tides(forecast: Forecast) {
   })
 
   live columns = [
-    data_table.column("time", "Time", sortable: false, width: 170),
-    data_table.column("turn", "Tide", sortable: false),
-    data_table.column("height", "Meters", sortable: false, numeric: true),
+    data_table.column("time", "Time", sortable: false, width: 160),
+    data_table.column("turn", "Tide", sortable: false, width: 70),
+    data_table.column("height", "Meters", sortable: false, width: 80, numeric: true),
   ]
   live tides = data_table.table(@rows, row => "{row.time} {row.turn}", @columns, is_paged: false)
 

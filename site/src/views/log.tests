@@ -31,3 +31,9 @@ test "a completed duty opens the whole forecast that it was done under" {
   ]
   expect tab.texts(css("dialog tbody td"))[..3] == ["Sun 13 Sep, 02:28", "low", "0.28"]
 }
+
+test "a forecast's tide table isn't cut off" {
+  tab = open_tab("/")
+  tab.click(in_row("Call in the storm roster", "Advisory 11"))
+  expect tab.bounding_box(css("dialog table")).width < tab.bounding_box(css("dialog")).width - 24.0
+}
