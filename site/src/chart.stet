@@ -32,13 +32,9 @@ pub fn nights(axis: Span, sun: Sun) -> List<Span> {
   found
 }
 
-// When the highest water may come. If the surge's window ends on a rising tide, that's up to its
-// top.
+// When the highest water may come.
 pub fn flood_span(forecast: Forecast) -> Span {
-  latest = forecast.surge_peak.latest
-  next = forecast.tide_table.tides.first_where(tide => tide.at > latest)
-    else panic("the table covers the surge")
-  Span { from: forecast.time_of(:water), to: if next.turn == :high { next.at } else { latest } }
+  Span { from: forecast.time_of(:water), to: forecast.latest_time_of(:water) }
 }
 
 // The heights at the bottom and the top of the water's lane, in meters.

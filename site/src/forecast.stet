@@ -37,6 +37,15 @@ pub fn Forecast.time_of(self, anchor: Anchor) -> Int {
   }
 }
 
+// The end of the range in which a moment may come. It's shown, but no deadline goes by it.
+pub fn Forecast.latest_time_of(self, anchor: Anchor) -> Int {
+  match anchor {
+    :daylight => @last_sunset()
+    :wind => @wind.latest
+    :water => @tide_table.latest_crest(@surge_peak)
+  }
+}
+
 // The last sunset that's sure to come before the wind. The part of a day that's left before a
 // morning's wind doesn't count, or work that needs light would fall due in the night before it.
 fn Forecast.last_sunset(self) -> Int {

@@ -68,6 +68,14 @@ pub fn TideTable.soonest_crest(self, peak: Window) -> Minute {
   if before.turn == :high { before.at } else { peak.earliest }
 }
 
+// If the window ends on a rising tide, the water may go on climbing until that turns.
+pub fn TideTable.latest_crest(self, peak: Window) -> Minute {
+  require @covers(peak)
+
+  after = @tides[@last_turn(peak.latest) + 1]
+  if after.turn == :high { after.at } else { peak.latest }
+}
+
 // The highest tide that the surge could ride on: the highest within the window or on either side.
 pub fn TideTable.highest_around(self, peak: Window) -> Height {
   require @covers(peak)

@@ -22,7 +22,14 @@ view Countdown(anchor: Anchor, forecast: Forecast) {
 
   <div class="anchor-{anchor.name}">
     <dt><Icon name={icon}/>{anchor.label}</dt>
-    <dd class="figure">{words.countdown(at - desk.now)}</dd>
+    <dd class="figure">
+      // "Ago" would say that the danger has passed, so it waits for the end of the range.
+      if at <= desk.now < forecast.latest_time_of(anchor) {
+        "any time now"
+      } else {
+        {words.countdown(at - desk.now)}
+      }
+    </dd>
     <dd class="note">{note}</dd>
     if moved != 0 {
       <dd class="shift" class.worse={moved < 0}>{words.time_shift(moved)}</dd>

@@ -19,3 +19,10 @@ test "the countdowns run to the early end of each range, and say how it moved" w
   expect tab.texts(css(".outlook .shift")) == ["24 h later", "3 h later", "0.10 m lower"]
   expect tab.count(css(".outlook .worse")) == 0
 }
+
+test "the water isn't said to have passed while it may still come" with test_tabs {
+  tab = open_tab("/")
+  for _ in 0..3 { tab.click("Next advisory") }
+  for _ in 0..20 { tab.click("+1 hour") }
+  expect tab.texts(css(".outlook .figure"))[..3] == ["5 h 40 min ago", "5 h ago", "any time now"]
+}

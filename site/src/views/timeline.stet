@@ -65,15 +65,10 @@ view Days(axis: Span, forecast: Forecast) {
 view Lane(axis: Span, anchor: Anchor, forecast: Forecast) {
   items = desk.items.filter(item => item.duty.anchor == anchor)
   at = forecast.time_of(anchor)
-  until: Int = match anchor {
-    :daylight => at
-    :wind => forecast.wind.latest
-    :water => chart.flood_span(forecast).to
-  }
 
   <div class="lane anchor-{anchor.name}">
     <Stretch class="tether" axis={axis} from={items.first()?.deadline else at} to={at}/>
-    <Stretch class="range" axis={axis} from={at} to={until}/>
+    <Stretch class="range" axis={axis} from={at} to={forecast.latest_time_of(anchor)}/>
     if desk.previous_forecast?.time_of(anchor) is some(before)
         and before != at
         and axis.has(before) {
