@@ -57,3 +57,11 @@ test "a removed duty stays in the log, and isn't copied to the next watch" {
   tab.click(role(:tab, "Duties"))
   expect tab.count(css("tbody button")) == 17
 }
+
+test "saving a duty untouched changes nothing" {
+  tab = open_duties()
+  before = tab.texts(css("tbody td"))
+  tab.click("Change Brief barrier and pump crews")
+  tab.click("Save duty")
+  expect tab.texts(css("tbody td")) == before
+}

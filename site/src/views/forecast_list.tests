@@ -8,3 +8,12 @@ test "the forecasts are listed newest first" with test_tabs {
     "Advisory 11 | Mon 14 Sep, 05:00 | Tue 19:20 | Wed 12:00 | Wed 20:00 | 1.40 m | 2.87 m",
   ]
 }
+
+test "a typed forecast is stamped with the time that it was saved" with test_tabs {
+  tab = open_tab("/")
+  tab.click("+1 hour")
+  tab.click("New forecast")
+  tab.click("Save forecast")
+  tab.click(role(:tab, "Forecasts"))
+  expect tab.texts(css("tbody td"))[..2] == ["Advisory 13", "Mon 14 Sep, 12:00"]
+}

@@ -35,3 +35,15 @@ test "each duty has a marker that shows how it stands" {
   expect tab.texts(css(".midnight")) == ["Mon 14", "Tue 15", "Wed 16", "Thu 17"]
   expect tab.texts(css(".crest")) == ["Tide and surge, up to 3.42 m"]
 }
+
+test "the nights, the ranges and the surge are drawn to their full extent" {
+  tab = open_tab("/")
+  expect left_edges(tab, ".night")[1..5] == [-5.0, 19.0, 43.0, 67.0]
+  wind = tab.bounding_box(css(".anchor-wind .range"))
+  expect hours_after_monday(tab, wind.x + wind.width) == 62.0
+
+  // The lane runs from -0.21 m to 3.52 m, so 3.42 m is 3% of the way down it.
+  points = (tab.attribute(css(".surge"), "points") else "").split(' ').list()
+  top = points.filter_map(point => point.cut(',').1?.to_float()).min()
+  expect top?.round() == 3.0
+}
