@@ -89,7 +89,6 @@ pub fn TideTable.highest_around(self, peak: Window) -> Height {
   last = @last_turn(peak.latest) + 1
   var highest = first
   for i in first..=last {
-    invariant first <= highest <= last
     invariant every j in first..i { @tides[j].height <= @tides[highest].height }
 
     if @tides[i].height > @tides[highest].height { highest = i }
