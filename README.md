@@ -34,7 +34,7 @@ These are proved for every input, in the files of site/src that are named.
 - **Deadlines use the earliest arrival.** A wind duty is due exactly its lead before the earliest wind. No duty is due later than its lead before the earliest wind, or the earliest surge peak if it counts down to the water. With the same tides and sun, a faster storm never puts a duty off, and the late end of a range never moves one (duty.stet).
 - **A duty that jumps into the past is overdue or explicitly superseded.** Every duty is on the checklist once, in order of deadline. One that's past and not done is under Now, or is folded under a later bulletin that's there or done. That one is the latest which is due or done (checklist.stet). Which bulletins count as later is only tested, beyond this: they're of the same series, and fall due later under any forecast.
 - **A completed briefing is reopened just when** one of its numbers has moved by more than its tolerance, either way. Other completed duties stay done (duty.stet, checklist.stet).
-- **Every completed duty keeps the exact forecast that it was done under,** tide table and all. No change to a watch removes a completion, or alters its title, time or forecast (watch.stet). Deleting a watch or restarting the drill erases its whole record, and each asks first.
+- **Every completed duty keeps the exact forecast that it was done under,** tide table and all. No change to a watch removes a completion, or alters its title, time or forecast (watch.stet). Deleting a watch or restarting the drill erases its whole record. Both ask first, which for the drill is only tested.
 
 The rest is only tested. That includes reading forecasts, tide tables and files; time zones and changes of the clocks; that the page gives the rules the latest forecast and the right time; saving, and sharing between tabs; and all that's drawn or copied. A browser has no lock on its storage, so if two tabs save within a few milliseconds, one change may be lost.
 
