@@ -67,29 +67,30 @@ pub fn delete_watch(id: Str) {
   @saved_watches.change(it => it.retain((other, _) => other != id))
 }
 
-fn change(make_change: pure fn(edit Watch)) {
-  id = @open_id
-  if @is_drill {
+fn change(id: Str, make_change: pure fn(edit Watch)) {
+  if id == drill_id {
     @saved_drill.change(it => make_change(edit it.watch))
   } else {
     @saved_watches.change(it => if edit it.get(id) is some(found) { make_change(edit found) })
   }
 }
 
-pub fn add_forecast(entered: Forecast) { change(it => it.add_forecast(entered)) }
+pub fn add_forecast(entered: Forecast) { change(@open_id, it => it.add_forecast(entered)) }
 
-pub fn add_duty(added: Duty) { change(it => it.add_duty(added)) }
-pub fn change_duty(id: Int, changed: Duty) { change(it => it.change_duty(id, changed)) }
-pub fn remove_duty(id: Int) { change(it => it.remove_duty(id)) }
+pub fn add_duty(added: Duty) { change(@open_id, it => it.add_duty(added)) }
+pub fn change_duty(id: Int, changed: Duty) { change(@open_id, it => it.change_duty(id, changed)) }
+
+// This waits for a yes, by which time another watch may be open. So it's told which was meant.
+pub fn remove_duty(watch_id: Str, id: Int) { change(watch_id, it => it.remove_duty(id)) }
 
 pub fn complete(duty_id: Int) {
   (on_screen, at) = (@watch.forecasts.size - 1, @now)
-  change(it => it.complete(duty_id, on_screen, at))
+  change(@open_id, it => it.complete(duty_id, on_screen, at))
 }
 
 pub fn withdraw(duty_id: Int) {
   at = @now
-  change(it => it.withdraw(duty_id, at))
+  change(@open_id, it => it.withdraw(duty_id, at))
 }
 
 pub fn skip_an_hour() { @saved_drill.change(it => it.advance_to(it.now + hour)) }

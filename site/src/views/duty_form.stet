@@ -63,7 +63,7 @@ pub view DutyForm(duty_id: Int?, on.close) {
     on.close()
   }
 
-  action remove(id: Int) {
+  action remove(watch_id: Text, id: Int) {
     skip if running
 
     detail = "Its entries in the log will stay."
@@ -73,7 +73,7 @@ pub view DutyForm(duty_id: Int?, on.close) {
       accept: "Remove it",
       is_destructive: true,
     ) {
-      desk.remove_duty(id)
+      desk.remove_duty(watch_id, id)
     }
   }
 
@@ -94,7 +94,7 @@ pub view DutyForm(duty_id: Int?, on.close) {
       if not @complaint.is_empty() { <p class="alert danger" role="alert">{@complaint}</p> }
       <footer>
         if duty_id is some(id) {
-          <button type="button" class="ghost danger" on.click={remove(id)}>"Remove"</button>
+          <button type="button" class="ghost danger" on.click={remove(desk.open_id, id)}>"Remove"</button>
         }
         <button type="button" class="ghost" on.click={on.close()}>"Cancel"</button>
         <button class="primary">"Save duty"</button>

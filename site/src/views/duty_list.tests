@@ -65,3 +65,18 @@ test "saving a duty untouched changes nothing" {
   tab.click("Save duty")
   expect tab.texts(css("tbody td")) == before
 }
+
+// A tab that has made no choice leaves the drill as soon as there's a real watch.
+test "a duty is removed from the watch that was asked about, even if another has opened since" {
+  trainee = open_duties()
+  trainee.click("Change Call in the storm roster")
+  trainee.click("Remove")
+  start_watch(open_tab("/"), "Ines")
+  trainee.click("Remove it")
+  expect trainee.texts(css("h1")) == ["Ines"]
+  expect trainee.is_visible("Call in the storm roster")
+  trainee.click("Watches")
+  trainee.click("The drill")
+  expect trainee.count(css("tbody button")) == 17
+  expect not trainee.is_visible("Call in the storm roster")
+}
