@@ -89,8 +89,9 @@ pub fn complete(duty_id: Int) {
 }
 
 pub fn withdraw(duty_id: Int) {
+  on_screen = @watch.standing(duty_id) else return
   at = @now
-  change(@open_id, it => it.withdraw(duty_id, at))
+  change(@open_id, it => it.withdraw(on_screen, at))
 }
 
 pub fn skip_an_hour() { @saved_drill.change(it => it.advance_to(it.now + hour)) }

@@ -115,3 +115,28 @@ test "the page says so if its saved watches can't be read" {
   tab.store(:unsent, "watches", "[oops")
   expect tab.has_text(css("main > .alert"), "couldn't be read")
 }
+
+// The tab's storage takes on the other's drill, and the news of that hasn't reached the page yet.
+fn fall_behind(tab: BrowserTab, other: BrowserTab) {
+  tab.store(:local, "drill", other.stored(:local, "drill"), is_heard: false)
+}
+
+test "a tick keeps the forecast that was on the screen, though another tab has just saved a newer" {
+  (tab, other) = (open_tab("/"), open_tab("/", browser: "other"))
+  other.click("Next advisory")
+  fall_behind(tab, other)
+  tab.click("Mark done: Brief barrier and pump crews")
+  expect tab.texts(css("h1")) == ["Exercise Marlow · Advisory 13"]
+  expect tab.texts(css(".duty.reopened .detail"))
+    .has("Done Mon 11:00 under Advisory 12 · tolerance 0.20 m or 2 h")
+}
+
+test "two tabs that undo a second briefing at once leave the first one standing" {
+  (tab, other) = (open_tab("/"), open_tab("/", browser: "other"))
+  for either in [tab, other] { either.click("Briefed again: Brief emergency managers") }
+  other.click("Undo: Brief emergency managers")
+  fall_behind(tab, other)
+  tab.click("Undo: Brief emergency managers")
+  expect tab.texts(css(".duty.reopened .detail"))
+    == ["Done Mon 08:30 under Advisory 11 · tolerance 0.30 m or 4 h"]
+}

@@ -95,7 +95,8 @@ pub fn Watch.complete(edit self, duty_id: Int, forecast_index: Size, at: Minute)
 }
 
 // Takes back a completion that was ticked by mistake. It stays in the record, marked as withdrawn.
-pub fn Watch.withdraw(edit self, duty_id: Int, at: Minute) {
-  position = @find_standing(duty_id) else return
-  @completions[position].withdrawn_at = at
+// If another tab has just withdrawn it or added a later one, nothing changes.
+pub fn Watch.withdraw(edit self, mistaken: Completion, at: Minute) {
+  position = @find_standing(mistaken.duty_id) else return
+  if @completions[position] == mistaken { @completions[position].withdrawn_at = at }
 }

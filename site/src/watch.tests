@@ -25,7 +25,7 @@ test "ticking twice under one forecast counts once" {
 test "withdrawing a second briefing leaves the first one standing" {
   var watch = briefed_once()
   watch.complete(1, 1, at(12))
-  watch.withdraw(1, at(13))
+  watch.withdraw(copy watch.completions[1], at(13))
   expect watch.standing(1)?.at == at(10)
   expect watch.completions[1].withdrawn_at == at(13)
 }
