@@ -26,19 +26,30 @@ pub type Watch {
   claim every id, _ in @duties { id < @next_id }
   claim every completion in @completions { completion.duty_id < @next_id }
   claim every method { keeps_record(old self, self) }
+  // Each part changes only in the methods that are meant for it, whose own claims say how.
+  claim every method { @storm == old @storm and @zone == old @zone }
+  claim every method except [add_forecast] { @forecasts == old @forecasts }
+  claim every method except [complete, withdraw] { @completions == old @completions }
+  claim every method except [add_duty, change_duty, remove_duty] { identical(@duties, old @duties) }
 
 pub Watch is Json
 
-// Every completion is still there, and still leads to the very forecast that it was done under.
+// Every forecast and completion is still there as it was entered, and a withdrawal is final.
 spec fn keeps_record(before: Watch, after: Watch) -> Bool {
-  after.completions.size >= before.completions.size and every i in 0..before.completions.size {
-    (was, now) = (before.completions[i], after.completions[i])
-    (now.duty_id, now.title, now.at) == (was.duty_id, was.title, was.at)
-      and after.forecasts.get(now.forecast_index) == before.forecasts.get(was.forecast_index)
-  }
+  after.forecasts.size >= before.forecasts.size
+    and after.forecasts[..before.forecasts.size] == before.forecasts
+    and after.completions.size >= before.completions.size
+    and every i in 0..before.completions.size {
+      (was, now) = (before.completions[i], after.completions[i])
+      now == was or Completion { ..now, withdrawn_at: none } == was
+    }
 }
 
 pub fn Watch.new(storm: Str, zone: Str, duties: [Duty]) -> Watch {
+  claim result.storm == storm and result.zone == zone
+  claim result.duties.values() == duties
+  claim result.forecasts.is_empty() and result.completions.is_empty()
+
   var watch = Watch { storm, zone }
   for duty in duties { watch.add_duty(duty) }
   watch
@@ -51,17 +62,39 @@ pub fn Watch.add_forecast(edit self, take forecast: Forecast) {
 }
 
 pub fn Watch.add_duty(edit self, take duty: Duty) {
+  claim @duties.values() == (old @duties).values() + [duty]
+  claim every id, kept in old @duties { @duties.get(id) == kept }
+
+  // A new duty starts undone.
+  claim every it in @completions { @duties.has(it.duty_id) == (old @duties).has(it.duty_id) }
+
   @duties[@next_id] = duty
   @next_id += 1
 }
 
 pub fn Watch.change_duty(edit self, id: Int, take duty: Duty) {
+  claim if (old @duties).has(id) { @duties.get(id) == duty } else { not @duties.has(id) }
+  claim keeps_other_duties(old self, self, id)
+
   if @duties.has(id) { @duties[id] = duty }
 }
 
-pub fn Watch.remove_duty(edit self, id: Int) { @duties.retain((other, _) => other != id) }
+pub fn Watch.remove_duty(edit self, id: Int) {
+  claim not @duties.has(id)
+  claim keeps_other_duties(old self, self, id)
+
+  @duties.retain((other, _) => other != id)
+}
+
+spec fn keeps_other_duties(before: Watch, after: Watch, id: Int) -> Bool {
+  every other: Int {
+    other == id or after.duties.get(other) == before.duties.get(other)
+  }
+}
 
 pub fn Watch.forecast_of(self, completion: Completion) -> read Forecast {
+  claim @forecasts.get(completion.forecast_index) == result
+
   @forecasts[completion.forecast_index]
 }
 
@@ -97,6 +130,19 @@ pub fn Watch.complete(edit self, duty_id: Int, forecast_index: Size, at: Minute)
 // Takes back a completion that was ticked by mistake. It stays in the record, marked as withdrawn.
 // If another tab has just withdrawn it or added a later one, nothing changes.
 pub fn Watch.withdraw(edit self, mistaken: Completion, at: Minute) {
+  claim @completions.size == old @completions.size
+  claim if old @standing(mistaken.duty_id) == mistaken {
+    any i in 0..@completions.size {
+      (old @completions)[i] == mistaken
+        and @completions[i] == Completion { ..mistaken, withdrawn_at: at }
+        and every other in 0..@completions.size {
+          other == i or @completions[other] == (old @completions)[other]
+        }
+    }
+  } else {
+    identical(self, old self)
+  }
+
   position = @find_standing(mistaken.duty_id) else return
   if @completions[position] == mistaken { @completions[position].withdrawn_at = at }
 }

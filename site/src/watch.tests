@@ -30,6 +30,22 @@ test "withdrawing a second briefing leaves the first one standing" {
   expect watch.completions[1].withdrawn_at == at(13)
 }
 
+test "a duty that was undone stays undone when a forecast comes in, until it's ticked again" {
+  var watch = briefed_once()
+  watch.withdraw(copy watch.completions[0], at(11))
+  watch.add_forecast(storm(wind: 45))
+  expect watch.standing(1) is none
+  watch.complete(1, 2, at(12))
+  expect watch.completions.map(it => it.withdrawn_at) == [some(at(11)), none]
+}
+
+test "a tick is ignored if another tab has removed its duty or its forecast" {
+  var watch = briefed_once()
+  watch.complete(2, 1, at(12))
+  watch.complete(1, 2, at(12))
+  expect watch == briefed_once()
+}
+
 test "a removed duty's completions stay, and no new duty inherits them" {
   var watch = briefed_once()
   watch.remove_duty(1)
