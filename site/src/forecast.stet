@@ -30,6 +30,12 @@ pub fn is_one_storm(wind: Window, surge_peak: Window) -> Bool {
 }
 
 pub fn Forecast.time_of(self, anchor: Anchor) -> Int {
+  claim match anchor {
+    :daylight => (result - @sun.set) % (24 * 60) == 0 and 0 <= @wind.earliest - result < 24 * 60
+    :wind => result == @wind.earliest
+    :water => result == @tide_table.soonest_crest(@surge_peak)
+  }
+
   match anchor {
     :daylight => @last_sunset()
     :wind => @wind.earliest
@@ -39,6 +45,11 @@ pub fn Forecast.time_of(self, anchor: Anchor) -> Int {
 
 // The end of the range in which a moment may come. It's shown, but no deadline goes by it.
 pub fn Forecast.latest_time_of(self, anchor: Anchor) -> Int {
+  // The danger is never over before its range is.
+  claim result >= @time_of(anchor)
+  claim if anchor == :wind { result == @wind.latest }
+  claim if anchor == :water { result == @tide_table.latest_crest(@surge_peak) }
+
   match anchor {
     :daylight => @last_sunset()
     :wind => @wind.latest

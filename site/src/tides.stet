@@ -32,6 +32,8 @@ pub fn TideTable.new() -> TideTable { TideTable { tides: [] } }
 
 // Returns false if the table is full, or the tide can't follow its last one.
 pub fn TideTable.add(edit self, tide: Tide) -> Bool {
+  spec is_next = (old @tides).last().map(last => can_follow(last, tide)) else true
+  claim result == (old @tides.size < 250 and is_next)
   claim if result { @tides == old @tides + [tide] } else { identical(self, old self) }
 
   if @tides.size == max_tides { return false }
@@ -71,6 +73,12 @@ pub fn TideTable.soonest_crest(self, peak: Window) -> Minute {
 // If the window ends on a rising tide, the water may go on climbing until that turns.
 pub fn TideTable.latest_crest(self, peak: Window) -> Minute {
   require @covers(peak)
+  claim result >= peak.latest
+  claim every i in 1..@tides.size {
+    if @tides[i - 1].at <= peak.latest < @tides[i].at {
+      result == if @tides[i].turn == :high { @tides[i].at } else { peak.latest }
+    }
+  }
 
   after = @tides[@last_turn(peak.latest) + 1]
   if after.turn == :high { after.at } else { peak.latest }

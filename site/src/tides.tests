@@ -10,6 +10,11 @@ test "on a falling tide it may crest at the high tide before" {
   expect tide_table().soonest_crest(between(60, 60)) == at(60)
 }
 
+test "the water may climb until the next high if the window ends on a rising tide" {
+  expect tide_table().latest_crest(between(60, 68)) == at(72)
+  expect tide_table().latest_crest(between(60, 74)) == at(74)
+}
+
 test "the surge rides on the highest tide in its window or next to it" {
   expect tide_table().highest_around(between(67, 77)) == 1.40
   expect tide_table().highest_around(between(65, 77)) == 1.80
@@ -29,4 +34,13 @@ test "a tide that's out of order, out of turn, upside down or days later is refu
   expect not built.add(Tide { at: at(108), height: 0.10, turn: :low })
   expect not built.add(Tide { at: at(108), height: 0.10, turn: :high })
   expect not built.add(Tide { at: at(132), height: 1.50, turn: :high })
+}
+
+test "a slow tide or a stand is accepted, but not a low that's above its high" {
+  var built = tide_table()
+  expect not built.add(Tide { at: at(126) + 1, height: 0.20, turn: :high })
+  expect built.add(Tide { at: at(126), height: 0.20, turn: :high })
+  expect not built.add(Tide { at: at(132), height: 0.21, turn: :low })
+  expect built.add(Tide { at: at(132), height: 0.20, turn: :low })
+  expect not built.add(Tide { at: at(138), height: 0.30, turn: :low })
 }
