@@ -135,3 +135,21 @@ spec fn is_in_sight(item: Item, all: [Item]) -> Bool {
     item.status == :overdue and in_section(all, :now).has(item)
   }
 }
+
+// Nobody is asked to send an old bulletin when a newer one is due or has gone out.
+pub proof fn no_old_bulletin_is_asked_for(
+  watch: Watch,
+  forecast: Forecast,
+  now: Minute,
+  older: Item,
+  newer: Item,
+) {
+  spec all = items(watch, forecast, now)
+
+  require all.has(older) and all.has(newer)
+  require older.duty.kind is :bulletin(_) and older.duty.kind == newer.duty.kind
+  require older.duty.anchor == newer.duty.anchor and older.deadline < newer.deadline
+  require newer.deadline <= now or watch.standing(newer.id) is not none
+
+  claim older.status is :superseded(_) | :done
+}

@@ -25,6 +25,10 @@ test "a faster storm folds bulletins into the latest that's due, and leaves task
     == [:superseded(3), :superseded(3), :overdue, :upcoming, :overdue, :overdue]
 }
 
+test "bulletins that are only an hour apart fold too" {
+  expect statuses(watch_of([bulletin(13), bulletin(12)]), 48) == [:superseded(2), :overdue]
+}
+
 test "a slower storm unfolds them again" {
   var watch = watch_of([bulletin(24), bulletin(18)])
   expect statuses(watch, 42) == [:superseded(2), :overdue]

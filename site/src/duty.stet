@@ -45,6 +45,13 @@ pub proof fn a_later_bulletin_is_always_due_later(later: Duty, earlier: Duty, fo
   claim if later.follows(earlier) { later.deadline(forecast) > earlier.deadline(forecast) }
 }
 
+// However close their deadlines are, the later of two such bulletins follows the earlier.
+pub proof fn a_series_goes_by_deadline(one: Duty, other: Duty, forecast: Forecast) {
+  spec is_one_series = one.kind is :bulletin(series) and other.kind == :bulletin(series)
+  spec is_later = one.deadline(forecast) > other.deadline(forecast)
+  claim one.follows(other) == (is_one_series and one.anchor == other.anchor and is_later)
+}
+
 // A number that a briefing goes out with.
 pub type Figure = height | time(Anchor)
 
