@@ -106,10 +106,18 @@ table section_of(status: Status) -> Section? {
 }
 
 pub fn in_section(all: [Item], section: Section) -> List<Item> {
+  claim result == match section {
+    :now => all.filter(item => item.status is :overdue | :reopened)
+    :next => all.filter(item => item.status is :upcoming)
+    :done => all.filter(item => item.status is :done)
+  }
+
   all.filter(item => section_of(item.status) == section)
 }
 
 pub fn folded_into(all: [Item], id: Int) -> List<Item> {
+  claim result == all.filter(item => item.status is :superseded(by_id) and by_id == id)
+
   all.filter(item => item.status == :superseded(id))
 }
 
@@ -152,4 +160,42 @@ pub proof fn no_old_bulletin_is_asked_for(
   require newer.deadline <= now or watch.standing(newer.id) is not none
 
   claim older.status is :superseded(_) | :done
+}
+
+// People who were briefed on stale numbers are never forgotten: their briefing is under Now.
+pub proof fn no_stale_briefing_is_hidden(watch: Watch, forecast: Forecast, now: Minute, id: Int) {
+  require watch.duties.get(id) is some(duty)
+    and watch.standing(id) is some(last)
+    and not still_stands(duty, watch.forecasts[last.forecast_index], forecast)
+  claim any item in in_section(items(watch, forecast, now), :now) {
+    item.id == id and item.status == :reopened
+  }
+}
+
+// Done can be trusted: the log has an entry for each duty there, not withdrawn and not stale.
+pub proof fn nothing_is_done_falsely(watch: Watch, forecast: Forecast, now: Minute) {
+  claim every item in in_section(items(watch, forecast, now), :done) {
+    any entry in watch.completions {
+      entry.duty_id == item.id
+        and entry.withdrawn_at is none
+        and still_stands(item.duty, watch.forecasts[entry.forecast_index], forecast)
+    }
+  }
+}
+
+// No duty is stuck under Now: ticking it under the latest forecast always makes it done.
+pub proof fn a_tick_always_counts(watch: Watch, now: Minute, id: Int) {
+  require not watch.forecasts.is_empty()
+
+  spec latest = watch.forecasts.size - 1
+  claim every item in items(ticked(watch, id, latest, now), watch.forecasts[latest], now) {
+    if item.id == id { item.status == :done }
+  }
+}
+
+// Only the claim above uses this.
+fn ticked(watch: Watch, id: Int, forecast_index: Size, now: Minute) -> Watch {
+  var after = watch
+  after.complete(id, forecast_index, now)
+  after
 }
