@@ -17,9 +17,24 @@ import ./views/outlook { Outlook }
 import ./views/timeline { Timeline }
 import ./views/watch_form { WatchForm }
 import ./views/watch_menu { WatchMenu }
+import ./shelf
 
-// A watch is only ever deleted after the forecaster has said yes.
+// Nothing is erased until the forecaster has said yes.
 claim before desk.delete_watch(_) { dialog.confirm returned true }
+claim never uses shelf.delete except [desk.delete_watch]
+claim before desk.restart_drill() { dialog.confirm returned true }
+claim before desk.remove_duty(_, _) { dialog.confirm returned true }
+
+// There's no other way to save, so a new handler can't go around what these claim.
+claim never uses Storage.set except [
+  desk.open,
+  desk.add_watch,
+  desk.delete_watch,
+  desk.change,
+  desk.skip_an_hour,
+  desk.skip_to_next_advisory,
+  desk.restart_drill,
+]
 
 // The forecast's form names its watch, so that it closes if another tab deletes that.
 type Form = new_watch | new_forecast(watch_id: Text)

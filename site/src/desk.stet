@@ -7,6 +7,7 @@ import ./drill { Drill }
 import ./duty { Duty }
 import ./forecast { Forecast }
 import ./local_time
+import ./shelf
 import ./units { Minute, hour }
 import ./watch { Watch }
 
@@ -59,19 +60,17 @@ pub fn open(id: Str) { @chosen.set(id) }
 
 pub fn add_watch(added: Watch) {
   id = page.uuid()
-  @saved_watches.change(it => it[id] = added)
+  @saved_watches.change(it => shelf.add(edit it, id, added))
   open(id)
 }
 
-pub fn delete_watch(id: Str) {
-  @saved_watches.change(it => it.retain((other, _) => other != id))
-}
+pub fn delete_watch(id: Str) { @saved_watches.change(it => shelf.delete(edit it, id)) }
 
 fn change(id: Str, make_change: pure fn(edit Watch)) {
   if id == drill_id {
     @saved_drill.change(it => make_change(edit it.watch))
   } else {
-    @saved_watches.change(it => if edit it.get(id) is some(found) { make_change(edit found) })
+    @saved_watches.change(it => shelf.change(edit it, id, make_change))
   }
 }
 

@@ -1,3 +1,4 @@
+import json
 import messages
 import test_tabs { BrowserTab, css, open_tab, wait }
 import ./reading { done_titles, now_titles, start_watch }
@@ -108,6 +109,67 @@ test "a form closes if its watch is deleted, so that it can't be saved to anothe
   first.click("Delete")
   expect not second.is_visible("Save forecast")
   expect second.count(css(".drill-bar")) == 1
+}
+
+fn saved_watches_of(tab: BrowserTab) -> List<Watch> {
+  saved = tab.stored(:unsent, "watches") else panic("the test has started a watch")
+  json.decode<Map<Text, Watch>>(saved).values()
+}
+
+fn choose(tab: BrowserTab, menu_item: Str) {
+  tab.click("Watches")
+  tab.click(menu_item)
+}
+
+// The one that's open is neither the first nor the last.
+fn open_second_of_three() -> BrowserTab {
+  tab = open_tab("/")
+  for storm in ["Ines", "Jonas", "Katia"] { start_watch(tab, storm) }
+  choose(tab, "Jonas")
+  tab
+}
+
+test "deleting a watch erases just that one, and only after a yes" {
+  tab = open_second_of_three()
+  before = saved_watches_of(tab)
+  choose(tab, "Delete this watch…")
+  expect tab.is_visible("Delete Jonas?")
+  tab.click("Cancel")
+  expect saved_watches_of(tab) == before
+  choose(tab, "Delete this watch…")
+  tab.click("Delete")
+  expect saved_watches_of(tab) == [before[0], before[2]]
+}
+
+test "work on one watch reaches neither the others nor the drill" {
+  tab = open_second_of_three()
+  before = saved_watches_of(tab)
+  enter_forecast(tab, 70 * hour)
+  tab.click("Mark done: Public bulletin 1")
+  after = saved_watches_of(tab)
+  expect after == [before[0], after[1], before[2]]
+  expect after[1].completions.map(it => (it.title, it.at)) == [("Public bulletin 1", read_clock())]
+  expect tab.stored(:local, "drill") is none
+}
+
+test "nothing that's done in the drill reaches a real watch" {
+  tab = open_second_of_three()
+  enter_forecast(tab, 70 * hour)
+  before = saved_watches_of(tab)
+  choose(tab, "The drill")
+  for button in [
+    "Mark done: Public bulletin 3",
+    "New forecast",
+    "Save forecast",
+    "+1 hour",
+    "Next advisory",
+    "Restart",
+    "Restart the drill",
+  ] {
+    tab.click(button)
+  }
+
+  expect saved_watches_of(tab) == before
 }
 
 test "the page says so if its saved watches can't be read" {
