@@ -4,7 +4,7 @@ import ./forecast { Forecast, Sun }
 import ./standard_duties { standard_duties }
 import ./tides { Tide, TideTable }
 import ./units { Height, Minute, Rise, Window, day, hour }
-import ./watch { Watch }
+import ./watch { Watch, keeps_record }
 
 pub data Drill { watch: Watch, now: Minute }
 Drill is Json
@@ -36,6 +36,9 @@ pub fn Drill.new() -> Drill {
 
 // Each advisory that's issued on the way is entered.
 pub fn Drill.advance_to(edit self, later: Minute) {
+  claim @now == max(old @now, later)
+  claim keeps_record(old @watch, @watch) and @watch.completions == old @watch.completions
+
   if later <= @now { return }
   for forecast in advisories {
     if @now < forecast.entered_at <= later {

@@ -35,7 +35,7 @@ pub type Watch {
 pub Watch is Json
 
 // Every forecast and completion is still there as it was entered, and a withdrawal is final.
-spec fn keeps_record(before: Watch, after: Watch) -> Bool {
+pub spec fn keeps_record(before: Watch, after: Watch) -> Bool {
   after.forecasts.size >= before.forecasts.size
     and after.forecasts[..before.forecasts.size] == before.forecasts
     and after.completions.size >= before.completions.size
