@@ -1,5 +1,5 @@
 // Steps and readings that the page's tests share.
-import test_tabs { BrowserTab, css }
+import test_tabs { BrowserTab, css, open_tab }
 
 pub fn now_titles(tab: BrowserTab) -> List<Text> { tab.texts(css(".section-now h3")) }
 pub fn next_titles(tab: BrowserTab) -> List<Text> { tab.texts(css(".section-next h3")) }
@@ -11,4 +11,13 @@ pub fn start_watch(tab: BrowserTab, storm: Str, zone: Str = "UTC") {
   tab.type("The station's time zone", zone)
   tab.type("Storm", storm)
   tab.click("Start")
+}
+
+// The drill on Monday at 23:00, under Advisory 14. Its surge may peak from Wednesday at 00:00, on
+// the ebb, so the highest water may come at the high tide before, on Tuesday at 22:51. In the
+// earlier advisories those two times are the same, and a test can't tell which is shown.
+pub fn open_on_falling_tide() -> BrowserTab {
+  tab = open_tab("/")
+  for _ in 0..2 { tab.click("Next advisory") }
+  tab
 }

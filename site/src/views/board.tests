@@ -1,7 +1,7 @@
 // The drill opens on Monday at 11:00. The wind is then due on Wednesday at 04:00, the highest water
 // at 11:00 that day, and the last sunset is Tuesday's, at 19:20.
 import test_tabs { css, open_tab }
-import ../reading { done_titles, next_titles, now_titles }
+import ../reading { done_titles, next_titles, now_titles, open_on_falling_tide }
 
 with test_tabs
 
@@ -67,4 +67,13 @@ test "a double click ticks one duty, and not the one that slides under the point
   _ = tab.bounding_box(css(".board"))
   tab.double_click("Mark done: Run the surge model ensemble")
   expect done_titles(tab).size == 4
+}
+
+test "on a falling tide, a reopened briefing quotes the high tide, beside its own old numbers" {
+  tab = open_on_falling_tide()
+  expect tab.texts(css(".drift li"))[..3] == [
+    "Water 1.45 m higher: 2.87 m → 4.32 m",
+    "Wind arrives 19 h earlier: Wed 12:00 → Tue 17:00",
+    "Highest water 21 h 9 min earlier: Wed 20:00 → Tue 22:51",
+  ]
 }

@@ -94,7 +94,9 @@ pub view DutyForm(duty_id: Int?, on.close) {
       if not @complaint.is_empty() { <p class="alert danger" role="alert">{@complaint}</p> }
       <footer>
         if duty_id is some(id) {
-          <button type="button" class="ghost danger" on.click={remove(desk.open_id, id)}>"Remove"</button>
+          <button type="button" class="ghost danger" on.click={remove(desk.open_id, id)}>
+            "Remove"
+          </button>
         }
         <button type="button" class="ghost" on.click={on.close()}>"Cancel"</button>
         <button class="primary">"Save duty"</button>

@@ -1,5 +1,5 @@
 import test_tabs { BrowserTab, css, open_tab }
-import ../reading { now_titles }
+import ../reading { now_titles, open_on_falling_tide }
 
 with test_tabs
 
@@ -96,4 +96,11 @@ test "the form shows what a forecast will do before it's saved" {
   ]
   tab.type("Earliest surge peak", "2026-09-16T08:00")
   expect tab.has_text(css(".preview"), "08:00. Saving leaves 3 overdue, 2 reopened and 4")
+}
+
+test "on a falling tide, the form keeps the surge's peak and previews the high tide" {
+  tab = open_on_falling_tide()
+  tab.click("New forecast")
+  expect tab.value("Earliest surge peak") == "2026-09-16T00:00"
+  expect tab.has_text(css(".preview"), "The water may reach 4.32 m from Tue 15 Sep, 22:51.")
 }

@@ -1,4 +1,5 @@
 import test_tabs { css, open_tab, role }
+import ../reading { open_on_falling_tide }
 
 test "the forecasts are listed newest first" with test_tabs {
   tab = open_tab("/")
@@ -16,4 +17,11 @@ test "a typed forecast is stamped with the time that it was saved" with test_tab
   tab.click("Save forecast")
   tab.click(role(:tab, "Forecasts"))
   expect tab.texts(css("tbody td"))[..2] == ["Advisory 13", "Mon 14 Sep, 12:00"]
+}
+
+test "on a falling tide, the highest water is listed at the high tide" with test_tabs {
+  tab = open_on_falling_tide()
+  tab.click(role(:tab, "Forecasts"))
+  expect tab.texts(css("tbody td"))[..7].join(" | ")
+    == "Advisory 14 | Mon 14 Sep, 23:00 | Mon 19:20 | Tue 17:00 | Tue 22:51 | 2.70 m | 4.32 m"
 }

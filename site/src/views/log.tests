@@ -1,4 +1,5 @@
 import test_tabs { css, in_row, open_tab, role }
+import ../reading { open_on_falling_tide }
 
 with test_tabs
 
@@ -36,4 +37,16 @@ test "a forecast's tide table isn't cut off" {
   tab = open_tab("/")
   tab.click(in_row("Call in the storm roster", "Advisory 11"))
   expect tab.bounding_box(css("dialog table")).width < tab.bounding_box(css("dialog")).width - 24.0
+}
+
+test "on a falling tide, an entry and its forecast give the high tide as the highest water" {
+  tab = open_on_falling_tide()
+  tab.click("Mark done: Shutter the station")
+  tab.click(role(:tab, "Log"))
+  expect tab.texts(css("tbody td"))[..6].join(" | ")
+    == "Shutter the station | Mon 14 Sep, 23:00 | Advisory 14 | Tue 17:00 | Tue 22:51 | 4.32 m"
+  tab.click("Advisory 14")
+  facts = tab.texts(css(".facts dd"))
+  expect facts[2] == "Wed 16 Sep, 00:00 to Wed 16 Sep, 06:00"
+  expect facts[5] == "4.32 m, from Tue 15 Sep, 22:51"
 }

@@ -1,4 +1,5 @@
 import test_tabs { css, open_tab }
+import ../reading { open_on_falling_tide }
 
 test "the countdowns run to the early end of each range, and say how it moved" with test_tabs {
   tab = open_tab("/")
@@ -25,4 +26,10 @@ test "the water isn't said to have passed while it may still come" with test_tab
   for _ in 0..3 { tab.click("Next advisory") }
   for _ in 0..20 { tab.click("+1 hour") }
   expect tab.texts(css(".outlook .figure"))[..3] == ["5 h 40 min ago", "5 h ago", "any time now"]
+}
+
+test "on a falling tide, the water's note and its shift go by the high tide" with test_tabs {
+  tab = open_on_falling_tide()
+  expect tab.texts(css(".outlook .note"))[2] == "Tue 22:51 at the earliest"
+  expect tab.texts(css(".outlook .shift"))[2] == "8 h 9 min earlier"
 }

@@ -1,4 +1,5 @@
 import test_tabs { BrowserTab, css, open_tab }
+import ../reading { open_on_falling_tide }
 
 with test_tabs
 
@@ -46,4 +47,13 @@ test "the nights, the ranges and the surge are drawn to their full extent" {
   points = (tab.attribute(css(".surge"), "points") else "").split(' ').list()
   top = points.filter_map(point => point.cut(',').1?.to_float()).min()
   expect top?.round() == 3.0
+}
+
+test "on a falling tide, the highest water and the surge are drawn from the high tide" {
+  tab = open_on_falling_tide()
+  tuesday = tab.bounding_box(css(".midnight", text: "Tue 15")).x
+  day_width = tab.bounding_box(css(".midnight", text: "Wed 16")).x - tuesday
+  for selector in [".anchor-water .moment", ".surge"] {
+    expect ((tab.bounding_box(css(selector)).x - tuesday) / day_width * 24.0).round() == 23.0
+  }
 }

@@ -1,4 +1,5 @@
 import test_tabs { BrowserTab, css, open_tab }
+import ../reading { open_on_falling_tide }
 
 with test_tabs
 
@@ -38,6 +39,16 @@ test "the handover note says what's open, what's folded and what's done" {
     "- Run the surge model ensemble: due Mon 13:00",
   ]
   expect note.ends_with("- Brief the harbor master: done Mon 10:15 under Advisory 11\n")
+}
+
+test "on a falling tide, the note gives the high tide, and names each superseded bulletin" {
+  tab = open_on_falling_tide()
+  tab.click("Watches")
+  tab.click("Copy a handover note")
+  lines = (tab.copied() else "").lines()
+  expect lines[5] == "Highest water: Tue 15 Sep, 22:51 at the earliest"
+  expect lines.filter(line => line.contains("supersedes")).map(line => copy line)
+    == [2, 3, 4, 5].map(number => "  supersedes Public bulletin {number}")
 }
 
 test "a downloaded watch opens in another browser with its record" {
