@@ -67,6 +67,31 @@ test "leads are real hours, and the sun stays put, across a change of the clocks
   expect tab.is_visible("Due Sat 19:00 · 12 h before the wind · moved 11 h later")
 }
 
+fn open_with_storm_at(date: Str, clock: Str, zone: Str) -> BrowserTab {
+  tab = open_tab("/")
+  start_watch(tab, "Ines", zone: zone)
+  tab.click("New forecast")
+  for field in ["Earliest wind", "Latest wind", "Earliest surge peak", "Latest surge peak"] {
+    tab.type(field, "{date}T{clock}")
+  }
+
+  finish_forecast(tab, "{date} 00:00 0.10 L\n{date} 22:00 1.00 H")
+  tab
+}
+
+test "a wind in the hour that the clocks repeat is taken at its first time round" {
+  tab = open_with_storm_at("2027-11-07", "01:30", "America/New_York")
+  expect tab.is_visible("Due Sat 21:30 · 4 h before the wind")
+}
+
+test "a storm at either end of the calendar still has its checklist and its timeline" {
+  (date, headings) =
+    each(("1970-01-01", "Now 12, Next 0, Done 0"), ("9999-12-31", "Now 0, Next 18, Done 0"))
+  tab = open_with_storm_at(date, "20:00", "UTC")
+  expect tab.texts(css(".board h2")).join(", ") == headings
+  expect tab.count(css(".lane .dot")) == 18
+}
+
 test "two tabs work on one watch without losing each other's ticks" {
   first = open_tab("/")
   start_watch(first, "Ines")

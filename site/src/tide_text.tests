@@ -23,6 +23,7 @@ test "a bad row is named, with what's wrong with it" {
     "2026-09-31 15:46 0.28 L",
     "2026-09-14 03:46 PM 0.28 L",
     "2026-09-14 15:46 128 L",
+    "2026-09-14 15:46 0.92 ft",
   ] {
     expect complaint_about(row)
       == "Line 2 of the tide table should look like 2026-09-14 09:33 1.48 H."
