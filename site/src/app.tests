@@ -1,5 +1,11 @@
+import json
 import test_tabs { css, open_blank_tab, open_tab, role }
+import ./drill { Drill }
+import ./duty { Duty }
+import ./forecast { Forecast }
 import ./reading { done_titles }
+import ./samples { at, chore, storm }
+import ./watch { Watch }
 
 with test_tabs
 
@@ -31,6 +37,23 @@ test "the browser's tab counts what's due now" {
   expect tab.title() == "2 due now · Exercise Marlow"
   tab.click("Mark done: Public bulletin 3")
   expect tab.title() == "1 due now · Exercise Marlow"
+}
+
+test "in a long watch, the rows that don't fit on a table's first page can be reached" {
+  var long = Watch("Ines", "UTC", [])
+  for number in 1..=26 {
+    long.add_duty(Duty { ..chore(number), title: "Chore {number}" })
+    long.add_forecast(Forecast { ..storm(), name: "Advisory {number}" })
+    long.complete(number, number - 1, at(number))
+  }
+
+  tab = open_tab("/")
+  tab.store(:local, "drill", json.encode(Drill { watch: long, now: at(26) }))
+  for (title, oldest) in [("Log", "Chore 1"), ("Forecasts", "Advisory 1"), ("Duties", "Chore 1")] {
+    tab.click(role(:tab, title))
+    tab.click("Next page")
+    expect tab.texts(css("tbody td")).first() == oldest
+  }
 }
 
 test "every pane fits a phone" {

@@ -1,4 +1,6 @@
+import json
 import test_tabs { css, in_row, open_tab, role }
+import ../drill { Drill }
 import ../reading { open_on_falling_tide }
 
 with test_tabs
@@ -49,4 +51,30 @@ test "on a falling tide, an entry and its forecast give the high tide as the hig
   facts = tab.texts(css(".facts dd"))
   expect facts[2] == "Wed 16 Sep, 00:00 to Wed 16 Sep, 06:00"
   expect facts[5] == "4.32 m, from Tue 15 Sep, 22:51"
+}
+
+test "an entry keeps its title and its tides, though the duty is renamed and the table replaced" {
+  tab = open_tab("/")
+  tab.click("New forecast")
+  tab.type("Tide table", "2026-09-16 09:00 2.00 H\n2026-09-16 21:00 0.10 L")
+  tab.click("Save forecast")
+  tab.click(role(:tab, "Duties"))
+  tab.click("Change Brief the harbor master")
+  tab.type("Title", "Brief the port")
+  tab.click("Save duty")
+
+  tab.click(role(:tab, "Log"))
+  expect tab.texts(css("tbody td"))[..6].join(" | ")
+    == "Brief the harbor master | Mon 14 Sep, 10:15 | Advisory 11 | Wed 12:00 | Wed 20:00 | 2.87 m"
+  tab.click(in_row("Brief the harbor master", "Advisory 11"))
+  expect tab.texts(css("dialog tbody td"))[..6]
+    == ["Sun 13 Sep, 02:28", "low", "0.28", "Sun 13 Sep, 08:41", "high", "1.41"]
+}
+
+test "an open forecast closes if another watch takes the drill's place" {
+  tab = open_tab("/")
+  tab.click(in_row("Call in the storm roster", "Advisory 11"))
+  expect tab.count(css(".facts")) == 1
+  tab.store(:unsent, "watches", "\{\"real\":{json.encode(Drill().watch)}}")
+  expect tab.count(css(".drill-bar")) == 0 and tab.count(css(".facts")) == 0
 }

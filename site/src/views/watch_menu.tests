@@ -1,5 +1,7 @@
 import test_tabs { BrowserTab, css, open_tab }
+import ../drill { Drill }
 import ../reading { open_on_falling_tide }
+import ../watch { Watch }
 
 with test_tabs
 
@@ -57,6 +59,24 @@ test "a downloaded watch opens in another browser with its record" {
   expect tab.count(css(".drill-bar")) == 0
   expect tab.texts(css(".section-done .detail"))[0] == "Done Mon 05:10 under Advisory 11"
   expect tab.texts(css(".duty.reopened h3")) == ["Brief emergency managers"]
+}
+
+test "a file carries the whole watch, and loading it again leaves newer work alone" {
+  day_shift = open_tab("/", browser: "day shift")
+  day_shift.click("Undo: Public bulletin 1")
+  day_shift.click("Watches")
+  day_shift.click("Download this watch")
+  handed_over = json.decode<Drill>(day_shift.stored(:local, "drill") else "").watch
+
+  tab = open_tab("/")
+  load(tab, day_shift.downloads()[0].body)
+  tab.click("Mark done: Recall field crews")
+  tab.click("Watches")
+  tab.click("The drill")
+  load(tab, day_shift.downloads()[0].body)
+  saved = json.decode<Map<Text, Watch>>(tab.stored(:unsent, "watches") else "").values()
+  expect saved.size == 2 and saved[1] == handed_over
+  expect saved[0].completions.last()?.title == "Recall field crews"
 }
 
 test "a damaged file is refused" {
