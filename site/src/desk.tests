@@ -37,6 +37,16 @@ test "a real watch starts empty, and its duties fall due by the real clock" {
   expect now_titles(tab) == ["Call in the storm roster"]
 }
 
+test "the clock keeps up with each minute" {
+  tab = open_tab("/")
+  start_watch(tab, "Ines")
+  wait(2s)
+  for minute in 1..=3 {
+    wait(1m)
+    expect tab.texts(css(".clock strong")) == ["Mon 1 Mar, 09:0{minute}"]
+  }
+}
+
 test "a watch needs a name and a known zone" {
   tab = open_tab("/")
   start_watch(tab, " ", zone: "Atlantis")
@@ -152,6 +162,11 @@ fn open_second_of_three() -> BrowserTab {
   for storm in ["Ines", "Jonas", "Katia"] { start_watch(tab, storm) }
   choose(tab, "Jonas")
   tab
+}
+
+test "a new tab opens on the newest watch" {
+  _ = open_second_of_three()
+  expect open_tab("/").texts(css("h1")) == ["Katia"]
 }
 
 test "deleting a watch erases just that one, and only after a yes" {

@@ -80,3 +80,17 @@ test "a duty is removed from the watch that was asked about, even if another has
   expect trainee.count(css("tbody button")) == 17
   expect not trainee.is_visible("Call in the storm roster")
 }
+
+test "a bulletin keeps its series when it's saved again, and stray spaces don't make a new one" {
+  tab = open_duties()
+  for (number, series) in [(2, "Marine"), (3, " Marine ")] {
+    tab.click("Change Public bulletin {number}")
+    tab.type("Series", series)
+    tab.click("Save duty")
+  }
+
+  tab.click("Change Public bulletin 2")
+  tab.click("Save duty")
+  tab.click(role(:tab, "Checklist"))
+  expect tab.texts(css(".folded s")) == ["Public bulletin 2"]
+}

@@ -1,4 +1,6 @@
+import json
 import test_tabs { css, open_tab }
+import ../drill { Drill }
 import ../reading { open_on_falling_tide }
 
 test "the countdowns run to the early end of each range, and say how it moved" with test_tabs {
@@ -32,4 +34,21 @@ test "on a falling tide, the water's note and its shift go by the high tide" wit
   tab = open_on_falling_tide()
   expect tab.texts(css(".outlook .note"))[2] == "Tue 22:51 at the earliest"
   expect tab.texts(css(".outlook .shift"))[2] == "8 h 9 min earlier"
+}
+
+// Counted from the drill's opening, the last advisory's wind comes in 33 to 37 hours. Its surge
+// peaks within 43, on a rising tide that turns at 48 hours and 17 minutes.
+test "each danger may come at any time until its own range ends" with test_tabs {
+  tab = open_tab("/")
+  for (hours, wind, water) in [
+    (33, "any time now", "in 2 h 51 min"),
+    (37, "4 h ago", "any time now"),
+    (48, "15 h ago", "any time now"),
+    (49, "16 h ago", "13 h 9 min ago"),
+  ] {
+    var moved = Drill()
+    moved.advance_to(moved.now + hours * 60)
+    tab.store(:local, "drill", json.encode(moved))
+    expect tab.texts(css(".outlook .figure"))[1..3].join(", ") == "{wind}, {water}"
+  }
 }
