@@ -21,6 +21,7 @@ import ./shelf
 
 // Nothing is erased until the forecaster has said yes.
 claim before desk.delete_watch(_) { dialog.confirm returned true }
+claim before shelf.delete(_, _) { dialog.confirm returned true }
 claim never uses shelf.delete except [desk.delete_watch]
 claim before desk.restart_drill() { dialog.confirm returned true }
 claim before desk.remove_duty(_, _) { dialog.confirm returned true }
