@@ -26,21 +26,29 @@ The **Log** opens the forecast that each duty was done under. Watches are saved 
 - **A bulletin is superseded** once a later one is due or has gone out. That has to be in the same series, and count down to the same moment. Nothing else is ever superseded.
 - **A briefing's numbers** are the water's height and time, the earliest wind, and the last daylight if it counts down to that. They're compared with the forecast that it last went out under, so small shifts add up, and it closes again if the forecast swings back.
 - **The record only grows.** A wrong forecast is corrected by entering another. Undo marks a completion as withdrawn, and leaves it in the log.
+- **A tick or an Undo goes by what was on the screen,** even if another tab has just changed the watch.
 
 ## The rules, and what's proved
 
-These are proved for every input, in the files of site/src that are named.
+These are proved for every input, in the files of site/src that are named. A proof is about calls that return, and doesn't rule out a panic.
 
-- **Deadlines use the earliest arrival.** A wind duty is due exactly its lead before the earliest wind. No duty is due later than its lead before the earliest wind, or the earliest surge peak if it counts down to the water. With the same tides and sun, a faster storm never puts a duty off, and the late end of a range never moves one (duty.stet).
-- **A duty that jumps into the past is overdue or explicitly superseded.** Every duty is on the checklist once, in order of deadline. One that's past and not done is under Now, or is folded under a later bulletin that's there or done. That one is the latest which is due or done (checklist.stet). Which bulletins count as later is only tested, beyond this: they're of the same series, and fall due later under any forecast.
-- **A completed briefing is reopened just when** one of its numbers has moved by more than its tolerance, either way. Other completed duties stay done (duty.stet, checklist.stet).
-- **Every completed duty keeps the exact forecast that it was done under,** tide table and all. No change to a watch removes a completion, or alters its title, time or forecast (watch.stet). Deleting a watch or restarting the drill erases its whole record. Both ask first, which for the drill is only tested.
+- **Deadlines use the earliest arrival.** Each duty is due exactly its lead before the earliest wind, the last daylight or the highest water, as they're defined above. That's never later than its lead before the earliest wind, or the earliest surge peak if it counts down to the water. With the same tides and sun, a faster storm never puts a duty off, and the late end of a range never moves one. The water's height is as defined above too (tides.stet, forecast.stet, duty.stet).
+- **A duty that jumps into the past is overdue or explicitly superseded.** Every duty is on the checklist once, in order of deadline. One that's past and not done is under Now, or is folded under a later bulletin that's there or done. An unsent bulletin is superseded just when one of the same series and moment, with a later deadline, is due or done, and it's folded under the latest of those (duty.stet, checklist.stet).
+- **A completed briefing is reopened just when** one of its numbers has moved by more than its tolerance, either way. Other completed duties stay done (duty.stet, checklist.stet). Which numbers it lists as having moved is only tested.
+- **Now has just what's overdue or reopened,** and Next just what's upcoming. Each duty under Done has a completion that's neither withdrawn nor stale, and ticking a duty under the latest forecast always makes it done (checklist.stet).
+- **Every completed duty keeps the exact forecast that it was done under,** tide table and all. None of a watch's methods removes or alters a forecast or a completion, except that Undo marks as withdrawn the one completion that it's given. That mark is final (watch.stet). Moving the drill's clock keeps its record too (drill.stet).
+- **A change touches only what it names.** Adding, changing or removing a duty does just that, and leaves the other duties and the record alone. A new watch has just the duties that it was given (watch.stet). Adding, changing or deleting a watch leaves the others as they were (shelf.stet).
+- **Deleting a watch, removing a duty and restarting the drill each wait for a yes.** The compiler also checks that only seven functions of desk.stet save anything (app.stet). These rest on Stet's experimental model of a page. That the question names the right thing is only tested.
 
-The rest is only tested. That includes reading forecasts, tide tables and files; time zones and changes of the clocks; that the page gives the rules the latest forecast and the right time; saving, and sharing between tabs; and all that's drawn or copied. A browser has no lock on its storage, so if two tabs save within a few milliseconds, one change may be lost.
+The proofs stop at desk.stet and the views. So it's only tested that the page gives the rules the right watch, duty, forecast and time, that it saves what they return and nothing else, and that the drill can't reach a real watch.
+
+These are checked at run time, whenever a forecast is entered, or a watch is read from a file or from storage: numbers are within their limits, tides take turns and cover the surge, and a forecast's times lie within a week. A watch that's read also has to have each completion's forecast.
+
+The rest is only tested. That includes reading forecasts, tide tables and files; which tide may follow which; time zones and changes of the clocks; saving, and sharing between tabs; and all that's drawn or copied. A browser has no lock on its storage, so if two tabs save within a few milliseconds, one change may be lost.
 
 ## The code
 
-The rules are in tides, forecast, duty, watch and checklist, which have no vars or views. desk.stet holds the state, and views/ draws it.
+The rules are in tides, forecast, duty, watch, shelf and checklist, which have no vars or views. desk.stet holds the state, and views/ draws it.
 
 The page uses Stet's look, data_table, dialog, menus, tabs, toasts, tooltips, combobox, uploads and icons. It leaves out these parts:
 
