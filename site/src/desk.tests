@@ -242,3 +242,12 @@ test "two tabs that undo a second briefing at once leave the first one standing"
   expect tab.texts(css(".duty.reopened .detail"))
     == ["Done Mon 08:30 under Advisory 11 · tolerance 0.30 m or 4 h"]
 }
+
+test "a tick that's meant for the drill doesn't land on a watch that another tab has started" {
+  (trainee, forecaster) = (open_tab("/"), open_tab("/"))
+  start_watch(forecaster, "Ines")
+  enter_forecast(forecaster, 70 * hour)
+  trainee.click("Mark done: Recall field crews")
+  expect done_titles(forecaster) == []
+  expect done_titles(trainee).has("Recall field crews")
+}
