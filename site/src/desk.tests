@@ -251,3 +251,22 @@ test "a tick that's meant for the drill doesn't land on a watch that another tab
   expect done_titles(forecaster) == []
   expect done_titles(trainee).has("Recall field crews")
 }
+
+test "whatever a tab opened on, nothing that another tab does to other watches moves it" {
+  other = open_tab("/")
+  for number in 0..each(0..3) { start_watch(other, "Storm {number}") }
+  tab = open_tab("/")
+  opened_on = tab.texts(css("h1"))
+  always(
+    () => tab.texts(css("h1")) == opened_on,
+    () => {
+      for storm in ["Ines", "Jonas"] { start_watch(other, storm) }
+      choose(other, "Delete this watch…")
+      other.click("Delete")
+      choose(other, "Ines")
+    },
+  )
+
+  tab.reload()
+  expect tab.texts(css("h1")) == opened_on
+}
