@@ -27,6 +27,7 @@ The **Log** opens the forecast that each duty was done under. Watches are saved 
 - **A briefing's numbers** are the water's height and time, the earliest wind, and the last daylight if it counts down to that. They're compared with the forecast that it last went out under, so small shifts add up, and it closes again if the forecast swings back.
 - **The record only grows.** A wrong forecast is corrected by entering another. Undo marks a completion as withdrawn, and leaves it in the log.
 - **A tick or an Undo goes by what was on the screen,** even if another tab has just changed the watch.
+- **A tab stays on its watch, or on the drill,** until you choose another or that watch is deleted. A new tab opens on the newest watch.
 
 ## The rules, and what's proved
 

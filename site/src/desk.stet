@@ -20,12 +20,13 @@ pub const drill_id = "drill"
 pub live watches = @saved_watches.value
 pub live is_unreadable = @saved_watches.is_unreadable
 
-// Each tab has its own choice. A new one opens on the newest real watch, and then stays with it.
+// Each tab has its own choice. A new one opens on the newest real watch, or else on the drill, and
+// then stays with it.
 live chosen = storage.slot("open", "", area: :session)
 live wanted_id: Text = @chosen.found else @watches.keys().last() else drill_id
 
 task stay_with_first_watch {
-  run while @chosen.found is none and not @is_drill
+  run while @chosen.found is none
 
   open(@open_id)
 }

@@ -66,19 +66,15 @@ test "saving a duty untouched changes nothing" {
   expect tab.texts(css("tbody td")) == before
 }
 
-// A tab that has made no choice leaves the drill as soon as there's a real watch.
-test "a duty is removed from the watch that was asked about, even if another has opened since" {
-  trainee = open_duties()
-  trainee.click("Change Call in the storm roster")
-  trainee.click("Remove")
-  start_watch(open_tab("/"), "Ines")
-  trainee.click("Remove it")
-  expect trainee.texts(css("h1")) == ["Ines"]
-  expect trainee.is_visible("Call in the storm roster")
-  trainee.click("Watches")
-  trainee.click("The drill")
-  expect trainee.count(css("tbody button")) == 17
-  expect not trainee.is_visible("Call in the storm roster")
+test "a yes to removing a duty doesn't reach the drill, if its own watch has been deleted since" {
+  tab = open_duties()
+  start_watch(tab, "Ines")
+  tab.click("Change Call in the storm roster")
+  tab.click("Remove")
+  tab.store(:unsent, "watches", none)
+  tab.click("Remove it")
+  expect tab.texts(css("h1")) == ["Exercise Marlow · Advisory 12"]
+  expect tab.count(css("tbody button")) == 18
 }
 
 test "a bulletin keeps its series when it's saved again, and stray spaces don't make a new one" {

@@ -71,10 +71,13 @@ test "an entry keeps its title and its tides, though the duty is renamed and the
     == ["Sun 13 Sep, 02:28", "low", "0.28", "Sun 13 Sep, 08:41", "high", "1.41"]
 }
 
-test "an open forecast closes if another watch takes the drill's place" {
+test "an open forecast closes if the drill takes its watch's place" {
   tab = open_tab("/")
+  tab.store(:unsent, "watches", "\{\"real\":{json.encode(Drill().watch)}}")
+  tab.click("Watches")
+  tab.click("Exercise Marlow Advisory 12")
   tab.click(in_row("Call in the storm roster", "Advisory 11"))
   expect tab.count(css(".facts")) == 1
-  tab.store(:unsent, "watches", "\{\"real\":{json.encode(Drill().watch)}}")
-  expect tab.count(css(".drill-bar")) == 0 and tab.count(css(".facts")) == 0
+  tab.store(:unsent, "watches", none)
+  expect tab.count(css(".drill-bar")) == 1 and tab.count(css(".facts")) == 0
 }
