@@ -10,7 +10,10 @@ import ../desk
 import ../local_time
 import ../watch { Watch }
 
-const zone_names: List<Text> = tzdata.names()
+// Only a place says what a station's clocks do. A browser takes other names too, but to it AST is
+// Alaska, EST has no summer time, and Etc/GMT-5 is five hours ahead.
+const zone_names: List<Text> =
+  tzdata.names().filter(name => name == "UTC" or (name.has('/') and not name.starts_with("Etc/")))
 
 pub view WatchForm(on.close) {
   var storm = ""
@@ -18,16 +21,17 @@ pub view WatchForm(on.close) {
   var complaint = ""
   live typed_zone = @zone.trim().replace(" ", "_")
   live matches = zone_names.filter(name => text_search.contains(name, @typed_zone))
+  live picked: Text? = zone_names.first_where(name => name.equals_no_case_ascii(@typed_zone))
 
   fn submit() {
     if @storm.is_blank() {
       @complaint = "Give the storm a name."
-    } else if not local_time.is_known(@typed_zone) {
+    } else if @picked is some(name) and local_time.is_known(name) {
+      desk.add_watch(Watch(@storm.trim(), name, desk.watch.duties.values()))
+      on.close()
+    } else {
       @complaint =
         "Type the name of a large city near the station, and pick its zone from the list."
-    } else {
-      desk.add_watch(Watch(@storm.trim(), @typed_zone, desk.watch.duties.values()))
-      on.close()
     }
   }
 
