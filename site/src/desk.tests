@@ -270,3 +270,8 @@ test "whatever a tab opened on, nothing that another tab does to other watches m
   tab.reload()
   expect tab.texts(css("h1")) == opened_on
 }
+
+test "the last daylight is the sunset that was typed, though the clocks go back before the wind" {
+  tab = open_with_storm_at("2027-11-07", "06:00", "America/New_York")
+  expect tab.texts(css(".outlook .anchor-daylight .note")) == ["Sunset Sat 18:00"]
+}
