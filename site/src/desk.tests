@@ -275,3 +275,17 @@ test "the last daylight is the sunset that was typed, though the clocks go back 
   tab = open_with_storm_at("2027-11-07", "06:00", "America/New_York")
   expect tab.texts(css(".outlook .anchor-daylight .note")) == ["Sunset Sat 18:00"]
 }
+
+test "around either change of the clocks, the last daylight is the typed sunset before the wind" {
+  set_time_limit(120s)
+  (month, sunday) = each(("2027-03", 14), ("2027-11", 7))
+  (days_after, wind, evening) = each(
+    (-1, "20:00", "Sat"),
+    (0, "00:30", "Sat"),
+    (0, "12:00", "Sat"),
+    (0, "18:00", "Sun"),
+    (1, "17:59", "Sun"),
+  )
+  tab = open_with_storm_at("{month}-{(sunday + days_after).zero_pad(2)}", wind, "America/New_York")
+  expect tab.texts(css(".outlook .anchor-daylight .note")) == ["Sunset {evening} 18:00"]
+}
