@@ -1,5 +1,5 @@
 // A forecast as it's being typed, and the checks that turn it into a real one.
-import time { TimeOfDay }
+import time { Date, TimeOfDay }
 import zone { LocalTime }
 import ./forecast { Forecast, Sun, is_one_storm }
 import ./local_time
@@ -88,26 +88,27 @@ fn read_time(typed: Str, zone_name: Str) -> Minute? {
   local_time.instant(wall.date, wall.time, zone_name)
 }
 
+// The sun's times are for the day of the last sunset before the wind, since the clocks may change
+// in the night between the two.
 fn Draft.read_sun(self, wind_at: Minute, previous: Sun?, zone_name: Str) -> Sun? {
-  if @sunrise >= @sunset { return none }
+  (rise, set) = (try TimeOfDay.parse(@sunrise), try TimeOfDay.parse(@sunset))
+  if rise >= set { return none }
+  wind = local_time.on_wall(wind_at, zone_name)
+  date = if set <= wind.time { wind.date } else { try wind.date.plus_days(-1) }
   Sun {
-    rise: try read_sun_time(@sunrise, wind_at, previous?.rise, zone_name),
-    set: try read_sun_time(@sunset, wind_at, previous?.set, zone_name),
+    rise: try read_sun_time(rise, date, previous?.rise, zone_name),
+    set: try read_sun_time(set, date, previous?.set, zone_name),
   }
 }
 
-// A time that was carried over keeps its instant. Reading it on the wind's new day would move the
-// sun by an hour, if the storm had crossed a change of the clocks.
-fn read_sun_time(typed: Str, wind_at: Minute, previous: Minute?, zone_name: Str) -> Minute? {
-  if previous is some(carried) and local_time.format("%H:%M", carried, zone_name) == typed {
+// A time that was carried over keeps its instant. Reading it on a new day would move the sun by an
+// hour, if the storm had crossed a change of the clocks.
+fn read_sun_time(typed: TimeOfDay, date: Date, previous: Minute?, zone_name: Str) -> Minute? {
+  if previous is some(carried) and local_time.on_wall(carried, zone_name).time == typed {
     return carried
   }
 
-  local_time.instant(
-    local_time.on_wall(wind_at, zone_name).date,
-    try TimeOfDay.parse(typed),
-    zone_name,
-  )
+  local_time.instant(date, typed, zone_name)
 }
 
 fn problem(message: Str) -> Problem { Problem { message } }

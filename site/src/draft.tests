@@ -37,7 +37,7 @@ test "a draft that's saved untouched keeps every minute and centimeter of the fo
     == Forecast { ..before, name: "Advisory 2", entered_at: at(6) }
 }
 
-test "each typed time lands in its own field, and the sun's are read on the wind's day" {
+test "each typed time lands in its own field, and the sun's are read on the last daylight's day" {
   // The samples' hour 48 is the start of September 29, 1972.
   typed = Draft {
     ..Draft.after(storm(), "UTC"),

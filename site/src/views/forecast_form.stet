@@ -76,7 +76,11 @@ pub view ForecastForm(on.close) {
         </label>
         <div class="stack">
           <label>"Sunrise" <input type="time" value={edit @typed.sunrise}/></label>
-          <label>"Sunset" <input type="time" value={edit @typed.sunset}/></label>
+          <label>
+            "Sunset"
+            <input type="time" aria-label="Sunset" value={edit @typed.sunset}/>
+            <small>"The last one before the earliest wind."</small>
+          </label>
           <uploads.FileButton
             accept=".csv,.txt"
             multiple={false}
