@@ -104,3 +104,11 @@ test "on a falling tide, the form keeps the surge's peak and previews the high t
   expect tab.value("Earliest surge peak") == "2026-09-16T00:00"
   expect tab.has_text(css(".preview"), "The water may reach 4.32 m from Tue 15 Sep, 22:51.")
 }
+
+test "a sunset after midnight, as in Nome in July, is the last daylight" {
+  tab = open_form()
+  tab.type("Sunrise", "05:20")
+  tab.type("Sunset", "00:55")
+  tab.click("Save forecast")
+  expect tab.texts(css(".outlook .anchor-daylight .note")) == ["Sunset Wed 00:55"]
+}
