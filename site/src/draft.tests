@@ -60,3 +60,31 @@ test "a forecast's times may span a week, and not a minute more" {
   typed.wind.latest = "1972-10-06T12:01"
   expect typed.finish([], "UTC", at(6)) fails Problem { .. }
 }
+
+// By a station's clocks, the middle of the night is from about 22:30 in the east of a zone to 03:30
+// in the west of Alaska. These are minutes from midnight.
+type NightsMiddle = Int where -90 <= it <= 210
+type HalfNight = Int where 1 <= it < 12 * 60
+
+fn with_sun(rise: Int, set: Int) -> Draft {
+  Draft {
+    ..Draft.after(storm(), "UTC"),
+    sunrise: local_time.format("%H:%M", rise, "UTC"),
+    sunset: local_time.format("%H:%M", set, "UTC"),
+  }
+}
+
+test "any night that a station can have is accepted, and the last daylight is when it begins" (
+  middle: NightsMiddle,
+  half: HalfNight,
+) {
+  (set, rise) = (at(48) + middle - half, at(48) + middle + half)
+  forecast = with_sun(rise, set).finish([], "UTC", at(6))
+  expect forecast.time_of(:daylight) == if set + day <= at(60) { set + day } else { set }
+  expect (forecast.sun.rise - rise) % day == 0
+}
+
+test "a sun that's swapped, or sets at 3 a.m. for 3 p.m., or has no day at all, is refused" {
+  (rise, set) = each((19, 6), (15, 9), (22, 4), (9, 3), (7, 5), (2, 2))
+  expect with_sun(at(rise), at(set)).finish([], "UTC", at(6)) fails Problem { .. }
+}
