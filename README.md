@@ -20,7 +20,7 @@ The **Log** opens the forecast that each duty was done under. Watches are saved 
 
 ## Where the brief was silent
 
-- **Last daylight** is the last sunset at or before the earliest wind. If the wind may come at 17:00, that day's light isn't counted on. The sunset that you enter is that one, and if the wind then moves, it's taken to repeat every 24 hours.
+- **Last daylight** is the last sunset at or before the earliest wind. If the wind may come at 17:00, that day's light isn't counted on. The sunset that you enter is that one, and if the wind then moves, it's taken to repeat every 24 hours. It may come after midnight, as in a far northern summer.
 - **The highest water's time** is the earliest that the surge may peak, or the high tide just before, if the tide is falling then. **Its height** is the surge plus the highest tide in or next to the surge's range. Each is a worst case, so they may come from different tides.
 - **The station's time zone** is a place, such as America/Puerto Rico, or else UTC. Abbreviations and offsets are refused, since a browser takes AST for Alaska.
 - **A duty is overdue** from the minute of its deadline.

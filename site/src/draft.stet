@@ -67,7 +67,7 @@ pub fn Draft.finish(self, earlier: [Forecast], zone_name: Str, now: Minute) -> F
   }
 
   sun = @read_sun(wind.earliest, earlier.last()?.sun, zone_name)
-    else fail problem("Enter a sunrise, and a sunset that's later in the day.")
+    else fail problem("Enter a sunrise, and a sunset that's later that day or soon after midnight.")
   Forecast { name, entered_at: now, wind, surge_peak, surge, tide_table, sun }
 }
 
@@ -92,13 +92,21 @@ fn read_time(typed: Str, zone_name: Str) -> Minute? {
 // in the night between the two.
 fn Draft.read_sun(self, wind_at: Minute, previous: Sun?, zone_name: Str) -> Sun? {
   (rise, set) = (try TimeOfDay.parse(@sunrise), try TimeOfDay.parse(@sunset))
-  if rise >= set { return none }
+  if not is_possible_sun(rise, set) { return none }
   wind = local_time.on_wall(wind_at, zone_name)
   date = if set <= wind.time { wind.date } else { try wind.date.plus_days(-1) }
   Sun {
     rise: try read_sun_time(rise, date, previous?.rise, zone_name),
     set: try read_sun_time(set, date, previous?.set, zone_name),
   }
+}
+
+// A sunset that's earlier on the clock than the sunrise is a slip, unless it's a far northern
+// summer's, whose short night can lie wholly to one side of midnight.
+fn is_possible_sun(rise: TimeOfDay, set: TimeOfDay) -> Bool {
+  middle =
+    TimeOfDay.from_ms_since_midnight((set.ms_since_midnight() + rise.ms_since_midnight()) / 2)
+  rise < set or (set < rise and middle.hour is 0..=3 | 22..=23)
 }
 
 // A time that was carried over keeps its instant. Reading it on a new day would move the sun by an

@@ -67,7 +67,11 @@ test "a mistake is explained, and nothing is saved" {
       "",
       "The tide table has to start by Wed 16 Sep, 11:00 and go on past Wed 16 Sep, 19:00.",
     ),
-    ("Sunset", "06:00", "Enter a sunrise, and a sunset that's later in the day."),
+    (
+      "Sunset",
+      "06:00",
+      "Enter a sunrise, and a sunset that's later that day or soon after midnight.",
+    ),
   )
   tab = open_form()
   tab.type(field, typed)
