@@ -77,3 +77,9 @@ test "on a falling tide, a reopened briefing quotes the high tide, beside its ow
     "Highest water 21 h 9 min earlier: Wed 20:00 → Tue 22:51",
   ]
 }
+
+test "a reopened briefing whose deadline has jumped into the past is shown as overdue" {
+  tab = open_tab("/")
+  expect tab.texts(css(".duty.reopened .badge")) == ["Reopened", "Overdue by 10 h"]
+  expect tab.is_visible("Due Mon 01:00 · 51 h before the wind · moved 8 h earlier")
+}
