@@ -1,9 +1,13 @@
 // The drill opens on Monday at 11:00. The wind is then due on Wednesday at 04:00, the highest water
 // at 11:00 that day, and the last sunset is Tuesday's, at 19:20.
+import json
+import messages
 import test_tabs { css, open_tab }
+import ../drill { Drill }
+import ../local_time
 import ../reading { done_titles, next_titles, now_titles, open_on_falling_tide }
 
-with test_tabs
+with test_tabs, Intl = messages.English {}
 
 test "a faster storm has reopened a briefing, and folded one overdue bulletin into another" {
   tab = open_tab("/")
@@ -82,4 +86,34 @@ test "a reopened briefing whose deadline has jumped into the past is shown as ov
   tab = open_tab("/")
   expect tab.texts(css(".duty.reopened .badge")) == ["Reopened", "Overdue by 10 h"]
   expect tab.is_visible("Due Mon 01:00 · 51 h before the wind · moved 8 h earlier")
+}
+
+test "the checklist gives every deadline, and it and the note call just the missed ones overdue" {
+  set_time_limit(120s)
+  tab = open_tab("/")
+  for title in ["Brief barrier and pump crews", "Brief hospitals and care homes"] {
+    tab.click("Mark done: {title}")
+  }
+
+  // A higher surge reopens those two before they're due, and the advisories then overtake them.
+  tab.click("New forecast")
+  tab.type("Surge above the tide, in meters", "3")
+  for button in ["Save forecast", "Next advisory", "Next advisory", "Next advisory"] {
+    tab.click(button)
+    tab.click("Watches")
+    tab.click("Copy a handover note")
+    (note, rows) = (tab.copied() else "", tab.texts(css(".duty")))
+    Drill { watch, now } = json.decode<Drill>(tab.stored(:local, "drill") else "")
+    for item in checklist.items(watch, watch.forecasts[watch.forecasts.size - 1], now) {
+      row = rows.first_where(it => it.contains(item.duty.title)) else ""
+      due = local_time.short(item.deadline - 4 * hour, "UTC")  // That's the drill's zone.
+      expect row.contains(due)
+      if item.status is :superseded(_) { continue }
+
+      line = note.lines().first_where(it => it.contains(item.duty.title)) else ""
+      is_missed = item.status != :done and item.deadline <= now
+      expect row.contains("Overdue") == is_missed and line.contains("OVERDUE") == is_missed
+      expect item.status == :done or line.contains(due)
+    }
+  }
 }
