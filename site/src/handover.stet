@@ -18,7 +18,7 @@ pub fn note(watch: Watch, forecast: Forecast, now: Minute) -> Text {
     listed = checklist.in_section(items, section)
     text += "\n{section.name.upper_ascii()} ({listed.size})\n"
     for item in listed {
-      text += "- {item.duty.title}: {standing(item, watch)}\n"
+      text += "- {item.duty.title}: {standing(item, watch, now)}\n"
       for folded in checklist.folded_into(items, item.id) {
         text += "  supersedes {folded.duty.title}\n"
       }
@@ -28,12 +28,10 @@ pub fn note(watch: Watch, forecast: Forecast, now: Minute) -> Text {
   text
 }
 
-fn standing(item: Item, watch: Watch) -> Text {
-  if item.completion is some(completion) {
-    done = "done {local_time.short(completion.at, watch.zone)} under {watch.forecast_of(completion).name}"
-    return if item.status == :reopened { "REOPENED, last {done}" } else { done }
-  }
-
-  due = "due {local_time.short(item.deadline, watch.zone)}"
-  if item.status == :overdue { "OVERDUE, was {due}" } else { due }
+fn standing(item: Item, watch: Watch, now: Minute) -> Text {
+  deadline = local_time.short(item.deadline, watch.zone)
+  due = if item.deadline <= now { "OVERDUE, was due {deadline}" } else { "due {deadline}" }
+  completion = item.completion else return due
+  done = "done {local_time.short(completion.at, watch.zone)} under {watch.forecast_of(completion).name}"
+  if item.status == :reopened { "REOPENED, last {done}; {due}" } else { done }
 }

@@ -42,8 +42,8 @@ ol { display: grid; gap: 0.4rem }
 
 .about { flex: 1; min-width: 0; display: grid; gap: 0.15rem }
 .about header { display: flex; flex-wrap: wrap; gap: 0.15rem 0.6rem; align-items: center }
-.detail, .drift, .folded { font-size: 0.82rem }
-.detail, .folded { color: var(--muted-foreground) }
+.deadline, .detail, .drift, .folded { font-size: 0.82rem }
+.deadline, .detail, .folded { color: var(--muted-foreground) }
 .drift strong { color: var(--warning); font-weight: 600 }
 .drift li { margin: 0 }
 .folded li { display: flex; gap: 0.35rem; align-items: center; margin: 0 }

@@ -44,10 +44,9 @@ view DutyRow(item: Item, forecast: Forecast) {
   >
     <div class="about">
       <header><h3>{item.duty.title}</h3><StatusBadge item={item}/></header>
+      <Deadline item={item}/>
       if item.completion is some(completion) {
         <Receipt item={item} completion={completion} forecast={forecast}/>
-      } else {
-        <Deadline item={item}/>
       }
       <Folded items={checklist.folded_into(desk.items, item.id)}/>
     </div>
@@ -59,20 +58,27 @@ view StatusBadge(item: Item) {
   left = item.deadline - desk.now
 
   match item.status {
-    :overdue => <span class="badge danger">
-      if left == 0 { "Overdue as of now" } else { "Overdue by {words.span(left)}" }
-    </span>
-    :reopened => <span class="badge warning">"Reopened"</span>
+    :overdue => <OverdueBadge minutes={-left}/>
+    :reopened => {
+      <span class="badge warning">"Reopened"</span>
+      if left <= 0 { <OverdueBadge minutes={-left}/> }
+    }
     :upcoming => <span class="badge" class.primary={left <= 2 * hour}>{words.countdown(left)}</span>
     :done | :superseded(_) => {}
   }
+}
+
+view OverdueBadge(minutes: Int) {
+  <span class="badge danger">
+    if minutes == 0 { "Overdue as of now" } else { "Overdue by {words.span(minutes)}" }
+  </span>
 }
 
 view Deadline(item: Item) {
   moved =
     desk.previous_forecast.map(previous => item.deadline - item.duty.deadline(previous)) else 0
 
-  <p class="detail">
+  <p class="deadline">
     "Due {desk.short_time(item.deadline)} · {words.lead(item.duty)}"
     if moved != 0 { " · moved {words.time_shift(moved)}" }
   </p>

@@ -12,7 +12,7 @@ with test_tabs, Intl = messages.English {}
 test "a faster storm has reopened a briefing, and folded one overdue bulletin into another" {
   tab = open_tab("/")
   expect now_titles(tab) == ["Brief emergency managers", "Public bulletin 3"]
-  expect tab.texts(css(".section-now .badge")) == ["Reopened", "Overdue by 1 h"]
+  expect tab.texts(css(".section-now .badge")) == ["Reopened", "Overdue by 10 h", "Overdue by 1 h"]
   expect tab.texts(css(".folded li")) == ["Supersedes Public bulletin 2, due Mon 04:00"]
   expect tab.texts(css(".drift li")) == [
     "Water 0.55 m higher: 2.87 m → 3.42 m",
@@ -26,7 +26,7 @@ test "a faster storm has reopened a briefing, and folded one overdue bulletin in
 
 test "what's next is in order, each counted from its own moment" {
   tab = open_tab("/")
-  expect tab.texts(css(".section-next .detail"))[..3] == [
+  expect tab.texts(css(".section-next .deadline"))[..3] == [
     "Due Mon 13:00 · 46 h before highest water · moved 9 h earlier",
     "Due Mon 15:20 · 28 h before last daylight",
     "Due Mon 16:00 · 36 h before the wind · moved 8 h earlier",

@@ -33,7 +33,7 @@ test "the handover note says what's open, what's folded and what's done" {
     "Water may reach 3.42 m",
     "",
     "NOW (2)",
-    "- Brief emergency managers: REOPENED, last done Mon 08:30 under Advisory 11",
+    "- Brief emergency managers: REOPENED, last done Mon 08:30 under Advisory 11; OVERDUE, was due Mon 01:00",
     "- Public bulletin 3: OVERDUE, was due Mon 10:00",
     "  supersedes Public bulletin 2",
     "",
