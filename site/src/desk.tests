@@ -1,6 +1,6 @@
 import json
 import messages
-import test_tabs { BrowserTab, css, open_tab, wait }
+import test_tabs { BrowserTab, css, open_tab, role, wait }
 import ./reading { done_titles, now_titles, start_watch }
 
 with test_tabs, Intl = messages.English {}
@@ -288,4 +288,16 @@ test "around either change of the clocks, the last daylight is the typed sunset 
   )
   tab = open_with_storm_at("{month}-{(sunday + days_after).zero_pad(2)}", wind, "America/New_York")
   expect tab.texts(css(".outlook .anchor-daylight .note")) == ["Sunset {evening} 18:00"]
+}
+
+test "once the browser is full, a tick doesn't pass for saved" {
+  tab = open_tab("/")
+  start_watch(tab, "Ines")
+  tab.set_storage_full(true)
+  enter_forecast(tab, 70 * hour)
+  tab.click("Dismiss")
+  tab.click("Mark done: Recall field crews")
+  expect tab.texts(role(:alert)).any(it => it.contains("aren't saved"))
+  tab.reload()
+  expect tab.browser_messages() == ["Leave site?"]
 }
