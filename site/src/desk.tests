@@ -301,3 +301,29 @@ test "once the browser is full, a tick doesn't pass for saved" {
   tab.reload()
   expect tab.browser_messages() == ["Leave site?"]
 }
+
+test "the page warns just while a watch differs from what's saved, and a download has it all" {
+  set_time_limit(120s)
+  tab = open_tab("/")
+  start_watch(tab, "Ines")
+  enter_forecast(tab, 70 * hour)
+  is_shared = each(false, true)
+  changes: List<List<Text>> = [
+    ["Mark done: Recall field crews"],
+    ["Undo: Recall field crews"],
+    ["New forecast", "Save forecast"],
+  ]
+
+  for is_full in [true, false] {
+    tab.set_storage_full(is_full)
+    if is_shared and not is_full { open_tab("/").click("Mark done: Shutter the station") }
+    for buttons in changes {
+      for button in buttons { tab.click(button) }
+      choose(tab, "Download this watch")
+      shown = json.decode<Watch>(tab.downloads().last()?.text() else "")
+      is_warned = tab.texts(role(:alert)).any(it => it.contains("aren't saved"))
+      expect is_warned == (saved_watches_of(tab) != [shown])
+      expect is_shared or is_warned == is_full
+    }
+  }
+}
