@@ -55,6 +55,8 @@ p { margin: 0 }
 
 .drill-bar p { flex: 1 1 20rem }
 
+.failed-save { position: sticky; top: 0; z-index: 2; padding-inline: var(--gutter); border-radius: 0 }
+
 .pane { display: grid; grid-template-columns: minmax(0, 1fr); gap: 0.75rem; padding: 0 }
 
 .ledger {

@@ -15,6 +15,7 @@ import ./views/forecast_sheet { ForecastSheet }
 import ./views/log { CompletionLog }
 import ./views/outlook { Outlook }
 import ./views/timeline { Timeline }
+import ./views/unsaved { FailedSaveAlert }
 import ./views/watch_form { WatchForm }
 import ./views/watch_menu { WatchMenu }
 import ./shelf
@@ -58,6 +59,7 @@ view Page() {
 
   <div class="desk">
     <title>"{@due_now} due now · {desk.watch.storm}"</title>
+    if desk.has_failed_to_save { <FailedSaveAlert/> }
     if desk.is_drill { <DrillBar on.start={@form = :new_watch}/> }
     <div class="storm dark">
       <Masthead/>

@@ -19,6 +19,7 @@ pub const drill_id = "drill"
 
 pub live watches = @saved_watches.value
 pub live is_unreadable = @saved_watches.is_unreadable
+pub live has_failed_to_save = @saved_watches.has_failed
 
 // Each tab has its own choice. A new one opens on the newest real watch, or else on the drill, and
 // then stays with it.
