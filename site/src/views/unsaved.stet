@@ -3,7 +3,9 @@ import router
 
 // While this is drawn, the browser asks before the tab is reloaded, left or closed.
 pub view AskBeforeLeaving() {
-  task ask { await router.ask_before_leaving("Leave, and lose what isn't saved?") }
+  task ask {
+    await router.ask_before_leaving("Leave, and lose what isn't saved?")
+  }
 }
 
 pub view FailedSaveAlert() {
