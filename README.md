@@ -16,7 +16,7 @@ For a real storm, choose **Watches → Start or load a watch**, fit the **Duties
     2026-09-16 05:04 0.12 L
     2026-09-16 11:17 1.62 H
 
-The **Log** opens the forecast that each duty was done under. Watches are saved only in this browser, so at the end of a shift the Watches menu can copy a handover note, or download the watch to load elsewhere. If the browser can't save a watch, the page says so until it can, and asks before the tab is closed.
+The **Log** opens the forecast that each duty was done under. Watches are saved only in this browser, so at the end of a shift the Watches menu can copy a handover note, or download the watch to load elsewhere. If the browser can't save a watch, the page says so until it can, and asks before the tab is closed. It asks before a half-typed forecast or duty is lost, too.
 
 ## Where the brief was silent
 

@@ -4,6 +4,7 @@ import ../desk
 import ../duty { Duty, Hours, Kind, Tolerance }
 import ../forecast { Anchor }
 import ../units { Rise }
+import ./unsaved { AskBeforeLeaving, may_discard }
 
 table Choice | label: Str | hint: Str {
   task       | "Task"     | "Once it's done, it stays done."
@@ -49,8 +50,10 @@ fn Typed.to_duty(self) -> Duty? {
 }
 
 pub view DutyForm(duty_id: Int?, on.close) {
-  var typed = Typed.of(if duty_id is some(id) { desk.watch.duties.get(id) } else { none })
+  var seen: Duty? = if duty_id is some(id) { desk.watch.duties.get(id) } else { none }
+  var typed = Typed.of(@seen)
   var complaint = ""
+  live is_edited = @typed != Typed.of(@seen)
   live heading = if duty_id is none { "Add a duty" } else { "Change a duty" }
 
   fn submit() {
@@ -61,6 +64,14 @@ pub view DutyForm(duty_id: Int?, on.close) {
 
     if duty_id is some(id) { desk.change_duty(id, finished) } else { desk.add_duty(finished) }
     on.close()
+  }
+
+  action cancel() {
+    skip if running
+
+    noun = if duty_id is none { "duty" } else { "change" }
+    if @is_edited and not await may_discard(noun) { return }
+    await on.close()
   }
 
   action remove(watch_id: Text, id: Int) {
@@ -77,7 +88,8 @@ pub view DutyForm(duty_id: Int?, on.close) {
     }
   }
 
-  <dialog.AlertDialog aria-label={@heading} on.close={on.close()}>
+  if @is_edited { <AskBeforeLeaving/> }
+  <dialog.AlertDialog aria-label={@heading} on.close={cancel()}>
     <h2>{@heading}</h2>
     <form on.submit={submit()} on.input={@complaint = ""}>
       <label>"Title" <input value={edit @typed.title}/></label>
@@ -98,7 +110,7 @@ pub view DutyForm(duty_id: Int?, on.close) {
             "Remove"
           </button>
         }
-        <button type="button" class="ghost" on.click={on.close()}>"Cancel"</button>
+        <button type="button" class="ghost" on.click={cancel()}>"Cancel"</button>
         <button class="primary">"Save duty"</button>
       </footer>
     </form>

@@ -6,11 +6,13 @@ import ../desk
 import ../draft { Draft, DraftWindow }
 import ../forecast { Forecast }
 import ../words
+import ./unsaved { AskBeforeLeaving, may_discard }
 
 pub view ForecastForm(on.close) {
   var untouched = Draft.after(desk.forecast, desk.watch.zone)
   var typed = Draft.after(desk.forecast, desk.watch.zone)
   var complaint = ""
+  live is_edited = @typed != @untouched
 
   fn submit() {
     forecast = @typed.finish(desk.watch.forecasts, desk.watch.zone, desk.now) catch problem {
@@ -25,16 +27,7 @@ pub view ForecastForm(on.close) {
   action cancel() {
     skip if running
 
-    if @typed != @untouched {
-      if not await dialog.confirm(
-        "Discard this forecast?",
-        accept: "Discard",
-        decline: "Keep editing",
-      ) {
-        return
-      }
-    }
-
+    if @is_edited and not await may_discard("forecast") { return }
     await on.close()
   }
 
@@ -48,6 +41,7 @@ pub view ForecastForm(on.close) {
     }
   }
 
+  if @is_edited { <AskBeforeLeaving/> }
   <dialog.AlertDialog class="roomy" aria-label="Enter a forecast" on.close={cancel()}>
     <h2>"Enter a forecast"</h2>
     <p class="muted">

@@ -1,5 +1,10 @@
 // The warnings and questions that keep unsaved work from being lost without a word.
 import router
+import widgets/dialog
+
+pub fn may_discard(noun: Str) -> Bool {
+  await dialog.confirm("Discard this {noun}?", accept: "Discard", decline: "Keep editing")
+}
 
 // While this is drawn, the browser asks before the tab is reloaded, left or closed.
 pub view AskBeforeLeaving() {
