@@ -90,3 +90,17 @@ test "a bulletin keeps its series when it's saved again, and stray spaces don't 
   tab.click(role(:tab, "Checklist"))
   expect tab.texts(css(".folded s")) == ["Public bulletin 2"]
 }
+
+test "a form that was left open doesn't quietly put back a tolerance that another tab tightened" {
+  (slow, quick) = (open_duties(), open_duties())
+  for tab in [slow, quick] { tab.click("Change Brief the harbor master") }
+  quick.type("Height tolerance, in meters", "0.10")
+  quick.click("Save duty")
+  slow.type("Title", "Brief the port")
+  slow.click("Save duty")
+  expect quick.is_visible("Reopens beyond 0.10 m or 12 h")
+  expect slow.has_text(css("form .alert"), "Another tab has changed this duty")
+
+  slow.click("Save duty")
+  expect quick.is_visible("Brief the port") and slow.count(css("dialog form")) == 0
+}
