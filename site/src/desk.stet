@@ -79,7 +79,10 @@ fn change(id: Str, make_change: pure fn(edit Watch)) {
 pub fn add_forecast(entered: Forecast) { change(@open_id, it => it.add_forecast(entered)) }
 
 pub fn add_duty(added: Duty) { change(@open_id, it => it.add_duty(added)) }
-pub fn change_duty(id: Int, changed: Duty) { change(@open_id, it => it.change_duty(id, changed)) }
+
+pub fn change_duty(id: Int, seen: Duty, changed: Duty) {
+  change(@open_id, it => it.change_duty(id, seen, changed))
+}
 
 // This waits for a yes, by which time another watch may be open. So it's told which was meant.
 pub fn remove_duty(watch_id: Str, id: Int) { change(watch_id, it => it.remove_duty(id)) }

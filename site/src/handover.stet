@@ -32,6 +32,7 @@ fn standing(item: Item, watch: Watch, now: Minute) -> Text {
   deadline = local_time.short(item.deadline, watch.zone)
   due = if item.deadline <= now { "OVERDUE, was due {deadline}" } else { "due {deadline}" }
   completion = item.completion else return due
-  done = "done {local_time.short(completion.at, watch.zone)} under {watch.forecast_of(completion).name}"
+  done =
+    "done {local_time.short(completion.at, watch.zone)} under {watch.forecast_of(completion).name}"
   if item.status == :reopened { "REOPENED, last {done}; {due}" } else { done }
 }

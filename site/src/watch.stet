@@ -72,8 +72,14 @@ pub fn Watch.add_duty(edit self, take duty: Duty) {
   @next_id += 1
 }
 
-pub fn Watch.change_duty(edit self, id: Int, take duty: Duty) {
-  claim if (old @duties).has(id) { @duties.get(id) == duty } else { not @duties.has(id) }
+// Nobody overwrites a change that they haven't seen.
+pub fn Watch.change_duty(edit self, id: Int, seen: Duty, take duty: Duty) {
+  claim if (old @duties).get(id) == seen {
+    @duties.get(id) == duty
+  } else {
+    identical(self, old self)
+  }
+
   claim keeps_other_duties(old self, self, id)
 
   if @duties.has(id) { @duties[id] = duty }

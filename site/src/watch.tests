@@ -49,7 +49,7 @@ test "a tick is ignored if another tab has removed its duty or its forecast" {
 test "a removed duty's completions stay, and no new duty inherits them" {
   var watch = briefed_once()
   watch.remove_duty(1)
-  watch.change_duty(1, chore(3))
+  watch.change_duty(1, briefing(24), chore(3))
   watch.add_duty(chore(6))
   expect watch.duties.keys() == [2]
   expect watch.standing(2) is none

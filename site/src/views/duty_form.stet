@@ -62,7 +62,12 @@ pub view DutyForm(duty_id: Int?, on.close) {
       return
     }
 
-    if duty_id is some(id) { desk.change_duty(id, finished) } else { desk.add_duty(finished) }
+    if duty_id is some(id) and @seen is some(seen) {
+      desk.change_duty(id, seen, finished)
+    } else {
+      desk.add_duty(finished)
+    }
+
     on.close()
   }
 
