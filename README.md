@@ -27,7 +27,7 @@ The **Log** opens the forecast that each duty was done under. Watches are saved 
 - **A bulletin is superseded** once a later one is due or has gone out. That has to be in the same series, and count down to the same moment. Nothing else is ever superseded.
 - **A briefing's numbers** are the water's height and time, the earliest wind, and the last daylight if it counts down to that. They're compared with the forecast that it last went out under, so small shifts add up, and it closes again if the forecast swings back.
 - **The record only grows.** A wrong forecast is corrected by entering another. Undo marks a completion as withdrawn, and leaves it in the log.
-- **A tick or an Undo goes by what was on the screen,** even if another tab has just changed the watch.
+- **A tick or an Undo goes by what was on the screen,** even if another tab has just changed the watch. A duty's form warns before it replaces another tab's change.
 - **A tab stays on its watch, or on the drill,** until you choose another or that watch is deleted. A new tab opens on the newest watch.
 
 ## The rules, and what's proved
@@ -39,7 +39,7 @@ These are proved for every input, in the files of site/src that are named. A pro
 - **A completed briefing is reopened just when** one of its numbers has moved by more than its tolerance, either way. Other completed duties stay done (duty.stet, checklist.stet). Which numbers it lists as having moved is only tested.
 - **Now has just what's overdue or reopened,** and Next just what's upcoming. Each duty under Done has a completion that's neither withdrawn nor stale, and ticking a duty under the latest forecast always makes it done (checklist.stet).
 - **Every completed duty keeps the exact forecast that it was done under,** tide table and all. None of a watch's methods removes or alters a forecast or a completion, except that Undo marks as withdrawn the one completion that it's given. That mark is final (watch.stet). Moving the drill's clock keeps its record too (drill.stet).
-- **A change touches only what it names.** Adding, changing or removing a duty does just that, and leaves the other duties and the record alone. A new watch has just the duties that it was given (watch.stet). Adding, changing or deleting a watch leaves the others as they were (shelf.stet).
+- **A change touches only what it names.** Adding, changing or removing a duty does just that, and leaves the other duties and the record alone. A change is refused just when the duty is no longer the one that was seen. A new watch has just the duties that it was given (watch.stet). Adding, changing or deleting a watch leaves the others as they were (shelf.stet).
 - **Deleting a watch, removing a duty and restarting the drill each wait for a yes.** The compiler also checks that only seven functions of desk.stet save anything (app.stet). These rest on Stet's experimental model of a page. That the question names the right thing is only tested.
 
 The proofs stop at desk.stet and the views. So it's only tested that the page gives the rules the right watch, duty, forecast and time, that it saves what they return and nothing else, and that the drill can't reach a real watch.

@@ -80,8 +80,10 @@ pub fn add_forecast(entered: Forecast) { change(@open_id, it => it.add_forecast(
 
 pub fn add_duty(added: Duty) { change(@open_id, it => it.add_duty(added)) }
 
-pub fn change_duty(id: Int, seen: Duty, changed: Duty) {
+// Returns false if another tab has changed the duty since it was seen.
+pub fn change_duty(id: Int, seen: Duty, changed: Duty) -> Bool {
   change(@open_id, it => it.change_duty(id, seen, changed))
+  @watch.duties.get(id) == changed
 }
 
 // This waits for a yes, by which time another watch may be open. So it's told which was meant.

@@ -82,7 +82,7 @@ pub fn Watch.change_duty(edit self, id: Int, seen: Duty, take duty: Duty) {
 
   claim keeps_other_duties(old self, self, id)
 
-  if @duties.has(id) { @duties[id] = duty }
+  if @duties.get(id) == seen { @duties[id] = duty }
 }
 
 pub fn Watch.remove_duty(edit self, id: Int) {
