@@ -36,15 +36,15 @@ These are proved for every input, in the files of site/src that are named. A pro
 
 - **Deadlines use the earliest arrival.** Each duty is due exactly its lead before the earliest wind, the last daylight or the highest water, as they're defined above. That's never later than its lead before the earliest wind, or the earliest surge peak if it counts down to the water. With the same tides and sun, a faster storm never puts a duty off, and the late end of a range never moves one. The water's height is as defined above too (tides.stet, forecast.stet, duty.stet).
 - **A duty that jumps into the past is overdue or explicitly superseded.** Every duty is on the checklist once, in order of deadline. One that's past and not done is under Now, or is folded under a later bulletin that's there or done. An unsent bulletin is superseded just when one of the same series and moment, with a later deadline, is due or done, and it's folded under the latest of those (duty.stet, checklist.stet).
-- **A completed briefing is reopened just when** one of its numbers has moved by more than its tolerance, either way. Other completed duties stay done (duty.stet, checklist.stet). Which numbers it lists as having moved is only tested.
+- **A completed briefing is reopened just when** one of its numbers has moved by more than its tolerance, either way. Other completed duties stay done (duty.stet, checklist.stet). Which numbers it lists as having moved, and when it's also called overdue, are only tested.
 - **Now has just what's overdue or reopened,** and Next just what's upcoming. Each duty under Done has a completion that's neither withdrawn nor stale, and ticking a duty under the latest forecast always makes it done (checklist.stet).
-- **Every completed duty keeps the exact forecast that it was done under,** tide table and all. None of a watch's methods removes or alters a forecast or a completion, except that Undo marks as withdrawn the one completion that it's given. That mark is final (watch.stet). Moving the drill's clock keeps its record too (drill.stet).
+- **Every completed duty keeps the exact forecast that it was done under,** tide table and all. None of a watch's methods removes or alters a forecast or a completion, except that Undo marks as withdrawn the one completion that it's given. That mark is final, and a tick adds just its own completion (watch.stet). No change that the page makes to a real watch, short of deleting it, loses any of its record (shelf.stet). Moving the drill's clock keeps its record too (drill.stet).
 - **A change touches only what it names.** Adding, changing or removing a duty does just that, and leaves the other duties and the record alone. A change is refused just when the duty is no longer the one that was seen. A new watch has just the duties that it was given (watch.stet). Adding, changing or deleting a watch leaves the others as they were (shelf.stet).
 - **Deleting a watch, removing a duty and restarting the drill each wait for a yes.** The compiler also checks that only seven functions of desk.stet save anything (app.stet). These rest on Stet's experimental model of a page. That the question names the right thing is only tested.
 
-The proofs stop at desk.stet and the views. So it's only tested that the page gives the rules the right watch, duty, forecast and time, that it saves what they return and nothing else, and that the drill can't reach a real watch.
+The proofs stop at desk.stet and the views. So it's only tested that the page gives the rules the right watch, duty, forecast and time, that it saves what they return and nothing else, and that work in the drill can't reach a real watch. A watch that's started from the drill does get a copy of its duties, as they've been edited.
 
-These are checked at run time, whenever a forecast is entered, or a watch is read from a file or from storage: numbers are within their limits, tides take turns and cover the surge, and a forecast's times lie within a week. A watch that's read also has to have each completion's forecast.
+These are checked at run time, whenever a forecast is entered, or a watch is read from a file or from storage: numbers are within their limits, tides take turns and cover the surge, and a forecast's times lie within a week. A watch that's read also has to have each completion's forecast. Its time zone is checked only as it's started or loaded from a file.
 
 The rest is only tested. That includes reading forecasts, tide tables and files; which tide may follow which; time zones and changes of the clocks; saving, and sharing between tabs; and all that's drawn or copied. A browser has no lock on its storage, so if two tabs save within a few milliseconds, one change may be lost.
 

@@ -19,6 +19,7 @@ import ./views/unsaved { FailedSaveAlert }
 import ./views/watch_form { WatchForm }
 import ./views/watch_menu { WatchMenu }
 import ./shelf
+import ./watch
 
 // Nothing is erased until the forecaster has said yes.
 claim before desk.delete_watch(_) { dialog.confirm returned true }
@@ -26,6 +27,7 @@ claim before shelf.delete(_, _) { dialog.confirm returned true }
 claim never uses shelf.delete except [desk.delete_watch]
 claim before desk.restart_drill() { dialog.confirm returned true }
 claim before desk.remove_duty(_, _) { dialog.confirm returned true }
+claim never uses watch.Watch.remove_duty except [desk.remove_duty]
 
 // There's no other way to save, so a new handler can't go around what these claim.
 claim never uses Storage.set except [

@@ -122,7 +122,8 @@ pub fn Watch.complete(edit self, duty_id: Int, forecast_index: Size, at: Minute)
   claim if @duties.get(duty_id) is some(duty)
       and forecast_index < @forecasts.size
       and not is_repeat {
-    @standing(duty_id) == Completion { duty_id, title: duty.title, at, forecast_index }
+    added = Completion { duty_id, title: duty.title, at, forecast_index }
+    @completions == old @completions + [added] and @standing(duty_id) == added
   } else {
     identical(self, old self)
   }

@@ -65,7 +65,8 @@ pub view DutyForm(duty_id: Int?, on.close) {
     if duty_id is some(id) and @seen is some(seen) {
       if not desk.change_duty(id, seen, finished) {
         @seen = desk.watch.duties.get(id)
-        @complaint = "Another tab has changed this duty. Cancel to see how, or save again to replace that."
+        @complaint =
+          "Another tab has changed this duty. Cancel to see how, or save again to replace that."
         return
       }
     } else {
