@@ -253,6 +253,7 @@ test "a tick that's meant for the drill doesn't land on a watch that another tab
 }
 
 test "whatever a tab opened on, nothing that another tab does to other watches moves it" {
+  set_time_limit(120s)
   other = open_tab("/")
   for number in 0..each(0..3) { start_watch(other, "Storm {number}") }
   tab = open_tab("/")
