@@ -174,6 +174,7 @@ test "deleting a watch erases just that one, and only after a yes" {
   before = saved_watches_of(tab)
   choose(tab, "Delete this watch…")
   expect tab.is_visible("Delete Jonas?")
+  expect tab.has_text(css("dialog"), "Its duties, its forecasts and its log will be erased")
   tab.click("Cancel")
   expect saved_watches_of(tab) == before
   choose(tab, "Delete this watch…")
