@@ -26,7 +26,7 @@ fn download() {
 action delete(id: Text, storm: Text) {
   skip if running
 
-  detail = "Its forecasts and its log will be erased from this browser for good."
+  detail = "Its duties, its forecasts and its log will be erased from this browser for good."
   if await dialog.confirm(
     "Delete {storm}?",
     detail: detail,
