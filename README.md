@@ -7,6 +7,19 @@ It runs in the browser, with no server. It's written in Stet, whose pages are ex
     stet run --watch    # serves it on port 8080, and needs Node 22.15 or later
     stet prove && stet test
 
+## Open questions for the owner
+
+The brief doesn't settle these, and each of today's answers can do harm. Decide the first four before a real storm.
+
+1. **Should a bulletin that's ticked early supersede ones that aren't due yet?** It does. Tick the drill's bulletin 7, and 2 to 6 are never asked for, though they're listed under it. The page could ask first, or fold only those that are past.
+2. **Should the late end of a range reopen a briefing?** It doesn't, even if the latest wind moves by two days. It could be one of the briefing's numbers.
+3. **Is the highest water's time right just after a low tide?** If the drill's surge may peak at 05:03, it's 22:51 the night before. At 05:04, it's 05:04, which puts the water's duties off by six hours. Always taking the high tide before would be safer, and often early.
+4. **Should a tide table's heading be read?** It's skipped, so a table headed "GMT" or "ft" is taken as the station's time and meters. It could be refused or converted.
+5. **Should a reopened briefing have an Undo?** It has none, so a mistaken tick can't be withdrawn while it's reopened.
+6. **How should two copies of a watch be told apart?** Loading one that has been handed back adds another of the same name, and the wrong one could be worked on or deleted. They could be dated, or merged.
+7. **Is one slot of storage enough?** If two tabs save within a few milliseconds, one change is lost. If one saved watch is damaged, none can be read, and starting another clears the warning and moves the old text to the key `watches.unread`. A record for each watch would confine both to one watch, but saved watches would have to be moved.
+8. **What's the last daylight in a polar day or night?** The form needs a sunset, so one has to be made up.
+
 ## Using it
 
 The page opens on a drill. Tick off what's under **Now**, press **Next advisory**, and watch the storm speed up.
@@ -38,15 +51,15 @@ These are proved for every input, in the files of site/src that are named. A pro
 - **A duty that jumps into the past is overdue or explicitly superseded.** Every duty is on the checklist once, in order of deadline. One that's past and not done is under Now, or is folded under a later bulletin that's there or done. An unsent bulletin is superseded just when one of the same series and moment, with a later deadline, is due or done, and it's folded under the latest of those (duty.stet, checklist.stet).
 - **A completed briefing is reopened just when** one of its numbers has moved by more than its tolerance, either way. Other completed duties stay done (duty.stet, checklist.stet). Which numbers it lists as having moved, and when it's also called overdue, are only tested.
 - **Now has just what's overdue or reopened,** and Next just what's upcoming. Each duty under Done has a completion that's neither withdrawn nor stale, and ticking a duty under the latest forecast always makes it done (checklist.stet).
-- **Every completed duty keeps the exact forecast that it was done under,** tide table and all. None of a watch's methods removes or alters a forecast or a completion, except that Undo marks as withdrawn the one completion that it's given. That mark is final, and a tick adds just its own completion (watch.stet). No change that the page makes to a real watch, short of deleting it, loses any of its record (shelf.stet). Moving the drill's clock keeps its record too (drill.stet).
-- **A change touches only what it names.** Adding, changing or removing a duty does just that, and leaves the other duties and the record alone. A change is refused just when the duty is no longer the one that was seen. A new watch has just the duties that it was given (watch.stet). Adding, changing or deleting a watch leaves the others as they were (shelf.stet).
+- **Every completed duty keeps the exact forecast that it was done under,** tide table and all. None of a watch's methods removes or alters a forecast or a completion, except that Undo marks as withdrawn the one completion that it's given. That mark is final, and a tick adds just its own completion (watch.stet). Each change that the page asks for in a real watch keeps that watch's record (shelf.stet). Moving the drill's clock keeps its record too (drill.stet).
+- **A change touches only what it names.** Adding, changing or removing a duty does just that, and leaves the other duties and the record alone. A change to a duty is refused just when that's no longer as it was seen. A new watch has just the duties that it was given (watch.stet). Adding, changing or deleting a watch leaves the others as they were (shelf.stet).
 - **Deleting a watch, removing a duty and restarting the drill each wait for a yes.** The compiler also checks that only seven functions of desk.stet save anything (app.stet). These rest on Stet's experimental model of a page. That the question names the right thing is only tested.
 
 The proofs stop at desk.stet and the views. So it's only tested that the page gives the rules the right watch, duty, forecast and time, that it saves what they return and nothing else, and that work in the drill can't reach a real watch. A watch that's started from the drill does get a copy of its duties, as they've been edited.
 
 These are checked at run time, whenever a forecast is entered, or a watch is read from a file or from storage: numbers are within their limits, tides take turns and cover the surge, and a forecast's times lie within a week. A watch that's read also has to have each completion's forecast. Its time zone is checked only as it's started or loaded from a file.
 
-The rest is only tested. That includes reading forecasts, tide tables and files; which tide may follow which; time zones and changes of the clocks; saving, and sharing between tabs; and all that's drawn or copied. A browser has no lock on its storage, so if two tabs save within a few milliseconds, one change may be lost.
+The rest is only tested. That includes reading forecasts, tide tables and files; which tide may follow which; time zones and changes of the clocks; saving, and sharing between tabs; and all that's drawn or copied.
 
 ## The code
 
