@@ -7,19 +7,6 @@ It runs in the browser, with no server. It's written in Stet, whose pages are ex
     stet run --watch    # serves it on port 8080, and needs Node 22.15 or later
     stet prove && stet test
 
-## Open questions for the owner
-
-The brief doesn't settle these, and each of today's answers can do harm. Decide the first four before a real storm.
-
-1. **Should a bulletin that's ticked early supersede ones that aren't due yet?** It does. Tick the drill's bulletin 7, and 2 to 6 are never asked for, though they're listed under it. The page could ask first, or fold only those that are past.
-2. **Should the late end of a range reopen a briefing?** It doesn't, even if the latest wind moves by two days. It could be one of the briefing's numbers.
-3. **Is the highest water's time right just after a low tide?** If the drill's surge may peak at 05:03, it's 22:51 the night before. At 05:04, it's 05:04, which puts the water's duties off by six hours. Always taking the high tide before would be safer, and often early.
-4. **Should a tide table's heading be read?** It's skipped, so a table headed "GMT" or "ft" is taken as the station's time and meters. It could be refused or converted.
-5. **Should a reopened briefing have an Undo?** It has none, so a mistaken tick can't be withdrawn while it's reopened.
-6. **How should two copies of a watch be told apart?** Loading one that has been handed back adds another of the same name, and the wrong one could be worked on or deleted. They could be dated, or merged.
-7. **Is one slot of storage enough?** If two tabs save within a few milliseconds, one change is lost. If one saved watch is damaged, none can be read, and starting another clears the warning and moves the old text to the key `watches.unread`. A record for each watch would confine both to one watch, but saved watches would have to be moved.
-8. **What's the last daylight in a polar day or night?** The form needs a sunset, so one has to be made up.
-
 ## Using it
 
 The page opens on a drill. Tick off what's under **Now**, press **Next advisory**, and watch the storm speed up.
@@ -33,15 +20,19 @@ The **Log** opens the forecast that each duty was done under. Watches are saved 
 
 ## Where the brief was silent
 
-- **Last daylight** is the last sunset at or before the earliest wind. If the wind may come at 17:00, that day's light isn't counted on. The sunset that you enter is that one, and if the wind then moves, it's taken to repeat every 24 hours. It may come after midnight, as in a far northern summer.
-- **The highest water's time** is the earliest that the surge may peak, or the high tide just before, if the tide is falling then. **Its height** is the surge plus the highest tide in or next to the surge's range. Each is a worst case, so they may come from different tides.
+- **Last daylight** is the last sunset at or before the earliest wind. If the wind may come at 17:00, that day's light isn't counted on. The sunset that you enter is that one, and if the wind then moves, it's taken to repeat every 24 hours. It may come after midnight, as in a far northern summer. In a polar day or night, enter the working day's start and end as sunrise and sunset.
+- **The highest water's time** is the earliest that the surge may peak, or the high tide just before, if the tide is falling then. So it jumps at low tide: if the drill's surge may peak at 05:03, it's 22:51 the night before, and at 05:04 it's 05:04. Always taking the high tide before would usually be hours early. **Its height** is the surge plus the highest tide in or next to the surge's range. Each is a worst case, so they may come from different tides.
 - **The station's time zone** is a place, such as America/Puerto Rico, or else UTC. Abbreviations and offsets are refused, since a browser takes AST for Alaska.
 - **A duty is overdue** from the minute of its deadline. So is a reopened briefing, which is under Now even before then.
 - **A bulletin is superseded** once a later one is due or has gone out. That has to be in the same series, and count down to the same moment. Nothing else is ever superseded.
-- **A briefing's numbers** are the water's height and time, the earliest wind, and the last daylight if it counts down to that. They're compared with the forecast that it last went out under, so small shifts add up, and it closes again if the forecast swings back.
+- **A briefing's numbers** are the water's height and time, the earliest wind, and the last daylight if it counts down to that. They're compared with the forecast that it last went out under, so small shifts add up, and it closes again if the forecast swings back. The late end of a range reopens nothing by its timing, since people act on the earliest. The surge's can still change the height, by taking in another tide.
 - **The record only grows.** A wrong forecast is corrected by entering another. Undo marks a completion as withdrawn, and leaves it in the log.
 - **A tick or an Undo goes by what was on the screen,** even if another tab has just changed the watch. A duty's form warns before it replaces another tab's change.
 - **A tab stays on its watch, or on the drill,** until you choose another or that watch is deleted. A new tab opens on the newest watch.
+
+## Limits
+
+- **Two tabs that save within milliseconds** of each other can lose one of the changes.
 
 ## The rules, and what's proved
 
