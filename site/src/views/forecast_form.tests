@@ -116,3 +116,30 @@ test "a sunset after midnight, as in Nome in July, is the last daylight" {
   tab.click("Save forecast")
   expect tab.texts(css(".outlook .anchor-daylight .note")) == ["Sunset Wed 00:55"]
 }
+
+test "a tide table that's headed feet or GMT is refused, typed or loaded, and the form keeps it" {
+  (heading, word) = each(("Date Time Pred(FT) High/Low", "FT"), ("Time (GMT)", "GMT"))
+  tab = open_form()
+  headed = "{heading}\n{tab.value("Tide table")}"
+  if each("typed", "loaded") == "typed" {
+    tab.type("Tide table", headed)
+  } else {
+    tab.add_file("tides.csv", "text/csv", headed.bytes)
+    tab.type(css("input[type=file]"), "tides.csv")
+  }
+
+  tab.click("Save forecast")
+  expect tab.texts(css("form .alert")) == [
+    "Line 1 of the tide table says \"{word}\". Enter a table that's in meters and station time.",
+  ]
+  expect tab.value("Tide table") == headed
+  expect tab.texts(css("h1")) == ["Exercise Marlow · Advisory 12"]
+}
+
+test "a heading that only has those letters inside a word is skipped" {
+  tab = open_form()
+  tab.type("Tide table", "Lowestoft tides, meters\n{tab.value("Tide table")}")
+  tab.click("Save forecast")
+  expect tab.texts(css("h1")) == ["Exercise Marlow · Advisory 13"]
+  expect tab.texts(css(".outlook .figure")).last() == "3.42 m"
+}
