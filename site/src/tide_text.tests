@@ -42,3 +42,64 @@ test "a table that's too long is refused, and not cut short" {
   expect parse(rows[..250].join("\n"), "UTC").tides.size == 250
   expect parse(rows.join("\n"), "UTC") fails Problem { .. }
 }
+
+fn refusal_of(text: Str, zone: Str) -> Text? {
+  _ = parse(text, zone) catch problem { return problem.message }
+  none
+}
+
+fn naming(line: Int, word: Str) -> Text {
+  "Line {line} of the tide table says \"{word}\". Enter a table that's in meters and station time."
+}
+
+type Meaning = other_unit | universal_time | harmless
+
+table Word  | spelling: Str | meaning: Meaning {
+  ft        | "ft"          | :other_unit
+  feet      | "Feet"        | :other_unit
+  foot      | "foot"        | :other_unit
+  cm        | "cm"          | :other_unit
+  gmt       | "gmt"         | :universal_time
+  utc       | "Utc"         | :universal_time
+  meters    | "meters"      | :harmless
+  lowestoft | "Lowestoft"   | :harmless
+  footdee   | "Footdee"     | :harmless
+  dutch     | "Dutch"       | :harmless
+  acme      | "Acme"        | :harmless
+  falshoft  | "Falshöft"    | :harmless
+}
+
+const gaps: List<Text> = [" ", "\t", ",", "(", ") ", "_", "/", ".", "-", "\"", "\u{a0}", "–"]
+type Gap = Int where 0 <= it < gaps.size
+data HeadingWord { word: Word, is_in_capitals: Bool, gap: Gap }
+
+fn HeadingWord.typed(self) -> Text {
+  if @is_in_capitals { @word.spelling.upper_ascii() } else { @word.spelling }
+}
+
+test "a heading is refused just when one of its words names another unit or another clock" (
+  words: List<HeadingWord>,
+  is_in_utc: Bool,
+) {
+  heading = words.map(it => "{gaps[it.gap]}{it.typed()}").join("")
+  wrong = words.first_where(it => match it.word.meaning {
+    :other_unit => true
+    :universal_time => not is_in_utc
+    :harmless => false
+  })
+
+  expect refusal_of("Tides\n\n{heading}", if is_in_utc { "UTC" } else { "Europe/London" })
+    == wrong.map(it => naming(3, it.typed()))
+}
+
+test "a watch in UTC accepts GMT, but not feet" {
+  rows = write(tide_table(), "UTC")
+  expect parse("Time (GMT)\n{rows}", "UTC") == tide_table()
+  expect refusal_of("Time (GMT), feet\n{rows}", "UTC") == naming(1, "feet")
+}
+
+test "the word is named below the rows too, and in a heading that has a number" {
+  rows = write(tide_table(), "UTC")
+  expect refusal_of("{rows}\nHeights are in cm", "UTC") == naming(11, "cm")
+  expect refusal_of("Station 8518750, ft\n{rows}", "UTC") == naming(1, "ft")
+}
