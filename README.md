@@ -16,6 +16,8 @@ For a real storm, choose **Watches → Start or load a watch**, fit the **Duties
     2026-09-16 05:04 0.12 L
     2026-09-16 11:17 1.62 H
 
+Nothing is converted. A table is refused if a heading has the word ft, feet, foot or cm, in capitals or not, or has GMT or UTC when the watch's zone isn't UTC. A word is a whole run of letters, so "Pred(FT)" is refused and "Lowestoft" isn't.
+
 The **Log** opens the forecast that each duty was done under. Watches are saved only in this browser, so at the end of a shift the Watches menu can copy a handover note, or download the watch to load elsewhere. If the browser can't save a watch, the page says so until it can, and asks before the tab is closed. It asks before a half-typed forecast or duty is lost, too.
 
 ## Where the brief was silent
@@ -32,6 +34,7 @@ The **Log** opens the forecast that each duty was done under. Watches are saved 
 
 ## Limits
 
+- **The check of a tide table's headings knows just those six words.** A table with no heading, or one that says mm, inches, pieds, Zulu or EST, is still taken as meters and station time. It doesn't read for sense, so "meters, not feet" is refused, and so is GMT in London's winter. A heading that has a digit is always refused, as a bad row if not for a word.
 - **Two tabs that save within milliseconds** of each other can lose one of the changes.
 
 ## The rules, and what's proved

@@ -1,5 +1,6 @@
 // A tide table as text, with a row such as "2026-09-14 09:33 1.48 H" for each high and low.
 import time { Date, TimeOfDay }
+import unicode
 import ./local_time
 import ./tides { Tide, TideTable, Turn, max_tides }
 import ./units { Height, Meters }
@@ -21,6 +22,10 @@ pub fn write(tide_table: TideTable, zone: Str) -> Text {
 pub fn parse(text: Str, zone: Str) -> TideTable {
   var tide_table = TideTable()
   for index, line in text.lines() {
+    if wrong_word_in_heading(line, zone) is some(word) {
+      fail at_line(index, "says \"{word}\". Enter a table that's in meters and station time.")
+    }
+
     // A line with no digits is blank, or a heading.
     if not line.bytes.any(byte => byte.is_digit()) { continue }
     tide =
@@ -29,6 +34,22 @@ pub fn parse(text: Str, zone: Str) -> TideTable {
   }
 
   tide_table
+}
+
+// The first word that says that the table isn't in meters, or isn't in the station's time.
+fn wrong_word_in_heading(line: Str, zone: Str) -> Text? {
+  is_row = line.trim().bytes.first() is some(first) and first.is_digit()
+  if is_row { return none }
+  unicode
+    .split_where(line, char => not unicode.is_letter(char))
+    .first_where(word => is_wrong_word(word.lower_ascii(), zone))
+}
+
+table is_wrong_word(word: Str, zone: Str) -> Bool {
+  "ft" or "feet" or "foot" or "cm" | _                  => true
+  "gmt" or "utc"                   | "UTC" or "Etc/UTC" => false
+  "gmt" or "utc"                   | _                  => true
+  _                                | _                  => false
 }
 
 fn at_line(index: Int, complaint: Str) -> Problem {

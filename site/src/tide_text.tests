@@ -95,6 +95,7 @@ test "a heading is refused just when one of its words names another unit or anot
 test "a watch in UTC accepts GMT, but not feet" {
   rows = write(tide_table(), "UTC")
   expect parse("Time (GMT)\n{rows}", "UTC") == tide_table()
+  expect refusal_of("Time (GMT)", "Etc/UTC") is none
   expect refusal_of("Time (GMT), feet\n{rows}", "UTC") == naming(1, "feet")
 }
 
