@@ -1,9 +1,17 @@
 // Steps and readings that the page's tests share.
-import test_tabs { BrowserTab, css, open_tab }
+import test_tabs { BrowserTab, css, open_tab, role }
 
 pub fn now_titles(tab: BrowserTab) -> List<Text> { tab.texts(css(".section-now h3")) }
 pub fn next_titles(tab: BrowserTab) -> List<Text> { tab.texts(css(".section-next h3")) }
 pub fn done_titles(tab: BrowserTab) -> List<Text> { tab.texts(css(".section-done h3")) }
+
+// Each entry's duty, time and forecast, with the newest first. This leaves the checklist showing.
+pub fn log_entries(tab: BrowserTab) -> List<Text> {
+  tab.click(role(:tab, "Log"))
+  entries = tab.texts(css("tbody td")).chunks(6).map(cells => cells[..3].join(" | "))
+  tab.click(role(:tab, "Checklist"))
+  entries
+}
 
 pub fn start_watch(tab: BrowserTab, storm: Str, zone: Str = "UTC") {
   tab.click("Watches")

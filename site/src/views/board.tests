@@ -5,7 +5,7 @@ import messages
 import test_tabs { css, open_tab }
 import ../drill { Drill }
 import ../local_time
-import ../reading { done_titles, next_titles, now_titles, open_on_falling_tide }
+import ../reading { done_titles, log_entries, next_titles, now_titles, open_on_falling_tide }
 
 with test_tabs, Intl = messages.English {}
 
@@ -116,4 +116,26 @@ test "the checklist gives every deadline, and it and the note call just the miss
       expect item.status == :done or line.contains(due)
     }
   }
+}
+
+test "a tick that would supersede bulletins under Next names them, and waits for a yes" {
+  tab = open_tab("/")
+  tab.click("Mark done: Public bulletin 7")
+  expect tab.texts(css("dialog p")) == [
+    "This will supersede what isn't due yet: Public bulletin 4, Public bulletin 5, Public bulletin 6.",
+  ]
+  tab.click("Cancel")
+  expect log_entries(tab).size == 4 and tab.stored(:local, "drill") is none
+  tab.click("Mark done: Public bulletin 7")
+  tab.click("Mark done and supersede")
+  expect log_entries(tab)[0] == "Public bulletin 7 | Mon 14 Sep, 11:00 | Advisory 12"
+  expect tab.texts(css(".section-done .folded s"))
+    == [2, 3, 4, 5, 6].map(number => "Public bulletin {number}")
+}
+
+test "a tick that supersedes only overdue bulletins asks nothing" {
+  tab = open_tab("/")
+  tab.click("Mark done: Public bulletin 4")
+  expect tab.count(css("dialog")) == 0
+  expect tab.texts(css(".section-done .folded s")) == ["Public bulletin 2", "Public bulletin 3"]
 }
