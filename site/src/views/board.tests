@@ -4,8 +4,12 @@ import json
 import messages
 import test_tabs { css, open_tab }
 import ../drill { Drill }
+import ../duty { Duty, Kind }
+import ../forecast { Anchor }
 import ../local_time
 import ../reading { done_titles, log_entries, next_titles, now_titles, open_on_falling_tide }
+import ../samples { at, storm }
+import ../watch { Watch }
 
 with test_tabs, Intl = messages.English {}
 
@@ -138,4 +142,65 @@ test "a tick that supersedes only overdue bulletins asks nothing" {
   tab.click("Mark done: Public bulletin 4")
   expect tab.count(css("dialog")) == 0
   expect tab.texts(css(".section-done .folded s")) == ["Public bulletin 2", "Public bulletin 3"]
+}
+
+// Their deadlines lie on both sides of hour 40, and some of them tie.
+fn watch_of_mixed_duties() -> Watch {
+  var watch = Watch("Ines", "UTC", [])
+  (public, marine) = (Kind.bulletin("Public"), Kind.bulletin("Marine"))
+  for (kind, anchor, hours_before) in [
+    (public, Anchor.wind, 24),
+    (public, Anchor.wind, 18),
+    (public, Anchor.wind, 12),
+    (public, Anchor.wind, 12),
+    (public, Anchor.wind, 6),
+    (public, Anchor.water, 26),
+    (public, Anchor.water, 3),
+    (marine, Anchor.wind, 15),
+    (:task, :wind, 9),
+  ] {
+    watch.add_duty(Duty { title: "Duty {watch.duties.size + 1}", kind, anchor, hours_before })
+  }
+
+  watch.add_forecast(storm(wind: 60, peak: 68))
+  watch
+}
+
+type DutyNumber = Int where 1 <= it <= 9
+type FewHours = Int where 0 <= it <= 16
+
+test "in any order of ticks, what else leaves Next is just what a question named, after its yes" (
+  presses: [DutyNumber; 6],
+  hours: FewHours,
+) {
+  set_time_limit(120s)
+  tab = open_tab("/")
+  tab.store(:local, "drill", json.encode(Drill {
+    watch: watch_of_mixed_duties(),
+    now: at(32 + hours),
+  }))
+
+  for number in presses {
+    title = "Duty {number}"
+    if done_titles(tab).has(title) {
+      tab.click("Undo: {title}")
+      continue
+    }
+
+    (others, saved) = (next_titles(tab).filter(it => it != title), tab.stored(:local, "drill"))
+    tab.click("Mark done: {title}")
+    question = tab.texts(css("dialog p")).join("")
+    if not question.is_empty() {
+      tab.press("escape")
+      expect tab.stored(:local, "drill") == saved
+      tab.click("Mark done: {title}")
+      tab.click("Mark done and supersede")
+    }
+
+    left = next_titles(tab)
+    gone = others.filter(it => not left.has(it)).join(", ")
+    expect question
+      == if gone.is_empty() { "" } else { "This will supersede what isn't due yet: {gone}." }
+    expect done_titles(tab).has(title)
+  }
 }
