@@ -8,6 +8,7 @@ import ./duty { Duty }
 import ./forecast { Forecast }
 import ./local_time
 import ./shelf
+import ./tick { Tick }
 import ./units { Minute, hour }
 import ./watch { Watch }
 
@@ -86,13 +87,10 @@ pub fn change_duty(id: Int, seen: Duty, changed: Duty) -> Bool {
   @watch.duties.get(id) == changed
 }
 
-// This waits for a yes, by which time another watch may be open. So it's told which was meant.
+// These can wait for a yes, by which time another watch may be open. So they're told which was
+// meant.
 pub fn remove_duty(watch_id: Str, id: Int) { change(watch_id, it => it.remove_duty(id)) }
-
-pub fn complete(duty_id: Int) {
-  (on_screen, at) = (@watch.forecasts.size - 1, @now)
-  change(@open_id, it => it.complete(duty_id, on_screen, at))
-}
+pub fn complete(watch_id: Str, pressed: Tick) { change(watch_id, it => pressed.record(edit it)) }
 
 pub fn withdraw(duty_id: Int) {
   on_screen = @watch.standing(duty_id) else return

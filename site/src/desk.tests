@@ -1,7 +1,7 @@
 import json
 import messages
 import test_tabs { BrowserTab, css, open_tab, role, wait }
-import ./reading { done_titles, now_titles, start_watch }
+import ./reading { done_titles, log_entries, now_titles, start_watch }
 
 with test_tabs, Intl = messages.English {}
 
@@ -328,4 +328,26 @@ test "the page warns just while a watch differs from what's saved, and a downloa
       expect is_shared or is_warned == is_full
     }
   }
+}
+
+test "a tick that waits for its yes keeps the time at which it was pressed" {
+  tab = open_tab("/")
+  start_watch(tab, "Ines")
+  enter_forecast(tab, 70 * hour)
+  tab.click("Mark done: Public bulletin 2")
+  wait(2m)
+  tab.click("Mark done and supersede")
+  expect log_entries(tab) == ["Public bulletin 2 | Mon 1 Mar, 09:00 | Advisory 1"]
+}
+
+test "a yes doesn't tick the drill, if the tick's own watch has been deleted and the drill is like it" {
+  tab = open_tab("/")
+  start_watch(tab, "Ines")
+  enter_forecast(tab, 70 * hour)
+  twin = json.encode(Drill { watch: saved_watches_of(tab)[0], now: read_clock() })
+  tab.store(:local, "drill", twin)
+  tab.click("Mark done: Public bulletin 2")
+  tab.store(:unsent, "watches", "\{}")
+  tab.click("Mark done and supersede")
+  expect tab.stored(:local, "drill") == twin and saved_watches_of(tab) == []
 }

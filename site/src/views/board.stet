@@ -1,9 +1,11 @@
 // The checklist: what needs doing now, what's next and what has been done.
 import icons { Icon }
+import widgets/dialog
 import ../checklist { Item, Section }
 import ../desk
 import ../duty { Figure }
 import ../forecast { Forecast }
+import ../tick { Tick }
 import ../units { hour }
 import ../watch { Completion }
 import ../words
@@ -123,9 +125,26 @@ view Folded(items: [Item]) {
   </ul>
 }
 
+// This is outside the row's view, since another tab may move the row while the question is open.
+action mark_done(watch_id: Text, item: Item) {
+  skip if running
+
+  pressed = Tick(desk.watch, item.id, desk.now)
+  titles = pressed.overtaken.map(it => it.duty.title).join(", ")
+  if pressed.overtaken.is_empty()
+      or await dialog.confirm(
+        "Mark {item.duty.title} done?",
+        detail: "This will supersede what isn't due yet: {titles}.",
+        accept: "Mark done and supersede",
+        is_destructive: true,
+      ) {
+    desk.complete(watch_id, pressed)
+  }
+}
+
 view TickButton(item: Item) {
   fn press() {
-    if item.status == :done { desk.withdraw(item.id) } else { desk.complete(item.id) }
+    if item.status == :done { desk.withdraw(item.id) } else { mark_done(desk.open_id, item) }
   }
 
   live label = match item.status {

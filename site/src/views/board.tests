@@ -182,6 +182,7 @@ test "in any order of ticks, what else leaves Next is just what a question named
 
   for number in presses {
     title = "Duty {number}"
+    if tab.texts(css(".folded s")).has(title) { continue }  // It has no button.
     if done_titles(tab).has(title) {
       tab.click("Undo: {title}")
       continue
@@ -203,4 +204,35 @@ test "in any order of ticks, what else leaves Next is just what a question named
       == if gone.is_empty() { "" } else { "This will supersede what isn't due yet: {gone}." }
     expect done_titles(tab).has(title)
   }
+}
+
+test "a yes records the tick as it was pressed, though another tab has moved the drill on" {
+  (tab, other) = (open_tab("/"), open_tab("/"))
+  tab.click("Mark done: Public bulletin 7")
+
+  // After the last advisory and three more hours, the bulletin's row has moved to Now.
+  (advisories, hours) = each((1, 0), (3, 3))
+  for _ in 0..advisories { other.click("Next advisory") }
+  for _ in 0..hours { other.click("+1 hour") }
+  tab.click("Mark done and supersede")
+  expect log_entries(tab)[0] == "Public bulletin 7 | Mon 14 Sep, 11:00 | Advisory 12"
+}
+
+test "a yes records nothing if a restart has put another forecast in the place of the tick's" {
+  (tab, other) = (open_tab("/"), open_tab("/"))
+  for button in ["New forecast", "Save forecast", "Mark done: Public bulletin 7"] {
+    tab.click(button)
+  }
+
+  for button in ["Restart", "Restart the drill", "Next advisory"] { other.click(button) }
+  tab.click("Mark done and supersede")
+  expect log_entries(tab).size == 4
+}
+
+test "Enter pressed twice on a tick isn't a yes" {
+  tab = open_tab("/")
+  tab.press_in("Mark done: Public bulletin 7", "enter")
+  expect tab.is_visible("Mark Public bulletin 7 done?")
+  tab.press("enter")
+  expect tab.stored(:local, "drill") is none
 }
