@@ -44,6 +44,7 @@ These are proved for every input, in the files of site/src that are named. A pro
 
 - **Deadlines use the earliest arrival.** Each duty is due exactly its lead before the earliest wind, the last daylight or the highest water, as they're defined above. That's never later than its lead before the earliest wind, or the earliest surge peak if it counts down to the water. With the same tides and sun, a faster storm never puts a duty off, and the late end of a range never moves one. The water's height is as defined above too (tides.stet, forecast.stet, duty.stet).
 - **A duty that jumps into the past is overdue or explicitly superseded.** Every duty is on the checklist once, in order of deadline. One that's past and not done is under Now, or is folded under a later bulletin that's there or done. An unsent bulletin is superseded just when one of the same series and moment, with a later deadline, is due or done, and it's folded under the latest of those (duty.stet, checklist.stet).
+- **No tick supersedes a bulletin that's under Next without a yes.** A tick lists just the bulletins that it would take from Next, in the watch as it was when it was pressed. It can only be recorded with its own duty, time and forecast (tick.stet). The page records one that lists any only after a yes, and has no other way to tick (app.stet). That the question shows the list is only tested.
 - **A completed briefing is reopened just when** one of its numbers has moved by more than its tolerance, either way. Other completed duties stay done (duty.stet, checklist.stet). Which numbers it lists as having moved, and when it's also called overdue, are only tested.
 - **Now has just what's overdue or reopened,** and Next just what's upcoming. Each duty under Done has a completion that's neither withdrawn nor stale, and ticking a duty under the latest forecast always makes it done (checklist.stet).
 - **Every completed duty keeps the exact forecast that it was done under,** tide table and all. None of a watch's methods removes or alters a forecast or a completion, except that Undo marks as withdrawn the one completion that it's given. That mark is final, and a tick adds just its own completion (watch.stet). Each change that the page asks for in a real watch keeps that watch's record (shelf.stet). Moving the drill's clock keeps its record too (drill.stet).

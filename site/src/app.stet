@@ -18,6 +18,7 @@ import ./views/timeline { Timeline }
 import ./views/unsaved { FailedSaveAlert }
 import ./views/watch_form { WatchForm }
 import ./views/watch_menu { WatchMenu }
+import ./drill
 import ./shelf
 import ./watch
 
@@ -28,6 +29,13 @@ claim never uses shelf.delete except [desk.delete_watch]
 claim before desk.restart_drill() { dialog.confirm returned true }
 claim before desk.remove_duty(_, _) { dialog.confirm returned true }
 claim never uses watch.Watch.remove_duty except [desk.remove_duty]
+
+// No tick supersedes a bulletin that's under Next without a yes.
+claim before desk.complete(_, pressed) {
+  pressed.overtaken.is_empty() or dialog.confirm returned true
+}
+
+claim never uses watch.Watch.complete except [desk.complete, drill.Drill.new]
 
 // There's no other way to save, so a new handler can't go around what these claim.
 claim never uses Storage.set except [

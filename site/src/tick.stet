@@ -2,7 +2,7 @@
 import ./checklist { Item }
 import ./forecast { Forecast }
 import ./units { Minute }
-import ./watch { Watch }
+import ./watch { Watch, keeps_record }
 
 pub type Tick {
   duty_id: Int,
@@ -15,6 +15,9 @@ pub type Tick {
 
 pub fn Tick.new(watch: Watch, duty_id: Int, now: Minute) -> Tick {
   require not watch.forecasts.is_empty()
+  claim result.duty_id == duty_id and result.at == now
+  claim result.forecast_index == watch.forecasts.size - 1
+    and watch.forecasts.last() == result.forecast
 
   forecast_index = watch.forecasts.size - 1
   forecast = watch.forecasts[forecast_index]
@@ -27,7 +30,66 @@ pub fn Tick.new(watch: Watch, duty_id: Int, now: Minute) -> Tick {
 
 // If the drill has been restarted, another forecast may have this one's place. The tick is dropped.
 pub fn Tick.record(self, edit watch: Watch) {
+  claim keeps_record(old watch, watch)
+  claim every added in watch.completions[old watch.completions.size..] {
+    added.duty_id == @duty_id
+      and added.at == @at
+      and watch.forecasts[added.forecast_index] == @forecast
+  }
+
   if watch.forecasts.get(@forecast_index) == @forecast {
     watch.complete(@duty_id, @forecast_index, @at)
   }
+}
+
+// The harm to rule out is a bulletin that leaves Next unasked. A tick names each one that it would
+// supersede there, and nothing else.
+pub proof fn a_tick_names_what_it_takes_from_next(
+  watch: Watch,
+  duty_id: Int,
+  now: Minute,
+  before: Item,
+  after: Item,
+) {
+  require not watch.forecasts.is_empty()
+
+  spec forecast = watch.forecasts[watch.forecasts.size - 1]
+  spec pressed = Tick(watch, duty_id, now)
+  spec shown = checklist.items(watch, forecast, now)
+  spec afterward = checklist.items(recorded(pressed, watch), forecast, now)
+
+  require shown.has(before)
+  require afterward.has(after) and after.id == before.id
+
+  claim pressed.overtaken.has(before)
+    == (before.status == :upcoming and after.status is :superseded(_))
+
+  if pressed.overtaken.has(before) {
+    prove recorded(pressed, watch).standing(before.id) is none
+    prove recorded(pressed, watch).standing(duty_id) is not none
+    prove any ticked in afterward {
+      ticked.id == duty_id and ticked.duty.follows(after.duty) and ticked.status == :done
+    }
+  } else if before.status == :upcoming {
+    prove every id: Int {
+      id == duty_id or recorded(pressed, watch).standing(id) == watch.standing(id)
+    }
+
+    prove every later in shown {
+      if later.duty.follows(before.duty) {
+        later.deadline > now and watch.standing(later.id) is none
+      }
+    }
+
+    prove every later in afterward {
+      if later.duty.follows(before.duty) { later.deadline > now and later.completion is none }
+    }
+  }
+}
+
+// Only the claim above uses this.
+fn recorded(pressed: Tick, watch: Watch) -> Watch {
+  var after = watch
+  pressed.record(edit after)
+  after
 }
