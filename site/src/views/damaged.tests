@@ -1,7 +1,9 @@
 import json
 import test_tabs { BrowserTab, css, open_tab }
 import ../drill { Drill }
+import ../local_time
 import ../reading { done_titles, start_watch }
+import ../watch { Watch }
 
 with test_tabs
 
@@ -42,4 +44,77 @@ test "a damaged watch is kept and warned of until it's deleted, and the others w
   tab.click("Delete the damaged watch Jude")
   tab.click("Delete")
   expect warnings(tab) == [] and saved(tab) == before.replace("{jude},", "")
+}
+
+// Each is an edit of a sound watch's text.
+table Fault      | good: Str            | bad: Str {
+  unknown_zone   | `New_York"`          | `Atlantis","note":[1.50,"\u00e9"]`
+  no_zone        | "America/New_York"   | ""
+  lost_forecast  | `"forecast_index":0` | `"forecast_index":2`
+  two_highs      | `"low"`              | `"high"`
+  no_name        | `"storm":`           | `"strom":`
+  repeated_field | `"next_id":`         | `"next_id":19,"next_id":`
+  huge_number    | `"next_id":19`       | `"next_id":1e999`
+  half_a_letter  | `"zone":"`           | `"zone":"\ud800`
+}
+
+table Scrap | text: Str {
+  null      | "null"
+  number    | "7"
+  list      | "[]"
+  empty     | "\{}"
+}
+
+type Planted = sound | faulty(Fault) | scrap(Scrap)
+type FewPlanted = List<Planted> where it.size <= 4
+
+fn entry_text(number: Int, planted: Planted) -> Text {
+  whole = watch_text("Storm {number}")
+  "\"id{number}\":" + match planted {
+    :sound => whole
+    :faulty(fault) => whole.replace(fault.good, fault.bad)
+    :scrap(scrap) => scrap.text
+  }
+}
+
+test "in any mix of saved watches, each sound one is offered, and a tick alters only its own" (
+  planted: FewPlanted,
+) {
+  set_time_limit(120s)
+  var entries = List.filled_by(planted.size, i => entry_text(i, planted[i]))
+  sound = List.filled_by(planted.size, i => i).filter(i => planted[i] == :sound)
+  tab = open_on_saved("\{{entries.join(",")}}")
+  expect warnings(tab).size == planted.size - sound.size
+  tab.click("Mark done: Recall field crews")
+  if sound.last() is some(newest) {
+    var ticked = json.decode<Watch>(watch_text("Storm {newest}"))
+    ticked.complete(
+      4,
+      1,
+      local_time.minute_of(Clock.now()) else panic("the tests' clock is in 2027"),
+    )
+    entries[newest] = "\"id{newest}\":{json.encode(ticked)}"
+  }
+
+  expect saved(tab) == "\{{entries.join(",")}}"
+  tab.click("Watches")
+  offered = tab.texts(css("[role=menuitemradio]"))
+  expect offered.size == sound.size + 1
+  for i, number in sound { expect offered[i].starts_with("Storm {number}") }
+}
+
+test "text that can't be split into watches is set aside whole, once a watch is started" {
+  text = each("[]", "\{\"ines\":{watch_text("Ines")},\"jude\":\{\"storm\":")
+  tab = open_on_saved(text)
+  expect tab.texts(css("main > .alert"))
+    == ["The watches that were saved in this browser couldn't be read."]
+  start_watch(tab, "Katia")
+  expect tab.count(css("main > .alert")) == 0 and tab.stored(:unsent, "watches.unread") == text
+}
+
+test "a saved drill whose zone is unknown starts afresh, like any that can't be read" {
+  tab = open_tab("/")
+  tab.click("+1 hour")
+  tab.store(:local, "drill", tab.stored(:local, "drill")?.replace("New_York", "Atlantis"))
+  expect tab.texts(css(".clock strong")) == ["Mon 14 Sep, 11:00"]
 }
