@@ -31,11 +31,13 @@ The **Log** opens the forecast that each duty was done under. Watches are saved 
 - **A briefing's numbers** are the water's height and time, the earliest wind, and the last daylight if it counts down to that. They're compared with the forecast that it last went out under, so small shifts add up, and it closes again if the forecast swings back. The late end of a range reopens nothing by its timing, since people act on the earliest. The surge's can still change the height, by taking in another tide.
 - **The record only grows.** A wrong forecast is corrected by entering another. Undo marks a completion as withdrawn, and leaves it in the log.
 - **A tick or an Undo goes by what was on the screen,** even if another tab has just changed the watch. A duty's form warns before it replaces another tab's change.
-- **A tab stays on its watch, or on the drill,** until you choose another or that watch is deleted. A new tab opens on the newest watch.
+- **A tab stays on its watch, or on the drill,** until you choose another or that watch is deleted or damaged. A new tab opens on the newest sound watch.
+- **A saved watch is damaged** if it can't be read, or the browser doesn't know its zone. It never hides or alters a sound one. All that it holds is kept, with a warning, until you delete it and say yes. A damaged drill just starts afresh.
 
 ## Limits
 
 - **The check of a tide table's headings knows just those six words.** A table with no heading, or one that says mm, inches, pieds, Zulu or EST, is still taken as meters and station time. It doesn't read for sense, so "meters, not feet" is refused, and so is GMT in London's winter. A heading that has a digit is always refused, as a bad row if not for a word.
+- **Saved text that can't be split into watches** hides them all, with a warning. Starting another watch clears that, and moves the old text to the key `watches.unread`.
 - **Two tabs that save within milliseconds** of each other can lose one of the changes.
 
 ## The rules, and what's proved
@@ -48,18 +50,18 @@ These are proved for every input, in the files of site/src that are named. A pro
 - **A completed briefing is reopened just when** one of its numbers has moved by more than its tolerance, either way. Other completed duties stay done (duty.stet, checklist.stet). Which numbers it lists as having moved, and when it's also called overdue, are only tested.
 - **Now has just what's overdue or reopened,** and Next just what's upcoming. Each duty under Done has a completion that's neither withdrawn nor stale, and ticking a duty under the latest forecast always makes it done (checklist.stet).
 - **Every completed duty keeps the exact forecast that it was done under,** tide table and all. None of a watch's methods removes or alters a forecast or a completion, except that Undo marks as withdrawn the one completion that it's given. That mark is final, and a tick adds just its own completion (watch.stet). Each change that the page asks for in a real watch keeps that watch's record (shelf.stet). Moving the drill's clock keeps its record too (drill.stet).
-- **A change touches only what it names.** Adding, changing or removing a duty does just that, and leaves the other duties and the record alone. A change to a duty is refused just when that's no longer as it was seen. A new watch has just the duties that it was given (watch.stet). Adding, changing or deleting a watch leaves the others as they were (shelf.stet).
+- **A change touches only what it names.** Adding, changing or removing a duty does just that, and leaves the other duties and the record alone. A change to a duty is refused just when that's no longer as it was seen. A new watch has just the duties that it was given (watch.stet). Adding, changing or deleting a watch leaves the others as they were, sound or damaged, and no change alters a damaged one (shelf.stet).
 - **Deleting a watch, removing a duty and restarting the drill each wait for a yes.** The compiler also checks that only seven functions of desk.stet save anything (app.stet). These rest on Stet's experimental model of a page. That the question names the right thing is only tested.
 
 The proofs stop at desk.stet and the views. So it's only tested that the page gives the rules the right watch, duty, forecast and time, that it saves what they return and nothing else, and that work in the drill can't reach a real watch. A watch that's started from the drill does get a copy of its duties, as they've been edited.
 
-These are checked at run time, whenever a forecast is entered, or a watch is read from a file or from storage: numbers are within their limits, tides take turns and cover the surge, and a forecast's times lie within a week. A watch that's read also has to have each completion's forecast. Its time zone is checked only as it's started or loaded from a file.
+These are checked at run time, whenever a forecast is entered, or a watch is read from a file or from storage: numbers are within their limits, tides take turns and cover the surge, and a forecast's times lie within a week. A watch that's read also has to have each completion's forecast, and a zone that the browser knows.
 
-The rest is only tested. That includes reading forecasts, tide tables and files; which tide may follow which; time zones and changes of the clocks; saving, and sharing between tabs; and all that's drawn or copied.
+The rest is only tested. That includes reading forecasts, tide tables and files; which tide may follow which; time zones and changes of the clocks; saving, telling damaged watches from sound ones, and sharing between tabs; and all that's drawn or copied.
 
 ## The code
 
-The rules are in tides, forecast, duty, watch, shelf, checklist and tick, which have no vars or views. desk.stet holds the state, and views/ draws it.
+The rules are in tides, forecast, duty, watch, shelf, checklist and tick, which have no vars or views. desk.stet holds the state, saved_text.stet reads and writes it, and views/ draws it.
 
 The page uses Stet's look, data_table, dialog, menus, tabs, toasts, tooltips, combobox, uploads and icons. It leaves out these parts:
 

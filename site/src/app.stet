@@ -7,6 +7,7 @@ import widgets/tooltips
 import ./checklist
 import ./desk
 import ./views/board { Board }
+import ./views/damaged { DamageAlerts }
 import ./views/drill_bar { DrillBar }
 import ./views/duty_list { DutyList }
 import ./views/forecast_form { ForecastForm }
@@ -79,11 +80,7 @@ view Page() {
       }
     </div>
     <main>
-      if desk.is_unreadable {
-        <p class="alert danger" role="alert">
-          "The watches that were saved in this browser couldn't be read."
-        </p>
-      }
+      <DamageAlerts/>
       <Panes/>
     </main>
     if @form == :new_watch { <WatchForm on.close={@form = none}/> }

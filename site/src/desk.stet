@@ -7,25 +7,34 @@ import ./drill { Drill }
 import ./duty { Duty }
 import ./forecast { Forecast }
 import ./local_time
-import ./shelf
+import ./saved_text
+import ./shelf { Entry }
 import ./tick { Tick }
 import ./units { Minute, hour }
 import ./watch { Watch }
 
 // The drill is kept apart, so that nothing that's done in it can reach a real watch.
-live saved_drill = storage.slot("drill", Drill())
-live saved_watches = storage.slot("watches", Map<Text, Watch>(), area: :unsent)
+live saved_drill = storage.slot("drill", Drill(), from_text: saved_text.read_drill)
+
+live saved_watches = storage.slot(
+  "watches",
+  Map<Text, Entry>(),
+  from_text: saved_text.read_shelf,
+  to_text: saved_text.write_shelf,
+  area: :unsent,
+)
 
 pub const drill_id = "drill"
 
 pub live watches = @saved_watches.value
+live sound_ids = @watches.keys().filter(id => @watches.get(id) is some(:sound(_)))
 pub live is_unreadable = @saved_watches.is_unreadable
 pub live has_failed_to_save = @saved_watches.has_failed
 
-// Each tab has its own choice. A new one opens on the newest real watch, or else on the drill, and
+// Each tab has its own choice. A new one opens on the newest sound watch, or else on the drill, and
 // then stays with it.
 live chosen = storage.slot("open", "", area: :session)
-live wanted_id: Text = @chosen.found else @watches.keys().last() else drill_id
+live wanted_id: Text = @chosen.found else @sound_ids.last() else drill_id
 
 task stay_with_first_watch {
   run while @chosen.found is none
@@ -33,9 +42,14 @@ task stay_with_first_watch {
   open(@open_id)
 }
 
-pub live open_id: Text = if @watches.has(@wanted_id) { @wanted_id } else { drill_id }
+pub live open_id: Text = if @sound_ids.has(@wanted_id) { @wanted_id } else { drill_id }
 pub live is_drill = @open_id == drill_id
-pub live watch = @watches.get(@open_id) else @saved_drill.value.watch
+
+pub live watch = if @watches.get(@open_id) is some(:sound(found)) {
+  found
+} else {
+  @saved_drill.value.watch
+}
 
 var clock = read_clock()
 pub live now: Minute = if @is_drill { @saved_drill.value.now } else { @clock }

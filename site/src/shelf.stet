@@ -1,31 +1,39 @@
 // The real watches, each under its id. A change to one never touches another.
+import json { Json, RawJson }
 import ./watch { Watch, keeps_record }
 
-pub fn add(edit watches: Map<Text, Watch>, id: Str, added: Watch) {
-  claim watches.get(id) == added
+// A damaged watch can't be opened, so it's kept just as it was found.
+pub type Entry = sound(Watch) | damaged(RawJson)
+
+// A slot needs this line, but it's saved_text.stet that writes and reads the entries.
+pub Entry is Json
+
+pub fn add(edit watches: Map<Text, Entry>, id: Str, added: Watch) {
+  claim watches.get(id) == Entry.sound(added)
   claim keeps_others(old watches, watches, id)
 
-  watches[id] = added
+  watches[id] = :sound(added)
 }
 
-pub fn change(edit watches: Map<Text, Watch>, id: Str, make_change: pure fn(edit Watch)) {
-  claim watches.has(id) == (old watches).has(id)
-  claim if (old watches).get(id) is some(before) and watches.get(id) is some(after) {
-    keeps_record(before, after)
+pub fn change(edit watches: Map<Text, Entry>, id: Str, make_change: pure fn(edit Watch)) {
+  claim if (old watches).get(id) is some(:sound(before)) {
+    watches.get(id) is some(:sound(after)) and keeps_record(before, after)
+  } else {
+    identical(watches, old watches)
   }
 
   claim keeps_others(old watches, watches, id)
 
-  if edit watches.get(id) is some(found) { make_change(edit found) }
+  if edit watches.get(id) is some(:sound(found)) { make_change(edit found) }
 }
 
-pub fn delete(edit watches: Map<Text, Watch>, id: Str) {
+pub fn delete(edit watches: Map<Text, Entry>, id: Str) {
   claim not watches.has(id)
   claim keeps_others(old watches, watches, id)
 
   watches.retain((other, _) => other != id)
 }
 
-spec fn keeps_others(before: Map<Text, Watch>, after: Map<Text, Watch>, id: Str) -> Bool {
+spec fn keeps_others(before: Map<Text, Entry>, after: Map<Text, Entry>, id: Str) -> Bool {
   every other: Text { other == id or after.get(other) == before.get(other) }
 }

@@ -26,7 +26,7 @@ test "a damaged watch is kept and warned of until it's deleted, and the others w
   expect tab.texts(css("h1")) == ["Ines · Advisory 12"]
   warned = warnings(tab)
   expect warned
-    == ["The saved watch \"Jude\" is damaged, and can't be opened. It's kept until you delete it."]
+    == ["The saved watch Jude is damaged, and can't be opened. It's kept until you delete it."]
 
   tab.click("Mark done: Recall field crews")
   start_watch(tab, "Katia")
@@ -44,6 +44,9 @@ test "a damaged watch is kept and warned of until it's deleted, and the others w
   tab.click("Delete the damaged watch Jude")
   tab.click("Delete")
   expect warnings(tab) == [] and saved(tab) == before.replace("{jude},", "")
+  for backup in ["watches.unread", "watches.replaced"] {
+    expect tab.stored(:unsent, backup) is none
+  }
 }
 
 // Each is an edit of a sound watch's text.
@@ -116,5 +119,19 @@ test "a saved drill whose zone is unknown starts afresh, like any that can't be 
   tab = open_tab("/")
   tab.click("+1 hour")
   tab.store(:local, "drill", tab.stored(:local, "drill")?.replace("New_York", "Atlantis"))
+  tab.reload()
   expect tab.texts(css(".clock strong")) == ["Mon 14 Sep, 11:00"]
+}
+
+test "a tab that hasn't yet heard of a damaged watch doesn't erase it" {
+  ines = `"ines":` + watch_text("Ines")
+  jude = `"jude":` + watch_text("Jude").replace("New_York", "Atlantis")
+  tab = open_on_saved("\{{ines}}")
+  tab.store(:unsent, "watches", json.pretty("\{{jude},{ines}}"), is_heard: false)
+  tab.click("Mark done: Recall field crews")
+  expect done_titles(tab).has("Recall field crews") and saved(tab).starts_with("\{{jude},")
+  other = open_tab("/")
+  other.click("Delete the damaged watch Jude")
+  other.click("Delete")
+  expect warnings(tab) == [] and not saved(tab).contains("Jude")
 }

@@ -1,5 +1,4 @@
 // The dialog that starts a watch on a real storm, or takes one over from a file.
-import json
 import locale
 import text_search
 import tzdata
@@ -8,6 +7,7 @@ import widgets/combobox
 import widgets/dialog
 import ../desk
 import ../local_time
+import ../saved_text
 import ../watch { Watch }
 
 // Only a place says what a station's clocks do. A browser takes other names too, but to it AST is
@@ -40,7 +40,7 @@ pub view WatchForm(on.close) {
     skip if running
 
     text = await Files.read_text(file) else ""
-    if json.try_decode<Watch>(text) is some(watch) and local_time.is_known(watch.zone) {
+    if saved_text.read_watch(text) is some(watch) {
       desk.add_watch(watch)
       await on.close()
     } else {

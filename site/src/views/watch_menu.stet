@@ -40,7 +40,8 @@ action delete(id: Text, storm: Text) {
 pub view WatchMenu(on.start) {
   <menus.Menu aria-label="Watches">
     view label() { "Watches" <Icon name={icons.chevron_down}/> }
-    for id, watch in desk.watches {
+    for id, entry in desk.watches {
+      :sound(watch) = entry else continue
       <menus.RadioItem checked={id == desk.open_id} on.click={desk.open(id)}>
         {watch.storm}
         if watch.forecasts.last() is some(latest) { <small class="muted">" {latest.name}"</small> }
