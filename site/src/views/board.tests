@@ -236,3 +236,30 @@ test "Enter pressed twice on a tick isn't a yes" {
   tab.press("enter")
   expect tab.stored(:local, "drill") is none
 }
+
+test "Undo on a reopened briefing withdraws it, and leaves it overdue" {
+  tab = open_tab("/")
+  tab.click("Undo: Brief emergency managers")
+  expect log_entries(tab).filter(it => it.contains("Withdrawn"))
+    == ["Brief emergency managers Withdrawn Mon 11:00 | Mon 14 Sep, 08:30 | Advisory 11"]
+  expect now_titles(tab) == ["Brief emergency managers", "Public bulletin 3"]
+  expect tab.texts(css(".section-now .badge")) == ["Overdue by 10 h", "Overdue by 1 h"]
+}
+
+test "Undo on a briefing that has reopened twice withdraws only the later, even at a double click" {
+  tab = open_tab("/")
+  tab.click("Briefed again: Brief emergency managers")
+  tab.click("Next advisory")
+  undo = "Undo: Brief emergency managers"
+  if each("single", "double") == "single" {
+    tab.click(undo)
+  } else {
+    _ = tab.bounding_box(css(".board"))  // This moves the test to a real browser.
+    tab.double_click(undo)
+  }
+
+  expect tab.texts(css(".duty.reopened .detail"))[0].starts_with("Done Mon 08:30 under Advisory 11")
+  expect tab.texts(css(".drift li"))[0] == "Water 1.05 m higher: 2.87 m → 3.92 m"
+  expect log_entries(tab).filter(it => it.contains("Withdrawn"))
+    == ["Brief emergency managers Withdrawn Mon 17:00 | Mon 14 Sep, 11:00 | Advisory 12"]
+}
