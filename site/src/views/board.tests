@@ -263,3 +263,19 @@ test "Undo on a briefing that has reopened twice withdraws only the later, even 
   expect log_entries(tab).filter(it => it.contains("Withdrawn"))
     == ["Brief emergency managers Withdrawn Mon 17:00 | Mon 14 Sep, 11:00 | Advisory 12"]
 }
+
+test "at any advisory, the checklist's Undos can withdraw the whole log, one entry to a press" {
+  set_time_limit(120s)
+  tab = open_tab("/")
+  for _ in 0..each(0..=3) {
+    for title in tab.texts(css(".duty.reopened h3")) { tab.click("Briefed again: {title}") }
+    tab.click("Next advisory")
+  }
+
+  for newer, entry in log_entries(tab) {
+    tab.click("Undo: {entry.cut_text(" | ").0}")
+    entries = log_entries(tab)
+    expect entries.map(it => it.contains("Withdrawn"))
+      == List.filled_by(entries.size, i => i <= newer)
+  }
+}
