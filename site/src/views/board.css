@@ -47,9 +47,10 @@ ol { display: grid; gap: 0.4rem }
 .drift strong { color: var(--warning); font-weight: 600 }
 .drift li { margin: 0 }
 .folded li { display: flex; gap: 0.35rem; align-items: center; margin: 0 }
+.buttons { display: flex; gap: 0.4rem }
 
 @media (max-width: 56rem) {
-  .duty > .ghost { background: var(--secondary) }
+  .buttons .ghost { background: var(--secondary) }
   .drift strong { display: block }
   .board { grid-template: "now" "next" "done" / minmax(0, 1fr) }
 }

@@ -52,7 +52,11 @@ view DutyRow(item: Item, forecast: Forecast) {
       }
       <Folded items={checklist.folded_into(desk.items, item.id)}/>
     </div>
-    <TickButton item={item}/>
+    <div class="buttons">
+      if item.status != :done { <TickButton item={item}/> }
+      // Each completion has a button of its own, so that a double click can't withdraw two.
+      if item.completion is some(shown) { <UndoButton key={shown.forecast_index} item={item}/> }
+    </div>
   </li>
 }
 
@@ -143,23 +147,26 @@ action mark_done(watch_id: Text, item: Item) {
 }
 
 view TickButton(item: Item) {
-  fn press() {
-    if item.status == :done { desk.withdraw(item.id) } else { mark_done(desk.open_id, item) }
-  }
-
-  live label = match item.status {
-    :done => "Undo"
-    :reopened => "Briefed again"
-    else => "Mark done"
-  }
+  label = if item.status == :reopened { "Briefed again" } else { "Mark done" }
 
   <button
     class="small"
-    class.ghost={item.status is :done | :upcoming}
-    aria-label="{@label}: {item.duty.title}"
-    on.click={press()}
+    class.ghost={item.status == :upcoming}
+    aria-label="{label}: {item.duty.title}"
+    on.click={mark_done(desk.open_id, item)}
   >
-    <Icon name={if item.status == :done { icons.undo_2 } else { icons.check }}/>
-    <span class="wide-only">{@label}</span>
+    <Icon name={icons.check}/>
+    <span class="wide-only">{label}</span>
+  </button>
+}
+
+view UndoButton(item: Item) {
+  <button
+    class="small ghost"
+    aria-label="Undo: {item.duty.title}"
+    on.click={desk.withdraw(item.id)}
+  >
+    <Icon name={icons.undo_2}/>
+    <span class="wide-only">"Undo"</span>
   </button>
 }
