@@ -1,6 +1,6 @@
 import test_tabs { BrowserTab, css, open_tab }
 import ../drill { Drill }
-import ../reading { open_on_falling_tide }
+import ../reading { open_on_falling_tide, start_watch }
 import ../watch { Watch }
 
 with test_tabs
@@ -84,4 +84,31 @@ test "a damaged file is refused" {
   tab = open_tab("/")
   load(tab, downloaded_drill().replace(good, bad))
   expect tab.is_visible("That file isn't a watch that was downloaded from this page.")
+}
+
+fn offered(tab: BrowserTab) -> List<Text> { tab.texts(css("[role=menuitemradio]")) }
+
+test "two copies of a watch are told apart by their last entries, in the menu and before a deletion" {
+  tab = open_tab("/")
+  file = downloaded_drill()
+  load(tab, file)
+  for button in ["Mark done: Recall field crews", "Watches", "The drill"] { tab.click(button) }
+  load(tab, file)
+  tab.click("Watches")
+  expect offered(tab) == [
+    "Exercise Marlow Advisory 12 · last entry Mon 1 Mar, 04:00",
+    "Exercise Marlow Advisory 12 · last entry Mon 14 Sep, 11:00",
+    "The drill",
+  ]
+  tab.click("Delete this watch…")
+  expect tab.has_text(css("dialog"), "last entry Mon 14 Sep, 11:00")
+}
+
+test "a new watch has no entries" {
+  tab = open_tab("/")
+  start_watch(tab, "Ines")
+  tab.click("Watches")
+  expect offered(tab) == ["Ines no entries", "The drill"]
+  tab.click("Delete this watch…")
+  expect tab.has_text(css("dialog"), "no entries")
 }
