@@ -1,6 +1,9 @@
+import json
 import test_tabs { BrowserTab, css, open_tab }
 import ../drill { Drill }
+import ../forecast { Forecast }
 import ../reading { open_on_falling_tide, start_watch }
+import ../samples { at, chore, storm }
 import ../watch { Watch }
 
 with test_tabs
@@ -111,4 +114,38 @@ test "a new watch has no entries" {
   expect offered(tab) == ["Ines no entries", "The drill"]
   tab.click("Delete this watch…")
   expect tab.has_text(css("dialog"), "no entries")
+}
+
+// The tab stays on the drill, whose zone is New York's.
+fn menu_line_for(watch: Watch) -> Text {
+  tab = open_tab("/")
+  tab.store(:unsent, "watches", "\{\"real\":{json.encode(watch)}}")
+  tab.click("Watches")
+  offered(tab)[0]
+}
+
+test "whichever entry has the latest time is the last, wherever it is in the record" {
+  // Devices' clocks differ, so the record needn't be in order of time.
+  var hours = [1, 2, 3, 4, 5]
+  hours[each(0..5)] = 6
+  var watch = Watch("Ines", "Asia/Tokyo", [chore(1), chore(2)])
+  for i in 0..2 {
+    watch.add_forecast(Forecast { ..storm(), entered_at: at(hours[i]) })
+  }
+
+  watch.complete(1, 0, at(hours[2]))
+  watch.complete(2, 1, at(hours[3]))
+  watch.withdraw(copy watch.completions[0], at(hours[4]))
+  watch.remove_duty(2)
+  expect menu_line_for(watch) == "Ines Wind at 60 · last entry Wed 27 Sep, 15:00"
+}
+
+test "an entry at either end of the calendar doesn't break the menu" {
+  (entered_at, zone, shown) = each(
+    (0, "America/New_York", "Wed 31 Dec, 19:00"),
+    (4_223_371_679, "Asia/Tokyo", "Sat 1 Jan, 08:59"),
+  )
+  var watch = Watch("Ines", zone, [])
+  watch.add_forecast(Forecast { ..storm(), entered_at })
+  expect menu_line_for(watch) == "Ines Wind at 60 · last entry {shown}"
 }
