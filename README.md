@@ -32,6 +32,7 @@ The **Log** opens the forecast that each duty was done under. Watches are saved 
 - **The record only grows.** A wrong forecast is corrected by entering another. Undo marks a completion as withdrawn, and leaves it in the log. A reopened briefing has an Undo too. It withdraws the completion that's shown, and the briefing is then judged by the one before, if there is one.
 - **A tick or an Undo goes by what was on the screen,** even if another tab has just changed the watch. A duty's form warns before it replaces another tab's change.
 - **A tab stays on its watch, or on the drill,** until you choose another or that watch is deleted or damaged. A new tab opens on the newest sound watch.
+- **A loaded file always becomes a watch of its own.** To tell copies apart, the Watches menu and the question before deleting give each one's last entry. That's the latest time at which a forecast was entered, a duty ticked or a tick undone, in that watch's zone, or else "no entries".
 - **A saved watch is damaged** if it can't be read, or the browser doesn't know its zone. It never hides or alters a sound one. All that it holds is kept, with a warning, until you delete it and say yes. A damaged drill just starts afresh.
 
 ## Limits
@@ -57,7 +58,7 @@ The proofs stop at desk.stet and the views. So it's only tested that the page gi
 
 These are checked at run time, whenever a forecast is entered, or a watch is read from a file or from storage: numbers are within their limits, tides take turns and cover the surge, and a forecast's times lie within a week. A watch that's read also has to have each completion's forecast, and a zone that the browser knows.
 
-The rest is only tested. That includes reading forecasts, tide tables and files; which tide may follow which; time zones and changes of the clocks; saving, telling damaged watches from sound ones, and sharing between tabs; and all that's drawn or copied.
+The rest is only tested. That includes reading forecasts, tide tables and files; which tide may follow which; a watch's last entry; time zones and changes of the clocks; saving, telling damaged watches from sound ones, and sharing between tabs; and all that's drawn or copied.
 
 ## The code
 

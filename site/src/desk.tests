@@ -160,7 +160,7 @@ fn choose(tab: BrowserTab, menu_item: Str) {
 fn open_second_of_three() -> BrowserTab {
   tab = open_tab("/")
   for storm in ["Ines", "Jonas", "Katia"] { start_watch(tab, storm) }
-  choose(tab, "Jonas")
+  choose(tab, "Jonas no entries")
   tab
 }
 
@@ -265,7 +265,7 @@ test "whatever a tab opened on, nothing that another tab does to other watches m
       for storm in ["Ines", "Jonas"] { start_watch(other, storm) }
       choose(other, "Delete this watch…")
       other.click("Delete")
-      choose(other, "Ines")
+      choose(other, "Ines no entries")
     },
   )
 

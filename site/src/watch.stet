@@ -104,6 +104,14 @@ pub fn Watch.forecast_of(self, completion: Completion) -> read Forecast {
   @forecasts[completion.forecast_index]
 }
 
+// The latest time at which a forecast was entered, a duty ticked or a tick undone.
+pub fn Watch.last_entry_at(self) -> Minute? {
+  entered = @forecasts.map(it => it.entered_at)
+  ticked = @completions.map(it => it.at)
+  undone = @completions.filter_map(it => it.withdrawn_at)
+  (entered + ticked + undone).max()
+}
+
 // A duty's latest completion that hasn't been withdrawn.
 pub fn Watch.standing(self, duty_id: Int) -> Completion? {
   claim result == @completions.last_where(it => it.duty_id == duty_id and it.withdrawn_at is none)

@@ -75,7 +75,7 @@ test "an open forecast closes if the drill takes its watch's place" {
   tab = open_tab("/")
   tab.store(:unsent, "watches", "\{\"real\":{json.encode(Drill().watch)}}")
   tab.click("Watches")
-  tab.click("Exercise Marlow Advisory 12")
+  tab.click("Exercise Marlow Advisory 12 · last entry Mon 14 Sep, 11:00")
   tab.click(in_row("Call in the storm roster", "Advisory 11"))
   expect tab.count(css(".facts")) == 1
   tab.store(:unsent, "watches", none)

@@ -7,6 +7,8 @@ import widgets/menus
 import widgets/toasts
 import ../desk
 import ../handover
+import ../local_time
+import ../watch { Watch }
 
 action copy_note() {
   skip if running
@@ -23,12 +25,19 @@ fn download() {
   Files.download(File([json.encode(desk.watch)], "{desk.watch.storm}.json"))
 }
 
-action delete(id: Text, storm: Text) {
+// This tells two copies of a watch apart.
+fn last_entry(watch: Watch) -> Text {
+  at = watch.last_entry_at() else return "no entries"
+  "last entry {local_time.long(at, watch.zone)}"
+}
+
+action delete(id: Text, watch: Watch) {
   skip if running
 
-  detail = "Its duties, its forecasts and its log will be erased from this browser for good."
+  detail = "This is the watch with {last_entry(watch)}. "
+    + "Its duties, its forecasts and its log will be erased from this browser for good."
   if await dialog.confirm(
-    "Delete {storm}?",
+    "Delete {watch.storm}?",
     detail: detail,
     accept: "Delete",
     is_destructive: true,
@@ -43,8 +52,13 @@ pub view WatchMenu(on.start) {
     for id, entry in desk.watches {
       :sound(watch) = entry else continue
       <menus.RadioItem checked={id == desk.open_id} on.click={desk.open(id)}>
-        {watch.storm}
-        if watch.forecasts.last() is some(latest) { <small class="muted">" {latest.name}"</small> }
+        <span class="watch-choice">
+          "{watch.storm} "
+          <small class="muted">
+            if watch.forecasts.last() is some(latest) { "{latest.name} · " }
+            {last_entry(watch)}
+          </small>
+        </span>
       </menus.RadioItem>
     }
     <menus.RadioItem checked={desk.is_drill} on.click={desk.open(desk.drill_id)}>
@@ -57,7 +71,7 @@ pub view WatchMenu(on.start) {
     </menus.MenuItem>
     <menus.MenuItem on.click={download()}>"Download this watch"</menus.MenuItem>
     if not desk.is_drill {
-      <menus.MenuItem on.click={delete(desk.open_id, desk.watch.storm)}>
+      <menus.MenuItem on.click={delete(desk.open_id, desk.watch)}>
         "Delete this watch…"
       </menus.MenuItem>
     }

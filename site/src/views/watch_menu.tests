@@ -143,7 +143,7 @@ test "whichever entry has the latest time is the last, wherever it is in the rec
 test "an entry at either end of the calendar doesn't break the menu" {
   (entered_at, zone, shown) = each(
     (0, "America/New_York", "Wed 31 Dec, 19:00"),
-    (4_223_371_679, "Asia/Tokyo", "Sat 1 Jan, 08:59"),
+    (4_223_371_679, "Asia/Tokyo", "Fri 31 Dec, 23:59"),  // There is no year 10000.
   )
   var watch = Watch("Ines", zone, [])
   watch.add_forecast(Forecast { ..storm(), entered_at })
