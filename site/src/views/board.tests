@@ -279,3 +279,15 @@ test "at any advisory, the checklist's Undos can withdraw the whole log, one ent
       == List.filled_by(entries.size, i => i <= newer)
   }
 }
+
+test "a bulletin that went out on time doesn't look late once its deadline has moved" {
+  tab = open_tab("/")
+  expect tab.texts(css(".duty", showing: "Public bulletin 1"))
+    == ["Public bulletin 1 Done Mon 05:45 under Advisory 11 Undo"]
+}
+
+test "on a phone, an open duty's button isn't a bare tick" {
+  tab = open_tab("/")
+  tab.resize(360, 740)
+  expect tab.texts("Mark done: Public bulletin 3") == ["Mark done"]
+}
