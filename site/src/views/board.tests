@@ -92,7 +92,7 @@ test "a reopened briefing whose deadline has jumped into the past is shown as ov
   expect tab.is_visible("Due Mon 01:00 · 51 h before the wind · moved 8 h earlier")
 }
 
-test "the checklist gives every deadline, and it and the note call just the missed ones overdue" {
+test "just what isn't done has a deadline, and the checklist and note call just the missed overdue" {
   set_time_limit(120s)
   tab = open_tab("/")
   for title in ["Brief barrier and pump crews", "Brief hospitals and care homes"] {
@@ -111,9 +111,12 @@ test "the checklist gives every deadline, and it and the note call just the miss
     for item in checklist.items(watch, watch.forecasts[watch.forecasts.size - 1], now) {
       row = rows.first_where(it => it.contains(item.duty.title)) else ""
       due = local_time.short(item.deadline - 4 * hour, "UTC")  // That's the drill's zone.
-      expect row.contains(due)
-      if item.status is :superseded(_) { continue }
+      if item.status is :superseded(_) {
+        expect row.contains("{item.duty.title}, due {due}")
+        continue
+      }
 
+      expect if item.status == :done { not row.contains("Due") } else { row.contains("Due {due}") }
       line = note.lines().first_where(it => it.contains(item.duty.title)) else ""
       is_missed = item.status != :done and item.deadline <= now
       expect row.contains("Overdue") == is_missed and line.contains("OVERDUE") == is_missed
@@ -290,4 +293,13 @@ test "on a phone, an open duty's button isn't a bare tick" {
   tab = open_tab("/")
   tab.resize(360, 740)
   expect tab.texts("Mark done: Public bulletin 3") == ["Mark done"]
+}
+
+test "at any width, every duty's buttons show their words, and fit the screen" {
+  tab = open_tab("/")
+  tab.resize(each(320, 600, 900, 1280), 740)
+  expect tab.texts(css(".section-now .buttons button")) == ["Briefed again", "Undo", "Mark done"]
+  expect tab.texts(css(".section-next .buttons button")) == List.filled(12, "Mark done")
+  expect tab.texts(css(".section-done .buttons button")) == List.filled(3, "Undo")
+  expect not tab.overflows_horizontally(css(".board"))
 }
