@@ -25,7 +25,7 @@ The **Log** opens the forecast that each duty was done under. Watches are saved 
 - **Last daylight** is the last sunset at or before the earliest wind. If the wind may come at 17:00, that day's light isn't counted on. The sunset that you enter is that one, and if the wind then moves, it's taken to repeat every 24 hours. It may come after midnight, as in a far northern summer. In a polar day or night, enter the working day's start and end as sunrise and sunset.
 - **The highest water's time** is the earliest that the surge may peak, or the high tide just before, if the tide is falling then. So it jumps at low tide: if the drill's surge may peak at 05:03, it's 22:51 the night before, and at 05:04 it's 05:04. Always taking the high tide before would usually be hours early. **Its height** is the surge plus the highest tide in or next to the surge's range. Each is a worst case, so they may come from different tides.
 - **The station's time zone** is a place, such as America/Puerto Rico, or else UTC. Abbreviations and offsets are refused, since a browser takes AST for Alaska.
-- **A duty is overdue** from the minute of its deadline. So is a reopened briefing, which is under Now even before then.
+- **A duty is overdue** from the minute of its deadline. So is a reopened briefing, which is under Now even before then. A duty under Done shows no deadline of its own, since that may have moved after it was done.
 - **A bulletin is superseded** once a later one is due or has gone out. That has to be in the same series, and count down to the same moment. Nothing else is ever superseded.
 - **A tick that would supersede bulletins under Next asks first,** and names just those. A no changes nothing. A yes records the tick as it was pressed, with that watch, forecast and time. It records nothing if another tab has meanwhile erased the watch, the duty or, by restarting the drill, the forecast.
 - **A briefing's numbers** are the water's height and time, the earliest wind, and the last daylight if it counts down to that. They're compared with the forecast that it last went out under, so small shifts add up, and it closes again if the forecast swings back. The late end of a range reopens nothing by its timing, since people act on the earliest. The surge's can still change the height, by taking in another tide.

@@ -25,7 +25,8 @@ ol { display: grid; gap: 0.4rem }
 
 .duty {
   display: flex;
-  gap: 0.75rem;
+  flex-wrap: wrap;
+  gap: 0.4rem 0.75rem;
   align-items: center;
   margin: 0;
   padding: 0.6rem 0.85rem;
@@ -41,6 +42,7 @@ ol { display: grid; gap: 0.4rem }
 .section-done h3::before { content: "✓ " / ""; color: var(--success) }
 
 .about { flex: 1; min-width: 0; display: grid; gap: 0.15rem }
+.reopened .about { flex-basis: 22rem }
 .about header { display: flex; flex-wrap: wrap; gap: 0.15rem 0.6rem; align-items: center }
 .deadline, .detail, .drift, .folded { font-size: 0.82rem }
 .deadline, .detail, .folded { color: var(--muted-foreground) }

@@ -46,7 +46,8 @@ view DutyRow(item: Item, forecast: Forecast) {
   >
     <div class="about">
       <header><h3>{item.duty.title}</h3><StatusBadge item={item}/></header>
-      <Deadline item={item}/>
+      // A deadline that has moved since would make work that was on time look late.
+      if item.status != :done { <Deadline item={item}/> }
       if item.completion is some(completion) {
         <Receipt item={item} completion={completion} forecast={forecast}/>
       }
@@ -155,8 +156,7 @@ view TickButton(item: Item) {
     aria-label="{label}: {item.duty.title}"
     on.click={mark_done(desk.open_id, item)}
   >
-    <Icon name={icons.check}/>
-    <span class="wide-only">{label}</span>
+    <Icon name={icons.check}/>{label}
   </button>
 }
 
@@ -166,7 +166,6 @@ view UndoButton(item: Item) {
     aria-label="Undo: {item.duty.title}"
     on.click={desk.withdraw(item.id)}
   >
-    <Icon name={icons.undo_2}/>
-    <span class="wide-only">"Undo"</span>
+    <Icon name={icons.undo_2}/>"Undo"
   </button>
 }
