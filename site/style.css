@@ -46,7 +46,7 @@ p { margin: 0 }
 .emblem svg { display: block; width: 2.1rem; height: 2.1rem; color: #6fd0f6 }
 .clock { display: grid; line-height: 1.25; text-align: end }
 .clock strong { font-size: 1.1rem }
-.watch-choice { display: grid }
+.watch-choice { display: grid; padding-block: 0.3rem }
 
 .drill-bar {
   padding: 0.4rem var(--gutter);
