@@ -149,3 +149,10 @@ test "an entry at either end of the calendar doesn't break the menu" {
   watch.add_forecast(Forecast { ..storm(), entered_at })
   expect menu_line_for(watch) == "Ines Wind at 60 · last entry {shown}"
 }
+
+test "a file that has no id left for a new duty is refused, and adds no watch" {
+  tab = open_tab("/")
+  load(tab, downloaded_drill().replace(`"next_id":19`, `"next_id":9223372036854775807`))
+  expect tab.is_visible("That file isn't a watch that was downloaded from this page.")
+  expect tab.stored(:unsent, "watches") is none
+}
