@@ -62,6 +62,7 @@ pub fn Watch.add_forecast(edit self, take forecast: Forecast) {
 }
 
 pub fn Watch.add_duty(edit self, take duty: Duty) {
+  claim never panics
   claim @duties.values() == (old @duties).values() + [duty]
   claim every id, kept in old @duties { @duties.get(id) == kept }
 

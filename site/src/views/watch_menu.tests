@@ -1,5 +1,5 @@
 import json
-import test_tabs { BrowserTab, css, open_tab }
+import test_tabs { BrowserTab, css, open_tab, role }
 import ../drill { Drill }
 import ../forecast { Forecast }
 import ../reading { open_on_falling_tide, start_watch }
@@ -155,4 +155,22 @@ test "a file that has no id left for a new duty is refused, and adds no watch" {
   load(tab, downloaded_drill().replace(`"next_id":19`, `"next_id":9223372036854775807`))
   expect tab.is_visible("That file isn't a watch that was downloaded from this page.")
   expect tab.stored(:unsent, "watches") is none
+}
+
+test "a saved watch that's at or near its last id opens, and each new duty is added or refused" {
+  spare = each(0..=2)
+  text = json.encode(Drill().watch).replace(`"next_id":19`, "\"next_id\":{Int.max_value() - spare}")
+  open_tab("/").store(:unsent, "watches", "\{\"real\":{text}}")
+  tab = open_tab("/")
+  tab.click(role(:tab, "Duties"))
+  for number in 0..=spare {
+    tab.click("Add a duty")
+    tab.type("Title", "Extra {number}")
+    tab.click("Save duty")
+  }
+
+  expect tab.texts(css("form .alert"))
+    == ["This watch can't take any more duties. Start another from it."]
+  saved = json.decode<Map<Text, Watch>>(tab.stored(:unsent, "watches") else "")
+  expect saved["real"].duties.size == 18 + spare
 }
