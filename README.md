@@ -39,6 +39,7 @@ The **Log** opens the forecast that each duty was done under. Watches are saved 
 
 - **The check of a tide table's headings knows just those six words.** A table with no heading, or one that says mm, inches, pieds, Zulu or EST, is still taken as meters and station time. It doesn't read for sense, so "meters, not feet" is refused, and so is GMT in London's winter. A heading that has a digit is always refused, as a bad row if not for a word.
 - **Saved text that can't be split into watches** hides them all, with a warning. Starting another watch clears that, and moves the old text to the key `watches.unread`.
+- **A file whose `next_id` is 9223372036854775807 is refused,** since it has no id left for a new duty. A saved watch that has reached that number still opens, and refuses new duties.
 - **Two tabs that save within milliseconds** of each other can lose one of the changes.
 
 ## The rules, and what's proved
@@ -51,7 +52,7 @@ These are proved for every input, in the files of site/src that are named. A pro
 - **A completed briefing is reopened just when** one of its numbers has moved by more than its tolerance, either way. Other completed duties stay done (duty.stet, checklist.stet). Which numbers it lists as having moved, and when it's also called overdue, are only tested.
 - **Now has just what's overdue or reopened,** and Next just what's upcoming. Each duty under Done has a completion that's neither withdrawn nor stale, and ticking a duty under the latest forecast always makes it done (checklist.stet).
 - **Every completed duty keeps the exact forecast that it was done under,** tide table and all. None of a watch's methods removes or alters a forecast or a completion, except that Undo marks as withdrawn the one completion that it's given. That mark is final, and a tick adds just its own completion (watch.stet). Each change that the page asks for in a real watch keeps that watch's record (shelf.stet). Moving the drill's clock keeps its record too (drill.stet).
-- **A change touches only what it names.** Adding, changing or removing a duty does just that, and leaves the other duties and the record alone. A change to a duty is refused just when that's no longer as it was seen. A new watch has just the duties that it was given (watch.stet). Adding, changing or deleting a watch leaves the others as they were, sound or damaged, and no change alters a damaged one (shelf.stet).
+- **A change touches only what it names.** Adding, changing or removing a duty does just that, and leaves the other duties and the record alone. A change to a duty is refused just when that's no longer as it was seen. Adding a duty never runs past the last id. A new watch has just the duties that it was given (watch.stet). Adding, changing or deleting a watch leaves the others as they were, sound or damaged, and no change alters a damaged one (shelf.stet).
 - **Deleting a watch, removing a duty and restarting the drill each wait for a yes.** The compiler also checks that only seven functions of desk.stet save anything (app.stet). These rest on Stet's experimental model of a page. That the question names the right thing is only tested.
 
 The proofs stop at desk.stet and the views. So it's only tested that the page gives the rules the right watch, duty, forecast and time, that it saves what they return and nothing else, and that work in the drill can't reach a real watch. A watch that's started from the drill does get a copy of its duties, as they've been edited.

@@ -93,7 +93,11 @@ fn change(id: Str, make_change: pure fn(edit Watch)) {
 
 pub fn add_forecast(entered: Forecast) { change(@open_id, it => it.add_forecast(entered)) }
 
-pub fn add_duty(added: Duty) { change(@open_id, it => it.add_duty(added)) }
+// Returns false if the watch has no id left to give it.
+pub fn add_duty(added: Duty) -> Bool {
+  change(@open_id, it => if it.has_spare_id() { it.add_duty(added) })
+  @watch.duties.values().last() == added
+}
 
 // Returns false if another tab has changed the duty since it was seen.
 pub fn change_duty(id: Int, seen: Duty, changed: Duty) -> Bool {

@@ -61,7 +61,11 @@ pub fn Watch.add_forecast(edit self, take forecast: Forecast) {
   @forecasts.push(forecast)
 }
 
+// Only a watch whose text has been edited can run out.
+pub fn Watch.has_spare_id(self) -> Bool { @next_id < Int.max_value() }
+
 pub fn Watch.add_duty(edit self, take duty: Duty) {
+  proved require @has_spare_id()
   claim never panics
   claim @duties.values() == (old @duties).values() + [duty]
   claim every id, kept in old @duties { @duties.get(id) == kept }

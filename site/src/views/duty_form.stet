@@ -69,8 +69,9 @@ pub view DutyForm(duty_id: Int?, on.close) {
           "Another tab has changed this duty. Cancel to see how, or save again to replace that."
         return
       }
-    } else {
-      desk.add_duty(finished)
+    } else if not desk.add_duty(finished) {
+      @complaint = "This watch can't take any more duties. Start another from it."
+      return
     }
 
     on.close()

@@ -40,7 +40,7 @@ pub view WatchForm(on.close) {
     skip if running
 
     text = await Files.read_text(file) else ""
-    if saved_text.read_watch(text) is some(watch) {
+    if saved_text.read_watch(text) is some(watch) and watch.has_spare_id() {
       desk.add_watch(watch)
       await on.close()
     } else {
