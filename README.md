@@ -51,7 +51,7 @@ These are proved for every input, in the files of site/src that are named. A pro
 - **No tick supersedes a bulletin that's under Next without a yes.** A tick lists just the bulletins that it would take from Next, in the watch as it was when it was pressed. It can only be recorded with its own duty, time and forecast (tick.stet). The page records one that lists any only after a yes, and has no other way to tick (app.stet). That the question shows the list is only tested.
 - **A completed briefing is reopened just when** one of its numbers has moved by more than its tolerance, either way. Other completed duties stay done (duty.stet, checklist.stet). Which numbers it lists as having moved, and when it's also called overdue, are only tested.
 - **Now has just what's overdue or reopened,** and Next just what's upcoming. Each duty under Done has a completion that's neither withdrawn nor stale, and ticking a duty under the latest forecast always makes it done (checklist.stet).
-- **Every completed duty keeps the exact forecast that it was done under,** tide table and all. None of a watch's methods removes or alters a forecast or a completion, except that Undo marks as withdrawn the one completion that it's given. That mark is final, and a tick adds just its own completion (watch.stet). Each change that the page asks for in a real watch keeps that watch's record (shelf.stet). Moving the drill's clock keeps its record too (drill.stet).
+- **Every completed duty keeps the exact forecast that it was done under,** tide table and all. None of a watch's methods removes or alters a forecast or a completion, except that Undo marks as withdrawn the one completion that it's given. That mark is final, and a tick adds just its own completion (watch.stet). Each change that the page asks for in a real watch is applied, and keeps that watch's record (shelf.stet). Each change that it asks for in the drill keeps the drill's record, and so does moving its clock (drill.stet).
 - **A change touches only what it names.** Adding, changing or removing a duty does just that, and leaves the other duties and the record alone. A change to a duty is refused just when that's no longer as it was seen. Adding a duty never runs past the last id. A new watch has just the duties that it was given (watch.stet). Adding, changing or deleting a watch leaves the others as they were, sound or damaged, and no change alters a damaged one (shelf.stet).
 - **Deleting a watch, removing a duty and restarting the drill each wait for a yes.** The compiler also checks that only seven functions of desk.stet save anything (app.stet). These rest on Stet's experimental model of a page. That the question names the right thing is only tested.
 

@@ -85,7 +85,7 @@ pub fn delete_watch(id: Str) { @saved_watches.change(it => shelf.delete(edit it,
 
 fn change(id: Str, make_change: pure fn(edit Watch)) {
   if id == drill_id {
-    @saved_drill.change(it => make_change(edit it.watch))
+    @saved_drill.change(it => it.change(make_change))
   } else {
     @saved_watches.change(it => shelf.change(edit it, id, make_change))
   }

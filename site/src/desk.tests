@@ -351,3 +351,31 @@ test "a yes doesn't tick the drill, if the tick's own watch has been deleted and
   tab.click("Mark done and supersede")
   expect tab.stored(:local, "drill") == twin and saved_watches_of(tab) == []
 }
+
+test "a real watch keeps twelve forecasts, and a tick under the last, over a reload" {
+  tab = open_tab("/")
+  start_watch(tab, "Ines")
+  enter_forecast(tab, 70 * hour)
+  for _ in 2..=12 {
+    for button in ["New forecast", "Save forecast"] { tab.click(button) }
+  }
+
+  tab.click("Mark done: Recall field crews")
+  tab.reload()
+  expect saved_watches_of(tab)[0].forecasts.map(it => it.name)
+    == List.filled_by(12, i => "Advisory {i + 1}")
+  expect tab.texts(css(".section-done .about"))
+    == ["Recall field crews Done Mon 09:00 under Advisory 12"]
+}
+
+test "the drill keeps its record through its last advisory" {
+  tab = open_tab("/")
+  before = log_entries(tab)
+  for _ in 0..3 { tab.click("Next advisory") }
+  tab.click("Mark done: Recall field crews")
+  after = log_entries(tab)
+  expect after.size == 5 and after[1..] == before
+  expect after[0] == "Recall field crews | Tue 15 Sep, 05:00 | Advisory 15"
+  expect tab.texts(css(".about", showing: "Public bulletin 1"))
+    == ["Public bulletin 1 Done Mon 05:45 under Advisory 11"]
+}

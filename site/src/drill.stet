@@ -34,6 +34,12 @@ pub fn Drill.new() -> Drill {
   drill
 }
 
+pub fn Drill.change(edit self, make_change: pure fn(edit Watch)) {
+  claim keeps_record(old @watch, @watch) and @now == old @now
+
+  make_change(edit @watch)
+}
+
 // Each advisory that's issued on the way is entered.
 pub fn Drill.advance_to(edit self, later: Minute) {
   claim @now == max(old @now, later)

@@ -17,7 +17,9 @@ pub fn add(edit watches: Map<Text, Entry>, id: Str, added: Watch) {
 
 pub fn change(edit watches: Map<Text, Entry>, id: Str, make_change: pure fn(edit Watch)) {
   claim if (old watches).get(id) is some(:sound(before)) {
-    watches.get(id) is some(:sound(after)) and keeps_record(before, after)
+    watches.get(id) is some(:sound(after))
+      and after == changed(before, make_change)
+      and keeps_record(before, after)
   } else {
     identical(watches, old watches)
   }
@@ -25,6 +27,13 @@ pub fn change(edit watches: Map<Text, Entry>, id: Str, make_change: pure fn(edit
   claim keeps_others(old watches, watches, id)
 
   if edit watches.get(id) is some(:sound(found)) { make_change(edit found) }
+}
+
+// Only the claim above uses this.
+fn changed(before: Watch, make_change: pure fn(edit Watch)) -> Watch {
+  var after = before
+  make_change(edit after)
+  after
 }
 
 pub fn delete(edit watches: Map<Text, Entry>, id: Str) {
