@@ -28,7 +28,7 @@ The **Log** opens the forecast that each duty was done under. Watches are saved 
 - **A duty is overdue** from the minute of its deadline. So is a reopened briefing, which is under Now even before then. A duty under Done shows no deadline of its own, since that may have moved after it was done.
 - **A bulletin is superseded** once a later one is due or has gone out. That has to be in the same series, and count down to the same moment. Nothing else is ever superseded.
 - **A tick that would supersede bulletins under Next asks first,** and names just those. A no changes nothing. A yes records the tick as it was pressed, with that watch, forecast and time. It records nothing if another tab has meanwhile erased the watch, the duty or, by restarting the drill, the forecast.
-- **A briefing's numbers** are the water's height and time, the earliest wind, and the last daylight if it counts down to that. They're compared with the forecast that it last went out under, so small shifts add up, and it closes again if the forecast swings back. The late end of a range reopens nothing by its timing, since people act on the earliest. The surge's can still change the height, by taking in another tide.
+- **A briefing's numbers** are the water's height and time, the earliest wind, and the last daylight if it counts down to that. They're compared with the forecast that it last went out under, so small shifts add up, and it closes again if the forecast swings back. The late end of a range reopens nothing by its timing, since people act on the earliest. A later end to the surge's range can still raise the height, by taking in another tide.
 - **The record only grows.** A wrong forecast is corrected by entering another. Undo marks a completion as withdrawn, and leaves it in the log. A reopened briefing has an Undo too. It withdraws the completion that's shown, and the briefing is then judged by the one before, if there is one.
 - **A tick or an Undo goes by what was on the screen,** even if another tab has just changed the watch. A duty's form warns before it replaces another tab's change.
 - **A tab stays on its watch, or on the drill,** until you choose another or that watch is deleted or damaged. A new tab opens on the newest sound watch.
