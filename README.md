@@ -27,7 +27,7 @@ The **Log** opens the forecast that each duty was done under. Watches are saved 
 - **The station's time zone** is a place, such as America/Puerto Rico, or else UTC. Abbreviations and offsets are refused, since a browser takes AST for Alaska.
 - **A duty is overdue** from the minute of its deadline. So is a reopened briefing, which is under Now even before then. A duty under Done shows no deadline of its own, since that may have moved after it was done.
 - **A bulletin is superseded** once a later one is due or has gone out. That has to be in the same series, and count down to the same moment. Nothing else is ever superseded.
-- **A tick that would supersede bulletins under Next asks first,** and names just those. A no changes nothing. A yes records the tick as it was pressed, with that watch, forecast and time. It records nothing if another tab has meanwhile erased the watch, the duty or, by restarting the drill, the forecast.
+- **A tick that would supersede bulletins under Next asks first,** and names just those. A no changes nothing. A yes records the tick as it was pressed, with that watch, forecast and time. It records nothing if another tab has meanwhile erased the watch, the duty or, by restarting the drill, the forecast. The question isn't rewritten while it's open, so a yes also supersedes an earlier bulletin that another tab has just put under Next.
 - **A briefing's numbers** are the water's height and time, the earliest wind, and the last daylight if it counts down to that. They're compared with the forecast that it last went out under, so small shifts add up, and it closes again if the forecast swings back. The late end of a range reopens nothing by its timing, since people act on the earliest. A later end to the surge's range can still raise the height, by taking in another tide.
 - **The record only grows.** A wrong forecast is corrected by entering another. Undo marks a completion as withdrawn, and leaves it in the log. A reopened briefing has an Undo too. It withdraws the completion that's shown, and the briefing is then judged by the one before, if there is one.
 - **A tick or an Undo goes by what was on the screen,** even if another tab has just changed the watch. A duty's form warns before it replaces another tab's change.
@@ -48,10 +48,10 @@ These are proved for every input, in the files of site/src that are named. A pro
 
 - **Deadlines use the earliest arrival.** Each duty is due exactly its lead before the earliest wind, the last daylight or the highest water, as they're defined above. That's never later than its lead before the earliest wind, or the earliest surge peak if it counts down to the water. With the same tides and sun, a faster storm never puts a duty off, and the late end of a range never moves one. The water's height is as defined above too (tides.stet, forecast.stet, duty.stet).
 - **A duty that jumps into the past is overdue or explicitly superseded.** Every duty is on the checklist once, in order of deadline. One that's past and not done is under Now, or is folded under a later bulletin that's there or done. An unsent bulletin is superseded just when one of the same series and moment, with a later deadline, is due or done, and it's folded under the latest of those (duty.stet, checklist.stet).
-- **No tick supersedes a bulletin that's under Next without a yes.** A tick lists just the bulletins that it would take from Next, in the watch as it was when it was pressed. It can only be recorded with its own duty, time and forecast (tick.stet). The page records one that lists any only after a yes, and has no other way to tick (app.stet). That the question shows the list is only tested.
+- **No tick supersedes a bulletin that's under Next without a yes.** A tick lists just the bulletins that it would take from Next, in the watch as it was when it was pressed. It can only be recorded with its own duty, time and forecast (tick.stet). The page records one that lists any only after a yes, and has no other way to tick (app.stet, on Stet's experimental model of a page). That the question shows the list is only tested.
 - **A completed briefing is reopened just when** one of its numbers has moved by more than its tolerance, either way. Other completed duties stay done (duty.stet, checklist.stet). Which numbers it lists as having moved, and when it's also called overdue, are only tested.
 - **Now has just what's overdue or reopened,** and Next just what's upcoming. Each duty under Done has a completion that's neither withdrawn nor stale, and ticking a duty under the latest forecast always makes it done (checklist.stet).
-- **Every completed duty keeps the exact forecast that it was done under,** tide table and all. None of a watch's methods removes or alters a forecast or a completion, except that Undo marks as withdrawn the one completion that it's given. That mark is final, and a tick adds just its own completion (watch.stet). Each change that the page asks for in a real watch is applied, and keeps that watch's record (shelf.stet). Each change that it asks for in the drill keeps the drill's record, and so does moving its clock (drill.stet).
+- **Every completed duty keeps the exact forecast that it was done under,** tide table and all. None of a watch's methods removes or alters a forecast or a completion, except that Undo marks as withdrawn the one completion that it's given. That mark is final, and a tick adds just its own completion (watch.stet). Each change that the page asks for in a real watch is applied, and keeps that watch's record (shelf.stet). Each change that it asks for in the drill keeps the drill's record, and so does moving its clock (drill.stet). That desk.stet hands each change on to those, and does nothing else to the watch, is only tested.
 - **A change touches only what it names.** Adding, changing or removing a duty does just that, and leaves the other duties and the record alone. A change to a duty is refused just when that's no longer as it was seen. Adding a duty never runs past the last id. A new watch has just the duties that it was given (watch.stet). Adding, changing or deleting a watch leaves the others as they were, sound or damaged, and no change alters a damaged one (shelf.stet).
 - **Deleting a watch, removing a duty and restarting the drill each wait for a yes.** The compiler also checks that only seven functions of desk.stet save anything (app.stet). These rest on Stet's experimental model of a page. That the question names the right thing is only tested.
 
