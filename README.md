@@ -20,6 +20,21 @@ Nothing is converted. A table is refused if a heading has the word ft, feet, foo
 
 The **Log** opens the forecast that each duty was done under. Watches are saved only in this browser, so at the end of a shift the Watches menu can copy a handover note, or download the watch to load elsewhere. If the browser can't save a watch, the page says so until it can, and asks before the tab is closed. It asks before a half-typed forecast or duty is lost, too.
 
+## Flood levels and standby
+
+- **A watch has up to five levels,** under **Duties**. Each has a trimmed name of 1 to 30 characters and a height from 0.00 to 30.00 m, and no two share either. One can't be removed while a duty needs it. Every forecast is judged by the levels as they now stand.
+- **A forecast's level** is the highest that its water is at or above. **A level is in force** once any forecast has reached it, and stays so when the water drops.
+- **A duty that needs a level is on standby** while that isn't in force and the duty has no standing completion. It isn't counted as due now, and as a bulletin it neither supersedes nor is superseded. It gets no extra time when its level comes into force.
+- **Stand down** is offered when the highest level in force is above the latest water. After a yes, forecasts older than the one that it was pressed under never again put a level in force. It's logged, and can't be undone.
+- **A change of level reopens a briefing,** up or down, even within tolerance. It reopens a sent bulletin too, unless a later one is due or sent. Tasks stay done.
+- **A new watch copies the levels** with the duties, and the drill's are made up. A watch or a drill that was saved before there were levels opens with none.
+
+These must always hold:
+
+- No duty is on standby while the latest forecast reaches its level, and no new forecast ever puts one there.
+- A duty that's past and not done is always shown as overdue or explicitly superseded, on standby too.
+- Changing levels or standing down never alters a recorded forecast or completion.
+
 ## Where the brief was silent
 
 - **Last daylight** is the last sunset at or before the earliest wind. If the wind may come at 17:00, that day's light isn't counted on. The sunset that you enter is that one, and if the wind then moves, it's taken to repeat every 24 hours. It may come after midnight, as in a far northern summer. In a polar day or night, enter the working day's start and end as sunrise and sunset.
