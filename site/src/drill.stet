@@ -1,5 +1,6 @@
 // A made-up storm to practice on. Its clock stands still until the forecaster moves it.
 import json { Json }
+import ./flood { Level, Levels }
 import ./forecast { Forecast, Sun }
 import ./standard_duties { standard_duties }
 import ./tides { Tide, TideTable }
@@ -25,7 +26,8 @@ const advisories: List<Forecast> = [
 
 // It opens just after the second advisory, with the morning's work done under the first.
 pub fn Drill.new() -> Drill {
-  var drill = Drill { watch: Watch("Exercise Marlow", zone, standard_duties()), now: at(0) }
+  watch = Watch("Exercise Marlow", zone, standard_duties(), levels: made_up_levels())
+  var drill = Drill { watch, now: at(0) }
   drill.work("Call in the storm roster", at(5, 10))
   drill.work("Public bulletin 1", at(5, 45))
   drill.work("Brief emergency managers", at(8, 30))
@@ -71,6 +73,14 @@ fn Drill.work(edit self, title: Str, time: Minute) {
   id = @watch.duties.keys().first_where(id => @watch.duties.get(id)?.title == title)
     else panic("that's a standard duty")
   @watch.complete(id, @watch.forecasts.size - 1, time)
+}
+
+fn made_up_levels() -> Levels {
+  Map.of_pairs([
+    ("minor", Level { name: "Minor", height: 2.50 }),
+    ("moderate", Level { name: "Moderate", height: 3.50 }),
+    ("major", Level { name: "Major", height: 4.30 }),
+  ])
 }
 
 fn advisory(issued: Int, wind: Window, surge_peak: Window, surge: Rise) -> Forecast {

@@ -1,6 +1,7 @@
 // The record of one storm: its duties, each forecast that came in, and what was done under which.
 import json { Json }
 import ./duty { Duty }
+import ./flood { Level, Levels }
 import ./forecast { Forecast }
 import ./units { Minute }
 
@@ -20,7 +21,9 @@ pub type Watch {
   pub readonly forecasts: List<Forecast> = [],
   pub readonly completions: List<Completion> = [],
   next_id: Int = 1,
+  pub readonly levels: Levels = Map(),
 }
+  claim flood.are_sound(@levels)
   claim every completion in @completions { completion.forecast_index < @forecasts.size }
   // An id is never used twice, so a new duty can't inherit a removed one's completions.
   claim every id, _ in @duties { id < @next_id }
@@ -31,6 +34,7 @@ pub type Watch {
   claim every method except [add_forecast] { @forecasts == old @forecasts }
   claim every method except [complete, withdraw] { @completions == old @completions }
   claim every method except [add_duty, change_duty, remove_duty] { identical(@duties, old @duties) }
+  claim every method except [set_level, remove_level] { identical(@levels, old @levels) }
 
 pub Watch is Json
 
@@ -45,12 +49,13 @@ pub spec fn keeps_record(before: Watch, after: Watch) -> Bool {
     }
 }
 
-pub fn Watch.new(storm: Str, zone: Str, duties: [Duty]) -> Watch {
+pub fn Watch.new(storm: Str, zone: Str, duties: [Duty], levels: Levels = Map()) -> Watch {
+  require flood.are_sound(levels)
   claim result.storm == storm and result.zone == zone
-  claim result.duties.values() == duties
+  claim result.duties.values() == duties and result.levels == levels
   claim result.forecasts.is_empty() and result.completions.is_empty()
 
-  var watch = Watch { storm, zone }
+  var watch = Watch { storm, zone, levels }
   for duty in duties { watch.add_duty(duty) }
   watch
 }
@@ -100,6 +105,37 @@ pub fn Watch.remove_duty(edit self, id: Int) {
 spec fn keeps_other_duties(before: Watch, after: Watch, id: Int) -> Bool {
   every other: Int {
     other == id or after.duties.get(other) == before.duties.get(other)
+  }
+}
+
+// Adds a level, if none was seen under this id, or else changes the one that was.
+pub fn Watch.set_level(edit self, id: Str, seen: Level?, level: Level) {
+  spec is_distinct = every other_id, other in old @levels {
+    other_id == id or (other.name != level.name and other.height != level.height)
+  }
+
+  spec has_room = seen is not none or old @levels.size < 5
+  claim if (old @levels).get(id) == seen and is_distinct and has_room {
+    @levels.get(id) == level
+  } else {
+    identical(self, old self)
+  }
+
+  claim keeps_other_levels(old self, self, id)
+
+  if @levels.get(id) == seen and flood.refusal(@levels, id, level) is none { @levels[id] = level }
+}
+
+pub fn Watch.remove_level(edit self, id: Str) {
+  claim not @levels.has(id)
+  claim keeps_other_levels(old self, self, id)
+
+  @levels.retain((other, _) => other != id)
+}
+
+spec fn keeps_other_levels(before: Watch, after: Watch, id: Str) -> Bool {
+  every other: Text {
+    other == id or after.levels.get(other) == before.levels.get(other)
   }
 }
 

@@ -1,4 +1,5 @@
 import ./samples { at, briefing, chore, storm }
+import ./units { Meters }
 
 // Duty 1 is a briefing that went out under the first of two forecasts.
 fn briefed_once() -> Watch {
@@ -60,4 +61,22 @@ test "a watch reads back as it was saved, unless a completion's forecast is miss
   saved = json.encode(briefed_once())
   expect json.try_decode<Watch>(saved) == briefed_once()
   expect json.try_decode<Watch>(saved.replace(`"forecast_index":0`, `"forecast_index":2`)) is none
+}
+
+test "a level is refused if it repeats a name or a height, or would be the sixth" {
+  var watch = briefed_once()
+  quay = Level { name: "Quay", height: 0.00 }
+  watch.set_level("quay", none, quay)
+  watch.set_level("other", none, Level { name: "Quay", height: 1.00 })
+  watch.set_level("other", none, Level { name: "Road", height: 0.00 })
+  expect watch.levels.values() == [quay]
+  for number in 1..=5 {
+    watch.set_level("{number}", none, Level { name: "Step {number}", height: Meters.units(number) })
+  }
+
+  expect watch.levels.keys() == ["quay", "1", "2", "3", "4"]
+  watch.set_level("quay", quay, Level { ..quay, height: 30.00 })
+  expect flood.lowest_first(watch.levels).last()?.name == "Quay"
+  watch.remove_level("2")
+  expect watch.levels.keys() == ["quay", "1", "3", "4"]
 }

@@ -55,6 +55,7 @@ table Fault      | good: Str            | bad: Str {
   no_zone        | "America/New_York"   | ""
   lost_forecast  | `"forecast_index":0` | `"forecast_index":2`
   two_highs      | `"low"`              | `"high"`
+  twin_levels    | `"Minor"`            | `"Major"`
   no_name        | `"storm":`           | `"strom":`
   repeated_field | `"next_id":`         | `"next_id":19,"next_id":`
   huge_number    | `"next_id":19`       | `"next_id":1e999`

@@ -89,6 +89,24 @@ test "a damaged file is refused" {
   expect tab.is_visible("That file isn't a watch that was downloaded from this page.")
 }
 
+test "a file is refused just when its levels break the rules" {
+  extra = `"levels":{"a":{"name":"A","height":0.00},"b":{"name":"B","height":30.00},`
+  (good, edited, is_sound) = each(
+    (`"Minor"`, `"Major"`, false),
+    (`"Minor"`, `" Minor"`, false),
+    (`"Minor"`, `""`, false),
+    (`"Minor"`, `"Überflutung der Uferstraße Süd"`, true),
+    (`"Minor"`, `"Überflutung der Uferstraße Nord"`, false),
+    (`"height":2.50`, `"height":3.5`, false),
+    (`"height":2.50`, `"height":-0.01`, false),
+    (`"height":2.50`, `"height":30.01`, false),
+    (`"height":2.50}`, `"height":2.50},"sixth":{"name":"C","height":9.00}`, false),
+  )
+  tab = open_tab("/")
+  load(tab, downloaded_drill().replace(`"levels":{`, extra).replace(good, edited))
+  expect tab.is_visible("That file isn't a watch that was downloaded from this page.") != is_sound
+}
+
 fn offered(tab: BrowserTab) -> List<Text> { tab.texts(css("[role=menuitemradio]")) }
 
 test "two copies of a watch are told apart by their last entries, in the menu and before a deletion" {

@@ -1,0 +1,42 @@
+// A station's flood levels, which say what a height of water means there.
+import unicode
+import ./units { Rise }
+
+pub const max_levels = 5
+
+pub type LevelName = Text where 1 <= it.char_count() <= 30 and unicode.trim(it) == it
+pub data Level { name: LevelName, height: Rise }
+
+// Each level is under an id that outlasts any change to its name or its height.
+pub type Levels = Map<Text, Level>
+
+pub fn are_sound(levels: Levels) -> Bool {
+  levels.size <= max_levels and levels.all((id, level) => {
+    levels.all((other_id, other) => {
+      id == other_id or (level.name != other.name and level.height != other.height)
+    })
+  })
+}
+
+pub type Refusal = too_many | repeated_name | repeated_height
+
+// Why this level can't be put under this id, if it can't.
+pub fn refusal(levels: Levels, id: Str, level: Level) -> Refusal? {
+  if not levels.has(id) and levels.size >= max_levels { return :too_many }
+  if levels.any((other_id, it) => other_id != id and it.name == level.name) {
+    return :repeated_name
+  }
+
+  if levels.any((other_id, it) => other_id != id and it.height == level.height) {
+    return :repeated_height
+  }
+
+  none
+}
+
+pub fn lowest_first(levels: Levels) -> List<Level> {
+  claim is_permutation(result, levels.values())
+  claim every i in 1..result.size { result[i - 1].height <= result[i].height }
+
+  levels.values().sorted_by(it => it.height)
+}
