@@ -94,6 +94,9 @@ dialog form { max-width: none; margin-top: 1rem }
   align-items: start;
 }
 
+.copied-levels { margin-top: 0.75rem }
+.copied-levels ul { margin-block: 0.25rem 0 }
+
 .tide-text { height: 9.5rem; font-family: ui-monospace, monospace; font-size: 0.82rem }
 
 @media (max-width: 40rem) {

@@ -13,6 +13,7 @@ import ./views/duty_list { DutyList }
 import ./views/forecast_form { ForecastForm }
 import ./views/forecast_list { ForecastList }
 import ./views/forecast_sheet { ForecastSheet }
+import ./views/level_list { LevelList }
 import ./views/log { CompletionLog }
 import ./views/outlook { Outlook }
 import ./views/timeline { Timeline }
@@ -30,6 +31,8 @@ claim never uses shelf.delete except [desk.delete_watch]
 claim before desk.restart_drill() { dialog.confirm returned true }
 claim before desk.remove_duty(_, _) { dialog.confirm returned true }
 claim never uses watch.Watch.remove_duty except [desk.remove_duty]
+claim before desk.remove_level(_, _) { dialog.confirm returned true }
+claim never uses watch.Watch.remove_level except [desk.remove_level]
 
 // No tick supersedes a bulletin that's under Next without a yes.
 claim before desk.complete(_, pressed) {
@@ -132,7 +135,10 @@ view Panes() {
       }
       :forecasts => <ForecastList/>
       :log => <CompletionLog/>
-      :duties => <DutyList key={desk.open_id}/>
+      :duties => {
+        <LevelList key={desk.open_id}/>
+        <DutyList key={desk.open_id}/>
+      }
     }
   </tabs.Panel>
 }

@@ -5,6 +5,7 @@ import storage
 import ./checklist { Item }
 import ./drill { Drill }
 import ./duty { Duty }
+import ./flood { Level }
 import ./forecast { Forecast }
 import ./local_time
 import ./saved_text
@@ -105,9 +106,16 @@ pub fn change_duty(id: Int, seen: Duty, changed: Duty) -> Bool {
   @watch.duties.get(id) == changed
 }
 
+// Returns false if the level is refused, or another tab has changed it since it was seen.
+pub fn set_level(id: Str, seen: Level?, level: Level) -> Bool {
+  change(@open_id, it => it.set_level(id, seen, level))
+  @watch.levels.get(id) == level
+}
+
 // These can wait for a yes, by which time another watch may be open. So they're told which was
 // meant.
 pub fn remove_duty(watch_id: Str, id: Int) { change(watch_id, it => it.remove_duty(id)) }
+pub fn remove_level(watch_id: Str, id: Str) { change(watch_id, it => it.remove_level(id)) }
 pub fn complete(watch_id: Str, pressed: Tick) { change(watch_id, it => pressed.record(edit it)) }
 
 pub fn withdraw(duty_id: Int) {

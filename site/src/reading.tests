@@ -13,6 +13,24 @@ pub fn log_entries(tab: BrowserTab) -> List<Text> {
   entries
 }
 
+pub fn open_duties() -> BrowserTab {
+  tab = open_tab("/")
+  tab.click(role(:tab, "Duties"))
+  tab
+}
+
+// These two need the Duties pane to be showing.
+pub fn listed_levels(tab: BrowserTab) -> List<Text> {
+  tab.texts(css(".levels tbody td")).chunks(3).map(cells => cells[..2].join(" "))
+}
+
+pub fn save_level(tab: BrowserTab, button: Str, name: Str, height: Str) {
+  tab.click(button)
+  tab.type("Name", name)
+  tab.type("Height, in meters", height)
+  tab.click("Save level")
+}
+
 pub fn start_watch(tab: BrowserTab, storm: Str, zone: Str = "UTC") {
   tab.click("Watches")
   tab.click("Start or load a watch…")

@@ -1,6 +1,7 @@
 // How the page words spans of time, heights and rules.
 import ./checklist { Item }
 import ./duty { Duty, Figure, Kind, Tolerance }
+import ./flood { Level }
 import ./forecast { Forecast }
 import ./units { Meters, hour }
 
@@ -42,6 +43,8 @@ pub fn tally(items: [Item]) -> Text {
 }
 
 pub fn lead(duty: Duty) -> Text { "{duty.hours_before} h before {duty.anchor.phrase}" }
+
+pub fn name_and_height(level: Level) -> Text { "{level.name}, {level.height} m" }
 
 pub fn limits(tolerance: Tolerance) -> Text { "{tolerance.height} m or {tolerance.hours} h" }
 

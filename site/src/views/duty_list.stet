@@ -48,7 +48,12 @@ pub view DutyList() {
     </p>
     <button class="end" on.click={@is_adding = true}><Icon name={icons.plus}/>"Add a duty"</button>
   </div>
-  <data_table.Table class="ledger" table={@duties} label="Duties" empty="There are no duties.">
+  <data_table.Table
+    class="ledger duties"
+    table={@duties}
+    label="Duties"
+    empty="There are no duties."
+  >
     view cell(row, field) {
       match field {
         "hours_before" => "{row.due}"

@@ -17,12 +17,14 @@ fn open_form(button: Str) -> BrowserTab {
   tab
 }
 
-test "Escape, Cancel and a reload ask first just when a forecast or a duty has been edited" {
+test "Escape, Cancel and a reload ask first just when a forecast, duty or level has been edited" {
   set_time_limit(120s)
   (button, field) = each(
     ("New forecast", "Name"),
     ("Add a duty", "Title"),
     ("Change Brief the harbor master", "Timing tolerance, in hours"),
+    ("Add a level", "Name"),
+    ("Change Minor", "Height, in meters"),
   )
   is_edited = each(false, true)
   tab = open_form(button)

@@ -6,9 +6,11 @@ import uploads
 import widgets/combobox
 import widgets/dialog
 import ../desk
+import ../flood
 import ../local_time
 import ../saved_text
 import ../watch { Watch }
+import ../words
 
 // Only a place says what a station's clocks do. A browser takes other names too, but to it AST is
 // Alaska, EST has no summer time, and Etc/GMT-5 is five hours ahead.
@@ -27,7 +29,7 @@ pub view WatchForm(on.close) {
     if @storm.is_blank() {
       @complaint = "Give the storm a name."
     } else if @picked is some(name) and local_time.is_known(name) {
-      desk.add_watch(Watch(@storm.trim(), name, desk.watch.duties.values()))
+      desk.add_watch(Watch(@storm.trim(), name, desk.watch.duties.values(), levels: desk.watch.levels))
       on.close()
     } else {
       @complaint =
@@ -53,6 +55,7 @@ pub view WatchForm(on.close) {
     <p class="muted">
       "It runs on the real clock, with a fresh copy of the duties from {desk.watch.storm}."
     </p>
+    <CopiedLevels/>
     <form on.submit={submit()} on.input={@complaint = ""}>
       <label>"Storm" <input value={edit @storm}/></label>
       <label>
@@ -82,4 +85,16 @@ pub view WatchForm(on.close) {
       </footer>
     </form>
   </dialog.Dialog>
+}
+
+view CopiedLevels() {
+  if desk.watch.levels.is_empty() { return }
+  <div class="copied-levels">
+    <p>"It gets these flood levels too. The drill's are made up, so check them under Duties."</p>
+    <ul>
+      for level in flood.lowest_first(desk.watch.levels) key level.name {
+        <li>{words.name_and_height(level)}</li>
+      }
+    </ul>
+  </div>
 }

@@ -1,0 +1,89 @@
+// The dialog that adds a flood level, or changes or removes one.
+import page
+import unicode
+import widgets/dialog
+import ../desk
+import ../flood { Level, LevelName, Refusal }
+import ../units { Rise }
+import ./unsaved { AskBeforeLeaving, may_discard }
+
+data Typed { name: Text, height: Rise? }
+
+fn Typed.of(existing: Level?) -> Typed {
+  Typed { name: existing?.name else "", height: existing?.height }
+}
+
+table explain(refusal: Refusal) -> Str {
+  :too_many        => "A watch can't have more than five levels."
+  :repeated_name   => "Another level has that name."
+  :repeated_height => "Another level has that height."
+}
+
+pub view LevelForm(level_id: Text?, on.close) {
+  var id: Text = level_id else page.uuid()
+  var seen: Level? = desk.watch.levels.get(@id)
+  var typed = Typed.of(@seen)
+  var complaint = ""
+  live is_edited = @typed != Typed.of(@seen)
+  live heading = if level_id is none { "Add a level" } else { "Change a level" }
+
+  fn submit() {
+    (some(name), some(height)) = (LevelName.of(unicode.trim(@typed.name)), @typed.height) else {
+      @complaint = "Enter a name of 1 to 30 characters, and a height."
+      return
+    }
+
+    finished = Level { name, height }
+    if desk.set_level(@id, @seen, finished) {
+      on.close()
+    } else if flood.refusal(desk.watch.levels, @id, finished) is some(refusal) {
+      @complaint = explain(refusal)
+    } else {
+      @seen = desk.watch.levels.get(@id)
+      @complaint =
+        "Another tab has changed this level. Cancel to see how, or save again to replace that."
+    }
+  }
+
+  action cancel() {
+    skip if running
+
+    noun = if level_id is none { "level" } else { "change" }
+    if @is_edited and not await may_discard(noun) { return }
+    await on.close()
+  }
+
+  action remove(watch_id: Text, removed_id: Text) {
+    skip if running
+
+    if await dialog.confirm(
+      "Remove this level?",
+      detail: "Every forecast will be judged by the levels that are left.",
+      accept: "Remove it",
+      is_destructive: true,
+    ) {
+      desk.remove_level(watch_id, removed_id)
+    }
+  }
+
+  if @is_edited { <AskBeforeLeaving/> }
+  <dialog.AlertDialog aria-label={@heading} on.close={cancel()}>
+    <h2>{@heading}</h2>
+    <form on.submit={submit()} on.input={@complaint = ""}>
+      <div class="pair">
+        <label>"Name" <input value={edit @typed.name}/></label>
+        <label>"Height, in meters" <input inputmode="decimal" value={edit @typed.height}/></label>
+      </div>
+      if not @complaint.is_empty() { <p class="alert danger" role="alert">{@complaint}</p> }
+      <footer>
+        if level_id is not none {
+          <button type="button" class="ghost danger" on.click={remove(desk.open_id, @id)}>
+            "Remove"
+          </button>
+        }
+        <button type="button" class="ghost" on.click={cancel()}>"Cancel"</button>
+        <button class="primary">"Save level"</button>
+      </footer>
+    </form>
+  </dialog.AlertDialog>
+}

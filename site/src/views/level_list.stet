@@ -1,0 +1,61 @@
+// The watch's flood levels, lowest first.
+import fields
+import icons { Icon }
+import extra/data_table
+import ../desk
+import ../flood { max_levels }
+import ../units { Meters }
+import ./level_form { LevelForm }
+
+data LevelRow { id: Text, name: Text, height: Meters }
+pub LevelRow is fields.Fields
+
+pub view LevelList() {
+  var is_adding = false
+  var editing: Text? = none
+  live rows =
+    desk.watch.levels.map((id, level) => LevelRow { id, name: level.name, height: level.height })
+  live columns = [
+    data_table.column("name", "Flood level", sortable: false),
+    data_table.column("height", "Water at or above", sortable: false),
+    data_table.actions_column("Change"),
+  ]
+  live levels = data_table.table(@rows.sorted_by(row => row.height), row => row.id, @columns)
+
+  // Otherwise a removed level's form would open again when a restarted drill brings the level back.
+  task forget_removed {
+    run while @editing is some(id) and not desk.watch.levels.has(id)
+
+    @editing = none
+  }
+
+  <div class="row">
+    <p class="muted">"Up to five flood levels say what a height of water means at your station."</p>
+    <button class="end" disabled={@rows.size >= max_levels} on.click={@is_adding = true}>
+      <Icon name={icons.plus}/>"Add a level"
+    </button>
+  </div>
+  if not @rows.is_empty() {
+    <data_table.Table class="ledger levels" table={@levels} label="Flood levels">
+      view cell(row, field) {
+        match field {
+          "name" => "{row.name}"
+          "height" => "{row.height} m"
+          else => <button
+            class="ghost icon small"
+            aria-label="Change {row.name}"
+            on.click={@editing = row.id}
+          >
+            <Icon name={icons.pencil}/>
+          </button>
+        }
+      }
+    </data_table.Table>
+  }
+  if @is_adding {
+    <LevelForm level_id={none} on.close={@is_adding = false}/>
+  }
+  if @editing is some(id) {
+    <LevelForm level_id={id} on.close={@editing = none}/>
+  }
+}
