@@ -1,6 +1,6 @@
 // A station's flood levels, which say what a height of water means there.
 import unicode
-import ./units { Rise }
+import ./units { Meters, Rise }
 
 pub const max_levels = 5
 
@@ -39,4 +39,24 @@ pub fn lowest_first(levels: Levels) -> List<Level> {
   claim every i in 1..result.size { result[i - 1].height <= result[i].height }
 
   levels.values().sorted_by(it => it.height)
+}
+
+// The highest level that this water is at or above.
+pub fn reached(levels: Levels, water: Meters) -> Level? {
+  claim if result is some(found) { levels.values().has(found) and found.height <= water }
+  claim every _, level in levels {
+    level.height > water or (result is some(found) and level.height <= found.height)
+  }
+
+  levels.values().filter(it => it.height <= water).max_by(it => it.height)
+}
+
+// The lowest level that this water is below.
+pub fn next_above(levels: Levels, water: Meters) -> Level? {
+  claim if result is some(found) { levels.values().has(found) and found.height > water }
+  claim every _, level in levels {
+    level.height <= water or (result is some(found) and found.height <= level.height)
+  }
+
+  levels.values().filter(it => it.height > water).min_by(it => it.height)
 }

@@ -4,6 +4,7 @@ import ./forecast { Anchor, Forecast }
 import ./local_time
 import ./units { Minute }
 import ./watch { Watch }
+import ./words
 
 pub fn note(watch: Watch, forecast: Forecast, now: Minute) -> Text {
   var text =
@@ -13,6 +14,7 @@ pub fn note(watch: Watch, forecast: Forecast, now: Minute) -> Text {
   }
 
   text += "Water may reach {forecast.highest_water()} m\n"
+  if words.flooding(watch.levels, forecast.highest_water()) is some(line) { text += "{line}\n" }
   items = checklist.items(watch, forecast, now)
   for section in Section.all {
     listed = checklist.in_section(items, section)

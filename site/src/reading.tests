@@ -31,6 +31,12 @@ pub fn save_level(tab: BrowserTab, button: Str, name: Str, height: Str) {
   tab.click("Save level")
 }
 
+pub fn enter_surge(tab: BrowserTab, meters: Str) {
+  tab.click("New forecast")
+  tab.type("Surge above the tide, in meters", meters)
+  tab.click("Save forecast")
+}
+
 pub fn start_watch(tab: BrowserTab, storm: Str, zone: Str = "UTC") {
   tab.click("Watches")
   tab.click("Start or load a watch…")

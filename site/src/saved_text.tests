@@ -27,6 +27,7 @@ test "a watch from before there were levels opens with none, and needs no backup
   expect tab.texts(css("h1")) == ["Ines · Advisory 2"] and tab.count(css(".alert")) == 0
   expect now_titles(tab) == ["Roster"] and done_titles(tab) == ["Bulletin"]
   expect tab.texts(css(".board h2")) == ["Now 1", "Next 0", "Done 1"]
+  expect tab.count(css(".flooding")) == 0
 
   // A backup would take as much room again, and would outlast the watch's deletion.
   start_watch(tab, "Jonas")

@@ -1,7 +1,7 @@
 // How the page words spans of time, heights and rules.
 import ./checklist { Item }
 import ./duty { Duty, Figure, Kind, Tolerance }
-import ./flood { Level }
+import ./flood { Level, Levels }
 import ./forecast { Forecast }
 import ./units { Meters, hour }
 
@@ -45,6 +45,17 @@ pub fn tally(items: [Item]) -> Text {
 pub fn lead(duty: Duty) -> Text { "{duty.hours_before} h before {duty.anchor.phrase}" }
 
 pub fn name_and_height(level: Level) -> Text { "{level.name}, {level.height} m" }
+
+// "Minor · 0.08 m below Moderate", or none if there are no levels.
+pub fn flooding(levels: Levels, water: Meters) -> Text? {
+  var halves = List<Text>()
+  if flood.reached(levels, water) is some(level) { halves.push(level.name) }
+  if flood.next_above(levels, water) is some(next) {
+    halves.push("{next.height - water} m below {next.name}")
+  }
+
+  if halves.is_empty() { none } else { halves.join(" · ") }
+}
 
 pub fn limits(tolerance: Tolerance) -> Text { "{tolerance.height} m or {tolerance.hours} h" }
 

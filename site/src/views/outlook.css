@@ -29,6 +29,7 @@ dd { margin: 0; color: var(--sea-mist) }
   line-height: 1.3;
 }
 
+.flooding { flex: 1 1 100%; color: white; font-weight: 600; overflow-wrap: anywhere }
 .shift { font-weight: 600 }
 .worse { color: var(--destructive) }
 

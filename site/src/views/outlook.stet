@@ -44,6 +44,7 @@ view WaterLevel(forecast: Forecast) {
   <div class="anchor-water">
     <dt><Icon name={icons.ruler}/>"Water may reach"</dt>
     <dd class="figure">"{height} m"</dd>
+    if words.flooding(desk.watch.levels, height) is some(line) { <dd class="flooding">{line}</dd> }
     <dd class="note">"{forecast.highest_tide()} tide + {forecast.surge} surge"</dd>
     if change != 0 {
       <dd class="shift" class.worse={change > 0}>{words.height_shift(change)}</dd>

@@ -1,7 +1,7 @@
 import json
 import test_tabs { css, open_tab }
 import ../drill { Drill }
-import ../reading { open_on_falling_tide }
+import ../reading { enter_surge, open_on_falling_tide }
 
 test "the countdowns run to the early end of each range, and say how it moved" with test_tabs {
   tab = open_tab("/")
@@ -50,5 +50,20 @@ test "each danger may come at any time until its own range ends" with test_tabs 
     moved.advance_to(moved.now + hours * 60)
     tab.store(:local, "drill", json.encode(moved))
     expect tab.texts(css(".outlook .figure"))[1..3].join(", ") == "{wind}, {water}"
+  }
+}
+
+// The drill's tide adds 1.62 m.
+test "the water's level is the highest that it's at or above, beside the next" with test_tabs {
+  tab = open_tab("/")
+  expect tab.texts(css(".flooding")) == ["Minor · 0.08 m below Moderate"]
+  for (surge, line) in [
+    ("0.87", "0.01 m below Minor"),
+    ("1.87", "Minor · 0.01 m below Moderate"),
+    ("1.88", "Moderate · 0.80 m below Major"),
+    ("2.68", "Major"),
+  ] {
+    enter_surge(tab, surge)
+    expect tab.texts(css(".flooding")) == [line]
   }
 }

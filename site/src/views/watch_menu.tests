@@ -26,7 +26,7 @@ test "the handover note says what's open, what's folded and what's done" {
   tab.click("Watches")
   tab.click("Copy a handover note")
   note = tab.copied() else ""
-  expect note.lines()[..15] == [
+  expect note.lines()[..16] == [
     "Exercise Marlow, Advisory 12",
     "As of Mon 14 Sep, 11:00 (America/New_York)",
     "",
@@ -34,6 +34,7 @@ test "the handover note says what's open, what's folded and what's done" {
     "Wind arrives: Wed 16 Sep, 04:00 at the earliest",
     "Highest water: Wed 16 Sep, 11:00 at the earliest",
     "Water may reach 3.42 m",
+    "Minor · 0.08 m below Moderate",
     "",
     "NOW (2)",
     "- Brief emergency managers: REOPENED, last done Mon 08:30 under Advisory 11; OVERDUE, was due Mon 01:00",
