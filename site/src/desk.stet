@@ -94,13 +94,13 @@ fn change(id: Str, make_change: pure fn(edit Watch)) {
 
 pub fn add_forecast(entered: Forecast) { change(@open_id, it => it.add_forecast(entered)) }
 
-// Returns false if the watch has no id left to give it.
+// Returns false if the watch has no id left to give it, or no longer has the level that it needs.
 pub fn add_duty(added: Duty) -> Bool {
-  change(@open_id, it => if it.has_spare_id() { it.add_duty(added) })
+  change(@open_id, it => if it.has_spare_id() and added.fits(it.levels) { it.add_duty(added) })
   @watch.duties.values().last() == added
 }
 
-// Returns false if another tab has changed the duty since it was seen.
+// Returns false if another tab has changed the duty since it was seen, or removed its level.
 pub fn change_duty(id: Int, seen: Duty, changed: Duty) -> Bool {
   change(@open_id, it => it.change_duty(id, seen, changed))
   @watch.duties.get(id) == changed

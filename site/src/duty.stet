@@ -1,5 +1,6 @@
 // A duty: when it's due, which bulletins take its place, and when its numbers have gone stale.
 import json { Json }
+import ./flood { Levels }
 import ./forecast { Anchor, Forecast }
 import ./units { Rise, hour }
 
@@ -8,8 +9,21 @@ pub type Hours = Int where 0 <= it <= 168, "Enter whole hours, from 0 to 168."
 
 pub data Tolerance { height: Rise, hours: Hours }
 pub type Kind = task | bulletin(series: Text) | briefing(Tolerance)
-pub data Duty { title: Text, kind: Kind, anchor: Anchor, hours_before: Hours }
+
+pub data Duty {
+  title: Text,
+  kind: Kind,
+  anchor: Anchor,
+  hours_before: Hours,
+  // The id of the flood level that calls for this duty, if it isn't demanded in every storm.
+  needs: Text? = none,
+}
+
 Duty is Json
+
+pub fn Duty.fits(self, levels: Levels) -> Bool {
+  if @needs is some(id) { levels.has(id) } else { true }
+}
 
 pub fn Duty.deadline(self, forecast: Forecast) -> Int {
   claim result == forecast.time_of(@anchor) - @hours_before * 60

@@ -19,7 +19,7 @@ pub fn open_duties() -> BrowserTab {
   tab
 }
 
-// These two need the Duties pane to be showing.
+// These three need the Duties pane to be showing.
 pub fn listed_levels(tab: BrowserTab) -> List<Text> {
   tab.texts(css(".levels tbody td")).chunks(3).map(cells => cells[..2].join(" "))
 }
@@ -29,6 +29,12 @@ pub fn save_level(tab: BrowserTab, button: Str, name: Str, height: Str) {
   tab.type("Name", name)
   tab.type("Height, in meters", height)
   tab.click("Save level")
+}
+
+pub fn set_need(tab: BrowserTab, title: Str, level: Str) {
+  tab.click("Change {title}")
+  tab.type("Needs", level)
+  tab.click("Save duty")
 }
 
 pub fn enter_surge(tab: BrowserTab, meters: Str) {

@@ -24,6 +24,7 @@ pub type Watch {
   pub readonly levels: Levels = Map(),
 }
   claim flood.are_sound(@levels)
+  claim every _, duty in @duties { duty.fits(@levels) }
   claim every completion in @completions { completion.forecast_index < @forecasts.size }
   // An id is never used twice, so a new duty can't inherit a removed one's completions.
   claim every id, _ in @duties { id < @next_id }
@@ -51,6 +52,7 @@ pub spec fn keeps_record(before: Watch, after: Watch) -> Bool {
 
 pub fn Watch.new(storm: Str, zone: Str, duties: [Duty], levels: Levels = Map()) -> Watch {
   require flood.are_sound(levels)
+  require every duty in duties { duty.fits(levels) }
   claim result.storm == storm and result.zone == zone
   claim result.duties.values() == duties and result.levels == levels
   claim result.forecasts.is_empty() and result.completions.is_empty()
@@ -70,7 +72,7 @@ pub fn Watch.add_forecast(edit self, take forecast: Forecast) {
 pub fn Watch.has_spare_id(self) -> Bool { @next_id < Int.max_value() }
 
 pub fn Watch.add_duty(edit self, take duty: Duty) {
-  proved require @has_spare_id()
+  proved require @has_spare_id() and duty.fits(@levels)
   claim never panics
   claim @duties.values() == (old @duties).values() + [duty]
   claim every id, kept in old @duties { @duties.get(id) == kept }
@@ -84,7 +86,7 @@ pub fn Watch.add_duty(edit self, take duty: Duty) {
 
 // Nobody overwrites a change that they haven't seen.
 pub fn Watch.change_duty(edit self, id: Int, seen: Duty, take duty: Duty) {
-  claim if (old @duties).get(id) == seen {
+  claim if (old @duties).get(id) == seen and duty.fits(@levels) {
     @duties.get(id) == duty
   } else {
     identical(self, old self)
@@ -92,7 +94,7 @@ pub fn Watch.change_duty(edit self, id: Int, seen: Duty, take duty: Duty) {
 
   claim keeps_other_duties(old self, self, id)
 
-  if @duties.get(id) == seen { @duties[id] = duty }
+  if @duties.get(id) == seen and duty.fits(@levels) { @duties[id] = duty }
 }
 
 pub fn Watch.remove_duty(edit self, id: Int) {
@@ -127,10 +129,17 @@ pub fn Watch.set_level(edit self, id: Str, seen: Level?, level: Level) {
 }
 
 pub fn Watch.remove_level(edit self, id: Str) {
-  claim not @levels.has(id)
+  spec is_needed = any _, duty in old @duties { duty.needs == id }
+  claim if is_needed { identical(self, old self) } else { not @levels.has(id) }
   claim keeps_other_levels(old self, self, id)
 
-  @levels.retain((other, _) => other != id)
+  if @duties_needing(id).is_empty() { @levels.retain((other, _) => other != id) }
+}
+
+pub fn Watch.level_for(self, duty: Duty) -> Level? { @levels.get(try duty.needs) }
+
+pub fn Watch.duties_needing(self, level_id: Str) -> List<Duty> {
+  @duties.values().filter(duty => duty.needs == level_id)
 }
 
 spec fn keeps_other_levels(before: Watch, after: Watch, id: Str) -> Bool {

@@ -4,6 +4,7 @@ import ../desk
 import ../duty { Duty, Hours, Kind, Tolerance }
 import ../forecast { Anchor }
 import ../units { Rise }
+import ../words
 import ./unsaved { AskBeforeLeaving, may_discard }
 
 table Choice | label: Str | hint: Str {
@@ -20,11 +21,12 @@ data Typed {
   series: Text = "Public",
   height_tolerance: Rise? = 0.30,
   hours_tolerance: Hours? = 3,
+  needs: Text? = none,
 }
 
 fn Typed.of(existing: Duty?) -> Typed {
   duty = existing else return Typed {}
-  typed = Typed { title: duty.title, hours_before: duty.hours_before, anchor: duty.anchor }
+  typed = Typed { title: duty.title, hours_before: duty.hours_before, anchor: duty.anchor, needs: duty.needs }
   match duty.kind {
     :task => typed
     :bulletin(series) => Typed { ..typed, choice: :bulletin, series }
@@ -46,7 +48,7 @@ fn Typed.to_duty(self) -> Duty? {
     :briefing => :briefing(Tolerance { height: try @height_tolerance, hours: try @hours_tolerance })
   }
 
-  Duty { title: @title.trim(), kind, anchor: @anchor, hours_before: try @hours_before }
+  Duty { title: @title.trim(), kind, anchor: @anchor, hours_before: try @hours_before, needs: @needs }
 }
 
 pub view DutyForm(duty_id: Int?, on.close) {
@@ -62,19 +64,24 @@ pub view DutyForm(duty_id: Int?, on.close) {
       return
     }
 
-    if duty_id is some(id) and @seen is some(seen) {
-      if not desk.change_duty(id, seen, finished) {
-        @seen = desk.watch.duties.get(id)
-        @complaint =
-          "Another tab has changed this duty. Cancel to see how, or save again to replace that."
-        return
-      }
-    } else if not desk.add_duty(finished) {
-      @complaint = "This watch can't take any more duties. Start another from it."
-      return
+    is_saved = if duty_id is some(id) and @seen is some(seen) {
+      desk.change_duty(id, seen, finished)
+    } else {
+      desk.add_duty(finished)
     }
 
-    on.close()
+    if is_saved {
+      on.close()
+    } else if not finished.fits(desk.watch.levels) {
+      @typed.needs = none
+      @complaint = "Another tab has removed that level. Choose another, or save again to need none."
+    } else if duty_id is some(id) {
+      @seen = desk.watch.duties.get(id)
+      @complaint =
+        "Another tab has changed this duty. Cancel to see how, or save again to replace that."
+    } else {
+      @complaint = "This watch can't take any more duties. Start another from it."
+    }
   }
 
   action cancel() {
@@ -114,6 +121,7 @@ pub view DutyForm(duty_id: Int?, on.close) {
         </label>
       </div>
       <KindFields typed={edit @typed}/>
+      <NeedsField needs={edit @typed.needs}/>
       if not @complaint.is_empty() { <p class="alert danger" role="alert">{@complaint}</p> }
       <footer>
         if duty_id is some(id) {
@@ -150,4 +158,19 @@ view KindFields(edit typed: Typed) {
       </label>
     </div>
   }
+}
+
+view NeedsField(edit needs: Text?) {
+  levels = desk.watch.levels.entry_list().sorted_by(entry => entry.value.height)
+
+  <label>
+    "Needs"
+    <select aria-label="Needs" value={edit @needs}>
+      <option value="">"No level"</option>
+      for entry in levels key entry.key {
+        <option value={entry.key}>{words.name_and_height(entry.value)}</option>
+      }
+    </select>
+    <small>"A duty that needs a flood level is on standby until that's in force."</small>
+  </label>
 }

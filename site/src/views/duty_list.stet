@@ -7,7 +7,16 @@ import ../duty { Duty, Kind }
 import ../words
 import ./duty_form { DutyForm }
 
-data DutyRow { id: Int, title: Text, hours_before: Int, due: Text, kind: Text, rule: Text }
+data DutyRow {
+  id: Int,
+  title: Text,
+  hours_before: Int,
+  due: Text,
+  kind: Text,
+  rule: Text,
+  needs: Text,
+}
+
 pub DutyRow is fields.Fields
 
 fn row_for(id: Int, duty: Duty) -> DutyRow {
@@ -18,6 +27,7 @@ fn row_for(id: Int, duty: Duty) -> DutyRow {
     due: words.lead(duty),
     kind: words.kind_name(duty.kind),
     rule: rule_of(duty.kind),
+    needs: desk.watch.level_for(duty)?.name else "",
   }
 }
 
@@ -38,6 +48,7 @@ pub view DutyList() {
     data_table.column("hours_before", "Due"),
     data_table.column("kind", "Kind"),
     data_table.column("rule", "Rule"),
+    data_table.column("needs", "Needs"),
     data_table.actions_column("Change"),
   ]
   live duties = data_table.table(@rows, row => "{row.id}", @columns, default_sort: "-hours_before")

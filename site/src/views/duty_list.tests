@@ -1,5 +1,5 @@
 import test_tabs { css, role }
-import ../reading { done_titles, now_titles, open_duties, start_watch }
+import ../reading { done_titles, now_titles, open_duties, save_level, set_need, start_watch }
 
 with test_tabs
 
@@ -97,4 +97,27 @@ test "a form that was left open doesn't quietly put back a tolerance that anothe
 
   slow.click("Save duty")
   expect quick.is_visible("Brief the port") and slow.count(css("dialog form")) == 0
+}
+
+test "a duty keeps its need when it's saved again, and when the level is changed" {
+  tab = open_duties()
+  set_need(tab, "Recall field crews", "Minor, 2.50 m")
+  save_level(tab, "Change Minor", "Quay", "5")
+  for button in ["Change Recall field crews", "Save duty"] { tab.click(button) }
+  expect tab.texts(css(".duties tr", showing: "Quay"))
+    == ["Recall field crews 4 h before the wind Task Stays done Quay"]
+}
+
+test "a duty can't come to need a level that another tab has removed" {
+  (tab, other) = (open_duties(), open_duties())
+  tab.click(each("Add a duty", "Change Recall field crews"))
+  tab.type("Title", "Fill sandbags")
+  tab.type("Needs", "Minor, 2.50 m")
+  for button in ["Change Minor", "Remove", "Remove it"] { other.click(button) }
+  save_level(other, "Add a level", "Quay", "9")
+  tab.click("Save duty")
+  expect tab.has_text(css("form .alert"), "Another tab has removed that level.")
+  expect not other.is_visible("Fill sandbags")
+  tab.click("Save duty")
+  expect other.texts(css(".duties tr", showing: "Fill sandbags"))[0].ends_with("Stays done")
 }

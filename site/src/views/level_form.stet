@@ -56,6 +56,7 @@ pub view LevelForm(level_id: Text?, on.close) {
   action remove(watch_id: Text, removed_id: Text) {
     skip if running
 
+    if complain_if_needed() { return }
     if await dialog.confirm(
       "Remove this level?",
       detail: "Every forecast will be judged by the levels that are left.",
@@ -63,7 +64,17 @@ pub view LevelForm(level_id: Text?, on.close) {
       is_destructive: true,
     ) {
       desk.remove_level(watch_id, removed_id)
+
+      // Another tab may have made a duty need it while the question was open.
+      _ = complain_if_needed()
     }
+  }
+
+  fn complain_if_needed() -> Bool {
+    titles = desk.watch.duties_needing(@id).map(duty => duty.title)
+    if titles.is_empty() { return false }
+    @complaint = "This level can't be removed while duties need it: {titles.join(", ")}."
+    true
   }
 
   if @is_edited { <AskBeforeLeaving/> }

@@ -1,5 +1,5 @@
 import test_tabs { css, open_tab, role }
-import ../reading { listed_levels, open_duties, save_level, start_watch }
+import ../reading { listed_levels, open_duties, save_level, set_need, start_watch }
 
 with test_tabs
 
@@ -93,4 +93,21 @@ test "a new watch's form lists the levels that it copies" {
   tab.click("Cancel")
   start_watch(tab, "Ines")
   expect tab.texts(css("h1")) == ["Ines"] and listed_levels(tab) == ["Quay 1.00 m"] + drill_levels
+}
+
+test "a level that duties need isn't removed, even if they come to need it during the question" {
+  (tab, other) = (open_duties(), open_duties())
+  for button in ["Change Minor", "Remove"] { tab.click(button) }
+  set_need(other, "Recall field crews", "Minor, 2.50 m")
+  tab.click("Remove it")
+  expect tab.texts(css("form .alert"))
+    == ["This level can't be removed while duties need it: Recall field crews."]
+  set_need(other, "Public bulletin 1", "Minor, 2.50 m")
+  tab.click("Remove")
+  expect tab.has_text(css("form .alert"), ": Recall field crews, Public bulletin 1.")
+  expect not tab.is_visible("Remove it") and listed_levels(other) == drill_levels
+
+  for title in ["Recall field crews", "Public bulletin 1"] { set_need(other, title, "No level") }
+  for button in ["Remove", "Remove it"] { tab.click(button) }
+  expect listed_levels(other) == drill_levels[1..]
 }
