@@ -2,10 +2,10 @@
 // time.
 import ./duty { Duty, still_stands }
 import ./forecast { Forecast }
-import ./units { Minute }
-import ./watch { Completion, Watch }
+import ./units { Meters, Minute }
+import ./watch { Completion, Watch, is_in_force }
 
-pub type Status = upcoming | overdue | superseded(by_id: Int) | reopened | done
+pub type Status = upcoming | overdue | superseded(by_id: Int) | reopened | standby | done
 pub data Item { key id: Int, duty: Duty, deadline: Int, completion: Completion?, status: Status }
 
 // Every duty under this forecast, with the soonest deadline first.
@@ -19,7 +19,8 @@ pub fn items(watch: Watch, forecast: Forecast, now: Minute) -> List<Item> {
   claim every item in result { is_well_folded(item, result) }
   claim every i in 1..result.size { result[i - 1].deadline <= result[i].deadline }
 
-  var alone = watch.duties.map((id, duty) => judge_alone(id, duty, watch, forecast, now))
+  high_mark = watch.high_mark(forecast)
+  var alone = watch.duties.map((id, duty) => judge_alone(id, duty, watch, forecast, high_mark, now))
   alone.sort_by(item => item.deadline)
   fold_bulletins(alone)
 }
@@ -31,6 +32,8 @@ spec fn is_true_to_record(item: Item, watch: Watch, forecast: Forecast, now: Min
     and if item.completion is some(completion) {
       stands = still_stands(item.duty, watch.forecasts[completion.forecast_index], forecast)
       item.status == if stands { Status.done } else { Status.reopened }
+    } else if waits_for_level(item.duty, watch, forecast) {
+      item.status == :standby
     } else if item.deadline <= now {
       item.status is :overdue | :superseded(_)
     } else {
@@ -38,8 +41,14 @@ spec fn is_true_to_record(item: Item, watch: Watch, forecast: Forecast, now: Min
     }
 }
 
-// A bulletin is superseded just when a later one is due or has gone out. It then names the latest
-// of those, which isn't superseded itself.
+spec fn waits_for_level(duty: Duty, watch: Watch, forecast: Forecast) -> Bool {
+  duty.needs is some(id)
+    and watch.levels.get(id) is some(level)
+    and not is_in_force(level, watch, forecast)
+}
+
+// A bulletin is superseded just when a later one is due or has gone out, and neither is on standby.
+// It then names the latest of those, which isn't superseded itself.
 spec fn is_well_folded(item: Item, all: [Item]) -> Bool {
   if item.status is :superseded(by_id) {
     item.completion is none and any latest in all {
@@ -49,7 +58,7 @@ spec fn is_well_folded(item: Item, all: [Item]) -> Bool {
         and not is_overtaken(latest, all)
     }
   } else {
-    item.completion is not none or not is_overtaken(item, all)
+    item.completion is not none or item.status == :standby or not is_overtaken(item, all)
   }
 }
 
@@ -59,11 +68,20 @@ spec fn is_overtaken(item: Item, all: [Item]) -> Bool {
   }
 }
 
-fn judge_alone(id: Int, duty: Duty, watch: Watch, forecast: Forecast, now: Minute) -> Item {
+fn judge_alone(
+  id: Int,
+  duty: Duty,
+  watch: Watch,
+  forecast: Forecast,
+  high_mark: Meters,
+  now: Minute,
+) -> Item {
   deadline = duty.deadline(forecast)
   completion = watch.standing(id)
   status: Status = if completion is some(last) {
     if duty.stale_figures(watch.forecast_of(last), forecast).is_empty() { :done } else { :reopened }
+  } else if watch.level_for(duty) is some(level) and level.height > high_mark {
+    :standby
   } else {
     if deadline <= now { :overdue } else { :upcoming }
   }
@@ -89,18 +107,19 @@ fn status_among(item: Item, alone: [Item]) -> Status {
   proved require item.status is not :superseded(_)
   claim is_well_folded(Item { ..item, status: result }, alone)
 
-  if item.completion is not none { return item.status }
+  if item.completion is not none or item.status == :standby { return item.status }
   later = alone.filter(other => other.duty.follows(item.duty) and other.status is :overdue | :done)
   latest = later.min_by(other => other.duty.hours_before) else return item.status
   :superseded(latest.id)
 }
 
-pub type Section = now | next | done
+pub type Section = now | next | standby | done
 
 // A superseded bulletin is in no section, since it's shown under the one that replaces it.
 table section_of(status: Status) -> Section? {
   :overdue or :reopened => :now
   :upcoming             => :next
+  :standby              => :standby
   :done                 => :done
   :superseded(_)        => none
 }
@@ -109,10 +128,18 @@ pub fn in_section(all: [Item], section: Section) -> List<Item> {
   claim result == match section {
     :now => all.filter(item => item.status is :overdue | :reopened)
     :next => all.filter(item => item.status is :upcoming)
+    :standby => all.filter(item => item.status is :standby)
     :done => all.filter(item => item.status is :done)
   }
 
   all.filter(item => section_of(item.status) == section)
+}
+
+// Standby is hidden while it's empty.
+pub fn shown_sections(all: [Item]) -> List<Section> {
+  claim every section: Section { result.has(section) or in_section(all, section).is_empty() }
+
+  Section.all.filter(section => section != :standby or all.any(item => item.status == :standby))
 }
 
 pub fn folded_into(all: [Item], id: Int) -> List<Item> {
@@ -122,7 +149,8 @@ pub fn folded_into(all: [Item], id: Int) -> List<Item> {
 }
 
 // The harm to rule out is a missed duty that drops out of sight. One that's past its deadline and
-// not done is under Now, or else it's listed under a duty that's there or that has been done.
+// not done is under Now, or else it's listed under a duty that's there or that has been done. It's
+// under Standby instead only while it needs a level that isn't in force.
 pub proof fn no_missed_duty_is_hidden(watch: Watch, forecast: Forecast, now: Minute, id: Int) {
   require watch.duties.get(id) is some(duty) and duty.deadline(forecast) <= now
   require every it in watch.completions { it.duty_id != id or it.withdrawn_at is not none }
@@ -130,7 +158,13 @@ pub proof fn no_missed_duty_is_hidden(watch: Watch, forecast: Forecast, now: Min
   spec all = items(watch, forecast, now)
   claim any item in all { item.id == id }
   claim every item in all {
-    if item.id == id { is_in_sight(item, all) }
+    if item.id == id {
+      if waits_for_level(item.duty, watch, forecast) {
+        in_section(all, :standby).has(item)
+      } else {
+        is_in_sight(item, all)
+      }
+    }
   }
 }
 
@@ -158,8 +192,9 @@ pub proof fn no_old_bulletin_is_asked_for(
   require older.duty.kind is :bulletin(_) and older.duty.kind == newer.duty.kind
   require older.duty.anchor == newer.duty.anchor and older.deadline < newer.deadline
   require newer.deadline <= now or watch.standing(newer.id) is not none
+  require newer.status != :standby
 
-  claim older.status is :superseded(_) | :done
+  claim older.status is :superseded(_) | :standby | :done
 }
 
 // People who were briefed on stale numbers are never forgotten: their briefing is under Now.

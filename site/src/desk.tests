@@ -95,11 +95,13 @@ test "a wind in the hour that the clocks repeat is taken at its first time round
 }
 
 test "a storm at either end of the calendar still has its checklist and its timeline" {
-  (date, headings) =
-    each(("1970-01-01", "Now 12, Next 0, Done 0"), ("9999-12-31", "Now 0, Next 18, Done 0"))
+  (date, headings) = each(
+    ("1970-01-01", "Now 12, Next 0, Standby 2, Done 0"),
+    ("9999-12-31", "Now 0, Next 18, Standby 2, Done 0"),
+  )
   tab = open_with_storm_at(date, "20:00", "UTC")
   expect tab.texts(css(".board h2")).join(", ") == headings
-  expect tab.count(css(".lane .dot")) == 18
+  expect tab.count(css(".lane .dot")) == 20
 }
 
 test "two tabs work on one watch without losing each other's ticks" {

@@ -1,8 +1,7 @@
 // A made-up storm to practice on. Its clock stands still until the forecaster moves it.
 import json { Json }
-import ./flood { Level, Levels }
 import ./forecast { Forecast, Sun }
-import ./standard_duties { standard_duties }
+import ./standard_duties { made_up_levels, standard_duties }
 import ./tides { Tide, TideTable }
 import ./units { Height, Minute, Rise, Window, day, hour }
 import ./watch { Watch, keeps_record }
@@ -73,14 +72,6 @@ fn Drill.work(edit self, title: Str, time: Minute) {
   id = @watch.duties.keys().first_where(id => @watch.duties.get(id)?.title == title)
     else panic("that's a standard duty")
   @watch.complete(id, @watch.forecasts.size - 1, time)
-}
-
-fn made_up_levels() -> Levels {
-  Map.of_pairs([
-    ("minor", Level { name: "Minor", height: 2.50 }),
-    ("moderate", Level { name: "Moderate", height: 3.50 }),
-    ("major", Level { name: "Major", height: 4.30 }),
-  ])
 }
 
 fn advisory(issued: Int, wind: Window, surge_peak: Window, surge: Rise) -> Forecast {

@@ -1,5 +1,5 @@
 // A plain-text note of where things stand, for the next shift.
-import ./checklist { Item, Section }
+import ./checklist { Item }
 import ./forecast { Anchor, Forecast }
 import ./local_time
 import ./units { Minute }
@@ -16,7 +16,7 @@ pub fn note(watch: Watch, forecast: Forecast, now: Minute) -> Text {
   text += "Water may reach {forecast.highest_water()} m\n"
   if words.flooding(watch.levels, forecast.highest_water()) is some(line) { text += "{line}\n" }
   items = checklist.items(watch, forecast, now)
-  for section in Section.all {
+  for section in checklist.shown_sections(items) {
     listed = checklist.in_section(items, section)
     text += "\n{section.name.upper_ascii()} ({listed.size})\n"
     for item in listed {
@@ -32,7 +32,12 @@ pub fn note(watch: Watch, forecast: Forecast, now: Minute) -> Text {
 
 fn standing(item: Item, watch: Watch, now: Minute) -> Text {
   deadline = local_time.short(item.deadline, watch.zone)
-  due = if item.deadline <= now { "OVERDUE, was due {deadline}" } else { "due {deadline}" }
+  overdue = if item.status == :standby { "OVERDUE if needed" } else { "OVERDUE" }
+  due = if item.deadline <= now { "{overdue}, was due {deadline}" } else { "due {deadline}" }
+  if item.status == :standby and watch.level_for(item.duty) is some(level) {
+    return "Needs {words.name_and_height(level)}; {due}"
+  }
+
   completion = item.completion else return due
   done =
     "done {local_time.short(completion.at, watch.zone)} under {watch.forecast_of(completion).name}"

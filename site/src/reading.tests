@@ -3,7 +3,21 @@ import test_tabs { BrowserTab, css, open_tab, role }
 
 pub fn now_titles(tab: BrowserTab) -> List<Text> { tab.texts(css(".section-now h3")) }
 pub fn next_titles(tab: BrowserTab) -> List<Text> { tab.texts(css(".section-next h3")) }
+pub fn standby_titles(tab: BrowserTab) -> List<Text> { tab.texts(css(".section-standby h3")) }
 pub fn done_titles(tab: BrowserTab) -> List<Text> { tab.texts(css(".section-done h3")) }
+
+// A duty's section and its badges, as in "Now: Overdue by 2 h".
+pub fn place_of(tab: BrowserTab, title: Str) -> Text {
+  for section in ["Now", "Next", "Standby", "Done"] {
+    for header in tab.texts(css("section[aria-label={section}] .duty header")) {
+      if header.strip_prefix(title) is some(badges) {
+        return if badges.is_empty() { section } else { "{section}:{badges}" }
+      }
+    }
+  }
+
+  "in no section"
+}
 
 // Each entry's duty, time and forecast, with the newest first. This leaves the checklist showing.
 pub fn log_entries(tab: BrowserTab) -> List<Text> {

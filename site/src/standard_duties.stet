@@ -1,5 +1,6 @@
 // The checklist that a first watch starts with. It's an example, and not any agency's procedure.
 import ./duty { Duty, Hours, Kind, Tolerance }
+import ./flood { Level, Levels }
 import ./forecast { Anchor }
 import ./units { Rise }
 
@@ -23,7 +24,17 @@ pub fn standard_duties() -> List<Duty> {
     duties.push(due("Public bulletin {i + 1}", :bulletin("Public"), lead, :wind))
   }
 
+  duties.push(Duty { ..due("Close the coast road", :task, 40, :water), needs: "moderate" })
+  duties.push(Duty { ..due("Advise evacuation", :task, 31, :wind), needs: "major" })
   duties
+}
+
+pub fn made_up_levels() -> Levels {
+  Map.of_pairs([
+    ("minor", Level { name: "Minor", height: 2.50 }),
+    ("moderate", Level { name: "Moderate", height: 3.50 }),
+    ("major", Level { name: "Major", height: 4.30 }),
+  ])
 }
 
 fn due(title: Str, take kind: Kind, hours_before: Hours, anchor: Anchor) -> Duty {

@@ -3,7 +3,7 @@ import json { Json }
 import ./duty { Duty }
 import ./flood { Level, Levels }
 import ./forecast { Forecast }
-import ./units { Minute }
+import ./units { Meters, Minute }
 
 // A completion has its own copy of the title, since its duty may be renamed or removed later.
 pub data Completion {
@@ -146,6 +146,18 @@ spec fn keeps_other_levels(before: Watch, after: Watch, id: Str) -> Bool {
   every other: Text {
     other == id or after.levels.get(other) == before.levels.get(other)
   }
+}
+
+// Each level at or below this is in force. `latest` counts even if it's only being previewed.
+pub fn Watch.high_mark(self, latest: Forecast) -> Meters {
+  var mark = latest.highest_water()
+  for forecast in @forecasts { mark = max(mark, forecast.highest_water()) }
+  mark
+}
+
+pub spec fn is_in_force(level: Level, watch: Watch, latest: Forecast) -> Bool {
+  latest.highest_water() >= level.height
+    or any forecast in watch.forecasts { forecast.highest_water() >= level.height }
 }
 
 pub fn Watch.forecast_of(self, completion: Completion) -> read Forecast {

@@ -19,6 +19,10 @@ pub fn countdown(minutes: Int) -> Text {
   if minutes > 0 { "in {span(minutes)}" } else { "{span(minutes)} ago" }
 }
 
+pub fn overdue(minutes: Int) -> Text {
+  if minutes == 0 { "Overdue as of now" } else { "Overdue by {span(minutes)}" }
+}
+
 pub fn time_shift(minutes: Int) -> Text {
   "{span(minutes)} {if minutes < 0 { "earlier" } else { "later" }}"
 }

@@ -5,8 +5,13 @@
   align-items: start;
 }
 
+.board:has(.section-standby) {
+  grid-template: "now next" auto "standby next" auto "done next" 1fr / minmax(0, 1fr) minmax(0, 1fr);
+}
+
 .section-now { grid-area: now }
 .section-next { grid-area: next }
+.section-standby { grid-area: standby }
 .section-done { grid-area: done }
 section:focus { outline: none }
 
@@ -38,6 +43,7 @@ ol { display: grid; gap: 0.4rem }
 
 .overdue { border-inline-start: 4px solid var(--destructive) }
 .reopened { border-inline-start: 4px solid var(--warning-mark) }
+.section-standby .duty { border: 1px dashed var(--input) }
 .section-done .duty { background: none }
 .section-done h3::before { content: "✓ " / ""; color: var(--success) }
 
@@ -55,4 +61,5 @@ ol { display: grid; gap: 0.4rem }
   .buttons .ghost { background: var(--secondary) }
   .drift strong { display: block }
   .board { grid-template: "now" "next" "done" / minmax(0, 1fr) }
+  .board:has(.section-standby) { grid-template: "now" "next" "standby" "done" / minmax(0, 1fr) }
 }

@@ -12,20 +12,22 @@ import ../words
 import ./forecast_sheet { ForecastLink }
 
 table heading(section: Section) -> Str {
-  :now  => "Now"
-  :next => "Next"
-  :done => "Done"
+  :now     => "Now"
+  :next    => "Next"
+  :standby => "Standby"
+  :done    => "Done"
 }
 
 table when_empty(section: Section) -> Str {
-  :now  => "Nothing is overdue, and no briefing has reopened."
-  :next => "No deadlines are left."
-  :done => "Nothing is ticked off."
+  :now     => "Nothing is overdue, and no briefing has reopened."
+  :next    => "No deadlines are left."
+  :standby => "Nothing is on standby."
+  :done    => "Nothing is ticked off."
 }
 
 pub view Board(forecast: Forecast) {
   <div class="board">
-    for section in Section.all {
+    for section in checklist.shown_sections(desk.items) {
       items = checklist.in_section(desk.items, section)
       <section class="section-{section.name}" aria-label={heading(section)} tabindex="-1">
         <h2>"{heading(section)} " <span class="count">"{items.size}"</span></h2>
@@ -48,6 +50,9 @@ view DutyRow(item: Item, forecast: Forecast) {
       <header><h3>{item.duty.title}</h3><StatusBadge item={item}/></header>
       // A deadline that has moved since would make work that was on time look late.
       if item.status != :done { <Deadline item={item}/> }
+      if item.status == :standby and desk.watch.level_for(item.duty) is some(level) {
+        <p class="detail">"Needs {words.name_and_height(level)}"</p>
+      }
       if item.completion is some(completion) {
         <Receipt item={item} completion={completion} forecast={forecast}/>
       }
@@ -71,14 +76,15 @@ view StatusBadge(item: Item) {
       if left <= 0 { <OverdueBadge minutes={-left}/> }
     }
     :upcoming => <span class="badge" class.primary={left <= 2 * hour}>{words.countdown(left)}</span>
+    :standby => if left <= 0 {
+      <span class="badge warning">"{words.overdue(-left)} if needed"</span>
+    }
     :done | :superseded(_) => {}
   }
 }
 
 view OverdueBadge(minutes: Int) {
-  <span class="badge danger">
-    if minutes == 0 { "Overdue as of now" } else { "Overdue by {words.span(minutes)}" }
-  </span>
+  <span class="badge danger">{words.overdue(minutes)}</span>
 }
 
 view Deadline(item: Item) {

@@ -25,7 +25,7 @@ test "a faster storm has reopened a briefing, and folded one overdue bulletin in
   ]
   expect done_titles(tab)
     == ["Call in the storm roster", "Public bulletin 1", "Brief the harbor master"]
-  expect tab.texts(css(".board h2")) == ["Now 2", "Next 12", "Done 3"]
+  expect tab.texts(css(".board h2")) == ["Now 2", "Next 12", "Standby 2", "Done 3"]
 }
 
 test "what's next is in order, each counted from its own moment" {

@@ -56,9 +56,10 @@ table Fault      | good: Str            | bad: Str {
   lost_forecast  | `"forecast_index":0` | `"forecast_index":2`
   two_highs      | `"low"`              | `"high"`
   twin_levels    | `"Minor"`            | `"Major"`
+  lost_level     | `"needs":"major"`    | `"needs":"gone"`
   no_name        | `"storm":`           | `"strom":`
-  repeated_field | `"next_id":`         | `"next_id":19,"next_id":`
-  huge_number    | `"next_id":19`       | `"next_id":1e999`
+  repeated_field | `"next_id":`         | `"next_id":21,"next_id":`
+  huge_number    | `"next_id":21`       | `"next_id":1e999`
   half_a_letter  | `"zone":"`           | `"zone":"\ud800`
 }
 

@@ -26,7 +26,13 @@ data Typed {
 
 fn Typed.of(existing: Duty?) -> Typed {
   duty = existing else return Typed {}
-  typed = Typed { title: duty.title, hours_before: duty.hours_before, anchor: duty.anchor, needs: duty.needs }
+  typed = Typed {
+    title: duty.title,
+    hours_before: duty.hours_before,
+    anchor: duty.anchor,
+    needs: duty.needs,
+  }
+
   match duty.kind {
     :task => typed
     :bulletin(series) => Typed { ..typed, choice: :bulletin, series }
@@ -48,7 +54,13 @@ fn Typed.to_duty(self) -> Duty? {
     :briefing => :briefing(Tolerance { height: try @height_tolerance, hours: try @hours_tolerance })
   }
 
-  Duty { title: @title.trim(), kind, anchor: @anchor, hours_before: try @hours_before, needs: @needs }
+  Duty {
+    title: @title.trim(),
+    kind,
+    anchor: @anchor,
+    hours_before: try @hours_before,
+    needs: @needs,
+  }
 }
 
 pub view DutyForm(duty_id: Int?, on.close) {

@@ -49,7 +49,7 @@ test "a removed duty stays in the log, and isn't copied to the next watch" {
   start_watch(tab, "Ines")
   expect tab.is_visible("Nothing has been ticked off.")
   tab.click(role(:tab, "Duties"))
-  expect tab.count(css(".duties tbody button")) == 17
+  expect tab.count(css(".duties tbody button")) == 19
 }
 
 test "saving a duty untouched changes nothing" {
@@ -68,7 +68,7 @@ test "a yes to removing a duty doesn't reach the drill, if its own watch has bee
   tab.store(:unsent, "watches", none)
   tab.click("Remove it")
   expect tab.texts(css("h1")) == ["Exercise Marlow · Advisory 12"]
-  expect tab.count(css(".duties tbody button")) == 18
+  expect tab.count(css(".duties tbody button")) == 20
 }
 
 test "a bulletin keeps its series when it's saved again, and stray spaces don't make a new one" {

@@ -62,6 +62,7 @@
   background: linear-gradient(135deg, var(--deep-sea) 42%, #8aa2b5 0 58%, var(--deep-sea) 0);
 }
 
+.standby { border: 2px dashed #ffb938; border-radius: 3px; background-color: var(--deep-sea) }
 .done { background-color: #4fd18b }
 
 .sea { position: relative; height: 5rem; margin-top: 0.2rem }

@@ -11,10 +11,11 @@ table status_name(status: Status) -> Literal {
   :overdue       => "overdue"
   :superseded(_) => "superseded"
   :reopened      => "reopened"
+  :standby       => "standby"
   :done          => "done"
 }
 
-const legend: List<Literal> = ["upcoming", "overdue", "reopened", "superseded", "done"]
+const legend: List<Literal> = ["upcoming", "overdue", "reopened", "superseded", "standby", "done"]
 
 pub view Timeline(forecast: Forecast) {
   live axis = chart.axis_for(forecast, desk.items.map(item => item.deadline), desk.now)

@@ -18,7 +18,7 @@ test "the present, the three moments and the duties are drawn at their times" {
   expect left_edges(tab, ".lane .before") == [60.0, 68.0]
   dots = tab.bounding_boxes(css(".lane.anchor-water .dot"))
   expect dots.map(dot => hours_after_monday(tab, dot.x + dot.width / 2.0))
-    == [13.0, 17.0, 49.0, 56.0]
+    == [13.0, 17.0, 19.0, 49.0, 56.0]
 
   surge = tab.bounding_box(css(".surge"))
   expect [surge.x, surge.x + surge.width].map(x => hours_after_monday(tab, x)) == [59.0, 72.0]
@@ -30,7 +30,7 @@ fn left_edges(tab: BrowserTab, selector: Str) -> List<F64> {
 
 test "each duty has a marker that shows how it stands" {
   tab = open_tab("/")
-  expect legend.map(name => tab.count(css(".lane .{name}"))) == [12, 1, 1, 1, 3]
+  expect legend.map(name => tab.count(css(".lane .{name}"))) == [12, 1, 1, 1, 2, 3]
   expect tab.attribute(css(".lane .superseded"), "data-tip")
     == "Public bulletin 2, Mon 04:00: superseded"
   expect tab.texts(css(".midnight")) == ["Mon 14", "Tue 15", "Wed 16", "Thu 17"]

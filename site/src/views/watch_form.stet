@@ -29,7 +29,9 @@ pub view WatchForm(on.close) {
     if @storm.is_blank() {
       @complaint = "Give the storm a name."
     } else if @picked is some(name) and local_time.is_known(name) {
-      desk.add_watch(Watch(@storm.trim(), name, desk.watch.duties.values(), levels: desk.watch.levels))
+      desk.add_watch(
+        Watch(@storm.trim(), name, desk.watch.duties.values(), levels: desk.watch.levels)
+      )
       on.close()
     } else {
       @complaint =

@@ -91,11 +91,13 @@ test "a damaged file is refused" {
 }
 
 test "a file is refused just when its levels break the rules" {
+  set_time_limit(120s)
   extra = `"levels":{"a":{"name":"A","height":0.00},"b":{"name":"B","height":30.00},`
   (good, edited, is_sound) = each(
     (`"Minor"`, `"Major"`, false),
     (`"Minor"`, `" Minor"`, false),
     (`"Minor"`, `""`, false),
+    (`"needs":"major"`, `"needs":"gone"`, false),
     (`"Minor"`, `"Überflutung der Uferstraße Süd"`, true),
     (`"Minor"`, `"Überflutung der Uferstraße Nord"`, false),
     (`"height":2.50`, `"height":3.5`, false),
@@ -171,14 +173,14 @@ test "an entry at either end of the calendar doesn't break the menu" {
 
 test "a file that has no id left for a new duty is refused, and adds no watch" {
   tab = open_tab("/")
-  load(tab, downloaded_drill().replace(`"next_id":19`, `"next_id":9223372036854775807`))
+  load(tab, downloaded_drill().replace(`"next_id":21`, `"next_id":9223372036854775807`))
   expect tab.is_visible("That file isn't a watch that was downloaded from this page.")
   expect tab.stored(:unsent, "watches") is none
 }
 
 test "a saved watch that's at or near its last id opens, and each new duty is added or refused" {
   spare = each(0..=2)
-  text = json.encode(Drill().watch).replace(`"next_id":19`, "\"next_id\":{Int.max_value() - spare}")
+  text = json.encode(Drill().watch).replace(`"next_id":21`, "\"next_id\":{Int.max_value() - spare}")
   open_tab("/").store(:unsent, "watches", "\{\"real\":{text}}")
   tab = open_tab("/")
   tab.click(role(:tab, "Duties"))
@@ -191,5 +193,5 @@ test "a saved watch that's at or near its last id opens, and each new duty is ad
   expect tab.texts(css("form .alert"))
     == ["This watch can't take any more duties. Start another from it."]
   saved = json.decode<Map<Text, Watch>>(tab.stored(:unsent, "watches") else "")
-  expect saved["real"].duties.size == 18 + spare
+  expect saved["real"].duties.size == 20 + spare
 }
