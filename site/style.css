@@ -58,8 +58,9 @@ p { margin: 0 }
 
 .failed-save { position: sticky; top: 0; z-index: 2; padding-inline: var(--gutter); border-radius: 0 }
 
-.damaged { display: flex; flex-wrap: wrap; gap: 0.5rem 1rem; align-items: center }
+.damaged, .in-force { display: flex; flex-wrap: wrap; gap: 0.5rem 1rem; align-items: center }
 .damaged p { flex: 1 1 16rem; overflow-wrap: anywhere }
+.in-force strong { flex: 1; overflow-wrap: anywhere }
 
 .pane { display: grid; grid-template-columns: minmax(0, 1fr); gap: 0.75rem; padding: 0 }
 

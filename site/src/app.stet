@@ -13,6 +13,7 @@ import ./views/duty_list { DutyList }
 import ./views/forecast_form { ForecastForm }
 import ./views/forecast_list { ForecastList }
 import ./views/forecast_sheet { ForecastSheet }
+import ./views/in_force { StillInForce }
 import ./views/level_list { LevelList }
 import ./views/log { CompletionLog }
 import ./views/outlook { Outlook }
@@ -40,6 +41,10 @@ claim before desk.complete(_, pressed) {
 }
 
 claim never uses watch.Watch.complete except [desk.complete, drill.Drill.new]
+
+// A stand-down can't be undone, so it waits for a yes too.
+claim before desk.record_stand_down(_, _) { dialog.confirm returned true }
+claim never uses watch.Watch.stand_down except [desk.record_stand_down]
 
 // There's no other way to save, so a new handler can't go around what these claim.
 claim never uses Storage.set except [
@@ -79,6 +84,7 @@ view Page() {
       <Masthead/>
       if desk.forecast is some(forecast) {
         <Outlook forecast={forecast}/>
+        <StillInForce forecast={forecast}/>
         <Timeline forecast={forecast}/>
       }
     </div>

@@ -10,6 +10,7 @@ import ./forecast { Forecast }
 import ./local_time
 import ./saved_text
 import ./shelf { Entry }
+import ./stand_down { StandDown }
 import ./tick { Tick }
 import ./units { Minute, hour }
 import ./watch { Watch }
@@ -117,6 +118,10 @@ pub fn set_level(id: Str, seen: Level?, level: Level) -> Bool {
 pub fn remove_duty(watch_id: Str, id: Int) { change(watch_id, it => it.remove_duty(id)) }
 pub fn remove_level(watch_id: Str, id: Str) { change(watch_id, it => it.remove_level(id)) }
 pub fn complete(watch_id: Str, pressed: Tick) { change(watch_id, it => pressed.record(edit it)) }
+
+pub fn record_stand_down(watch_id: Str, pressed: StandDown) {
+  change(watch_id, it => pressed.record(edit it))
+}
 
 pub fn withdraw(duty_id: Int) {
   on_screen = @watch.standing(duty_id) else return

@@ -15,6 +15,7 @@ pub fn note(watch: Watch, forecast: Forecast, now: Minute) -> Text {
 
   text += "Water may reach {forecast.highest_water()} m\n"
   if words.flooding(watch.levels, forecast.highest_water()) is some(line) { text += "{line}\n" }
+  if watch.still_in_force(forecast) is some(level) { text += "{words.still_in_force(level)}\n" }
   items = checklist.items(watch, forecast, now)
   for section in checklist.shown_sections(items) {
     listed = checklist.in_section(items, section)

@@ -14,6 +14,9 @@ pub data Completion {
   withdrawn_at: Minute? = none,
 }
 
+// The count of completions gives it its place in the log, since entries can share a minute.
+pub data StoodDown { at: Minute, forecast_index: Size, completions_before: Size }
+
 pub type Watch {
   pub readonly storm: Text,
   pub readonly zone: Text,
@@ -22,10 +25,12 @@ pub type Watch {
   pub readonly completions: List<Completion> = [],
   next_id: Int = 1,
   pub readonly levels: Levels = Map(),
+  pub readonly stand_downs: List<StoodDown> = [],
 }
   claim flood.are_sound(@levels)
   claim every _, duty in @duties { duty.fits(@levels) }
   claim every completion in @completions { completion.forecast_index < @forecasts.size }
+  claim every stood in @stand_downs { stood.forecast_index < @forecasts.size }
   // An id is never used twice, so a new duty can't inherit a removed one's completions.
   claim every id, _ in @duties { id < @next_id }
   claim every completion in @completions { completion.duty_id < @next_id }
@@ -34,15 +39,18 @@ pub type Watch {
   claim every method { @storm == old @storm and @zone == old @zone }
   claim every method except [add_forecast] { @forecasts == old @forecasts }
   claim every method except [complete, withdraw] { @completions == old @completions }
+  claim every method except [stand_down] { @stand_downs == old @stand_downs }
   claim every method except [add_duty, change_duty, remove_duty] { identical(@duties, old @duties) }
   claim every method except [set_level, remove_level] { identical(@levels, old @levels) }
 
 pub Watch is Json
 
-// Every forecast and completion is still there as it was entered, and a withdrawal is final.
+// Every forecast, completion and stand-down is still as it was entered, and a withdrawal is final.
 pub spec fn keeps_record(before: Watch, after: Watch) -> Bool {
   after.forecasts.size >= before.forecasts.size
     and after.forecasts[..before.forecasts.size] == before.forecasts
+    and after.stand_downs.size >= before.stand_downs.size
+    and after.stand_downs[..before.stand_downs.size] == before.stand_downs
     and after.completions.size >= before.completions.size
     and every i in 0..before.completions.size {
       (was, now) = (before.completions[i], after.completions[i])
@@ -150,14 +158,39 @@ spec fn keeps_other_levels(before: Watch, after: Watch, id: Str) -> Bool {
 
 // Each level at or below this is in force. `latest` counts even if it's only being previewed.
 pub fn Watch.high_mark(self, latest: Forecast) -> Meters {
+  first_counted = @stand_downs.map(it => it.forecast_index).max() else 0
   var mark = latest.highest_water()
-  for forecast in @forecasts { mark = max(mark, forecast.highest_water()) }
+  for forecast in @forecasts[first_counted..] { mark = max(mark, forecast.highest_water()) }
   mark
 }
 
 pub spec fn is_in_force(level: Level, watch: Watch, latest: Forecast) -> Bool {
-  latest.highest_water() >= level.height
-    or any forecast in watch.forecasts { forecast.highest_water() >= level.height }
+  latest.highest_water() >= level.height or any i in 0..watch.forecasts.size {
+    watch.forecasts[i].highest_water() >= level.height
+      and every stood in watch.stand_downs { stood.forecast_index <= i }
+  }
+}
+
+// The highest level that's in force, if that's above the latest water.
+pub fn Watch.still_in_force(self, latest: Forecast) -> Level? {
+  highest = try flood.reached(@levels, @high_mark(latest))
+  if highest.height > latest.highest_water() { highest } else { none }
+}
+
+// From now on, forecasts older than this one put no level in force. As with a tick, a second
+// stand-down under the same forecast is ignored.
+pub fn Watch.stand_down(edit self, forecast_index: Size, at: Minute) {
+  require forecast_index < @forecasts.size
+  spec is_repeat = any it in old @stand_downs { it.forecast_index == forecast_index }
+  claim if is_repeat {
+    identical(self, old self)
+  } else {
+    added = StoodDown { at, forecast_index, completions_before: @completions.size }
+    @stand_downs == old @stand_downs + [added]
+  }
+
+  if @stand_downs.any(it => it.forecast_index == forecast_index) { return }
+  @stand_downs.push(StoodDown { at, forecast_index, completions_before: @completions.size })
 }
 
 pub fn Watch.forecast_of(self, completion: Completion) -> read Forecast {
@@ -166,12 +199,13 @@ pub fn Watch.forecast_of(self, completion: Completion) -> read Forecast {
   @forecasts[completion.forecast_index]
 }
 
-// The latest time at which a forecast was entered, a duty ticked or a tick undone.
+// The latest time of a forecast, a tick, an Undo or a stand-down.
 pub fn Watch.last_entry_at(self) -> Minute? {
   entered = @forecasts.map(it => it.entered_at)
   ticked = @completions.map(it => it.at)
   undone = @completions.filter_map(it => it.withdrawn_at)
-  (entered + ticked + undone).max()
+  stood_down = @stand_downs.map(it => it.at)
+  (entered + ticked + undone + stood_down).max()
 }
 
 // A duty's latest completion that hasn't been withdrawn.

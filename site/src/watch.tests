@@ -80,3 +80,11 @@ test "a level is refused if it repeats a name or a height, or would be the sixth
   watch.remove_level("2")
   expect watch.levels.keys() == ["quay", "1", "3", "4"]
 }
+
+test "a stand-down reads back as it was saved, unless its forecast is missing" {
+  var watch = briefed_once()
+  watch.stand_down(1, at(11))
+  saved = json.encode(watch)
+  expect json.try_decode<Watch>(saved) == watch
+  expect json.try_decode<Watch>(saved.replace(`"forecast_index":1`, `"forecast_index":2`)) is none
+}

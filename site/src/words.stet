@@ -61,6 +61,8 @@ pub fn flooding(levels: Levels, water: Meters) -> Text? {
   if halves.is_empty() { none } else { halves.join(" · ") }
 }
 
+pub fn still_in_force(level: Level) -> Text { "{level.name} still in force" }
+
 pub fn limits(tolerance: Tolerance) -> Text { "{tolerance.height} m or {tolerance.hours} h" }
 
 pub table kind_name(kind: Kind) -> Str {

@@ -50,17 +50,18 @@ test "a damaged watch is kept and warned of until it's deleted, and the others w
 }
 
 // Each is an edit of a sound watch's text.
-table Fault      | good: Str            | bad: Str {
-  unknown_zone   | `New_York"`          | `Atlantis","note":[1.50,"\u00e9"]`
-  no_zone        | "America/New_York"   | ""
-  lost_forecast  | `"forecast_index":0` | `"forecast_index":2`
-  two_highs      | `"low"`              | `"high"`
-  twin_levels    | `"Minor"`            | `"Major"`
-  lost_level     | `"needs":"major"`    | `"needs":"gone"`
-  no_name        | `"storm":`           | `"strom":`
-  repeated_field | `"next_id":`         | `"next_id":21,"next_id":`
-  huge_number    | `"next_id":21`       | `"next_id":1e999`
-  half_a_letter  | `"zone":"`           | `"zone":"\ud800`
+table Fault       | good: Str            | bad: Str {
+  unknown_zone    | `New_York"`          | `Atlantis","note":[1.50,"\u00e9"]`
+  no_zone         | "America/New_York"   | ""
+  lost_forecast   | `"forecast_index":0` | `"forecast_index":2`
+  two_highs       | `"low"`              | `"high"`
+  twin_levels     | `"Minor"`            | `"Major"`
+  lost_level      | `"needs":"major"`    | `"needs":"gone"`
+  lost_stand_down | `"stand_downs":[`    | `"stand_downs":[{"at":0,"forecast_index":2,"completions_before":0}`
+  no_name         | `"storm":`           | `"strom":`
+  repeated_field  | `"next_id":`         | `"next_id":21,"next_id":`
+  huge_number     | `"next_id":21`       | `"next_id":1e999`
+  half_a_letter   | `"zone":"`           | `"zone":"\ud800`
 }
 
 table Scrap | text: Str {

@@ -1,4 +1,4 @@
-// Everything that has been ticked off, with the forecast that it was done under.
+// Every tick and stand-down, with the forecast that it was done under.
 import fields
 import extra/data_table
 import ../desk
@@ -18,23 +18,38 @@ data LogRow {
 
 pub LogRow is fields.Fields
 
-fn row_for(position: Size) -> LogRow {
-  completion = desk.watch.completions[position]
-  forecast = desk.watch.forecast_of(completion)
+// Each entry's position is its place in the order in which they were recorded.
+fn log_rows() -> List<LogRow> {
+  var rows = desk.watch.stand_downs.map(
+    it => row_for(it.completions_before, it.at, "Stood down", it.forecast_index)
+  )
+  for i, it in desk.watch.completions {
+    note = it.withdrawn_at.map(at => "Withdrawn {desk.short_time(at)}") else ""
+    rows.push(row_for(i, it.at, it.title, it.forecast_index, note: note))
+  }
+
+  // The sort is stable, so a stand-down stays ahead of the completion that came after it.
+  rows.sort_by(row => row.position)
+  for i in 0..rows.size { rows[i].position = i }
+  rows
+}
+
+fn row_for(position: Size, at: Int, title: Str, forecast_index: Size, note: Str = "") -> LogRow {
+  forecast = desk.watch.forecasts[forecast_index]
   LogRow {
     position,
-    at: completion.at,
-    title: completion.title,
-    forecast_index: completion.forecast_index,
+    at,
+    title,
+    forecast_index,
     wind: forecast.time_of(:wind),
     water: forecast.time_of(:water),
     height: forecast.highest_water(),
-    note: completion.withdrawn_at.map(at => "Withdrawn {desk.short_time(at)}") else "",
+    note,
   }
 }
 
 pub view CompletionLog() {
-  live rows = List.filled_by(desk.watch.completions.size, position => row_for(position))
+  live rows = log_rows()
   live columns = [
     data_table.column("title", "Duty", width: 400),
     data_table.column("position", "Done"),

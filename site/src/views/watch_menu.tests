@@ -2,7 +2,7 @@ import json
 import test_tabs { BrowserTab, css, open_tab, role }
 import ../drill { Drill }
 import ../forecast { Forecast }
-import ../reading { open_on_falling_tide, start_watch }
+import ../reading { enter_surge, log_entries, open_on_falling_tide, place_of, start_watch }
 import ../samples { at, chore, storm }
 import ../watch { Watch }
 
@@ -110,6 +110,40 @@ test "a file is refused just when its levels break the rules" {
   expect tab.is_visible("That file isn't a watch that was downloaded from this page.") != is_sound
 }
 
+test "the note and a file carry what's in force, and a new watch takes just levels and duties" {
+  tab = open_tab("/")
+  for surge in ["1.87", "1.88", "1.80"] { enter_surge(tab, surge) }
+  for button in ["Watches", "Download this watch"] { tab.click(button) }
+  load(tab, tab.downloads()[0].body)
+  expect tab.count(css(".drill-bar")) == 0 and tab.is_visible("Moderate still in force")
+  for button in ["Watches", "Copy a handover note"] { tab.click(button) }
+  expect (tab.copied() else "").lines()[6..10]
+    == ["Water may reach 3.42 m", "Minor · 0.08 m below Moderate", "Moderate still in force", ""]
+
+  for button in [
+    "Stand down",
+    "Yes, stand down",
+    "Watches",
+    "Download this watch",
+    "Watches",
+    "The drill",
+  ] {
+    tab.click(button)
+  }
+
+  load(tab, tab.downloads()[1].body)
+  expect place_of(tab, "Close the coast road").starts_with("Standby")
+  expect log_entries(tab)[0] == "Stood down | Mon 1 Mar, 04:00 | Advisory 15"
+
+  start_watch(tab, "Ines")
+  started = json.decode<Map<Text, Watch>>(tab.stored(:unsent, "watches") else "").values()[2]
+  expect started.levels == Drill().watch.levels and started.duties.size == 20
+  expect started.duties.values().filter_map(it => started.level_for(it)?.name)
+    == ["Moderate", "Major"]
+  tab.click(role(:tab, "Log"))
+  expect tab.is_visible("Nothing has been ticked off.")
+}
+
 fn offered(tab: BrowserTab) -> List<Text> { tab.texts(css("[role=menuitemradio]")) }
 
 test "two copies of a watch are told apart by their last entries, in the menu and before a deletion" {
@@ -147,8 +181,8 @@ fn menu_line_for(watch: Watch) -> Text {
 
 test "whichever entry has the latest time is the last, wherever it is in the record" {
   // Devices' clocks differ, so the record needn't be in order of time.
-  var hours = [1, 2, 3, 4, 5]
-  hours[each(0..5)] = 6
+  var hours = [1, 2, 3, 4, 5, 0]
+  hours[each(0..6)] = 6
   var watch = Watch("Ines", "Asia/Tokyo", [chore(1), chore(2)])
   for i in 0..2 {
     watch.add_forecast(Forecast { ..storm(), entered_at: at(hours[i]) })
@@ -157,6 +191,7 @@ test "whichever entry has the latest time is the last, wherever it is in the rec
   watch.complete(1, 0, at(hours[2]))
   watch.complete(2, 1, at(hours[3]))
   watch.withdraw(copy watch.completions[0], at(hours[4]))
+  watch.stand_down(1, at(hours[5]))
   watch.remove_duty(2)
   expect menu_line_for(watch) == "Ines Wind at 60 · last entry Wed 27 Sep, 15:00"
 }
