@@ -15,7 +15,7 @@ pub fn items(watch: Watch, forecast: Forecast, now: Minute) -> List<Item> {
     any item in result { item.id == id and item.duty == duty }
   }
 
-  claim every item in result { is_true_to_record(item, watch, forecast, now) }
+  claim every item in result { is_true_to_record(item, result, watch, forecast, now) }
   claim every item in result { is_well_folded(item, result) }
   claim every i in 1..result.size { result[i - 1].deadline <= result[i].deadline }
 
@@ -25,13 +25,20 @@ pub fn items(watch: Watch, forecast: Forecast, now: Minute) -> List<Item> {
   fold_bulletins(alone)
 }
 
-spec fn is_true_to_record(item: Item, watch: Watch, forecast: Forecast, now: Minute) -> Bool {
+spec fn is_true_to_record(
+  item: Item,
+  all: [Item],
+  watch: Watch,
+  forecast: Forecast,
+  now: Minute,
+) -> Bool {
   watch.duties.get(item.id) == item.duty
     and item.deadline == item.duty.deadline(forecast)
     and item.completion == watch.standing(item.id)
     and if item.completion is some(completion) {
-      stands = still_stands(item.duty, watch.forecasts[completion.forecast_index], forecast)
-      item.status == if stands { Status.done } else { Status.reopened }
+      stands =
+        still_stands(item.duty, watch.levels, watch.forecasts[completion.forecast_index], forecast)
+      item.status == if stands or is_overtaken(item, all) { Status.done } else { Status.reopened }
     } else if waits_for_level(item.duty, watch, forecast) {
       item.status == :standby
     } else if item.deadline <= now {
@@ -54,7 +61,7 @@ spec fn is_well_folded(item: Item, all: [Item]) -> Bool {
     item.completion is none and any latest in all {
       latest.id == by_id
         and latest.duty.follows(item.duty)
-        and latest.status is :overdue | :done
+        and latest.status is :overdue | :reopened | :done
         and not is_overtaken(latest, all)
     }
   } else {
@@ -64,7 +71,7 @@ spec fn is_well_folded(item: Item, all: [Item]) -> Bool {
 
 spec fn is_overtaken(item: Item, all: [Item]) -> Bool {
   any later in all {
-    later.duty.follows(item.duty) and later.status is :overdue | :done
+    later.duty.follows(item.duty) and later.status is :overdue | :reopened | :done
   }
 }
 
@@ -79,7 +86,8 @@ fn judge_alone(
   deadline = duty.deadline(forecast)
   completion = watch.standing(id)
   status: Status = if completion is some(last) {
-    if duty.stale_figures(watch.forecast_of(last), forecast).is_empty() { :done } else { :reopened }
+    stale = duty.stale_figures(watch.levels, watch.forecast_of(last), forecast)
+    if stale.is_empty() { :done } else { :reopened }
   } else if watch.level_for(duty) is some(level) and level.height > high_mark {
     :standby
   } else {
@@ -107,10 +115,14 @@ fn status_among(item: Item, alone: [Item]) -> Status {
   proved require item.status is not :superseded(_)
   claim is_well_folded(Item { ..item, status: result }, alone)
 
-  if item.completion is not none or item.status == :standby { return item.status }
-  later = alone.filter(other => other.duty.follows(item.duty) and other.status is :overdue | :done)
+  if item.status is :standby | :done { return item.status }
+  later = alone.filter(
+    other => other.duty.follows(item.duty) and other.status is :overdue | :reopened | :done
+  )
   latest = later.min_by(other => other.duty.hours_before) else return item.status
-  :superseded(latest.id)
+
+  // Nobody is asked to send an old bulletin again, either.
+  if item.status == :reopened { :done } else { :superseded(latest.id) }
 }
 
 pub type Section = now | next | standby | done
@@ -200,20 +212,24 @@ pub proof fn no_old_bulletin_is_asked_for(
 // People who were briefed on stale numbers are never forgotten: their briefing is under Now.
 pub proof fn no_stale_briefing_is_hidden(watch: Watch, forecast: Forecast, now: Minute, id: Int) {
   require watch.duties.get(id) is some(duty)
+    and duty.kind is :briefing(_)
     and watch.standing(id) is some(last)
-    and not still_stands(duty, watch.forecasts[last.forecast_index], forecast)
+    and not still_stands(duty, watch.levels, watch.forecasts[last.forecast_index], forecast)
   claim any item in in_section(items(watch, forecast, now), :now) {
     item.id == id and item.status == :reopened
   }
 }
 
-// Done can be trusted: the log has an entry for each duty there, not withdrawn and not stale.
+// Done can be trusted: the log has an entry for each duty there, not withdrawn, and not stale
+// unless a later bulletin has taken its place.
 pub proof fn nothing_is_done_falsely(watch: Watch, forecast: Forecast, now: Minute) {
-  claim every item in in_section(items(watch, forecast, now), :done) {
+  spec all = items(watch, forecast, now)
+  claim every item in in_section(all, :done) {
     any entry in watch.completions {
       entry.duty_id == item.id
         and entry.withdrawn_at is none
-        and still_stands(item.duty, watch.forecasts[entry.forecast_index], forecast)
+        and (still_stands(item.duty, watch.levels, watch.forecasts[entry.forecast_index], forecast)
+          or is_overtaken(item, all))
     }
   }
 }

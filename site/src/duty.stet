@@ -66,30 +66,49 @@ pub proof fn a_series_goes_by_deadline(one: Duty, other: Duty, forecast: Forecas
   claim one.follows(other) == (is_one_series and one.anchor == other.anchor and is_later)
 }
 
-// A number that a briefing goes out with.
-pub type Figure = height | time(Anchor)
+// What a briefing goes out with. A bulletin is judged by the level alone.
+pub type Figure = level | height | time(Anchor)
 
-const figures: List<Figure> = [:height, :time(:wind), :time(:water), :time(:daylight)]
+const figures: List<Figure> = [:level, :height, :time(:wind), :time(:water), :time(:daylight)]
 
-fn Duty.has_drifted(self, figure: Figure, briefed: Forecast, current: Forecast) -> Bool {
-  :briefing(tolerance) = @kind else return false
-  match figure {
-    :height => (current.highest_water() - briefed.highest_water()).abs() > tolerance.height
+fn Duty.has_drifted(
+  self,
+  figure: Figure,
+  levels: Levels,
+  briefed: Forecast,
+  current: Forecast,
+) -> Bool {
+  match (@kind, figure) {
+    (:task, _) => false
+    (_, :level) => briefed.level(levels) != current.level(levels)
+    (:bulletin(_), _) => false
+    (:briefing(tolerance), :height) =>
+      (current.highest_water() - briefed.highest_water()).abs() > tolerance.height
     // The last daylight jumps by a whole day, which only matters to those who count down to it.
-    :time(:daylight) if @anchor != :daylight => false
-    :time(anchor) =>
+    (_, :time(:daylight)) if @anchor != :daylight => false
+    (:briefing(tolerance), :time(anchor)) =>
       (current.time_of(anchor) - briefed.time_of(anchor)).abs() > tolerance.hours * hour
   }
 }
 
-// The numbers that have moved beyond this duty's tolerance since it was done.
-pub fn Duty.stale_figures(self, briefed: Forecast, current: Forecast) -> List<Figure> {
-  claim result.is_empty() == still_stands(self, briefed, current)
+// What has changed too much since this duty was done.
+pub fn Duty.stale_figures(
+  self,
+  levels: Levels,
+  briefed: Forecast,
+  current: Forecast,
+) -> List<Figure> {
+  claim result.is_empty() == still_stands(self, levels, briefed, current)
 
-  figures.filter(figure => @has_drifted(figure, briefed, current))
+  figures.filter(figure => @has_drifted(figure, levels, briefed, current))
 }
 
-pub spec fn still_stands(duty: Duty, briefed: Forecast, current: Forecast) -> Bool {
+pub spec fn still_stands(duty: Duty, levels: Levels, briefed: Forecast, current: Forecast) -> Bool {
+  (duty.kind == :task or briefed.level(levels) == current.level(levels))
+    and is_within_tolerance(duty, briefed, current)
+}
+
+spec fn is_within_tolerance(duty: Duty, briefed: Forecast, current: Forecast) -> Bool {
   :briefing(tolerance) = duty.kind else return true
   slack = tolerance.hours * 60
   current.highest_water() <= briefed.highest_water() + tolerance.height

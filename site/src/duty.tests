@@ -18,25 +18,25 @@ test "the highest water is the surge on top of the tide" {
 
 test "a shift of exactly the tolerance is let through, and more is not, either way" {
   for current in [storm(surge: 2.30), storm(surge: 1.70), storm(wind: 57), storm(peak: 71)] {
-    expect briefing(24).stale_figures(storm(), current) == []
+    expect briefing(24).stale_figures(Map(), storm(), current) == []
   }
 
-  expect briefing(24).stale_figures(storm(), storm(surge: 2.31)) == [:height]
-  expect briefing(24).stale_figures(storm(), storm(surge: 1.69)) == [:height]
-  expect briefing(24).stale_figures(storm(), storm(wind: 56)) == [:time(:wind)]
-  expect briefing(24).stale_figures(storm(), storm(wind: 64)) == [:time(:wind)]
-  expect briefing(24).stale_figures(storm(), storm(peak: 72)) == [:time(:water)]
+  expect briefing(24).stale_figures(Map(), storm(), storm(surge: 2.31)) == [:height]
+  expect briefing(24).stale_figures(Map(), storm(), storm(surge: 1.69)) == [:height]
+  expect briefing(24).stale_figures(Map(), storm(), storm(wind: 56)) == [:time(:wind)]
+  expect briefing(24).stale_figures(Map(), storm(), storm(wind: 64)) == [:time(:wind)]
+  expect briefing(24).stale_figures(Map(), storm(), storm(peak: 72)) == [:time(:water)]
 }
 
 test "the same surge on a different tide makes a briefing stale" {
-  expect briefing(24).stale_figures(storm(), storm(peak: 65)) == [:height, :time(:water)]
+  expect briefing(24).stale_figures(Map(), storm(), storm(peak: 65)) == [:height, :time(:water)]
 }
 
 test "a lost day of light only matters to a briefing that counts down to it" {
   (briefed, current) = (storm(wind: 67), storm(wind: 66))
   by_daylight = Duty { ..briefing(6), anchor: :daylight }
-  expect by_daylight.stale_figures(briefed, current) == [:time(:daylight)]
-  expect briefing(6).stale_figures(briefed, current) == []
+  expect by_daylight.stale_figures(Map(), briefed, current) == [:time(:daylight)]
+  expect briefing(6).stale_figures(Map(), briefed, current) == []
 }
 
 test "a bulletin only follows earlier ones of its own series and moment" {

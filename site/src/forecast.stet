@@ -1,5 +1,6 @@
 // A forecast, and the three moments in it that duties count down to.
 import json { Json }
+import ./flood { Level, Levels }
 import ./tides { TideTable }
 import ./units { Meters, Minute, Rise, Window, day }
 
@@ -74,3 +75,5 @@ pub fn Forecast.highest_water(self) -> Meters {
 
   @highest_tide() + @surge
 }
+
+pub fn Forecast.level(self, levels: Levels) -> Level? { flood.reached(levels, @highest_water()) }

@@ -33,6 +33,7 @@ pub fn height_shift(change: Meters) -> Text {
 
 pub fn drift(figure: Figure, briefed: Forecast, current: Forecast) -> Text {
   match figure {
+    :level => "Flood level"
     :height => "Water {height_shift(current.highest_water() - briefed.highest_water())}"
     :time(anchor) =>
       "{anchor.label} {time_shift(current.time_of(anchor) - briefed.time_of(anchor))}"

@@ -1,9 +1,9 @@
 // The checklist: what needs doing now, what's next and what has been done.
 import icons { Icon }
 import widgets/dialog
-import ../checklist { Item, Section }
+import ../checklist { Item, Section, Status }
 import ../desk
-import ../duty { Figure }
+import ../duty { Figure, Kind }
 import ../forecast { Forecast }
 import ../tick { Tick }
 import ../units { hour }
@@ -107,7 +107,7 @@ view Receipt(item: Item, completion: Completion, forecast: Forecast) {
   </p>
   if item.status == :reopened {
     <ul class="drift" aria-label="What has changed since">
-      for i, figure in item.duty.stale_figures(briefed, forecast) key i {
+      for i, figure in item.duty.stale_figures(desk.watch.levels, briefed, forecast) key i {
         <li>
           <strong>"{words.drift(figure, briefed, forecast)}: "</strong>
           "{quote(figure, briefed)} → {quote(figure, forecast)}"
@@ -119,6 +119,7 @@ view Receipt(item: Item, completion: Completion, forecast: Forecast) {
 
 fn quote(figure: Figure, forecast: Forecast) -> Text {
   match figure {
+    :level => forecast.level(desk.watch.levels)?.name else "none"
     :height => "{forecast.highest_water()} m"
     :time(anchor) => desk.short_time(forecast.time_of(anchor))
   }
@@ -153,8 +154,14 @@ action mark_done(watch_id: Text, item: Item) {
   }
 }
 
+table tick_label(status: Status, kind: Kind) -> Str {
+  :reopened | :bulletin(_) => "Sent again"
+  :reopened | _            => "Briefed again"
+  _         | _            => "Mark done"
+}
+
 view TickButton(item: Item) {
-  label = if item.status == :reopened { "Briefed again" } else { "Mark done" }
+  label = tick_label(item.status, item.duty.kind)
 
   <button
     class="small"

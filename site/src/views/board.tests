@@ -79,7 +79,8 @@ test "a double click ticks one duty, and not the one that slides under the point
 
 test "on a falling tide, a reopened briefing quotes the high tide, beside its own old numbers" {
   tab = open_on_falling_tide()
-  expect tab.texts(css(".drift li"))[..3] == [
+  expect tab.texts(css(".drift li"))[..4] == [
+    "Flood level: Minor → Major",
     "Water 1.45 m higher: 2.87 m → 4.32 m",
     "Wind arrives 19 h earlier: Wed 12:00 → Tue 17:00",
     "Highest water 21 h 9 min earlier: Wed 20:00 → Tue 22:51",
@@ -262,7 +263,8 @@ test "Undo on a briefing that has reopened twice withdraws only the later, even 
   }
 
   expect tab.texts(css(".duty.reopened .detail"))[0].starts_with("Done Mon 08:30 under Advisory 11")
-  expect tab.texts(css(".drift li"))[0] == "Water 1.05 m higher: 2.87 m → 3.92 m"
+  expect tab.texts(css(".drift li"))[..2]
+    == ["Flood level: Minor → Moderate", "Water 1.05 m higher: 2.87 m → 3.92 m"]
   expect log_entries(tab).filter(it => it.contains("Withdrawn"))
     == ["Brief emergency managers Withdrawn Mon 17:00 | Mon 14 Sep, 11:00 | Advisory 12"]
 }

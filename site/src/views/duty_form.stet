@@ -9,8 +9,8 @@ import ./unsaved { AskBeforeLeaving, may_discard }
 
 table Choice | label: Str | hint: Str {
   task       | "Task"     | "Once it's done, it stays done."
-  bulletin   | "Bulletin" | "It's superseded by a later one of its series that counts down to the same moment."
-  briefing   | "Briefing" | "It reopens if the forecast moves by more than either tolerance."
+  bulletin   | "Bulletin" | "It's superseded by a later one of its series that counts down to the same moment. Until then, it reopens if the flood level changes."
+  briefing   | "Briefing" | "It reopens if the flood level changes, or the forecast moves by more than either tolerance."
 }
 
 data Typed {
