@@ -83,7 +83,11 @@ pub view LevelForm(level_id: Text?, on.close) {
     <form on.submit={submit()} on.input={@complaint = ""}>
       <div class="pair">
         <label>"Name" <input value={edit @typed.name}/></label>
-        <label>"Height, in meters" <input inputmode="decimal" value={edit @typed.height}/></label>
+        <label>
+          "Height, in meters"
+          <input inputmode="decimal" aria-label="Height, in meters" value={edit @typed.height}/>
+          <small>"From 0.00 to 30.00."</small>
+        </label>
       </div>
       if not @complaint.is_empty() { <p class="alert danger" role="alert">{@complaint}</p> }
       <footer>
