@@ -48,7 +48,7 @@ spec fn is_true_to_record(
     }
 }
 
-spec fn waits_for_level(duty: Duty, watch: Watch, forecast: Forecast) -> Bool {
+pub spec fn waits_for_level(duty: Duty, watch: Watch, forecast: Forecast) -> Bool {
   duty.needs is some(id)
     and watch.levels.get(id) is some(level)
     and not is_in_force(level, watch, forecast)
@@ -83,6 +83,10 @@ fn judge_alone(
   high_mark: Meters,
   now: Minute,
 ) -> Item {
+  proved require watch.duties.get(id) == duty and high_mark == watch.high_mark(forecast)
+  claim result.id == id and result.duty == duty and result.status is not :superseded(_)
+  claim is_true_to_record(result, [], watch, forecast, now)
+
   deadline = duty.deadline(forecast)
   completion = watch.standing(id)
   status: Status = if completion is some(last) {
@@ -100,6 +104,10 @@ fn judge_alone(
 fn fold_bulletins(alone: [Item]) -> List<Item> {
   proved require every item in alone { item.status is not :superseded(_) }
   claim every item in result { is_well_folded(item, result) }
+  claim result.size == alone.size and every i in 0..alone.size {
+    result[i] == Item { ..alone[i], status: result[i].status }
+      and is_outcome(result[i].status, alone[i], is_overtaken(result[i], result))
+  }
 
   folded = alone.map(item => Item { ..item, status: status_among(item, alone) })
   prove every i in 0..alone.size {
@@ -111,18 +119,24 @@ fn fold_bulletins(alone: [Item]) -> List<Item> {
   folded
 }
 
+spec fn is_outcome(status: Status, alone: Item, has_successor: Bool) -> Bool {
+  if not has_successor or alone.status == :standby { return status == alone.status }
+  if alone.completion is none { status is :superseded(_) } else { status == :done }
+}
+
 fn status_among(item: Item, alone: [Item]) -> Status {
   proved require item.status is not :superseded(_)
   claim is_well_folded(Item { ..item, status: result }, alone)
+  claim is_outcome(result, item, is_overtaken(item, alone))
 
-  if item.status is :standby | :done { return item.status }
+  if item.status == :standby { return item.status }
   later = alone.filter(
     other => other.duty.follows(item.duty) and other.status is :overdue | :reopened | :done
   )
   latest = later.min_by(other => other.duty.hours_before) else return item.status
 
   // Nobody is asked to send an old bulletin again, either.
-  if item.status == :reopened { :done } else { :superseded(latest.id) }
+  if item.completion is not none { :done } else { :superseded(latest.id) }
 }
 
 pub type Section = now | next | standby | done
@@ -248,5 +262,37 @@ pub proof fn a_tick_always_counts(watch: Watch, now: Minute, id: Int) {
 fn ticked(watch: Watch, id: Int, forecast_index: Size, now: Minute) -> Watch {
   var after = watch
   after.complete(id, forecast_index, now)
+  after
+}
+
+// Nobody is told to stand by for a flood that's in the forecast, or for a duty with no level.
+pub proof fn no_forecast_flood_is_left_on_standby(watch: Watch, forecast: Forecast, now: Minute) {
+  claim every item in in_section(items(watch, forecast, now), :standby) {
+    item.duty.needs is some(id)
+      and watch.levels.get(id) is some(level)
+      and forecast.highest_water() < level.height
+  }
+}
+
+// Work that has been called for isn't called off by a forecast, or by the clock.
+pub proof fn no_new_forecast_puts_a_duty_on_standby(
+  watch: Watch,
+  added: Forecast,
+  now: Minute,
+  later: Minute,
+  before: Item,
+  after: Item,
+) {
+  require not watch.forecasts.is_empty()
+  require items(watch, watch.forecasts[watch.forecasts.size - 1], now).has(before)
+  require items(with_forecast(watch, added), added, later).has(after) and after.id == before.id
+
+  claim if after.status == :standby { before.status == :standby }
+}
+
+// Only the claim above uses this.
+fn with_forecast(watch: Watch, added: Forecast) -> Watch {
+  var after = watch
+  after.add_forecast(added)
   after
 }

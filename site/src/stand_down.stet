@@ -41,3 +41,30 @@ pub fn StandDown.record(self, edit watch: Watch) {
 
   if watch.forecasts.get(@forecast_index) == @forecast { watch.stand_down(@forecast_index, @at) }
 }
+
+// The harm to rule out is a duty that's called off unasked. A stand-down names each one that it
+// would put on standby, and nothing else.
+pub proof fn a_stand_down_names_what_goes_on_standby(
+  watch: Watch,
+  now: Minute,
+  before: Item,
+  after: Item,
+) {
+  require not watch.forecasts.is_empty()
+
+  spec forecast = watch.forecasts[watch.forecasts.size - 1]
+  spec pressed = StandDown(watch, now)
+
+  require checklist.items(watch, forecast, now).has(before)
+  require checklist.items(recorded(pressed, watch), forecast, now).has(after)
+  require after.id == before.id
+
+  claim pressed.released.has(before) == (before.status != :standby and after.status == :standby)
+}
+
+// Only the claim above uses this.
+fn recorded(pressed: StandDown, watch: Watch) -> Watch {
+  var after = watch
+  pressed.record(edit after)
+  after
+}

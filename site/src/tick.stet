@@ -1,5 +1,6 @@
 // A tick as it was pressed. It may wait for a yes, while the clock moves and other tabs work.
-import ./checklist { Item }
+import ./checklist { Item, waits_for_level }
+import ./duty { Duty }
 import ./forecast { Forecast }
 import ./units { Minute }
 import ./watch { Watch, keeps_record }
@@ -18,6 +19,12 @@ pub fn Tick.new(watch: Watch, duty_id: Int, now: Minute) -> Tick {
   claim result.duty_id == duty_id and result.at == now
   claim result.forecast_index == watch.forecasts.size - 1
     and watch.forecasts.last() == result.forecast
+  claim every item in checklist.items(watch, watch.forecasts[watch.forecasts.size - 1], now) {
+    result.overtaken.has(item)
+      == (item.status == :upcoming
+        and watch.duties.get(duty_id) is some(duty)
+        and duty.follows(item.duty))
+  }
 
   forecast_index = watch.forecasts.size - 1
   forecast = watch.forecasts[forecast_index]
@@ -64,11 +71,20 @@ pub proof fn a_tick_names_what_it_takes_from_next(
   claim pressed.overtaken.has(before)
     == (before.status == :upcoming and after.status is :superseded(_))
 
+  prove every duty: Duty {
+    waits_for_level(duty, recorded(pressed, watch), forecast)
+      == waits_for_level(duty, watch, forecast)
+  }
+
   if pressed.overtaken.has(before) {
     prove recorded(pressed, watch).standing(before.id) is none
     prove recorded(pressed, watch).standing(duty_id) is not none
+    prove watch.duties.get(duty_id) is some(duty) and duty.follows(after.duty)
+    prove any ticked in afterward { ticked.id == duty_id }
     prove any ticked in afterward {
-      ticked.id == duty_id and ticked.duty.follows(after.duty) and ticked.status == :done
+      ticked.id == duty_id
+        and ticked.duty.follows(after.duty)
+        and ticked.status is :reopened | :done
     }
   } else if before.status == :upcoming {
     prove every id: Int {
@@ -77,12 +93,19 @@ pub proof fn a_tick_names_what_it_takes_from_next(
 
     prove every later in shown {
       if later.duty.follows(before.duty) {
-        later.deadline > now and watch.standing(later.id) is none
+        (later.deadline > now or waits_for_level(later.duty, watch, forecast))
+          and watch.standing(later.id) is none
       }
     }
 
+    prove every id, duty in watch.duties {
+      if duty.follows(before.duty) { id != duty_id and watch.standing(id) is none }
+    }
+
     prove every later in afterward {
-      if later.duty.follows(before.duty) { later.deadline > now and later.completion is none }
+      if later.duty.follows(before.duty) {
+        (later.deadline > now or later.status == :standby) and later.completion is none
+      }
     }
   }
 }

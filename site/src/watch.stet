@@ -158,6 +158,8 @@ spec fn keeps_other_levels(before: Watch, after: Watch, id: Str) -> Bool {
 
 // Each level at or below this is in force. `latest` counts even if it's only being previewed.
 pub fn Watch.high_mark(self, latest: Forecast) -> Meters {
+  claim every level: Level { (level.height <= result) == is_in_force(level, self, latest) }
+
   first_counted = @stand_downs.map(it => it.forecast_index).max() else 0
   var mark = latest.highest_water()
   for forecast in @forecasts[first_counted..] { mark = max(mark, forecast.highest_water()) }
@@ -173,6 +175,18 @@ pub spec fn is_in_force(level: Level, watch: Watch, latest: Forecast) -> Bool {
 
 // The highest level that's in force, if that's above the latest water.
 pub fn Watch.still_in_force(self, latest: Forecast) -> Level? {
+  claim if result is some(shown) {
+    @levels.values().has(shown)
+      and is_in_force(shown, self, latest)
+      and shown.height > latest.highest_water()
+  }
+
+  claim every _, level in @levels {
+    if is_in_force(level, self, latest) and level.height > latest.highest_water() {
+      result is some(shown) and shown.height >= level.height
+    }
+  }
+
   highest = try flood.reached(@levels, @high_mark(latest))
   if highest.height > latest.highest_water() { highest } else { none }
 }
