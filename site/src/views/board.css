@@ -50,7 +50,7 @@ ol { display: grid; gap: 0.4rem }
 .about { flex: 1; min-width: 0; display: grid; gap: 0.15rem }
 .reopened .about { flex-basis: 22rem }
 .about header { display: flex; flex-wrap: wrap; gap: 0.15rem 0.6rem; align-items: center }
-.deadline, .detail, .drift, .folded { font-size: 0.82rem }
+.deadline, .detail, .drift, .folded { font-size: 0.82rem; overflow-wrap: anywhere }
 .deadline, .detail, .folded { color: var(--muted-foreground) }
 .drift strong { color: var(--warning); font-weight: 600 }
 .drift li { margin: 0 }

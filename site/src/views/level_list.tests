@@ -111,3 +111,12 @@ test "a level that duties need isn't removed, even if they come to need it durin
   for button in ["Remove", "Remove it"] { tab.click(button) }
   expect listed_levels(other) == drill_levels[1..]
 }
+
+test "the longest names fit a phone's checklist" {
+  tab = open_duties()
+  save_level(tab, "Change Major", "W".repeat(30), "4.30")
+  save_level(tab, "Change Moderate", "M".repeat(30), "3.40")
+  tab.click(role(:tab, "Checklist"))
+  tab.resize(320, 740)
+  expect not tab.overflows_horizontally(css("html"))
+}
