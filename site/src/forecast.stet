@@ -76,4 +76,8 @@ pub fn Forecast.highest_water(self) -> Meters {
   @highest_tide() + @surge
 }
 
-pub fn Forecast.level(self, levels: Levels) -> Level? { flood.reached(levels, @highest_water()) }
+pub fn Forecast.level(self, levels: Levels) -> Level? {
+  claim result == flood.reached(levels, @tide_table.highest_around(@surge_peak) + @surge)
+
+  flood.reached(levels, @highest_water())
+}
