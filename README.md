@@ -1,8 +1,8 @@
 # Countdown to a Moving Storm
 
-A duty checklist for a storm surge center. Each duty falls a set number of hours before the wind, the highest water or the last daylight. Enter a new forecast, and the deadlines move: overdue bulletins fold into the latest one, and briefings that went out with stale numbers reopen.
+A duty checklist for a storm surge center. Each duty falls a set number of hours before the wind, the highest water or the last daylight. Enter a new forecast, and the deadlines move: overdue bulletins fold into the latest one, and briefings that went out with stale numbers reopen. Flood levels say what the water means, and a duty can stand by until its level is reached.
 
-It runs in the browser, with no server. It's written in Stet, whose pages are experimental, and it has been tried only in Chromium. Its duties are an example, and its water level is plain addition and not a surge model.
+It runs in the browser, with no server. It's written in Stet, whose pages are experimental, and it has been tried only in Chromium. Its duties and flood levels are examples, and its water's height is plain addition and not a surge model.
 
     stet run --watch    # serves it on port 8080, and needs Node 22.15 or later
     stet prove && stet test
@@ -11,21 +11,22 @@ It runs in the browser, with no server. It's written in Stet, whose pages are ex
 
 The page opens on a drill. Tick off what's under **Now**, press **Next advisory**, and watch the storm speed up.
 
-For a real storm, choose **Watches → Start or load a watch**, fit the **Duties** to your station, and press **New forecast** as each one comes in. Type, paste or load its tide table, with a line for each high and low, in meters and the station's time, up to 250 lines:
+For a real storm, choose **Watches → Start or load a watch**, fit the **Duties** and their flood levels to your station, and press **New forecast** as each one comes in. Type, paste or load its tide table, with a line for each high and low, in meters and the station's time, up to 250 lines:
 
     2026-09-16 05:04 0.12 L
     2026-09-16 11:17 1.62 H
 
 Nothing is converted. A table is refused if a heading has the word ft, feet, foot or cm, in capitals or not, or has GMT or UTC when the watch's zone isn't UTC. A word is a whole run of letters, so "Pred(FT)" is refused and "Lowestoft" isn't.
 
-The **Log** opens the forecast that each duty was done under. Watches are saved only in this browser, so at the end of a shift the Watches menu can copy a handover note, or download the watch to load elsewhere. If the browser can't save a watch, the page says so until it can, and asks before the tab is closed. It asks before a half-typed forecast or duty is lost, too.
+The **Log** opens the forecast that each duty was done under. Watches are saved only in this browser, so at the end of a shift the Watches menu can copy a handover note, or download the watch to load elsewhere. If the browser can't save a watch, the page says so until it can, and asks before the tab is closed. It asks before a half-typed forecast, duty or level is lost, too.
 
 ## Flood levels and standby
 
-- **A watch has up to five levels,** under **Duties**. Each has a trimmed name of 1 to 30 characters and a height from 0.00 to 30.00 m, and no two share either. One can't be removed while a duty needs it. Every forecast is judged by the levels as they now stand.
+- **A watch has up to five levels,** under **Duties**. Each has a trimmed name of 1 to 30 characters and a height from 0.00 to 30.00 m, and no two share either. Names are compared as they're spelled, so "minor" isn't "Minor". One can't be removed while a duty needs it. Every forecast is judged by the levels as they now stand.
 - **A forecast's level** is the highest that its water is at or above. **A level is in force** once any forecast has reached it, and stays so when the water drops.
 - **A duty that needs a level is on standby** while that isn't in force and the duty has no standing completion. It isn't counted as due now, and as a bulletin it neither supersedes nor is superseded. It gets no extra time when its level comes into force.
 - **Stand down** is offered when the highest level in force is above the latest water. After a yes, forecasts older than the one that it was pressed under never again put a level in force. It's logged, and can't be undone.
+- **A stand-down is recorded as it was pressed,** as a tick is. A forecast that comes in during the question still counts, and a late yes never undoes a newer stand-down. Two under the same forecast count once. Nothing is recorded if another tab has erased the watch or the forecast.
 - **A change of level reopens a briefing,** up or down, even within tolerance. It reopens a sent bulletin too, unless a later one is due or sent. Tasks stay done.
 - **A new watch copies the levels** with the duties, and the drill's are made up. A watch or a drill that was saved before there were levels opens with none.
 
@@ -40,14 +41,14 @@ These must always hold:
 - **Last daylight** is the last sunset at or before the earliest wind. If the wind may come at 17:00, that day's light isn't counted on. The sunset that you enter is that one, and if the wind then moves, it's taken to repeat every 24 hours. It may come after midnight, as in a far northern summer. In a polar day or night, enter the working day's start and end as sunrise and sunset.
 - **The highest water's time** is the earliest that the surge may peak, or the high tide just before, if the tide is falling then. So it jumps at low tide: if the drill's surge may peak at 05:03, it's 22:51 the night before, and at 05:04 it's 05:04. Always taking the high tide before would usually be hours early. **Its height** is the surge plus the highest tide in or next to the surge's range. Each is a worst case, so they may come from different tides.
 - **The station's time zone** is a place, such as America/Puerto Rico, or else UTC. Abbreviations and offsets are refused, since a browser takes AST for Alaska.
-- **A duty is overdue** from the minute of its deadline. So is a reopened briefing, which is under Now even before then. A duty under Done shows no deadline of its own, since that may have moved after it was done.
-- **A bulletin is superseded** once a later one is due or has gone out. That has to be in the same series, and count down to the same moment. Nothing else is ever superseded.
+- **A duty is overdue** from the minute of its deadline. So is a reopened briefing or bulletin, which is under Now even before then. A duty under Done shows no deadline of its own, since that may have moved after it was done.
+- **A bulletin is superseded** once a later one is due or has gone out. That has to be in the same series, and count down to the same moment, and neither may be on standby. Nothing else is ever superseded.
 - **A tick that would supersede bulletins under Next asks first,** and names just those. A no changes nothing. A yes records the tick as it was pressed, with that watch, forecast and time. It records nothing if another tab has meanwhile erased the watch, the duty or, by restarting the drill, the forecast. The question isn't rewritten while it's open, so a yes also supersedes an earlier bulletin that another tab has just put under Next.
 - **A briefing's numbers** are the water's height and time, the earliest wind, and the last daylight if it counts down to that. They're compared with the forecast that it last went out under, so small shifts add up, and it closes again if the forecast swings back. The late end of a range reopens nothing by its timing, since people act on the earliest. A later end to the surge's range can still raise the height, by taking in another tide.
 - **The record only grows.** A wrong forecast is corrected by entering another. Undo marks a completion as withdrawn, and leaves it in the log. A reopened briefing has an Undo too. It withdraws the completion that's shown, and the briefing is then judged by the one before, if there is one.
-- **A tick or an Undo goes by what was on the screen,** even if another tab has just changed the watch. A duty's form warns before it replaces another tab's change.
+- **A tick or an Undo goes by what was on the screen,** even if another tab has just changed the watch. A duty's or a level's form warns before it replaces another tab's change.
 - **A tab stays on its watch, or on the drill,** until you choose another or that watch is deleted or damaged. A new tab opens on the newest sound watch.
-- **A loaded file always becomes a watch of its own.** To tell copies apart, the Watches menu and the question before deleting give each one's last entry. That's the latest time at which a forecast was entered, a duty ticked or a tick undone, in that watch's zone, or else "no entries".
+- **A loaded file always becomes a watch of its own.** To tell copies apart, the Watches menu and the question before deleting give each one's last entry. That's the latest time at which a forecast was entered, a duty ticked, a tick undone or a stand-down pressed, in that watch's zone, or else "no entries".
 - **A saved watch is damaged** if it can't be read, or the browser doesn't know its zone. It never hides or alters a sound one. All that it holds is kept, with a warning, until you delete it and say yes. A damaged drill just starts afresh.
 
 ## Limits
@@ -55,6 +56,7 @@ These must always hold:
 - **The check of a tide table's headings knows just those six words.** A table with no heading, or one that says mm, inches, pieds, Zulu or EST, is still taken as meters and station time. It doesn't read for sense, so "meters, not feet" is refused, and so is GMT in London's winter. A heading that has a digit is always refused, as a bad row if not for a word.
 - **Saved text that can't be split into watches** hides them all, with a warning. Starting another watch clears that, and moves the old text to the key `watches.unread`.
 - **A file whose `next_id` is 9223372036854775807 is refused,** since it has no id left for a new duty. A saved watch that has reached that number still opens, and refuses new duties.
+- **A copy of the page from before there were levels,** such as a tab that hasn't been reloaded since, drops levels, needs and stand-downs when it saves.
 - **Two tabs that save within milliseconds** of each other can lose one of the changes.
 
 ## The rules, and what's proved
@@ -62,23 +64,26 @@ These must always hold:
 These are proved for every input, in the files of site/src that are named. A proof is about calls that return, and doesn't rule out a panic.
 
 - **Deadlines use the earliest arrival.** Each duty is due exactly its lead before the earliest wind, the last daylight or the highest water, as they're defined above. That's never later than its lead before the earliest wind, or the earliest surge peak if it counts down to the water. With the same tides and sun, a faster storm never puts a duty off, and the late end of a range never moves one. The water's height is as defined above too (tides.stet, forecast.stet, duty.stet).
-- **A duty that jumps into the past is overdue or explicitly superseded.** Every duty is on the checklist once, in order of deadline. One that's past and not done is under Now, or is folded under a later bulletin that's there or done. An unsent bulletin is superseded just when one of the same series and moment, with a later deadline, is due or done, and it's folded under the latest of those (duty.stet, checklist.stet).
+- **A duty that jumps into the past is overdue or explicitly superseded.** Every duty is on the checklist once, in order of deadline. One that's past and not done is under Now, or is folded under a later bulletin that's there or done, or is under Standby because its level isn't in force. An unsent bulletin is superseded just when one of the same series and moment, with a later deadline, is due or sent, and neither is on standby. It's folded under the latest of those (duty.stet, checklist.stet). That a row under Standby says it's overdue is only tested.
+- **A duty is on standby just when** it has no standing completion, and needs a level that isn't in force, as that's defined above. So none is there while the latest forecast reaches its level, and no new forecast puts one there (watch.stet, checklist.stet).
+- **A watch never has more than five levels, two with one name or height, or a duty whose level is missing.** Saving a level is refused just when it would break that, or the level is no longer as it was seen. Removing one is refused just while a duty needs it. Neither touches the other levels or the duties. A forecast's level is the highest that its water reaches, and the one that's "still in force" is the highest in force above the latest water (flood.stet, forecast.stet, watch.stet).
+- **A stand-down lists just the duties that it would put on standby,** in the watch as it was when it was pressed. It can only be recorded with its own time and forecast, and is never altered or removed from its watch. Neither it nor a change of levels alters a forecast or a completion (stand_down.stet, watch.stet). That the question shows the list, and the stand-down's place in the log, are only tested.
 - **No tick supersedes a bulletin that's under Next without a yes.** A tick lists just the bulletins that it would take from Next, in the watch as it was when it was pressed. It can only be recorded with its own duty, time and forecast (tick.stet). The page records one that lists any only after a yes, and has no other way to tick (app.stet, on Stet's experimental model of a page). That the question shows the list is only tested.
-- **A completed briefing is reopened just when** one of its numbers has moved by more than its tolerance, either way. Other completed duties stay done (duty.stet, checklist.stet). Which numbers it lists as having moved, and when it's also called overdue, are only tested.
-- **Now has just what's overdue or reopened,** and Next just what's upcoming. Each duty under Done has a completion that's neither withdrawn nor stale, and ticking a duty under the latest forecast always makes it done (checklist.stet).
+- **A completed briefing is reopened just when** the flood level differs, or one of its numbers has moved by more than its tolerance, either way. A sent bulletin is reopened just when the level differs and no later one is due or sent. Tasks stay done (duty.stet, checklist.stet). Which changes it lists, and when it's also called overdue, are only tested.
+- **Now has just what's overdue or reopened,** and Next just what's upcoming. Each duty under Done has a completion that's not withdrawn, and not stale unless a later bulletin has taken its place. Ticking a duty under the latest forecast always makes it done (checklist.stet).
 - **Every completed duty keeps the exact forecast that it was done under,** tide table and all. None of a watch's methods removes or alters a forecast or a completion, except that Undo marks as withdrawn the one completion that it's given. That mark is final, and a tick adds just its own completion (watch.stet). Each change that the page asks for in a real watch is applied, and keeps that watch's record (shelf.stet). Each change that it asks for in the drill keeps the drill's record, and so does moving its clock (drill.stet). That desk.stet hands each change on to those, and does nothing else to the watch, is only tested.
-- **A change touches only what it names.** Adding, changing or removing a duty does just that, and leaves the other duties and the record alone. A change to a duty is refused just when that's no longer as it was seen. Adding a duty never runs past the last id. A new watch has just the duties that it was given (watch.stet). Adding, changing or deleting a watch leaves the others as they were, sound or damaged, and no change alters a damaged one (shelf.stet).
-- **Deleting a watch, removing a duty and restarting the drill each wait for a yes.** The compiler also checks that only seven functions of desk.stet save anything (app.stet). These rest on Stet's experimental model of a page. That the question names the right thing is only tested.
+- **A change touches only what it names.** Adding, changing or removing a duty does just that, and leaves the other duties and the record alone. A change to a duty is refused just when that's no longer as it was seen, or the level that it would need is gone. Adding a duty never runs past the last id. A new watch has just the duties and levels that it was given (watch.stet). Adding, changing or deleting a watch leaves the others as they were, sound or damaged, and no change alters a damaged one (shelf.stet).
+- **Deleting a watch, removing a duty or a level, standing down and restarting the drill each wait for a yes.** The compiler also checks that only seven functions of desk.stet save anything (app.stet). These rest on Stet's experimental model of a page. That the question names the right thing is only tested.
 
-The proofs stop at desk.stet and the views. So it's only tested that the page gives the rules the right watch, duty, forecast and time, that it saves what they return and nothing else, and that work in the drill can't reach a real watch. A watch that's started from the drill does get a copy of its duties, as they've been edited.
+The proofs stop at desk.stet and the views. So it's only tested that the page gives the rules the right watch, duty, forecast and time, that it saves what they return and nothing else, and that work in the drill can't reach a real watch. A watch that's started from the drill does get a copy of its duties and levels, as they've been edited.
 
-These are checked at run time, whenever a forecast is entered, or a watch is read from a file or from storage: numbers are within their limits, tides take turns and cover the surge, and a forecast's times lie within a week. A watch that's read also has to have each completion's forecast, and a zone that the browser knows.
+These are checked at run time, whenever a forecast is entered, or a watch is read from a file or from storage: numbers are within their limits, tides take turns and cover the surge, and a forecast's times lie within a week. A watch that's read also has to have each completion's and stand-down's forecast, each duty's level, levels that keep their rules, and a zone that the browser knows.
 
-The rest is only tested. That includes reading forecasts, tide tables and files; which tide may follow which; a watch's last entry; time zones and changes of the clocks; saving, telling damaged watches from sound ones, and sharing between tabs; and all that's drawn or copied.
+The rest is only tested. That includes reading forecasts, tide tables and files; which tide may follow which; a watch's last entry; time zones and changes of the clocks; saving, telling damaged watches from sound ones, and sharing between tabs; and all that's drawn or copied. model.tests also compares the checklist with a plain model of levels, standby and reopening, over drawn steps.
 
 ## The code
 
-The rules are in tides, forecast, duty, watch, shelf, checklist and tick, which have no vars or views. desk.stet holds the state, saved_text.stet reads and writes it, and views/ draws it.
+The rules are in tides, flood, forecast, duty, watch, shelf, checklist, tick and stand_down, which have no vars or views. desk.stet holds the state, saved_text.stet reads and writes it, and views/ draws it.
 
 The page uses Stet's look, data_table, dialog, menus, tabs, toasts, tooltips, combobox, uploads and icons. It leaves out these parts:
 
