@@ -36,6 +36,23 @@ These must always hold:
 - A duty that's past and not done is always shown as overdue or explicitly superseded, on standby too.
 - Changing levels or standing down never alters a recorded forecast or completion.
 
+## Done earlier
+
+- **Each row that has a tick also has "Done earlier…",** which asks when the duty was done. Saving does what the tick does, with the same question and the same Undo. The row, the log and the handover note give the time of doing. After a no, the form stays open.
+- **The time may be from 24 hours before the minute of saving up to that minute.** It's read as a forecast's times are, so in the hour that the clocks repeat, it's the first time round. The minute of saving is when Save was pressed, however long a yes then takes.
+- **The log adds "Logged" and the minute of saving,** when that isn't the time of doing. Entries stay in the order in which they were made, and a watch's last entry goes by the minute of saving.
+- **It's recorded under the forecast that it was done under:** the last one that had been entered by that minute. The form says so when that isn't the latest. A briefing or bulletin whose numbers have gone stale since is then reopened at once, and doesn't go under Done.
+- **So two more kinds of time are refused, with a reason.** One is before the watch's first forecast, since there's none to keep. The other is a reopened duty's, if it's no later a forecast than the duty was last done under, since that would count for nothing. A duty that another tab has just made done is refused too.
+
+These must always hold:
+
+- No duty is recorded as done at a time that hasn't come yet.
+- The log never hides that an entry was made after the fact.
+- An ordinary tick is one press, and is recorded at that minute, under the forecast on the screen.
+- Every completed duty keeps the exact forecast that it was done under.
+
+**An open question for the owner:** the ticket for this says that any time in the 24 hours puts the duty under Done, as a tick would. Before the latest forecast, that would credit the work to numbers that hadn't come in, and could hide a stale briefing, so the brief's rule was kept. If forecasts are often acted on before they're entered, a forecast may need a time of issue.
+
 ## Where the brief was silent
 
 - **Last daylight** is the last sunset at or before the earliest wind. If the wind may come at 17:00, that day's light isn't counted on. The sunset that you enter is that one, and if the wind then moves, it's taken to repeat every 24 hours. It may come after midnight, as in a far northern summer. In a polar day or night, enter the working day's start and end as sunrise and sunset.
@@ -43,7 +60,7 @@ These must always hold:
 - **The station's time zone** is a place, such as America/Puerto Rico, or else UTC. Abbreviations and offsets are refused, since a browser takes AST for Alaska.
 - **A duty is overdue** from the minute of its deadline. So is a reopened briefing or bulletin, which is under Now even before then. A duty under Done shows no deadline of its own, since that may have moved after it was done.
 - **A bulletin is superseded** once a later one is due or has gone out. That has to be in the same series, and count down to the same moment, and neither may be on standby. Nothing else is ever superseded.
-- **A tick that would supersede bulletins under Next asks first,** and names just those. A no changes nothing. A yes records the tick as it was pressed, with that watch, forecast and time. It records nothing if another tab has meanwhile erased the watch, the duty or, by restarting the drill, the forecast. The question isn't rewritten while it's open, so a yes also supersedes an earlier bulletin that another tab has just put under Next.
+- **A tick that would supersede bulletins under Next asks first,** and names just those. A no changes nothing. A yes records the tick as it was pressed, with that watch, forecast and time. It records nothing if another tab has meanwhile erased the watch, the duty or, by restarting the drill, the forecast, or has put the drill's clock back before the press. The question isn't rewritten while it's open, so a yes also supersedes an earlier bulletin that another tab has just put under Next.
 - **A briefing's numbers** are the water's height and time, the earliest wind, and the last daylight if it counts down to that. They're compared with the forecast that it last went out under, so small shifts add up, and it closes again if the forecast swings back. The late end of a range reopens nothing by its timing, since people act on the earliest. A later end to the surge's range can still raise the height, by taking in another tide.
 - **The record only grows.** A wrong forecast is corrected by entering another. Undo marks a completion as withdrawn, and leaves it in the log. A reopened briefing has an Undo too. It withdraws the completion that's shown, and the briefing is then judged by the one before, if there is one.
 - **A tick or an Undo goes by what was on the screen,** even if another tab has just changed the watch. A duty's or a level's form warns before it replaces another tab's change.
