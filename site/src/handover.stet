@@ -40,7 +40,6 @@ fn standing(item: Item, watch: Watch, now: Minute) -> Text {
   }
 
   completion = item.completion else return due
-  done =
-    "done {local_time.short(completion.at, watch.zone)} under {watch.forecast_of(completion).name}"
+  done = "done {local_time.short(completion.done_at(), watch.zone)} under {watch.forecast_of(completion).name}"
   if item.status == :reopened { "REOPENED, last {done}; {due}" } else { done }
 }

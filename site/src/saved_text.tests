@@ -1,5 +1,5 @@
 import test_tabs { css, open_tab }
-import ./reading { done_titles, now_titles, start_watch }
+import ./reading { done_titles, log_entries, now_titles, start_watch }
 
 // This is how the page wrote a watch before there were levels. Its surge has doubled.
 fn older_watch() -> Text {
@@ -32,4 +32,12 @@ test "a watch from before there were levels opens with none, and needs no backup
   // A backup would take as much room again, and would outlast the watch's deletion.
   start_watch(tab, "Jonas")
   expect tab.stored(:unsent, "watches.replaced") is none
+}
+
+test "a watch from before duties could be done earlier has no entry that was logged later"
+    with test_tabs {
+  open_tab("/").store(:unsent, "watches", "\{\"old\":{older_watch()}}")
+  tab = open_tab("/")
+  expect tab.count(css(".alert")) == 0
+  expect log_entries(tab) == ["Bulletin | Mon 14 Sep, 09:45 | Advisory 1"]
 }

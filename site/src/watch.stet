@@ -9,9 +9,31 @@ import ./units { Meters, Minute }
 pub data Completion {
   duty_id: Int,
   title: Text,
+  // When the entry was made.
   at: Minute,
   forecast_index: Size,
   withdrawn_at: Minute? = none,
+  // When the duty was done, if that was before. An older page that drops this field leaves a plain
+  // tick, and not an entry that passes for having been made at the time.
+  earlier_at: Minute? = none,
+} where is_before(earlier_at, at)
+
+pub fn is_before(earlier_at: Minute?, at: Minute) -> Bool {
+  if earlier_at is some(earlier) { earlier < at } else { true }
+}
+
+pub fn Completion.done_at(self) -> Minute {
+  // No duty is done at a time that hadn't come when it was logged.
+  claim result <= @at
+
+  @earlier_at else @at
+}
+
+// The minute of saving, for the log to show beside the time of doing.
+pub fn Completion.logged_later_at(self) -> Minute? {
+  claim if @done_at() == @at { result is none } else { result == @at }
+
+  if @earlier_at is none { none } else { @at }
 }
 
 // The count of completions gives it its place in the log, since entries can share a minute.
@@ -235,12 +257,19 @@ fn Watch.find_standing(self, duty_id: Int) -> Size? {
 
 // Records a duty as done under the forecast that was on the person's screen, even if another tab
 // has just added a newer one. A second completion under the same forecast is ignored.
-pub fn Watch.complete(edit self, duty_id: Int, forecast_index: Size, at: Minute) {
+pub fn Watch.complete(
+  edit self,
+  duty_id: Int,
+  forecast_index: Size,
+  at: Minute,
+  earlier_at: Minute? = none,
+) {
+  proved require is_before(earlier_at, at)
   spec is_repeat = old @standing(duty_id) is some(last) and last.forecast_index >= forecast_index
   claim if @duties.get(duty_id) is some(duty)
       and forecast_index < @forecasts.size
       and not is_repeat {
-    added = Completion { duty_id, title: duty.title, at, forecast_index }
+    added = Completion { duty_id, title: duty.title, at, forecast_index, earlier_at }
     @completions == old @completions + [added] and @standing(duty_id) == added
   } else {
     identical(self, old self)
@@ -249,7 +278,7 @@ pub fn Watch.complete(edit self, duty_id: Int, forecast_index: Size, at: Minute)
   duty = @duties.get(duty_id) else return
   if forecast_index >= @forecasts.size { return }
   if @standing(duty_id) is some(last) and last.forecast_index >= forecast_index { return }
-  @completions.push(Completion { duty_id, title: duty.title, at, forecast_index })
+  @completions.push(Completion { duty_id, title: duty.title, at, forecast_index, earlier_at })
 }
 
 // Takes back a completion that was ticked by mistake. It stays in the record, marked as withdrawn.

@@ -88,3 +88,14 @@ test "a stand-down reads back as it was saved, unless its forecast is missing" {
   expect json.try_decode<Watch>(saved) == watch
   expect json.try_decode<Watch>(saved.replace(`"forecast_index":1`, `"forecast_index":2`)) is none
 }
+
+test "a completion reads back with both of its times, unless it was done after it was logged" {
+  var watch = briefed_once()
+  watch.complete(1, 1, at(14), earlier_at: at(12))
+  saved = json.encode(watch)
+  expect json.try_decode<Watch>(saved) == watch
+  expect watch.completions.map(it => (it.done_at(), it.logged_later_at()))
+    == [(at(10), none), (at(12), some(at(14)))]
+  expect watch.last_entry_at() == at(14)
+  expect json.try_decode<Watch>(saved.replace("{at(12)}", "{at(14) + 1}")) is none
+}

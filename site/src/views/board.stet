@@ -101,7 +101,7 @@ view Receipt(item: Item, completion: Completion, forecast: Forecast) {
   briefed = desk.watch.forecast_of(completion)
 
   <p class="detail">
-    "Done {desk.short_time(completion.at)} under "
+    "Done {desk.short_time(completion.done_at())} under "
     <ForecastLink index={completion.forecast_index}/>
     if item.duty.kind is :briefing(tolerance) { " · tolerance {words.limits(tolerance)}" }
   </p>

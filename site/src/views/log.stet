@@ -13,7 +13,8 @@ data LogRow {
   wind: Int,
   water: Int,
   height: Meters,
-  note: Text,
+  logged_at: Int? = none,
+  withdrawn_at: Int? = none,
 }
 
 pub LogRow is fields.Fields
@@ -24,8 +25,8 @@ fn log_rows() -> List<LogRow> {
     it => row_for(it.completions_before, it.at, "Stood down", it.forecast_index)
   )
   for i, it in desk.watch.completions {
-    note = it.withdrawn_at.map(at => "Withdrawn {desk.short_time(at)}") else ""
-    rows.push(row_for(i, it.at, it.title, it.forecast_index, note: note))
+    row = row_for(i, it.done_at(), it.title, it.forecast_index)
+    rows.push(LogRow { ..row, logged_at: it.logged_later_at(), withdrawn_at: it.withdrawn_at })
   }
 
   // The sort is stable, so a stand-down stays ahead of the completion that came after it.
@@ -34,7 +35,7 @@ fn log_rows() -> List<LogRow> {
   rows
 }
 
-fn row_for(position: Size, at: Int, title: Str, forecast_index: Size, note: Str = "") -> LogRow {
+fn row_for(position: Size, at: Int, title: Str, forecast_index: Size) -> LogRow {
   forecast = desk.watch.forecasts[forecast_index]
   LogRow {
     position,
@@ -44,7 +45,6 @@ fn row_for(position: Size, at: Int, title: Str, forecast_index: Size, note: Str 
     wind: forecast.time_of(:wind),
     water: forecast.time_of(:water),
     height: forecast.highest_water(),
-    note,
   }
 }
 
@@ -74,7 +74,12 @@ pub view CompletionLog() {
       match field {
         "title" => {
           "{row.title}"
-          if not row.note.is_empty() { " " <span class="badge">{row.note}</span> }
+          if row.logged_at is some(at) {
+            " " <span class="badge">"Logged {desk.short_time(at)}"</span>
+          }
+          if row.withdrawn_at is some(at) {
+            " " <span class="badge">"Withdrawn {desk.short_time(at)}"</span>
+          }
         }
         "position" => "{desk.long_time(row.at)}"
         "forecast_index" => <ForecastLink index={row.forecast_index}/>

@@ -1,7 +1,7 @@
 import json
 import test_tabs { css, in_row, open_tab, role }
 import ../drill { Drill }
-import ../reading { open_on_falling_tide }
+import ../reading { log_entries, open_on_falling_tide }
 
 with test_tabs
 
@@ -80,4 +80,18 @@ test "an open forecast closes if the drill takes its watch's place" {
   expect tab.count(css(".facts")) == 1
   tab.store(:unsent, "watches", none)
   expect tab.count(css(".drill-bar")) == 1 and tab.count(css(".facts")) == 0
+}
+
+test "an entry that was made after the fact gives both times, even once it's withdrawn" {
+  var drill = Drill()
+  drill.advance_to(drill.now + 180)
+  drill.watch.complete(5, 1, drill.now, earlier_at: drill.now - 80)
+  tab = open_tab("/")
+  tab.store(:local, "drill", json.encode(drill))
+  title = "Run the surge model ensemble"
+  expect tab.texts(css(".about", showing: title)) == ["{title} Done Mon 12:40 under Advisory 12"]
+  expect log_entries(tab)[0] == "{title} Logged Mon 14:00 | Mon 14 Sep, 12:40 | Advisory 12"
+  for button in ["+1 hour", "Undo: {title}"] { tab.click(button) }
+  expect log_entries(tab)[0]
+    == "{title} Logged Mon 14:00 Withdrawn Mon 15:00 | Mon 14 Sep, 12:40 | Advisory 12"
 }
