@@ -10,6 +10,7 @@ import ./views/board { Board }
 import ./views/damaged { DamageAlerts }
 import ./views/drill_bar { DrillBar }
 import ./views/duty_list { DutyList }
+import ./views/earlier_form { EarlierDialog }
 import ./views/forecast_form { ForecastForm }
 import ./views/forecast_list { ForecastList }
 import ./views/forecast_sheet { ForecastSheet }
@@ -94,6 +95,7 @@ view Page() {
     </main>
     if @form == :new_watch { <WatchForm on.close={@form = none}/> }
     if @form == :new_forecast(desk.open_id) { <ForecastForm on.close={@form = none}/> }
+    <EarlierDialog/>
     <ForecastSheet/>
     <dialog.ConfirmDialog/>
     <toasts.ToastList/>

@@ -1,6 +1,5 @@
 // A forecast as it's being typed, and the checks that turn it into a real one.
 import time { Date, TimeOfDay }
-import zone { LocalTime }
 import ./forecast { Forecast, Sun, is_one_storm }
 import ./local_time
 import ./tide_text { Problem }
@@ -40,8 +39,8 @@ fn next_name(name: Str) -> Text {
 
 fn write_window(window: Window, zone_name: Str) -> DraftWindow {
   DraftWindow {
-    earliest: local_time.format("%Y-%m-%dT%H:%M", window.earliest, zone_name),
-    latest: local_time.format("%Y-%m-%dT%H:%M", window.latest, zone_name),
+    earliest: local_time.write_field(window.earliest, zone_name),
+    latest: local_time.write_field(window.latest, zone_name),
   }
 }
 
@@ -73,19 +72,14 @@ pub fn Draft.finish(self, earlier: [Forecast], zone_name: Str, now: Minute) -> F
 
 fn read_window(typed: DraftWindow, subject: Str, zone_name: Str) -> Window {
   (some(earliest), some(latest)) = (
-    read_time(typed.earliest, zone_name),
-    read_time(typed.latest, zone_name),
+    local_time.read_field(typed.earliest, zone_name),
+    local_time.read_field(typed.latest, zone_name),
   ) else fail problem("Enter the earliest and the latest time for {subject}.")
   if earliest > latest {
     fail problem("The earliest time for {subject} is after the latest.")
   }
 
   Window { earliest, latest }
-}
-
-fn read_time(typed: Str, zone_name: Str) -> Minute? {
-  wall = try LocalTime.read(typed)
-  local_time.instant(wall.date, wall.time, zone_name)
 }
 
 // The sun's times are for the day of the last sunset before the wind, since the clocks may change

@@ -16,6 +16,14 @@ pub fn instant(date: Date, clock: TimeOfDay, zone_name: Str) -> Minute? {
   minute_of(try locale.moment_at(date, clock, zone: zone_name))
 }
 
+// These two are for a date and time as a form's field holds it.
+pub fn read_field(typed: Str, zone_name: Str) -> Minute? {
+  wall = try LocalTime.read(typed)
+  instant(wall.date, wall.time, zone_name)
+}
+
+pub fn write_field(at: Int, zone_name: Str) -> Text { format("%Y-%m-%dT%H:%M", at, zone_name) }
+
 pub fn on_wall(at: Int, zone_name: Str) -> LocalTime {
   moment = shifted(at, zone_name)
   LocalTime { date: time.date(moment), time: time.time_of_day(moment) }

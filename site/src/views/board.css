@@ -48,14 +48,15 @@ ol { display: grid; gap: 0.4rem }
 .section-done h3::before { content: "✓ " / ""; color: var(--success) }
 
 .about { flex: 1; min-width: 0; display: grid; gap: 0.15rem }
-.reopened .about { flex-basis: 22rem }
+.board section:not(.section-done) .about { flex-basis: 16rem }
+.board .duty.reopened .about { flex-basis: 22rem }
 .about header { display: flex; flex-wrap: wrap; gap: 0.15rem 0.6rem; align-items: center }
 .deadline, .detail, .drift, .folded { font-size: 0.82rem; overflow-wrap: anywhere }
 .deadline, .detail, .folded { color: var(--muted-foreground) }
 .drift strong { color: var(--warning); font-weight: 600 }
 .drift li { margin: 0 }
 .folded li { display: flex; gap: 0.35rem; align-items: center; margin: 0 }
-.buttons { display: flex; gap: 0.4rem }
+.buttons { display: flex; flex-wrap: wrap; gap: 0.4rem }
 
 @media (max-width: 56rem) {
   .buttons .ghost { background: var(--secondary) }

@@ -1,6 +1,5 @@
 // The checklist: what needs doing now, what's next and what has been done.
 import icons { Icon }
-import widgets/dialog
 import ../checklist { Item, Section, Status }
 import ../desk
 import ../duty { Figure, Kind }
@@ -9,7 +8,9 @@ import ../tick { Tick }
 import ../units { hour }
 import ../watch { Completion }
 import ../words
+import ./earlier_form { EarlierButton }
 import ./forecast_sheet { ForecastLink }
+import ./tick_question { ask_and_complete }
 
 table heading(section: Section) -> Str {
   :now     => "Now"
@@ -59,7 +60,10 @@ view DutyRow(item: Item, forecast: Forecast) {
       <Folded items={checklist.folded_into(desk.items, item.id)}/>
     </div>
     <div class="buttons">
-      if item.status != :done { <TickButton item={item}/> }
+      if item.status != :done {
+        <TickButton item={item}/>
+        <EarlierButton item={item}/>
+      }
       // Each completion has a button of its own, so that a double click can't withdraw two.
       if item.completion is some(shown) { <UndoButton key={shown.forecast_index} item={item}/> }
     </div>
@@ -141,17 +145,7 @@ view Folded(items: [Item]) {
 action mark_done(watch_id: Text, item: Item) {
   skip if running
 
-  pressed = Tick(desk.watch, item.id, desk.now)
-  titles = pressed.overtaken.map(it => it.duty.title).join(", ")
-  if pressed.overtaken.is_empty()
-      or await dialog.confirm(
-        "Mark {item.duty.title} done?",
-        detail: "This will supersede what isn't due yet: {titles}.",
-        accept: "Mark done and supersede",
-        is_destructive: true,
-      ) {
-    desk.complete(watch_id, pressed)
-  }
+  _ = await ask_and_complete(watch_id, item.duty.title, Tick(desk.watch, item.id, desk.now))
 }
 
 table tick_label(status: Status, kind: Kind) -> Str {

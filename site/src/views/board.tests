@@ -300,8 +300,10 @@ test "on a phone, an open duty's button isn't a bare tick" {
 test "at any width, every duty's buttons show their words, and fit the screen" {
   tab = open_tab("/")
   tab.resize(each(320, 600, 900, 1280), 740)
-  expect tab.texts(css(".section-now .buttons button")) == ["Briefed again", "Undo", "Mark done"]
-  expect tab.texts(css(".section-next .buttons button")) == List.filled(12, "Mark done")
+  expect tab.texts(css(".section-now .buttons button"))
+    == ["Briefed again", "Done earlier…", "Undo", "Mark done", "Done earlier…"]
+  expect tab.texts(css(".section-next .buttons button")).chunks(2).map(pair => pair.join(", "))
+    == List.filled(12, "Mark done, Done earlier…")
   expect tab.texts(css(".section-done .buttons button")) == List.filled(3, "Undo")
   expect not tab.overflows_horizontally(css(".board"))
 }

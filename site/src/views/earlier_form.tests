@@ -1,0 +1,166 @@
+import test_tabs { BrowserTab, css, open_tab, role }
+import ../reading { log_entries, place_of }
+
+with test_tabs
+
+const ensemble = "Run the surge model ensemble"
+const managers = "Brief emergency managers"
+
+// The drill on Monday at 14:00. Advisory 11 came in at 05:00, and Advisory 12 at 11:00.
+fn open_at_14() -> BrowserTab {
+  tab = open_tab("/")
+  for _ in 0..3 { tab.click("+1 hour") }
+  tab
+}
+
+fn save(tab: BrowserTab, time: Str) {
+  tab.type("Done at", time)
+  tab.click("Save")
+}
+
+fn save_monday(tab: BrowserTab, title: Str, clock: Str) {
+  tab.click("Done earlier: {title}")
+  save(tab, "2026-09-14T{clock}")
+}
+
+fn complaint(tab: BrowserTab) -> Text { tab.texts(css("dialog form .alert")).join("") }
+fn row(tab: BrowserTab, title: Str) -> Text { tab.texts(css(".about", showing: title)).join("") }
+
+test "the row, the log and the handover note give the time of doing" {
+  tab = open_at_14()
+  expect place_of(tab, ensemble) == "Now: Overdue by 1 h"
+  tab.click("Done earlier: {ensemble}")
+  expect tab.value("Done at") == "2026-09-14T14:00"
+  save(tab, "2026-09-14T12:40")
+  expect tab.count(css("dialog")) == 0 and place_of(tab, ensemble) == "Done"
+  expect row(tab, ensemble) == "{ensemble} Done Mon 12:40 under Advisory 12"
+  expect log_entries(tab)[0] == "{ensemble} Logged Mon 14:00 | Mon 14 Sep, 12:40 | Advisory 12"
+  for button in ["Watches", "Copy a handover note"] { tab.click(button) }
+  expect (tab.copied() else "").contains("- {ensemble}: done Mon 12:40 under Advisory 12\n")
+}
+
+test "a time to come and a blank are refused, Cancel records nothing, and now is a plain tick" {
+  tab = open_at_14()
+  save_monday(tab, ensemble, "14:01")
+  expect complaint(tab) == "That time hasn't come yet. It's now Mon 14 Sep, 14:00."
+  save(tab, "")
+  expect complaint(tab) == "Enter the date and the time at which it was done."
+  tab.click("Cancel")
+  expect tab.count(css("dialog")) == 0 and log_entries(tab).size == 4
+  for button in ["Done earlier: {ensemble}", "Save"] { tab.click(button) }
+  expect place_of(tab, ensemble) == "Done"
+  expect log_entries(tab)[0] == "{ensemble} | Mon 14 Sep, 14:00 | Advisory 12"
+}
+
+test "a reopened briefing can be done earlier, and Undo reopens it" {
+  tab = open_at_14()
+  save_monday(tab, managers, "11:20")
+  expect place_of(tab, managers) == "Done"
+  expect row(tab, managers).contains("Done Mon 11:20 under Advisory 12")
+  expect log_entries(tab).filter(it => it.starts_with(managers)) == [
+    "{managers} Logged Mon 14:00 | Mon 14 Sep, 11:20 | Advisory 12",
+    "{managers} | Mon 14 Sep, 08:30 | Advisory 11",
+  ]
+  tab.click("Undo: {managers}")
+  expect place_of(tab, managers).starts_with("Now: Reopened")
+  expect row(tab, managers).contains("Done Mon 08:30 under Advisory 11")
+  expect log_entries(tab)[0]
+    == "{managers} Logged Mon 14:00 Withdrawn Mon 14:00 | Mon 14 Sep, 11:20 | Advisory 12"
+}
+
+test "it asks about the same bulletins as a tick, and a no records nothing" {
+  tab = open_at_14()
+  saved = tab.stored(:local, "drill")
+  save_monday(tab, "Public bulletin 5", "13:30")
+  expect tab.is_visible("This will supersede what isn't due yet: Public bulletin 4.")
+  tab.press("escape")
+  expect tab.stored(:local, "drill") == saved and tab.value("Done at") == "2026-09-14T13:30"
+  for button in ["Save", "Mark done and supersede"] { tab.click(button) }
+  expect tab.count(css("dialog")) == 0 and place_of(tab, "Public bulletin 5") == "Done"
+  expect row(tab, "Public bulletin 5").contains("Done Mon 13:30 under Advisory 12")
+  expect tab.texts(css(".section-done .folded s")) == [2, 3, 4].map(it => "Public bulletin {it}")
+}
+
+test "the log stays in the order in which its entries were made" {
+  tab = open_at_14()
+  (road, crews, station) = ("Close the coast road", "Recall field crews", "Shutter the station")
+  expect place_of(tab, road) == "Standby"
+  save_monday(tab, road, "13:15")
+  tab.click("Mark done: {crews}")
+  save_monday(tab, station, "12:00")
+  for title in [road, crews, station] { expect place_of(tab, title) == "Done" }
+  expect log_entries(tab)[..3] == [
+    "{station} Logged Mon 14:00 | Mon 14 Sep, 12:00 | Advisory 12",
+    "{crews} | Mon 14 Sep, 14:00 | Advisory 12",
+    "{road} Logged Mon 14:00 | Mon 14 Sep, 13:15 | Advisory 12",
+  ]
+}
+
+test "a download keeps both times, and its last entry goes by the minute of saving" {
+  tab = open_at_14()
+  save_monday(tab, ensemble, "12:40")
+  for button in ["Watches", "Download this watch", "Start a real watch"] { tab.click(button) }
+  tab.add_file("watch.json", "application/json", tab.downloads()[0].body)
+  tab.type(css("input[type=file]"), "watch.json")
+  expect tab.count(css(".drill-bar")) == 0
+  expect log_entries(tab)[0] == "{ensemble} Logged Mon 14:00 | Mon 14 Sep, 12:40 | Advisory 12"
+  tab.click("Watches")
+  expect tab.texts(css("[role=menuitemradio]"))[0]
+    == "Exercise Marlow Advisory 12 · last entry Mon 14 Sep, 14:00"
+}
+
+test "24 hours ago is saved, and a minute more is refused" {
+  set_time_limit(120s)
+  tab = open_tab("/")
+  for _ in 0..3 { tab.click("Next advisory") }
+  for _ in 0..25 { tab.click("+1 hour") }
+  crews = "Recall field crews"
+  tab.click("Done earlier: {crews}")
+  save(tab, "2026-09-15T05:59")
+  expect complaint(tab) == "That's more than 24 hours ago. It's now Wed 16 Sep, 06:00."
+  save(tab, "2026-09-15T06:00")
+  expect row(tab, crews) == "{crews} Done Tue 06:00 under Advisory 15"
+  expect log_entries(tab)[0] == "{crews} Logged Wed 06:00 | Tue 15 Sep, 06:00 | Advisory 15"
+}
+
+test "a briefing from before the latest forecast keeps its own, and is reopened if that's stale" {
+  tab = open_at_14()
+  barrier = "Brief barrier and pump crews"
+  tab.click("Done earlier: {barrier}")
+  tab.type("Done at", "2026-09-14T11:00")
+  expect complaint(tab) == ""
+  tab.type("Done at", "2026-09-14T10:59")
+  expect complaint(tab)
+    == "This will be recorded under Advisory 11, which was the latest forecast at that time."
+  tab.click("Save")
+  expect place_of(tab, barrier) == "Now: Reopened"
+  expect log_entries(tab)[0] == "{barrier} Logged Mon 14:00 | Mon 14 Sep, 10:59 | Advisory 11"
+}
+
+test "a time with no forecast, or none newer than a reopened briefing's, is refused with its reason" {
+  tab = open_at_14()
+  save_monday(tab, managers, "04:59")
+  expect complaint(tab).starts_with("That's before this watch's first forecast was entered")
+  save(tab, "2026-09-14T10:59")
+  expect complaint(tab).starts_with("It was already done under the forecast of that time")
+  tab.click("Cancel")
+  expect log_entries(tab).size == 4
+}
+
+test "a time that's half rubbed out gets the same sentence as a blank" {
+  tab = open_tab("/")
+  _ = tab.bounding_box(css(".board"))  // This moves the test to a real browser.
+  tab.click("Done earlier: {ensemble}")
+  tab.press_in("Done at", "backspace")
+  tab.click("Save")
+  expect complaint(tab) == "Enter the date and the time at which it was done."
+}
+
+test "on a phone, a row's buttons don't squeeze its words" {
+  tab = open_tab("/")
+  tab.resize(each(320, 390), 740)
+  for title in [managers, ensemble, "Close the coast road"] {
+    expect tab.texts("Done earlier: {title}") == ["Done earlier…"]
+    expect tab.bounding_box(css(".about", showing: title)).width > 240.0
+  }
+}
