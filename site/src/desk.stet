@@ -85,9 +85,10 @@ pub fn add_watch(added: Watch) {
 
 pub fn delete_watch(id: Str) { @saved_watches.change(it => shelf.delete(edit it, id)) }
 
-fn change(id: Str, make_change: pure fn(edit Watch)) {
+// A restart puts the drill's clock back, and a change that was pressed at a later time is dropped.
+fn change(id: Str, make_change: pure fn(edit Watch), pressed_at: Minute = 0) {
   if id == drill_id {
-    @saved_drill.change(it => it.change(make_change))
+    @saved_drill.change(it => if pressed_at <= it.now { it.change(make_change) })
   } else {
     @saved_watches.change(it => shelf.change(edit it, id, make_change))
   }
@@ -117,7 +118,10 @@ pub fn set_level(id: Str, seen: Level?, level: Level) -> Bool {
 // meant.
 pub fn remove_duty(watch_id: Str, id: Int) { change(watch_id, it => it.remove_duty(id)) }
 pub fn remove_level(watch_id: Str, id: Str) { change(watch_id, it => it.remove_level(id)) }
-pub fn complete(watch_id: Str, pressed: Tick) { change(watch_id, it => pressed.record(edit it)) }
+
+pub fn complete(watch_id: Str, pressed: Tick) {
+  change(watch_id, it => pressed.record(edit it), pressed_at: pressed.at)
+}
 
 pub fn record_stand_down(watch_id: Str, pressed: StandDown) {
   change(watch_id, it => pressed.record(edit it))

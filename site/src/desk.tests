@@ -381,3 +381,25 @@ test "the drill keeps its record through its last advisory" {
   expect tab.texts(css(".about", showing: "Public bulletin 1"))
     == ["Public bulletin 1 Done Mon 05:45 under Advisory 11"]
 }
+
+test "in a real watch, a duty that was done earlier is logged by the real clock, over a reload" {
+  tab = open_tab("/")
+  start_watch(tab, "Ines")
+  enter_forecast(tab, 70 * hour)
+  wait(61s)
+  tab.click("Done earlier: Recall field crews")
+  wait(2m)
+  tab.click("Save")
+  tab.reload()
+  expect log_entries(tab) == ["Recall field crews Logged Mon 09:03 | Mon 1 Mar, 09:01 | Advisory 1"]
+}
+
+test "the form for an earlier time closes if its watch is deleted, and can't tick the drill" {
+  tab = open_tab("/")
+  start_watch(tab, "Ines")
+  enter_forecast(tab, 70 * hour)
+  tab.click("Done earlier: Recall field crews")
+  expect tab.is_visible("Save")
+  tab.store(:unsent, "watches", "\{}")
+  expect tab.count(css(".drill-bar")) == 1 and not tab.is_visible("Save")
+}

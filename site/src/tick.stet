@@ -7,7 +7,7 @@ import ./watch { Watch, is_before, keeps_record }
 
 pub type Tick {
   duty_id: Int,
-  at: Minute,
+  pub readonly at: Minute,
   earlier_at: Minute? = none,
   pub readonly forecast_index: Size,
   forecast: Forecast,

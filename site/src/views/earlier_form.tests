@@ -1,5 +1,5 @@
 import test_tabs { BrowserTab, css, open_tab, role }
-import ../reading { log_entries, place_of }
+import ../reading { log_entries, open_duties, place_of }
 
 with test_tabs
 
@@ -163,4 +163,58 @@ test "on a phone, a row's buttons don't squeeze its words" {
     expect tab.texts("Done earlier: {title}") == ["Done earlier…"]
     expect tab.bounding_box(css(".about", showing: title)).width > 240.0
   }
+}
+
+test "a yes records nothing at a time to come, if another tab has put the drill's clock back" {
+  (tab, other) = (open_at_14(), open_tab("/", browser: "other"))
+  if each("tick", "earlier") == "tick" {
+    tab.click("Mark done: Public bulletin 5")
+  } else {
+    save_monday(tab, "Public bulletin 5", "13:30")
+  }
+
+  for button in ["Restart", "Restart the drill"] { other.click(button) }
+  tab.store(:local, "drill", other.stored(:local, "drill"), is_heard: each(true, false))
+  tab.click("Mark done and supersede")
+  expect log_entries(tab).size == 4
+}
+
+test "the form outlasts its row's move, and goes by the minute and the forecasts at saving" {
+  (tab, other) = (open_at_14(), open_tab("/"))
+  hospitals = "Brief hospitals and care homes"
+  expect place_of(tab, hospitals).starts_with("Next")
+  tab.click("Done earlier: {hospitals}")
+  other.click("Next advisory")
+  expect place_of(other, hospitals).starts_with("Now")
+    and tab.value("Done at") == "2026-09-14T14:00"
+  tab.click("Save")
+  expect log_entries(tab)[0] == "{hospitals} Logged Mon 17:00 | Mon 14 Sep, 14:00 | Advisory 12"
+}
+
+test "a late yes keeps the minute at which Save was pressed" {
+  (tab, other) = (open_at_14(), open_tab("/"))
+  save_monday(tab, "Public bulletin 5", "13:30")
+  other.click("Next advisory")
+  tab.click("Mark done and supersede")
+  expect log_entries(tab)[0]
+    == "Public bulletin 5 Logged Mon 14:00 | Mon 14 Sep, 13:30 | Advisory 12"
+}
+
+test "the form says so if another tab has just ticked its duty" {
+  (tab, other) = (open_at_14(), open_tab("/"))
+  tab.click("Done earlier: {ensemble}")
+  for button in ["Mark done: {ensemble}", "Next advisory"] { other.click(button) }
+  save(tab, "2026-09-14T17:00")
+  expect complaint(tab) == "This duty is already under Done."
+  expect log_entries(other).size == 5
+}
+
+test "the form closes for good if another tab removes its duty" {
+  (tab, other) = (open_at_14(), open_duties())
+  tab.click("Done earlier: {ensemble}")
+  expect tab.count(css("dialog")) == 1
+  for button in ["Change {ensemble}", "Remove", "Remove it"] { other.click(button) }
+  expect tab.count(css("dialog")) == 0
+  for button in ["Restart", "Restart the drill"] { other.click(button) }
+  expect tab.count(css("dialog")) == 0
 }
