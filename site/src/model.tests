@@ -1,11 +1,14 @@
-// The rules of levels, standby and reopening, written plainly and compared with the checklist.
+// The rules of levels, standby, reopening and earlier times, written plainly and compared with the
+// checklist and the record.
 import json
 import ./checklist { Status }
 import ./duty { Duty }
 import ./flood { Level }
+import ./forecast { Forecast }
 import ./samples { at, briefing, bulletin, chore, storm }
 import ./stand_down { StandDown }
-import ./units { Meters }
+import ./tick { Tick }
+import ./units { Meters, Minute }
 import ./watch { Watch }
 
 // Waters and levels lie on a few rungs, so that they often tie. All are within a briefing's
@@ -13,12 +16,14 @@ import ./watch { Watch }
 type Rung = Int where 0 <= it <= 3
 type LevelNumber = Int where 0 <= it <= 2
 type DutyNumber = Int where 0 <= it <= 4
+type HoursAgo = Int where -1 <= it <= 2
 
 type Step =
   | forecast(Rung)
   | set_level(LevelNumber, Rung?)
   | set_need(DutyNumber, LevelNumber?)
   | tick(DutyNumber)
+  | done_earlier(DutyNumber, HoursAgo)
   | undo(DutyNumber)
   | stand_down
   | pass_an_hour
@@ -29,8 +34,12 @@ const duties: List<Duty> = [bulletin(59), bulletin(58), bulletin(57), briefing(5
 type Model {
   levels: List<Int?> = [none, none, none],
   needs: List<Int?> = [none, none, none, none, none],
-  // The waters of each duty's completions, and of the forecasts since the last stand-down.
+  // Each forecast's hour and water, and the forecasts of each duty's completions.
+  forecasts: List<(Int, Int)> = [],
   done_under: List<List<Int>> = [[], [], [], [], []],
+  // Each entry's time of doing, its "Logged" and its forecast.
+  log: List<(Minute, Minute?, Int)> = [],
+  // The waters of the forecasts since the last stand-down.
   waters: List<Int> = [],
   water: Int = 0,
   hour: Int = 0,
@@ -51,8 +60,8 @@ fn Model.status(self, duty: Int) -> Status {
     it > duty and not @is_on_standby(it) and (@hour > it or not @done_under[it].is_empty())
   })
 
-  if @done_under[duty].last() is some(water) {
-    reopens = duty != 4 and later is none and @level_of(water) != @level_of(@water)
+  if @done_under[duty].last() is some(number) {
+    reopens = duty != 4 and later is none and @level_of(@forecasts[number].1) != @level_of(@water)
     return if reopens { :reopened } else { :done }
   }
 
@@ -60,10 +69,23 @@ fn Model.status(self, duty: Int) -> Status {
   if @hour > duty { :overdue } else { :upcoming }
 }
 
+fn Model.record(edit self, duty: Int, done_hour: Int) {
+  if @status(duty) == :done or done_hour > @hour { return }
+  number = @forecasts.count(it => it.0 <= done_hour) - 1
+  if number < 0 or @done_under[duty].any(it => it >= number) { return }
+  @done_under[duty].push(number)
+  @log.push((at(done_hour), if done_hour == @hour { none } else { at(@hour) }, number))
+}
+
 fn take_step(step: Step, edit watch: Watch, edit model: Model) {
   match step {
     :forecast(rung) => {
-      watch.add_forecast(storm(surge: Meters.units(rung)))
+      watch.add_forecast(Forecast {
+        ..storm(surge: Meters.units(rung)),
+        entered_at: at(model.hour),
+      })
+
+      model.forecasts.push((model.hour, rung))
       model.water = rung
       model.waters.push(rung)
     }
@@ -84,7 +106,13 @@ fn take_step(step: Step, edit watch: Watch, edit model: Model) {
     }
     :tick(duty) => if model.status(duty) != :done {
       watch.complete(duty + 1, watch.forecasts.size - 1, at(model.hour))
-      model.done_under[duty].push(model.water)
+      model.record(duty, copy model.hour)
+    }
+    :done_earlier(duty, hours_ago) => {
+      done_hour = model.hour - hours_ago
+      model.record(duty, done_hour)
+      pressed = Tick.earlier(watch, duty + 1, at(model.hour), at(done_hour)) catch _ { return }
+      pressed.record(edit watch)
     }
     :undo(duty) => {
       if watch.standing(duty + 1) is some(last) { watch.withdraw(last, at(model.hour)) }
@@ -113,5 +141,7 @@ test "after any steps, the checklist agrees with the plain rules" (steps: [Step;
     expect watch.still_in_force(latest).map(it => it.height.units - 140) == highest.max()
   }
 
+  expect watch.completions.map(it => (it.done_at(), it.logged_later_at(), Int(it.forecast_index)))
+    == model.log
   expect json.try_decode<Watch>(json.encode(watch)) == watch
 }
