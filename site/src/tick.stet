@@ -85,6 +85,12 @@ pub fn Tick.earlier(watch: Watch, duty_id: Int, now: Minute, done_at: Minute) ->
 }
 
 fn is_done(watch: Watch, duty_id: Int, now: Minute) -> Bool {
+  claim result
+    == (watch.forecasts.last() is some(shown)
+      and any item in checklist.in_section(checklist.items(watch, shown, now), :done) {
+        item.id == duty_id
+      })
+
   latest = watch.forecasts.last() else return false
   checklist.items(watch, latest, now).any(item => item.id == duty_id and item.status == :done)
 }
@@ -113,18 +119,20 @@ pub fn Tick.record(self, edit watch: Watch) {
 }
 
 // The harm to rule out is a bulletin that leaves Next unasked. A tick names each one that it would
-// supersede there, and nothing else.
+// supersede there, and nothing else, whatever its time of doing.
 pub proof fn a_tick_names_what_it_takes_from_next(
   watch: Watch,
   duty_id: Int,
   now: Minute,
+  done_at: Minute,
+  pressed: Tick,
   before: Item,
   after: Item,
 ) {
   require not watch.forecasts.is_empty()
+  require pressed == Tick(watch, duty_id, now) or accepted(watch, duty_id, now, done_at) == pressed
 
   spec forecast = watch.forecasts[watch.forecasts.size - 1]
-  spec pressed = Tick(watch, duty_id, now)
   spec shown = checklist.items(watch, forecast, now)
   spec afterward = checklist.items(recorded(pressed, watch), forecast, now)
 
@@ -173,7 +181,35 @@ pub proof fn a_tick_names_what_it_takes_from_next(
   }
 }
 
-// Only the claim above uses this.
+// The harms to rule out are a time that hasn't come, a late entry that looks prompt, work that's
+// credited to numbers that came in after it, and a save that's accepted and then lost.
+pub proof fn an_earlier_tick_is_logged_truly(
+  watch: Watch,
+  duty_id: Int,
+  now: Minute,
+  done_at: Minute,
+) {
+  require not watch.forecasts.is_empty() and watch.duties.has(duty_id)
+
+  claim if accepted(watch, duty_id, now, done_at) is some(pressed) {
+    after = recorded(pressed, watch)
+    after.standing(duty_id) is some(entry)
+      and after.completions == watch.completions + [entry]
+      and entry.done_at() == done_at <= now
+      and if done_at == now {
+        entry.logged_later_at() is none
+      } else {
+        entry.logged_later_at() == now
+          and after.forecasts[entry.forecast_index].entered_at <= done_at
+      }
+  }
+}
+
+// Only the claims above use these two.
+fn accepted(watch: Watch, duty_id: Int, now: Minute, done_at: Minute) -> Tick? {
+  Tick.earlier(watch, duty_id, now, done_at) catch _ { return none }
+}
+
 fn recorded(pressed: Tick, watch: Watch) -> Watch {
   var after = watch
   pressed.record(edit after)
