@@ -42,7 +42,7 @@ These must always hold:
 - **The time may be from 24 hours before the minute of saving up to that minute.** It's read as a forecast's times are, so in the hour that the clocks repeat, it's the first time round. The minute of saving is when Save was pressed, however long a yes then takes.
 - **The log adds "Logged" and the minute of saving,** when that isn't the time of doing. Entries stay in the order in which they were made, and a watch's last entry goes by the minute of saving.
 - **It's recorded under the forecast that it was done under:** the last one that had been entered by that minute. The form says so when that isn't the latest. A briefing or bulletin whose numbers have gone stale since is then reopened at once, and doesn't go under Done.
-- **So two more kinds of time are refused, with a reason.** One is before the watch's first forecast, since there's none to keep. The other is a reopened duty's, if it's no later a forecast than the duty was last done under, since that would count for nothing. A duty that another tab has just made done is refused too.
+- **So two more kinds of time are refused, with a reason.** One is before the watch's first forecast, since there's none to keep. The other, for a reopened duty, is under the forecast that it was last done under or an older one, since a duty counts only once for each forecast. A duty that another tab has just made done is refused too.
 
 These must always hold:
 
@@ -73,7 +73,7 @@ These must always hold:
 - **The check of a tide table's headings knows just those six words.** A table with no heading, or one that says mm, inches, pieds, Zulu or EST, is still taken as meters and station time. It doesn't read for sense, so "meters, not feet" is refused, and so is GMT in London's winter. A heading that has a digit is always refused, as a bad row if not for a word.
 - **Saved text that can't be split into watches** hides them all, with a warning. Starting another watch clears that, and moves the old text to the key `watches.unread`.
 - **A file whose `next_id` is 9223372036854775807 is refused,** since it has no id left for a new duty. A saved watch that has reached that number still opens, and refuses new duties.
-- **A copy of the page from before there were levels,** such as a tab that hasn't been reloaded since, drops levels, needs and stand-downs when it saves.
+- **A copy of the page from before there were levels,** such as a tab that hasn't been reloaded since, drops levels, needs and stand-downs when it saves. One from before "Done earlier…" drops the earlier times, and leaves each such entry at its minute of saving.
 - **Two tabs that save within milliseconds** of each other can lose one of the changes.
 
 ## The rules, and what's proved
@@ -85,7 +85,8 @@ These are proved for every input, in the files of site/src that are named. A pro
 - **A duty is on standby just when** it has no standing completion, and needs a level that isn't in force, as that's defined above. So none is there while the latest forecast reaches its level, and no new forecast puts one there (watch.stet, checklist.stet).
 - **A watch never has more than five levels, two with one name or height, or a duty whose level is missing.** Saving a level is refused just when it would break that, or the level is no longer as it was seen. Removing one is refused just while a duty needs it. Neither touches the other levels or the duties. A forecast's level is the highest that its water reaches, and the one that's "still in force" is the highest in force above the latest water (flood.stet, forecast.stet, watch.stet).
 - **A stand-down lists just the duties that it would put on standby,** in the watch as it was when it was pressed. It can only be recorded with its own time and forecast, and is never altered or removed from its watch. Neither it nor a change of levels alters a forecast or a completion (stand_down.stet, watch.stet). That the question shows the list, and the stand-down's place in the log, are only tested.
-- **No tick supersedes a bulletin that's under Next without a yes.** A tick lists just the bulletins that it would take from Next, in the watch as it was when it was pressed. It can only be recorded with its own duty, time and forecast (tick.stet). The page records one that lists any only after a yes, and has no other way to tick (app.stet, on Stet's experimental model of a page). That the question shows the list is only tested.
+- **No tick supersedes a bulletin that's under Next without a yes.** A tick, for now or for earlier, lists just the bulletins that it would take from Next, in the watch as it was when it was pressed. It can only be recorded with its own duty, time and forecast (tick.stet). The page records one that lists any only after a yes, and has no other way to tick (app.stet, on Stet's experimental model of a page). That the question shows the list is only tested.
+- **An earlier time is accepted just when** it's within the 24 hours, the duty isn't under Done, and the time has a forecast that's later than the one that the duty was last done under. Recorded at once, it adds one entry, which has that time of doing, the minute of saving if that differs, and the last forecast that had been entered by then. In the minute of saving, that's the latest forecast. No entry's time of doing is after its minute of saving (tick.stet, watch.stet). It's only tested that the form reads the time rightly, that the log shows "Logged", and that a late yes is dropped once the drill's clock has gone back.
 - **A completed briefing is reopened just when** the flood level differs, or one of its numbers has moved by more than its tolerance, either way. A sent bulletin is reopened just when the level differs and no later one is due or sent. Tasks stay done (duty.stet, checklist.stet). Which changes it lists, and when it's also called overdue, are only tested.
 - **Now has just what's overdue or reopened,** and Next just what's upcoming. Each duty under Done has a completion that's not withdrawn, and not stale unless a later bulletin has taken its place. Ticking a duty under the latest forecast always makes it done (checklist.stet).
 - **Every completed duty keeps the exact forecast that it was done under,** tide table and all. None of a watch's methods removes or alters a forecast or a completion, except that Undo marks as withdrawn the one completion that it's given. That mark is final, and a tick adds just its own completion (watch.stet). Each change that the page asks for in a real watch is applied, and keeps that watch's record (shelf.stet). Each change that it asks for in the drill keeps the drill's record, and so does moving its clock (drill.stet). That desk.stet hands each change on to those, and does nothing else to the watch, is only tested.
@@ -94,9 +95,9 @@ These are proved for every input, in the files of site/src that are named. A pro
 
 The proofs stop at desk.stet and the views. So it's only tested that the page gives the rules the right watch, duty, forecast and time, that it saves what they return and nothing else, and that work in the drill can't reach a real watch. A watch that's started from the drill does get a copy of its duties and levels, as they've been edited.
 
-These are checked at run time, whenever a forecast is entered, or a watch is read from a file or from storage: numbers are within their limits, tides take turns and cover the surge, and a forecast's times lie within a week. A watch that's read also has to have each completion's and stand-down's forecast, each duty's level, levels that keep their rules, and a zone that the browser knows.
+These are checked at run time, whenever a forecast is entered, or a watch is read from a file or from storage: numbers are within their limits, tides take turns and cover the surge, and a forecast's times lie within a week. A watch that's read also has to have each completion's and stand-down's forecast, no duty done after it was logged, each duty's level, levels that keep their rules, and a zone that the browser knows.
 
-The rest is only tested. That includes reading forecasts, tide tables and files; which tide may follow which; a watch's last entry; time zones and changes of the clocks; saving, telling damaged watches from sound ones, and sharing between tabs; and all that's drawn or copied. model.tests also compares the checklist with a plain model of levels, standby and reopening, over drawn steps.
+The rest is only tested. That includes reading forecasts, tide tables and files; which tide may follow which; a watch's last entry; time zones and changes of the clocks; saving, telling damaged watches from sound ones, and sharing between tabs; and all that's drawn or copied. model.tests also compares the checklist with a plain model of levels, standby, reopening and earlier times, over drawn steps.
 
 ## The code
 
