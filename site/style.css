@@ -72,6 +72,8 @@ p { margin: 0 }
   background: var(--background);
 }
 
+.ledger .badge { margin-inline-start: 0 }
+
 button.link { font-size: inherit }
 
 .facts {

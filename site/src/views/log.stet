@@ -51,7 +51,7 @@ fn row_for(position: Size, at: Int, title: Str, forecast_index: Size) -> LogRow 
 pub view CompletionLog() {
   live rows = log_rows()
   live columns = [
-    data_table.column("title", "Duty", width: 400),
+    data_table.column("title", "Duty", width: 400, cell_class: "wrap"),
     data_table.column("position", "Done"),
     data_table.column("forecast_index", "Under"),
     data_table.column("wind", "Earliest wind"),

@@ -1,6 +1,7 @@
 import json
 import test_tabs { css, in_row, open_tab, role }
 import ../drill { Drill }
+import ../duty { Duty }
 import ../reading { log_entries, open_on_falling_tide }
 
 with test_tabs
@@ -94,4 +95,26 @@ test "an entry that was made after the fact gives both times, even once it's wit
   for button in ["+1 hour", "Undo: {title}"] { tab.click(button) }
   expect log_entries(tab)[0]
     == "{title} Logged Mon 14:00 Withdrawn Mon 15:00 | Mon 14 Sep, 12:40 | Advisory 12"
+}
+
+test "however long its title, an entry's Logged and Withdrawn aren't cut off" {
+  var drill = Drill()
+  seen = copy drill.watch.duties[5]
+  drill.watch.change_duty(5, seen, Duty {
+    ..seen,
+    title: "Run the whole surge ensemble ".repeat(3),
+  })
+
+  drill.watch.complete(5, 1, drill.now, earlier_at: drill.now - 1)
+  drill.watch.withdraw(copy drill.watch.completions[4], copy drill.now)
+  tab = open_tab("/")
+  tab.store(:local, "drill", json.encode(drill))
+  tab.resize(each(360, 800, 1280), 800)
+  tab.click(role(:tab, "Log"))
+  cell = tab.bounding_box(css("td", showing: "Logged"))
+  for words in ["Logged Mon 11:00", "Withdrawn Mon 11:00"] {
+    badge = tab.bounding_box(css(".badge", text: words))
+    expect badge.x + badge.width <= cell.x + cell.width
+    expect badge.y + badge.height <= cell.y + cell.height
+  }
 }
