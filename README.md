@@ -28,7 +28,7 @@ The **Log** opens the forecast that each duty was done under. Watches are saved 
 - **Stand down** is offered when the highest level in force is above the latest water. After a yes, forecasts older than the one that it was pressed under never again put a level in force. It's logged, and can't be undone.
 - **A stand-down is recorded as it was pressed,** as a tick is. A forecast that comes in during the question still counts, and a late yes never undoes a newer stand-down. Two under the same forecast count once. Nothing is recorded if another tab has erased the watch or the forecast.
 - **A change of level reopens a briefing,** up or down, even within tolerance. It reopens a sent bulletin too, unless a later one is due or sent. Tasks stay done.
-- **A new watch copies the levels** with the duties, and the drill's are made up. A watch or a drill that was saved before there were levels opens with none.
+- **A new watch copies the levels** with the duties, as they've been edited, even from the drill, whose levels are made up. A watch or a drill that was saved before there were levels opens with none.
 
 These must always hold:
 
@@ -78,22 +78,29 @@ These must always hold:
 
 ## The rules, and what's proved
 
-These are proved for every input, in the files of site/src that are named. A proof is about calls that return, and doesn't rule out a panic.
+The rules below are proved for every input, in the files of site/src that are named, except where they say "only tested". Three gaps apply to all of them:
 
-- **Deadlines use the earliest arrival.** Each duty is due exactly its lead before the earliest wind, the last daylight or the highest water, as they're defined above. That's never later than its lead before the earliest wind, or the earliest surge peak if it counts down to the water. With the same tides and sun, a faster storm never puts a duty off, and the late end of a range never moves one. The water's height is as defined above too (tides.stet, forecast.stet, duty.stet).
-- **A duty that jumps into the past is overdue or explicitly superseded.** Every duty is on the checklist once, in order of deadline. One that's past and not done is under Now, or is folded under a later bulletin that's there or done, or is under Standby because its level isn't in force. An unsent bulletin is superseded just when one of the same series and moment, with a later deadline, is due or sent, and neither is on standby. It's folded under the latest of those (duty.stet, checklist.stet). That a row under Standby says it's overdue is only tested.
-- **A duty is on standby just when** it has no standing completion, and needs a level that isn't in force, as that's defined above. So none is there while the latest forecast reaches its level, and no new forecast puts one there (watch.stet, checklist.stet).
-- **A watch never has more than five levels, two with one name or height, or a duty whose level is missing.** Saving a level is refused just when it would break that, or the level is no longer as it was seen. Removing one is refused just while a duty needs it. Neither touches the other levels or the duties. A forecast's level is the highest that its water reaches, and the one that's "still in force" is the highest in force above the latest water (flood.stet, forecast.stet, watch.stet).
-- **A stand-down lists just the duties that it would put on standby,** in the watch as it was when it was pressed. It can only be recorded with its own time and forecast, and is never altered or removed from its watch. Neither it nor a change of levels alters a forecast or a completion (stand_down.stet, watch.stet). That the question shows the list, and the stand-down's place in the log, are only tested.
-- **No tick supersedes a bulletin that's under Next without a yes.** A tick, for now or for earlier, lists just the bulletins that it would take from Next, in the watch as it was when it was pressed. It can only be recorded with its own duty, time and forecast (tick.stet). The page records one that lists any only after a yes, and has no other way to tick (app.stet, on Stet's experimental model of a page). That the question shows the list is only tested.
-- **An earlier time is accepted just when** it's within the 24 hours, the duty isn't under Done, and the time has a forecast that's later than the one that the duty was last done under. Recorded at once, it adds one entry, which has that time of doing, the minute of saving if that differs, and the last forecast that had been entered by then. In the minute of saving, that's the latest forecast. No entry's time of doing is after its minute of saving (tick.stet, watch.stet). It's only tested that the form reads the time rightly, that the log shows "Logged", and that a late yes is dropped once the drill's clock has gone back.
-- **A completed briefing is reopened just when** the flood level differs, or one of its numbers has moved by more than its tolerance, either way. A sent bulletin is reopened just when the level differs and no later one is due or sent. Tasks stay done (duty.stet, checklist.stet). Which changes it lists, and when it's also called overdue, are only tested.
-- **Now has just what's overdue or reopened,** and Next just what's upcoming. Each duty under Done has a completion that's not withdrawn, and not stale unless a later bulletin has taken its place. Ticking a duty under the latest forecast always makes it done (checklist.stet).
-- **Every completed duty keeps the exact forecast that it was done under,** tide table and all. None of a watch's methods removes or alters a forecast or a completion, except that Undo marks as withdrawn the one completion that it's given. That mark is final, and a tick adds just its own completion (watch.stet). Each change that the page asks for in a real watch is applied, and keeps that watch's record (shelf.stet). Each change that it asks for in the drill keeps the drill's record, and so does moving its clock (drill.stet). That desk.stet hands each change on to those, and does nothing else to the watch, is only tested.
-- **A change touches only what it names.** Adding, changing or removing a duty does just that, and leaves the other duties and the record alone. A change to a duty is refused just when that's no longer as it was seen, or the level that it would need is gone. Adding a duty never runs past the last id. A new watch has just the duties and levels that it was given (watch.stet). Adding, changing or deleting a watch leaves the others as they were, sound or damaged, and no change alters a damaged one (shelf.stet).
-- **Deleting a watch, removing a duty or a level, standing down and restarting the drill each wait for a yes.** The compiler also checks that only seven functions of desk.stet save anything (app.stet). These rest on Stet's experimental model of a page. That the question names the right thing is only tested.
+- **The proofs stop short of the screen and of storage** (desk.stet and views/). It's only tested that the page reads what you type, gives the rules the right watch, duty, forecast and time, and shows and saves what they return and nothing else. The same goes for each question's words, and for keeping work in the drill away from real watches.
+- **A question is about the watch as it was when you pressed the button.** It leaves out what another tab does while it waits.
+- **A proof doesn't rule out a panic.** It's about calls that return.
 
-The proofs stop at desk.stet and the views. So it's only tested that the page gives the rules the right watch, duty, forecast and time, that it saves what they return and nothing else, and that work in the drill can't reach a real watch. A watch that's started from the drill does get a copy of its duties and levels, as they've been edited.
+The rules:
+
+- **Deadlines use the earliest arrival.** Each duty is due exactly its lead before the earliest wind, the last daylight or the highest water. That's never later than its lead before the earliest wind, or the earliest surge peak if it counts down to the water. With the same tides and sun, a faster storm never puts a duty off, and the late end of a range never moves one. Those moments, and the water's height, are as defined above (tides.stet, forecast.stet, duty.stet). That a forecast holds the sunset that you typed is only tested, and REVIEWS.md has a case where it's an hour out.
+- **A duty that jumps into the past is overdue or explicitly superseded.** Every duty is on the checklist once, in order of deadline. One that's past and not done is under Now, or is folded under a later bulletin that's there or done, or is under Standby (checklist.stet). That a row under Standby says it's overdue is only tested.
+- **An unsent bulletin is superseded just when** a later one is due or sent, and neither is on standby. A later one has the same series, counts down to the same moment, and has a later deadline. It's folded under the latest of those (duty.stet, checklist.stet).
+- **A duty is on standby just when** it needs a level that isn't in force, and it has never been ticked or all its ticks are undone. So none is there while the latest forecast reaches its level, and no new forecast puts one there (watch.stet, checklist.stet).
+- **A forecast's level is the highest that its water reaches.** The one that's "still in force" is the highest in force above the latest water (flood.stet, forecast.stet, watch.stet).
+- **A watch never has more than five levels, or two with one name or height.** Saving a level is refused just when it would break that, or another tab has changed the level. Removing one is refused just while a duty needs it (flood.stet, watch.stet). A duty can't be saved with a level that's missing, but the check for that is only tested.
+- **A stand-down lists just the duties that it would put on standby.** It can only be recorded with its own time and forecast, and is never altered or removed from its watch (stand_down.stet, watch.stet). Recording one that lists no duty is only tested, and so is its place in the log.
+- **No tick supersedes a bulletin that's under Next without a yes.** A tick, for now or for earlier, lists just the bulletins that it would take from Next. It can only be recorded with its own duty, time and forecast (tick.stet). If it lists any, the page waits for a yes, and it has no other way to tick (app.stet).
+- **"Done earlier…" accepts a time just when** it's within the last 24 hours, the duty isn't under Done, and a forecast had been entered by then. For a reopened duty, that forecast also has to be newer than the one that it was last done under (tick.stet).
+- **An accepted time adds one entry,** with the time of doing, and the minute of saving if that differs. Its forecast is the last that had been entered by the time of doing, or the latest if that time is the present minute. No entry's time of doing is after its minute of saving (tick.stet, watch.stet). It's only tested that the log shows "Logged", and that a late yes is dropped once the drill's clock has gone back.
+- **A completed briefing is reopened just when** the flood level differs, or one of its numbers has moved by more than its tolerance, either way. A sent bulletin is reopened just when the level differs and no later one is due or sent. A later one that's on standby doesn't count. Tasks stay done (duty.stet, checklist.stet). Which changes a row lists, and when it's also called overdue, are only tested.
+- **Now has just what's overdue or reopened,** and Next just what's upcoming. Each duty under Done has a tick that hasn't been undone, and whose numbers aren't stale, unless a later bulletin has taken its place. Ticking a duty under the latest forecast always makes it done (checklist.stet).
+- **Every completed duty keeps the exact forecast that it was recorded under,** tide table and all. Short of deleting the watch or restarting the drill, nothing removes or alters a forecast or a completion, except that Undo marks one completion as withdrawn, for good. A tick adds just its own completion (watch.stet, shelf.stet, drill.stet).
+- **A change touches only what it names.** Each one that the page asks for in a real watch is applied (shelf.stet), though in the drill that's only tested. Adding, changing or removing a duty or a level does just that. A change to a duty is refused just when another tab has changed it, or its level is found to be missing. Adding a duty never runs past the last id. A new watch has just the duties and levels that it was given (watch.stet). Adding, changing or deleting a watch leaves the others as they were, sound or damaged, and no change alters a damaged one (shelf.stet).
+- **Deleting a watch, removing a duty or a level, standing down and restarting the drill each wait for a yes.** Only seven functions of desk.stet save anything (app.stet). These, and a tick's wait for its yes, rest on Stet's experimental model of a page.
 
 These are checked at run time, whenever a forecast is entered, or a watch is read from a file or from storage: numbers are within their limits, tides take turns and cover the surge, and a forecast's times lie within a week. A watch that's read also has to have each completion's and stand-down's forecast, no duty done after it was logged, each duty's level, levels that keep their rules, and a zone that the browser knows.
 
