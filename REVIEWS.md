@@ -1,5 +1,38 @@
 # Reviews
 
+## 2027-01-08, second review, at 55c912f
+
+One harmless bug, and no lost work or panic. This review looked where the one below didn't, in the built page, in Chromium. The code is unchanged since then, so that review's four bugs are still open.
+
+### Bug
+
+1. **A forecast's sheet opens by itself after the drill is restarted.** It's like bug 4 below, but in another dialog.
+   - **Input:** open the drill in two tabs, A and B. In A, press Next advisory, and open Advisory 13 under Forecasts. In B, restart the drill, which closes A's sheet. In A, press Next advisory.
+   - **Right:** the advisory comes in and nothing opens, since nobody asked for its sheet.
+   - **Seen:** the sheet for Advisory 13 opens over the page.
+
+### For the owner to decide, worst first
+
+Each of these follows README's rules unless it says otherwise, and each was seen in a fresh drill, apart from the handover note's.
+
+- **A briefing with stale numbers can hide under Done, and can't be logged.** Press "Briefed again" for the emergency managers. An hour on, enter a surge of 2.60, which reopens it, and brief them on 4.22 m without ticking. Two hours on, enter 1.80 again. The row closes as "Done Mon 11:00 under Advisory 12", with no tick and no "Done earlier…", though the managers last heard 4.22 m. That's the rush that the ticket describes.
+- **A forecast's form that was left open undoes another tab's forecast.** In A, open New forecast and change only the surge. In B, save an earliest wind of Tue 16:00. A is told only that its name is taken. Renamed and saved, it puts the wind back to Wed 04:00, and the last daylight 24 hours later. A changed tide table is put back too. The forms for duties and levels do warn of another tab's change.
+- **A tide table that lacks a high and the low after it is accepted, and understates the water.** Enter a surge of 1.90, and delete the rows for Wed 11:17 and 17:30. The water is 3.37 m and not 3.52 m, so "Close the coast road" stays on standby. The gap is 18 h 39 min in a table whose others are all 6 h 13 min.
+- **A sunset that's typed as a.m. for p.m. is accepted, if it's after the sunrise.** With the wind at Wed 12:00 and the sunrise at 06:50, give 07:20 for 19:20. "Shutter the station" moves from Tue 16:20 to Wed 04:20, in the dark. The form's preview gives neither the last daylight nor the wind.
+- **Changing a sent bulletin's lead can supersede all the rest, with no question.** Change Public bulletin 1 from 54 hours to 5. Bulletins 2 to 7 leave Now and Next, and are listed under Done. A tick would have asked first. The lead can be changed back.
+- **One stray Undo can't always be put right.** Undo Public bulletin 1. Nothing is asked, and it's superseded at once, with no button. While that lasts, the record says that it was never sent.
+- **A mistyped surge can't be cleared without standing down a true level.** Enter surges of 2.00, 1.80, 18 and 1.80. Major is then in force from the slip, and Stand down also takes Moderate, which a true forecast had reached. The question does name both duties.
+- **The handover note gives deadlines by weekday alone.** On Fri 8 Jan at 08:18, with the wind at Fri 15 Jan, 20:00, it says "Recall field crews: due Fri 16:00", which reads as today.
+- **Another tab can close a half-typed form unasked,** by removing its duty, deleting its watch, or restarting the drill while a level that was added there is being changed. README says that the page asks before such work is lost, and gives no exception.
+
+### Also tried, with nothing wrong
+
+- **What's drawn:** 360 random ticks, Undos, forecasts, stand-downs and changes to duties and levels, from two tabs. At 60 checks, both tabs' panes and timelines matched a new tab's, and each duty had one place on the checklist.
+- **The browser:** a tab that was frozen, or left and reached again by Back, showed the other tab's forecast. With storage blocked, the page worked and warned. Over plain HTTP, it saved, and copied the note. It followed the device's clock forward and back.
+- **Places:** seven languages, seven devices' zones, and changes of the clocks in Havana, Santiago, Nuuk and Lord Howe. A time that the clocks skip is moved forward, so 02:15 in New York becomes 03:15.
+- **Input:** "1,5" in English is refused, and never read as 15. Tides below zero round up. Tide files with a byte order mark or seconds load, and those that are empty, doubled, cut within a row, Latin-1 or UTF-16 are refused.
+- **Controls:** repeated Escapes in an edited form, double clicks and taps on Save forecast, forms by keyboard, screens of 320 by 568 and 740 by 340, a menu of 18 watches, and changing watch on the log's third page.
+
 ## 2027-01-08, at 42e48b0
 
 Four bugs, none of which loses saved work. Each was seen in the built page, in Chromium.
