@@ -143,3 +143,49 @@ test "a heading that only has those letters inside a word is skipped" {
   expect tab.texts(css("h1")) == ["Exercise Marlow · Advisory 13"]
   expect tab.texts(css(".outlook .figure")).last() == "3.42 m"
 }
+
+const surge_field = "Surge above the tide, in meters"
+
+fn complaint(tab: BrowserTab) -> Text { tab.texts(css("form [role=alert]")).join("") }
+fn water(tab: BrowserTab) -> Text { tab.texts(css(".outlook .figure"))[3] }
+fn wind(tab: BrowserTab) -> Text { tab.texts(css(".outlook .anchor-wind .note"))[0] }
+
+fn warning_of(name: Str) -> Text {
+  "{name} has come in since this form was opened. Cancel to see it, or save again to replace it with this one."
+}
+
+test "a form that was left open names another tab's forecast before it puts the wind back" {
+  (tab, other) = (open_form(), open_form())
+  tab.type(surge_field, "2.00")
+  other.type("Earliest wind", "2026-09-15T16:00")
+  other.click("Save forecast")
+  tab.click("Save forecast")
+  expect complaint(tab) == warning_of("Advisory 13") and tab.value(surge_field) == "2.00"
+  for either in [tab, other] { expect wind(either) == "Tue 16:00 to Wed 14:00" }
+
+  tab.type("Name", "Advisory 14")
+  tab.click("Save forecast")
+  expect water(tab) == "3.62 m" and wind(tab) == "Wed 04:00 to Wed 14:00"
+}
+
+test "each forecast that comes in is named once, and then the form is entered as it stands" {
+  (tab, other) = (open_form(), open_tab("/"))
+  tab.type("Name", "Special")
+  for name in ["Advisory 13", "Advisory 14"] {
+    other.click("Next advisory")
+    tab.click("Save forecast")
+    expect complaint(tab) == warning_of(name)
+    expect other.texts(css("h1")) == ["Exercise Marlow · {name}"]
+  }
+
+  tab.click("Save forecast")
+  expect other.texts(css("h1")) == ["Exercise Marlow · Special"] and water(other) == "3.42 m"
+}
+
+test "another tab's tick doesn't hold up a forecast" {
+  (tab, other) = (open_form(), open_tab("/"))
+  tab.type("Name", "Special")
+  other.click("Mark done: Recall field crews")
+  tab.click("Save forecast")
+  expect other.texts(css("h1")) == ["Exercise Marlow · Special"]
+}
