@@ -1,5 +1,5 @@
 import test_tabs { BrowserTab, css, open_tab }
-import ../reading { now_titles, open_on_falling_tide }
+import ../reading { now_titles, open_on_falling_tide, start_watch }
 
 with test_tabs
 
@@ -188,4 +188,69 @@ test "another tab's tick doesn't hold up a forecast" {
   other.click("Mark done: Recall field crews")
   tab.click("Save forecast")
   expect other.texts(css("h1")) == ["Exercise Marlow · Special"]
+}
+
+fn fill_in(tab: BrowserTab, name: Str) {
+  tab.type("Name", name)
+  for field in ["Earliest wind", "Latest wind", "Earliest surge peak", "Latest surge peak"] {
+    tab.type(field, "2026-09-16T12:00")
+  }
+
+  tab.type(surge_field, "1")
+  tab.type("Tide table", "2026-09-16 09:00 0.10 L\n2026-09-16 15:00 1.50 H")
+  tab.type("Sunrise", "07:00")
+  tab.type("Sunset", "18:00")
+}
+
+fn enter(tab: BrowserTab, name: Str) {
+  tab.click("New forecast")
+  fill_in(tab, name)
+  tab.click("Save forecast")
+}
+
+fn saved_text(tab: BrowserTab) -> (Text?, Text?) {
+  (tab.stored(:local, "drill"), tab.stored(:unsent, "watches"))
+}
+
+// The tabs are in different browsers, so that the news of a save can be held back.
+fn pass_on(from: BrowserTab, to: BrowserTab, is_heard: Bool = true) {
+  (drill, watches) = saved_text(from)
+  to.store(:local, "drill", drill, is_heard: is_heard)
+  to.store(:unsent, "watches", watches, is_heard: is_heard)
+}
+
+type Meanwhile = first_of_watch | next_of_watch | next_advisory | restart | restart_and_enter
+
+test "however the latest forecast has changed, Save names it first and saves nothing" {
+  set_time_limit(120s)
+  meanwhile = each(Meanwhile.all)
+  (is_heard, has_mistake, is_double_click) =
+    each((true, true, false), (true, false, true), (false, false, false))
+  other = open_tab("/", browser: "other")
+  if meanwhile is :first_of_watch | :next_of_watch { start_watch(other, "Ines") }
+  if meanwhile != :first_of_watch { enter(other, "Older") }
+  tab = open_tab("/")
+  pass_on(other, tab)
+  tab.store(:session, "open", other.stored(:session, "open"))
+  tab.reload()
+  tab.click("New forecast")
+  fill_in(tab, if has_mistake { "" } else { "Mine" })
+
+  if meanwhile is :restart | :restart_and_enter {
+    for button in ["Restart", "Restart the drill"] { other.click(button) }
+  }
+
+  match meanwhile {
+    :restart => {}
+    :next_advisory => other.click("Next advisory")
+    else => enter(other, "Newer")
+  }
+
+  pass_on(other, tab, is_heard: is_heard)
+  if is_double_click { tab.double_click("Save forecast") } else { tab.click("Save forecast") }
+  expect saved_text(tab) == saved_text(other)
+  expect complaint(tab) == warning_of(other.texts(css("h1 span"))[0].replace("· ", ""))
+  if has_mistake { tab.type("Name", "Mine") }
+  tab.click("Save forecast")
+  expect tab.texts(css("h1 span")) == ["· Mine"] and water(tab) == "2.50 m"
 }
