@@ -20,6 +20,15 @@ Nothing is converted. A table is refused if a heading has the word ft, feet, foo
 
 The **Log** opens the forecast that each duty was done under. Watches are saved only in this browser, so at the end of a shift the Watches menu can copy a handover note, or download the watch to load elsewhere. If the browser can't save a watch, the page says so until it can, and asks before the tab is closed. It asks before a half-typed forecast, duty or level is lost, too.
 
+## Entering a forecast
+
+- **If the latest forecast is no longer the one that the form started from,** Save saves nothing, keeps what you typed, and names the newer forecast, ahead of any other complaint. Saving again enters the form as it stands, unless yet another has come in. A double click counts as one press.
+
+These must always hold:
+
+- A form never replaces a newer forecast without telling you first.
+- Recorded forecasts and completions never change, and a saved watch opens with the deadlines that it had.
+
 ## Flood levels and standby
 
 - **A watch has up to five levels,** under **Duties**. Each has a trimmed name of 1 to 30 characters and a height from 0.00 to 30.00 m, and no two share either. Names are compared as they're spelled, so "minor" isn't "Minor". One can't be removed while a duty needs it. Every forecast is judged by the levels as they now stand.

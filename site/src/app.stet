@@ -43,6 +43,12 @@ claim before desk.complete(_, pressed) {
 
 claim never uses watch.Watch.complete except [desk.complete, drill.Drill.new]
 
+// Apart from the drill's own advisories, a forecast has to say which one it follows.
+claim never uses watch.Watch.add_forecast except [
+  watch.Watch.add_forecast_after,
+  drill.Drill.advance_to,
+]
+
 // A stand-down can't be undone, so it waits for a yes too.
 claim before desk.record_stand_down(_, _) { dialog.confirm returned true }
 claim never uses watch.Watch.stand_down except [desk.record_stand_down]

@@ -94,7 +94,11 @@ fn change(id: Str, make_change: pure fn(edit Watch), pressed_at: Minute = 0) {
   }
 }
 
-pub fn add_forecast(entered: Forecast) { change(@open_id, it => it.add_forecast(entered)) }
+// Returns false if the latest forecast is no longer the one that was seen.
+pub fn add_forecast(seen: Forecast?, entered: Forecast) -> Bool {
+  change(@open_id, it => it.add_forecast_after(seen, entered))
+  @forecast == entered
+}
 
 // Returns false if the watch has no id left to give it, or no longer has the level that it needs.
 pub fn add_duty(added: Duty) -> Bool {

@@ -59,7 +59,7 @@ pub type Watch {
   claim every method { keeps_record(old self, self) }
   // Each part changes only in the methods that are meant for it, whose own claims say how.
   claim every method { @storm == old @storm and @zone == old @zone }
-  claim every method except [add_forecast] { @forecasts == old @forecasts }
+  claim every method except [add_forecast, add_forecast_after] { @forecasts == old @forecasts }
   claim every method except [complete, withdraw] { @completions == old @completions }
   claim every method except [stand_down] { @stand_downs == old @stand_downs }
   claim every method except [add_duty, change_duty, remove_duty] { identical(@duties, old @duties) }
@@ -96,6 +96,17 @@ pub fn Watch.add_forecast(edit self, take forecast: Forecast) {
   claim @forecasts == old @forecasts + [forecast]
 
   @forecasts.push(forecast)
+}
+
+// Nobody replaces a latest forecast that they haven't seen.
+pub fn Watch.add_forecast_after(edit self, seen: Forecast?, take forecast: Forecast) {
+  claim if (old @forecasts).last() == seen {
+    @forecasts == old @forecasts + [forecast]
+  } else {
+    identical(self, old self)
+  }
+
+  if @forecasts.last() == seen { @add_forecast(forecast) }
 }
 
 // Only a watch whose text has been edited can run out.

@@ -9,19 +9,29 @@ import ../words
 import ./unsaved { AskBeforeLeaving, may_discard }
 
 pub view ForecastForm(on.close) {
+  // The forecast that the form started from, or the latest that it has warned of.
+  var seen: Forecast? = desk.forecast
   var untouched = Draft.after(desk.forecast, desk.watch.zone)
   var typed = Draft.after(desk.forecast, desk.watch.zone)
   var complaint = ""
   live is_edited = @typed != @untouched
 
   fn submit() {
+    if complain_if_outdated() { return }
     forecast = @typed.finish(desk.watch.forecasts, desk.watch.zone, desk.now) catch problem {
       @complaint = problem.message
       return
     }
 
-    desk.add_forecast(forecast)
-    on.close()
+    if desk.add_forecast(@seen, forecast) { on.close() } else { _ = complain_if_outdated() }
+  }
+
+  fn complain_if_outdated() -> Bool {
+    if desk.forecast == @seen { return false }
+    @seen = desk.forecast
+    @complaint = "{@seen?.name else "A change"} has come in since this form was opened. "
+      + "Cancel to see it, or save again to replace it with this one."
+    true
   }
 
   action cancel() {
@@ -91,7 +101,10 @@ pub view ForecastForm(on.close) {
       }
       <footer>
         <button type="button" class="ghost" on.click={cancel()}>"Cancel"</button>
-        <button class="primary">"Save forecast"</button>
+        // The second half of a double click would answer a warning that nobody had read.
+        <button class="primary" on.click={if event.click_count > 1 { event.prevent_default() }}>
+          "Save forecast"
+        </button>
       </footer>
     </form>
   </dialog.AlertDialog>
