@@ -1,5 +1,5 @@
 import test_tabs { BrowserTab, css, open_tab }
-import ../reading { now_titles, open_on_falling_tide, start_watch }
+import ../reading { now_titles, open_on_falling_tide, place_of, start_watch }
 
 with test_tabs
 
@@ -253,4 +253,61 @@ test "however the latest forecast has changed, Save names it first and saves not
   if has_mistake { tab.type("Name", "Mine") }
   tab.click("Save forecast")
   expect tab.texts(css("h1 span")) == ["· Mine"] and water(tab) == "2.50 m"
+}
+
+fn delete_tides(tab: BrowserTab, times: [Str]) {
+  rows = tab.value("Tide table").lines().filter(row => not times.any(it => row.starts_with(it)))
+  tab.type("Tide table", rows.join("\n"))
+}
+
+// This is empty if nothing is being asked.
+fn gap_question(tab: BrowserTab) -> Text { tab.texts(css("dialog p", showing: "no tide")).join("") }
+
+fn asking_about(gaps: Str) -> Text {
+  "The table has no tide {gaps}. That's more than 15 hours, so rows may be missing, and the water may be higher than it says."
+}
+
+test "a table that lacks the tides of the surge is saved only after a yes" {
+  tab = open_form()
+  tab.type(surge_field, "1.90")
+  delete_tides(tab, ["2026-09-16 11:17", "2026-09-16 17:30"])
+  typed = tab.value("Tide table")
+  tab.click("Save forecast")
+  expect gap_question(tab) == asking_about("between Wed 05:04 and Wed 23:43")
+  tab.click("Keep editing")
+  expect tab.value("Tide table") == typed and tab.value(surge_field) == "1.90"
+  expect tab.texts(css("h1")) == ["Exercise Marlow · Advisory 12"]
+  for button in ["Save forecast", "Save anyway"] { tab.click(button) }
+  expect water(tab) == "3.37 m" and tab.count(css("dialog")) == 0
+}
+
+test "tides that are missing days before the surge aren't asked about" {
+  tab = open_form()
+  tab.type(surge_field, "1.90")
+  delete_tides(tab, ["2026-09-13 08:41", "2026-09-13 14:54"])
+  tab.click("Save forecast")
+  expect water(tab) == "3.52 m" and tab.count(css("dialog")) == 0
+  expect place_of(tab, "Close the coast road").starts_with("Next")
+}
+
+test "tides that are 15 hours apart are saved unasked" {
+  tab = open_form()
+  tab.type("Tide table", "2026-09-16 05:00 0.10 L\n2026-09-16 20:00 1.50 H")
+  tab.click("Save forecast")
+  expect water(tab) == "3.30 m" and tab.count(css("dialog")) == 0
+}
+
+test "a minute more is asked about in the form, and not when the watch's file is loaded" {
+  tab = open_form()
+  tab.type("Tide table", "2026-09-16 05:00 0.10 L\n2026-09-16 20:01 1.50 H")
+  tab.click("Save forecast")
+  expect gap_question(tab) == asking_about("between Wed 05:00 and Wed 20:01")
+  for button in ["Save anyway", "Watches", "Download this watch", "Start a real watch"] {
+    tab.click(button)
+  }
+
+  tab.add_file("watch.json", "application/json", tab.downloads()[0].body)
+  tab.type(css("input[type=file]"), "watch.json")
+  expect tab.count(css(".drill-bar")) == 0 and tab.count(css("dialog")) == 0
+  expect water(tab) == "3.30 m"
 }
