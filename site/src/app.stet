@@ -24,6 +24,7 @@ import ./views/watch_form { WatchForm }
 import ./views/watch_menu { WatchMenu }
 import ./drill
 import ./shelf
+import ./tides
 import ./watch
 
 // Nothing is erased until the forecaster has said yes.
@@ -48,6 +49,14 @@ claim never uses watch.Watch.add_forecast except [
   watch.Watch.add_forecast_after,
   drill.Drill.advance_to,
 ]
+
+// A tide table that may lack rows around the surge isn't saved without a yes.
+claim before desk.add_forecast(_, entered) {
+  not tides.has_long_gap(entered.tide_table.tides, entered.surge_peak)
+    or dialog.confirm returned true
+}
+
+claim never uses watch.Watch.add_forecast_after except [desk.add_forecast]
 
 // A stand-down can't be undone, so it waits for a yes too.
 claim before desk.record_stand_down(_, _) { dialog.confirm returned true }

@@ -111,3 +111,11 @@ spec fn is_around(tides: [Tide], i: Int, window: Window) -> Bool {
     and (i == 0 or tides[i - 1].at <= window.latest)
     and (i == tides.size - 1 or tides[i + 1].at > window.earliest)
 }
+
+// Some minute of the window lies from one tide to the next, and those are over 15 hours apart.
+pub spec fn has_long_gap(tides: [Tide], window: Window) -> Bool {
+  any i in 1..tides.size {
+    tides[i].at - tides[i - 1].at > 15 * 60
+      and max(tides[i - 1].at, window.earliest) <= min(tides[i].at, window.latest)
+  }
+}
