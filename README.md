@@ -23,6 +23,7 @@ The **Log** opens the forecast that each duty was done under. Watches are saved 
 ## Entering a forecast
 
 - **If the latest forecast is no longer the one that the form started from,** Save saves nothing, keeps what you typed, and names the newer forecast, ahead of any other complaint. Saving again enters the form as it stands, unless yet another has come in. A double click counts as one press.
+- **If two neighboring tides are more than 15 hours apart,** and the time between them overlaps the surge's range, ends included, Save asks first and names both tides' times. A no keeps the form. A yes enters the forecast at the minute of the yes, unless a newer one has come in meanwhile. Each new forecast that has such a gap is asked about, but saved watches and their files aren't.
 
 These must always hold:
 
@@ -80,6 +81,7 @@ These must always hold:
 ## Limits
 
 - **The check of a tide table's headings knows just those six words.** A table with no heading, or one that says mm, inches, pieds, Zulu or EST, is still taken as meters and station time. It doesn't read for sense, so "meters, not feet" is refused, and so is GMT in London's winter. A heading that has a digit is always refused, as a bad row if not for a word.
+- **The check for missing tides goes by the 15 hours alone.** A coast whose tides really are that long is asked each time. Missing rows that leave a gap of 15 hours or less aren't noticed, and a yes takes the table as it is, so either can understate the water.
 - **Saved text that can't be split into watches** hides them all, with a warning. Starting another watch clears that, and moves the old text to the key `watches.unread`.
 - **A file whose `next_id` is 9223372036854775807 is refused,** since it has no id left for a new duty. A saved watch that has reached that number still opens, and refuses new duties.
 - **A copy of the page from before there were levels,** such as a tab that hasn't been reloaded since, drops levels, needs and stand-downs when it saves. One from before "Done earlier…" drops the earlier times, and leaves each such entry at its minute of saving.

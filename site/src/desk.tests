@@ -86,6 +86,7 @@ fn open_with_storm_at(date: Str, clock: Str, zone: Str) -> BrowserTab {
   }
 
   finish_forecast(tab, "{date} 00:00 0.10 L\n{date} 22:00 1.00 H")
+  tab.click("Save anyway")
   tab
 }
 

@@ -1,9 +1,12 @@
 // A tide table, and what it says about a surge that peaks at some time within a window.
 import json { Json }
-import ./units { Height, Minute, Window, day }
+import ./units { Height, Minute, Window, day, hour }
 
 // That's two months. Each forecast is saved with its own table, and a browser has little room.
 pub const max_tides = 250
+
+// Some coasts do have tides that are further apart than this, so it's asked about and not refused.
+const longest_usual_gap = 15 * hour
 
 pub type Turn = high | low
 pub data Tide { at: Minute, height: Height, turn: Turn }
@@ -112,10 +115,28 @@ spec fn is_around(tides: [Tide], i: Int, window: Window) -> Bool {
     and (i == tides.size - 1 or tides[i + 1].at > window.earliest)
 }
 
-// Some minute of the window lies from one tide to the next, and those are over 15 hours apart.
-pub spec fn has_long_gap(tides: [Tide], window: Window) -> Bool {
-  any i in 1..tides.size {
-    tides[i].at - tides[i - 1].at > 15 * 60
-      and max(tides[i - 1].at, window.earliest) <= min(tides[i].at, window.latest)
+// The neighboring tides between which rows may be missing, where that would matter to the surge.
+pub fn TideTable.long_gaps(self, peak: Window) -> List<(Tide, Tide)> {
+  claim result.is_empty() == not has_long_gap(@tides, peak)
+  claim every i in 1..@tides.size {
+    result.has((@tides[i - 1], @tides[i])) == is_long_gap(@tides[i - 1], @tides[i], peak)
   }
+
+  var gaps = List<(Tide, Tide)>()
+  for i in 1..@tides.size {
+    (before, after) = (@tides[i - 1], @tides[i])
+    is_in_peak = before.at <= peak.latest and peak.earliest <= after.at
+    if is_in_peak and after.at - before.at > longest_usual_gap { gaps.push((before, after)) }
+  }
+
+  gaps
+}
+
+pub spec fn has_long_gap(tides: [Tide], window: Window) -> Bool {
+  any i in 1..tides.size { is_long_gap(tides[i - 1], tides[i], window) }
+}
+
+// Some minute of the window lies from one tide to the next, and those are over 15 hours apart.
+spec fn is_long_gap(before: Tide, after: Tide, window: Window) -> Bool {
+  after.at - before.at > 15 * 60 and max(before.at, window.earliest) <= min(after.at, window.latest)
 }

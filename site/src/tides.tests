@@ -44,3 +44,17 @@ test "a slow tide or a stand is accepted, but not a low that's above its high" {
   expect built.add(Tide { at: at(132), height: 0.20, turn: :low })
   expect not built.add(Tide { at: at(138), height: 0.30, turn: :low })
 }
+
+test "a gap of over 15 hours counts if it overlaps the window, even just at one end" {
+  var built = tide_table()
+  expect built.add(Tide { at: at(118), height: 1.50, turn: :high })
+  expect built.add(Tide { at: at(124), height: 0.20, turn: :low })
+  expect built.add(Tide { at: at(130), height: 1.50, turn: :high })
+  gap = (built.tides[9], built.tides[10])
+  for peak in [between(90, 102), between(110, 110), between(118, 120), between(90, 120)] {
+    expect built.long_gaps(peak) == [gap]
+  }
+
+  expect built.long_gaps(Window { earliest: at(90), latest: at(102) - 1 }) == []
+  expect built.long_gaps(Window { earliest: at(118) + 1, latest: at(120) }) == []
+}

@@ -16,14 +16,22 @@ pub view ForecastForm(on.close) {
   var complaint = ""
   live is_edited = @typed != @untouched
 
-  fn submit() {
+  action save(watch_id: Text) {
+    skip if running
+
     if complain_if_outdated() { return }
     forecast = @typed.finish(desk.watch.forecasts, desk.watch.zone, desk.now) catch problem {
       @complaint = problem.message
       return
     }
 
-    if desk.add_forecast(@seen, forecast) { on.close() } else { _ = complain_if_outdated() }
+    // While the question waits, the clock moves on, and another tab may delete the watch.
+    if not await accept_gaps(forecast) or desk.open_id != watch_id { return }
+    if desk.add_forecast(@seen, Forecast { ..forecast, entered_at: desk.now }) {
+      await on.close()
+    } else {
+      _ = complain_if_outdated()
+    }
   }
 
   fn complain_if_outdated() -> Bool {
@@ -57,7 +65,7 @@ pub view ForecastForm(on.close) {
     <p class="muted">
       "Times are on the station's clocks, in {desk.watch.zone.replace("_", " ")}."
     </p>
-    <form on.submit={submit()} on.input={@complaint = ""}>
+    <form on.submit={save(desk.open_id)} on.input={@complaint = ""}>
       <div class="pair">
         <label>"Name" <input value={edit @typed.name}/></label>
         <label>
@@ -108,6 +116,23 @@ pub view ForecastForm(on.close) {
       </footer>
     </form>
   </dialog.AlertDialog>
+}
+
+// Returns false if the tide table has a long gap at the surge, and the answer was no.
+fn accept_gaps(forecast: Forecast) -> Bool {
+  gaps = forecast.tide_table.long_gaps(forecast.surge_peak)
+  spans = gaps.map(
+    ((before, after)) => "between {desk.short_time(before.at)} and {desk.short_time(after.at)}"
+  )
+
+  gaps.is_empty()
+    or await dialog.confirm(
+      "Is the tide table complete?",
+      detail: "The table has no tide {spans.join(", or ")}. That's more than 15 hours, so rows may be missing, and the water may be higher than it says.",
+      accept: "Save anyway",
+      decline: "Keep editing",
+      is_destructive: true,
+    )
 }
 
 // A forecast can't be edited once it's saved, so its effect is shown first, where a slip stands

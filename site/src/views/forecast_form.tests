@@ -1,4 +1,4 @@
-import test_tabs { BrowserTab, css, open_tab }
+import test_tabs { BrowserTab, css, open_tab, role }
 import ../reading { now_titles, open_on_falling_tide, place_of, start_watch }
 
 with test_tabs
@@ -310,4 +310,42 @@ test "a minute more is asked about in the form, and not when the watch's file is
   tab.type(css("input[type=file]"), "watch.json")
   expect tab.count(css(".drill-bar")) == 0 and tab.count(css("dialog")) == 0
   expect water(tab) == "3.30 m"
+}
+
+fn ask_about_two_gaps(tab: BrowserTab) {
+  tab.click("New forecast")
+  fill_in(tab, "Mine")
+  tab.type("Tide table", "2026-09-15 20:00 0 L\n2026-09-16 12:00 1 H\n2026-09-17 05:00 0 L")
+  tab.click("Save forecast")
+}
+
+test "the question names each gap, and a late yes enters the forecast at the time of the yes" {
+  (tab, other) = (open_tab("/"), open_tab("/"))
+  ask_about_two_gaps(tab)
+  expect gap_question(tab)
+    == asking_about("between Tue 20:00 and Wed 12:00, or between Wed 12:00 and Thu 05:00")
+  other.click("+1 hour")
+  tab.click("Save anyway")
+  tab.click(role(:tab, "Forecasts"))
+  expect tab.texts(css("tbody td"))[..2] == ["Mine", "Mon 14 Sep, 12:00"]
+}
+
+test "a yes doesn't replace a forecast that came in during the question" {
+  (tab, other) = (open_tab("/"), open_tab("/"))
+  ask_about_two_gaps(tab)
+  other.click("Next advisory")
+  tab.click("Save anyway")
+  expect complaint(tab) == warning_of("Advisory 13")
+  expect other.texts(css("h1")) == ["Exercise Marlow · Advisory 13"]
+}
+
+test "a yes doesn't reach the drill, if the forecast's watch has been deleted and the drill is like it" {
+  tab = open_tab("/")
+  for button in ["Watches", "Download this watch", "Start a real watch"] { tab.click(button) }
+  tab.add_file("watch.json", "application/json", tab.downloads()[0].body)
+  tab.type(css("input[type=file]"), "watch.json")
+  ask_about_two_gaps(tab)
+  tab.store(:unsent, "watches", "\{}")
+  tab.click("Save anyway")
+  expect tab.stored(:local, "drill") is none and tab.stored(:unsent, "watches") == "\{}"
 }
