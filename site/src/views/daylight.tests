@@ -1,8 +1,16 @@
 // The sun in the forecast's form, around a change of the clocks.
+import json
+import messages
 import test_tabs { BrowserTab, css, open_tab, role }
+import ../drill { Drill }
+import ../forecast { Forecast, Sun }
+import ../local_time
 import ../reading { start_watch }
+import ../tides { Tide, TideTable }
+import ../units { Minute, Window, day, hour }
+import ../watch { Watch }
 
-with test_tabs
+with test_tabs, Intl = messages.English {}
 
 fn type_wind(tab: BrowserTab, time: Str) {
   for field in ["Earliest wind", "Latest wind"] { tab.type(field, time) }
@@ -67,4 +75,72 @@ test "a sun that's left alone repeats every 24 hours, and the form and the sheet
   expect sun_on_sheet(tab, "Advisory 2") == "07:25 to 17:55"
   tab.click("New forecast")
   expect shown_sun(tab) == "06:25 to 16:55"
+}
+
+// Each is in the small hours of a Sunday. Lord Howe's clocks move by half an hour.
+table Change   | zone: Str             | sunday: Str  | in_utc: Str {
+  back         | "America/New_York"    | "2026-11-01" | "2026-11-01T06:00"
+  forward      | "America/New_York"    | "2027-03-14" | "2027-03-14T07:00"
+  back_by_half | "Australia/Lord_Howe" | "2027-04-04" | "2027-04-03T15:00"
+}
+
+fn utc(typed: Str) -> Minute {
+  local_time.read_field(typed, "UTC") else panic("that's a time")
+}
+
+// Its sun is from before the change and its wind is after it, as an older page could have saved.
+fn open_with_saved_storm(change: Change) -> BrowserTab {
+  at = utc(change.in_utc)
+  var tide_table = TideTable()
+  expect tide_table.add(Tide { at, height: 0.10, turn: :low })
+  expect tide_table.add(Tide { at: at + 6 * hour, height: 1.50, turn: :high })
+  var watch = Watch("Ines", change.zone, [])
+  watch.add_forecast(Forecast {
+    name: "Advisory 1",
+    entered_at: at - 3 * day,
+    wind: Window { earliest: at + 2 * day, latest: at + 4 * day },
+    surge_peak: Window { earliest: at + 5 * hour, latest: at + 5 * hour },
+    surge: 1.50,
+    tide_table,
+    sun: Sun { rise: at - 19 * hour, set: at - 8 * hour },
+  })
+
+  tab = open_tab("/")
+  tab.store(:local, "drill", json.encode(Drill { watch, now: at - 3 * day }))
+  tab
+}
+
+type Typing = left_alone | before_the_wind | after_the_wind
+
+test "wherever the wind moves, a forecast has the sun that its form showed, typed or not" {
+  set_time_limit(120s)
+  (change, typing) = (each(Change.all), each(Typing.all))
+  tab = open_with_saved_storm(change)
+  for i, hours in [48, -3, 20, 9, 30, -30] {
+    tab.click("New forecast")
+    if typing == :before_the_wind { type_sun(tab) }
+    tab.type(
+      "Earliest wind",
+      local_time.write_field(utc("{change.sunday}T02:00") + hours * hour, "UTC"),
+    )
+    if typing == :after_the_wind { type_sun(tab) }
+    (sunset, sun) = (tab.value("Sunset"), shown_sun(tab))
+    tab.click("Save forecast")
+    expect last_daylight(tab).ends_with(sunset) and sun_on_sheet(tab, "Advisory {i + 2}") == sun
+    if typing == :left_alone {
+      moved = tab.texts(css(".outlook .anchor-daylight .shift")).join("")
+      expect moved.cut(' ').0 is "" | "24" | "48" | "72" and not moved.contains("min")
+    } else {
+      expect sun == "07:25 to 17:55"
+    }
+  }
+}
+
+test "on the day that has 25 hours, no forecast is saved with another sunset than its form's" {
+  tab = open_with_saved_storm(:back)
+  tab.click("New forecast")
+  tab.type("Earliest wind", "2026-11-01T17:30")
+  type_sun(tab)
+  tab.click("Save forecast")
+  expect tab.texts(css("h1")) == ["Ines · Advisory 1"] or last_daylight(tab).ends_with("17:55")
 }
