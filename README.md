@@ -24,10 +24,13 @@ The **Log** opens the forecast that each duty was done under. Watches are saved 
 
 - **If the latest forecast is no longer the one that the form started from,** Save saves nothing, keeps what you typed, and names the newer forecast, ahead of any other complaint. Saving again enters the form as it stands, unless yet another has come in. A double click counts as one press.
 - **If two neighboring tides are more than 15 hours apart,** and the time between them overlaps the surge's range, ends included, Save asks first and names both tides' times. A no keeps the form. A yes enters the forecast at the minute of the yes, unless a newer one has come in meanwhile. Each new forecast that has such a gap is asked about, but saved watches and their files aren't.
+- **A sunset that you leave alone repeats every 24 hours.** So if the wind moves across a change of the clocks, the form shows the sunset's new time, and you can type over that. One that you've typed stays as it is, wherever the wind then moves. Sunrise goes the same way.
+- **A typed sun is refused if a change of the clocks rules it out.** The last daylight is always within 24 hours of the wind, so the clocks have to show the sunset in that time. If they went back early on Sunday and the wind is at 17:30, then 17:55 is refused: Saturday's 17:55 would come round again on Sunday at 16:55, before the wind. A time that the clocks skip is refused too.
 
 These must always hold:
 
 - A form never replaces a newer forecast without telling you first.
+- A new forecast's last daylight is at the sunset that its form showed.
 - Recorded forecasts and completions never change, and a saved watch opens with the deadlines that it had.
 
 ## Flood levels and standby
@@ -65,7 +68,7 @@ These must always hold:
 
 ## Where the brief was silent
 
-- **Last daylight** is the last sunset at or before the earliest wind. If the wind may come at 17:00, that day's light isn't counted on. The sunset that you enter is that one, and if the wind then moves, it's taken to repeat every 24 hours. It may come after midnight, as in a far northern summer. In a polar day or night, enter the working day's start and end as sunrise and sunset.
+- **Last daylight** is the last sunset at or before the earliest wind. If the wind may come at 17:00, that day's light isn't counted on. The sunset in the form is that one. It may come after midnight, as in a far northern summer. In a polar day or night, enter the working day's start and end as sunrise and sunset.
 - **The highest water's time** is the earliest that the surge may peak, or the high tide just before, if the tide is falling then. So it jumps at low tide: if the drill's surge may peak at 05:03, it's 22:51 the night before, and at 05:04 it's 05:04. Always taking the high tide before would usually be hours early. **Its height** is the surge plus the highest tide in or next to the surge's range. Each is a worst case, so they may come from different tides.
 - **The station's time zone** is a place, such as America/Puerto Rico, or else UTC. Abbreviations and offsets are refused, since a browser takes AST for Alaska.
 - **A duty is overdue** from the minute of its deadline. So is a reopened briefing or bulletin, which is under Now even before then. A duty under Done shows no deadline of its own, since that may have moved after it was done.
@@ -97,7 +100,7 @@ The rules below are proved for every input, in the files of site/src that are na
 
 The rules:
 
-- **Deadlines use the earliest arrival.** Each duty is due exactly its lead before the earliest wind, the last daylight or the highest water. That's never later than its lead before the earliest wind, or the earliest surge peak if it counts down to the water. With the same tides and sun, a faster storm never puts a duty off, and the late end of a range never moves one. Those moments, and the water's height, are as defined above (tides.stet, forecast.stet, duty.stet). That a forecast holds the sunset that you typed is only tested, and REVIEWS.md has a case where it's an hour out.
+- **Deadlines use the earliest arrival.** Each duty is due exactly its lead before the earliest wind, the last daylight or the highest water. That's never later than its lead before the earliest wind, or the earliest surge peak if it counts down to the water. With the same tides and sun, a faster storm never puts a duty off, and the late end of a range never moves one. Those moments, and the water's height, are as defined above (tides.stet, forecast.stet, duty.stet). That the last daylight is at the form's sunset isn't proved, but is checked on every save (draft.stet).
 - **A duty that jumps into the past is overdue or explicitly superseded.** Every duty is on the checklist once, in order of deadline. One that's past and not done is under Now, or is folded under a later bulletin that's there or done, or is under Standby (checklist.stet). That a row under Standby says it's overdue is only tested.
 - **An unsent bulletin is superseded just when** a later one is due or sent, and neither is on standby. A later one has the same series, counts down to the same moment, and has a later deadline. It's folded under the latest of those (duty.stet, checklist.stet).
 - **A duty is on standby just when** it needs a level that isn't in force, and it has never been ticked or all its ticks are undone. So none is there while the latest forecast reaches its level, and no new forecast puts one there (watch.stet, checklist.stet).

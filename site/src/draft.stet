@@ -1,9 +1,9 @@
 // A forecast as it's being typed, and the checks that turn it into a real one.
-import time { Date, TimeOfDay }
+import time { TimeOfDay }
 import ./forecast { Forecast, Sun, is_one_storm }
 import ./local_time
 import ./tide_text { Problem }
-import ./units { Minute, Rise, Window }
+import ./units { Minute, Rise, Window, day }
 
 pub data DraftWindow { earliest: Text = "", latest: Text = "" }
 
@@ -13,8 +13,10 @@ pub data Draft {
   surge_peak: DraftWindow = DraftWindow {},
   surge: Rise? = none,
   tides: Text = "",
-  sunrise: Text = "",
-  sunset: Text = "",
+  // Each of these is none until it's typed, and until then the carried sun repeats every 24 hours.
+  sunrise: Text? = none,
+  sunset: Text? = none,
+  carried_sun: Sun? = none,
 }
 
 // Most of a forecast is as it was in the one before, so that's what a draft starts from.
@@ -26,8 +28,7 @@ pub fn Draft.after(previous: Forecast?, zone_name: Str) -> Draft {
     surge_peak: write_window(last.surge_peak, zone_name),
     surge: last.surge,
     tides: tide_text.write(last.tide_table, zone_name),
-    sunrise: local_time.format("%H:%M", last.sun.rise, zone_name),
-    sunset: local_time.format("%H:%M", last.sun.set, zone_name),
+    carried_sun: last.sun,
   }
 }
 
@@ -65,9 +66,21 @@ pub fn Draft.finish(self, earlier: [Forecast], zone_name: Str, now: Minute) -> F
     fail problem("The tide table has to start by {from} and go on past {to}.")
   }
 
-  sun = @read_sun(wind.earliest, earlier.last()?.sun, zone_name)
+  sun = @read_sun(zone_name)
     else fail problem("Enter a sunrise, and a sunset that's later that day or soon after midnight.")
-  Forecast { name, entered_at: now, wind, surge_peak, surge, tide_table, sun }
+  forecast = Forecast { name, entered_at: now, wind, surge_peak, surge, tide_table, sun }
+
+  // As the clocks change, they may not show a typed time at all in the 24 hours before the wind.
+  (sunrise, sunset) = @shown_sun(zone_name)
+  if local_time.clock(sun.rise, zone_name) != sunrise
+      or local_time.clock(forecast.time_of(:daylight), zone_name) != sunset {
+    fail problem(
+      "The clocks change before this wind, so its last daylight can't be from {sunrise} to {sunset}. "
+        + "Enter the last sunset before the wind, and its sunrise, as the clocks show them that day."
+    )
+  }
+
+  forecast
 }
 
 fn read_window(typed: DraftWindow, subject: Str, zone_name: Str) -> Window {
@@ -82,17 +95,52 @@ fn read_window(typed: DraftWindow, subject: Str, zone_name: Str) -> Window {
   Window { earliest, latest }
 }
 
+// What the fields for sunrise and sunset hold. One that's left alone follows the wind, so it shows
+// another time once that has crossed a change of the clocks.
+pub fn Draft.shown_sun(self, zone_name: Str) -> (Text, Text) {
+  rise = @sunrise_at(zone_name) else @carried_sun?.rise
+  set = @sunset_at(zone_name) else @carried_sun?.set
+  (
+    @sunrise else rise.map(at => local_time.clock(at, zone_name)) else "",
+    @sunset else set.map(at => local_time.clock(at, zone_name)) else "",
+  )
+}
+
+// Two drafts that look the same in the form are equal after this.
+pub fn Draft.as_shown(self, zone_name: Str) -> Draft {
+  (sunrise, sunset) = @shown_sun(zone_name)
+  Draft { ..self, sunrise, sunset }
+}
+
+fn Draft.read_sun(self, zone_name: Str) -> Sun? {
+  (sunrise, sunset) = @shown_sun(zone_name)
+  is_typed = @sunrise is not none or @sunset is not none
+  if is_typed and not is_possible_sun(try TimeOfDay.parse(sunrise), try TimeOfDay.parse(sunset)) {
+    return none
+  }
+
+  Sun { rise: try @sunrise_at(zone_name), set: try @sunset_at(zone_name) }
+}
+
 // The sun's times are for the day of the last sunset before the wind, since the clocks may change
 // in the night between the two.
-fn Draft.read_sun(self, wind_at: Minute, previous: Sun?, zone_name: Str) -> Sun? {
-  (rise, set) = (try TimeOfDay.parse(@sunrise), try TimeOfDay.parse(@sunset))
-  if not is_possible_sun(rise, set) { return none }
-  wind = local_time.on_wall(wind_at, zone_name)
-  date = if set <= wind.time { wind.date } else { try wind.date.plus_days(-1) }
-  Sun {
-    rise: try read_sun_time(rise, date, previous?.rise, zone_name),
-    set: try read_sun_time(set, date, previous?.set, zone_name),
-  }
+fn Draft.sunset_at(self, zone_name: Str) -> Minute? {
+  wind_at = try local_time.read_field(@wind.earliest, zone_name)
+  last_by(wind_at, @sunset, @carried_sun?.set, zone_name)
+}
+
+fn Draft.sunrise_at(self, zone_name: Str) -> Minute? {
+  last_by(try @sunset_at(zone_name), @sunrise, @carried_sun?.rise, zone_name)
+}
+
+// The last time up to `end` that the clocks show what was typed, or else that the carried one
+// comes round.
+fn last_by(end: Minute, typed: Text?, carried: Minute?, zone_name: Str) -> Minute? {
+  text = typed else return Minute.of(end - (end - try carried).floor_mod(day))
+  clock = try TimeOfDay.parse(text)
+  wall = local_time.on_wall(end, zone_name)
+  date = if clock <= wall.time { wall.date } else { try wall.date.plus_days(-1) }
+  local_time.instant(date, clock, zone_name)
 }
 
 // A sunset that's earlier on the clock than the sunrise is a slip, unless it's a far northern
@@ -101,16 +149,6 @@ fn is_possible_sun(rise: TimeOfDay, set: TimeOfDay) -> Bool {
   middle =
     TimeOfDay.from_ms_since_midnight((set.ms_since_midnight() + rise.ms_since_midnight()) / 2)
   rise < set or (set < rise and middle.hour is 0..=3 | 22..=23)
-}
-
-// A time that was carried over keeps its instant. Reading it on a new day would move the sun by an
-// hour, if the storm had crossed a change of the clocks.
-fn read_sun_time(typed: TimeOfDay, date: Date, previous: Minute?, zone_name: Str) -> Minute? {
-  if previous is some(carried) and local_time.on_wall(carried, zone_name).time == typed {
-    return carried
-  }
-
-  local_time.instant(date, typed, zone_name)
 }
 
 fn problem(message: Str) -> Problem { Problem { message } }

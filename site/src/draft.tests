@@ -33,8 +33,11 @@ test "a draft that's saved untouched keeps every minute and centimeter of the fo
     sun: Sun { rise: at(0) + sun.0 / 2, set: at(12) + sun.1 / 2 },
   }
 
+  // The sun is kept for the day of the last daylight.
+  days_on = if before.sun.set + 2 * day <= before.wind.earliest { 2 * day } else { day }
+  moved = Sun { rise: before.sun.rise + days_on, set: before.sun.set + days_on }
   expect Draft.after(before, "UTC").finish([before], "UTC", at(6))
-    == Forecast { ..before, name: "Advisory 2", entered_at: at(6) }
+    == Forecast { ..before, name: "Advisory 2", entered_at: at(6), sun: moved }
 }
 
 test "each typed time lands in its own field, and the sun's are read on the last daylight's day" {
@@ -87,4 +90,60 @@ test "any night that a station can have is accepted, and the last daylight is wh
 test "a sun that's swapped, or sets at 3 a.m. for 3 p.m., or has no day at all, is refused" {
   (rise, set) = each((19, 6), (15, 9), (22, 4), (9, 3), (7, 5), (2, 2))
   expect with_sun(at(rise), at(set)).finish([], "UTC", at(6)) fails Problem { .. }
+}
+
+// A station whose clocks move by `shift` minutes at the samples' hour 50, which is 02:00 by them.
+data ChangingClocks { shift: Int }
+
+ChangingClocks is messages.Intl {
+  fn utc_offset_seconds(self, moment: Moment, _zone: messages.Zone) -> Int? {
+    if moment.ms() < at(50) * 60_000 { 0 } else { @shift * 60 }
+  }
+
+  forward format, format_parts, translate, format_number, format_moment, format_relative_time
+  forward format_list, zone_name, first_weekday, decimal_mark, date_order, ranks
+  forward language_tag, language_prefix
+}
+
+type NearChange = Int where -2 * 24 * 60 <= it <= 2 * 24 * 60
+
+// These make a possible sun on either side of the change.
+type Morning = Int where 4 * 60 <= it < 11 * 60
+type Evening = Int where 13 * 60 <= it < 23 * 60
+
+// This looks at each minute of the 24 hours up to `end`, for the typed time or else the carried
+// one.
+fn last_match(typed: Text?, carried: Int, end: Int) -> Int? {
+  for minute in reverse end - day + 1..=end {
+    if typed is none and (minute - carried) % day == 0 { return minute }
+    if typed == local_time.clock(minute, "Station") { return minute }
+  }
+
+  none
+}
+
+test "the sun is the form's, and is refused just if the 24 hours before the wind lack its sunset" (
+  wind: NearChange,
+  carried: (Morning, Evening),
+  typed: (Morning?, Evening?),
+) {
+  with Intl = ChangingClocks { shift: each(-60, -30, 60) } {
+    before = Forecast { ..storm(), sun: Sun { rise: at(0) + carried.0, set: at(0) + carried.1 } }
+    var draft = Draft.after(before, "Station")
+    field = local_time.write_field(at(50) + wind, "Station")
+    draft.wind = DraftWindow { earliest: field, latest: field }
+    draft.sunrise = typed.0.map(it => local_time.clock(it, "Station"))
+    draft.sunset = typed.1.map(it => local_time.clock(it, "Station"))
+    wind_at = local_time.read_field(field, "Station") else panic("that's a time")
+    set = last_match(draft.sunset, before.sun.set, wind_at) else {
+      expect draft.finish([], "Station", at(6)) fails Problem { .. }
+      return
+    }
+
+    forecast = draft.finish([], "Station", at(6))
+    expect forecast.time_of(:daylight) == set and forecast.sun.set == set
+    expect last_match(draft.sunrise, before.sun.rise, set) == forecast.sun.rise
+    expect draft.shown_sun("Station")
+      == (local_time.clock(forecast.sun.rise, "Station"), local_time.clock(set, "Station"))
+  }
 }

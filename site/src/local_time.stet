@@ -12,8 +12,8 @@ pub fn minute_of(moment: Moment) -> Minute? { Minute.of(moment.ms().floor_div(60
 
 // A time that the clocks repeat in autumn is taken the first time, which is the safer for a
 // deadline.
-pub fn instant(date: Date, clock: TimeOfDay, zone_name: Str) -> Minute? {
-  minute_of(try locale.moment_at(date, clock, zone: zone_name))
+pub fn instant(date: Date, of_day: TimeOfDay, zone_name: Str) -> Minute? {
+  minute_of(try locale.moment_at(date, of_day, zone: zone_name))
 }
 
 // These two are for a date and time as a form's field holds it.
@@ -35,6 +35,9 @@ pub fn midnights(from: Int, to: Int, zone_name: Str) -> List<Minute> {
   days = on_wall(from, zone_name).date.through(on_wall(to, zone_name).date)
   days[1..].filter_map(date => instant(date, midnight, zone_name))
 }
+
+// "14:05"
+pub fn clock(at: Int, zone_name: Str) -> Text { format("%H:%M", at, zone_name) }
 
 // "Mon 14:05"
 pub fn short(at: Int, zone_name: Str) -> Text { format("%a %H:%M", at, zone_name) }

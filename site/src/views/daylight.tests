@@ -142,5 +142,31 @@ test "on the day that has 25 hours, no forecast is saved with another sunset tha
   tab.type("Earliest wind", "2026-11-01T17:30")
   type_sun(tab)
   tab.click("Save forecast")
-  expect tab.texts(css("h1")) == ["Ines · Advisory 1"] or last_daylight(tab).ends_with("17:55")
+  expect tab.texts(css("h1")) == ["Ines · Advisory 1"]
+  expect tab.has_text(css("form .alert"), "its last daylight can't be from 07:25 to 17:55.")
+  tab.type("Sunset", "18:55")
+  tab.click("Save forecast")
+  expect last_daylight(tab) == "Sunset Sat 18:55"
+}
+
+test "a forecast that an older page saved keeps its sheet and its last daylight" {
+  tab = open_with_saved_storm(:back)
+  expect last_daylight(tab) == "Sunset Mon 17:00"
+  expect sun_on_sheet(tab, "Advisory 1") == "07:00 to 18:00"
+  tab.click("New forecast")
+  expect shown_sun(tab) == "06:00 to 17:00"
+  tab.click("Save forecast")
+  expect last_daylight(tab) == "Sunset Mon 17:00"
+}
+
+test "a sunset can be rubbed out and typed again by keys, and then there's nothing to discard" {
+  tab = open_tab("/")
+  _ = tab.bounding_box(css(".board"))  // This moves the test to a real browser.
+  tab.click("New forecast")
+  tab.press_in("Sunset", "backspace")
+  expect shown_sun(tab) == "06:50 to "
+  tab.press("7")
+  expect shown_sun(tab) == "06:50 to 19:20"
+  tab.click("Cancel")
+  expect tab.count(css("dialog")) == 0
 }

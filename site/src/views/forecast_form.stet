@@ -14,7 +14,8 @@ pub view ForecastForm(on.close) {
   var untouched = Draft.after(desk.forecast, desk.watch.zone)
   var typed = Draft.after(desk.forecast, desk.watch.zone)
   var complaint = ""
-  live is_edited = @typed != @untouched
+  live is_edited = @typed.as_shown(desk.watch.zone) != @untouched.as_shown(desk.watch.zone)
+  live sun = @typed.shown_sun(desk.watch.zone)
 
   action save(watch_id: Text) {
     skip if running
@@ -87,10 +88,12 @@ pub view ForecastForm(on.close) {
           <small>"A line per tide: date, time, meters, H or L."</small>
         </label>
         <div class="stack">
-          <label>"Sunrise" <input type="time" value={edit @typed.sunrise}/></label>
+          <label>
+            "Sunrise" <input type="time" value={@sun.0} on.input={@typed.sunrise = value}/>
+          </label>
           <label>
             "Sunset"
-            <input type="time" aria-label="Sunset" value={edit @typed.sunset}/>
+            <input type="time" aria-label="Sunset" value={@sun.1} on.input={@typed.sunset = value}/>
             <small>"The last one before the earliest wind."</small>
           </label>
           <uploads.FileButton

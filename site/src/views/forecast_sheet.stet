@@ -66,4 +66,4 @@ fn window_text(window: Window) -> Text {
   "{desk.long_time(window.earliest)} to {desk.long_time(window.latest)}"
 }
 
-fn clock_text(at: Int) -> Text { local_time.format("%H:%M", at, desk.watch.zone) }
+fn clock_text(at: Int) -> Text { local_time.clock(at, desk.watch.zone) }
