@@ -1,3 +1,4 @@
+import clock { FakeClock }
 import json
 import messages
 import test_tabs { BrowserTab, css, open_tab, role, wait }
@@ -403,4 +404,30 @@ test "the form for an earlier time closes if its watch is deleted, and can't tic
   expect tab.is_visible("Save")
   tab.store(:unsent, "watches", "\{}")
   expect tab.count(css(".drill-bar")) == 1 and not tab.is_visible("Save")
+}
+
+// The clock is at 16:00 UTC on April 3, 2027, which is the second 02:00 of the 4th in Sydney.
+test "in the second of the hours that the clocks repeat, the form for an earlier time starts at now" {
+  set_time_limit(120s)
+  with Clock = FakeClock { ms: 1_806_768_000_000 } {
+    tab = open_tab("/")
+    start_watch(tab, "Ines", zone: "Australia/Sydney")
+    enter_forecast(tab, 70 * hour)
+    wait(30m + 1s)
+    tab.click("Done earlier: Recall field crews")
+    expect tab.value("Done at") == "2027-04-04T02:30"
+    tab.click("Save")
+    expect done_titles(tab) == ["Recall field crews"]
+    tab.click("Done earlier: Shutter the station")
+    wait(1m)
+    tab.click("Save")
+    expect log_entries(tab) == [
+      "Shutter the station Logged Sun 02:31 | Sun 4 Apr, 02:30 | Advisory 1",
+      "Recall field crews | Sun 4 Apr, 02:30 | Advisory 1",
+    ]
+    tab.click("Done earlier: Call in the storm roster")
+    tab.type("Done at", "2027-04-04T02:15")
+    tab.click("Save")
+    expect tab.has_text(css("form .alert"), "That's before this watch's first forecast")
+  }
 }
