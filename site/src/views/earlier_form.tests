@@ -1,5 +1,10 @@
+import json
 import test_tabs { BrowserTab, css, open_tab, role }
+import time
+import ../drill { Drill }
 import ../reading { log_entries, open_duties, place_of }
+import ../samples { chore, storm }
+import ../watch { Watch }
 
 with test_tabs
 
@@ -217,4 +222,33 @@ test "the form closes for good if another tab removes its duty" {
   expect tab.count(css("dialog")) == 0
   for button in ["Restart", "Restart the drill"] { other.click(button) }
   expect tab.count(css("dialog")) == 0
+}
+
+// Lord Howe's clocks move by half an hour, Troll's by two, and Havana's at midnight.
+test "around any change of the clocks, the time that the form starts with is when it opened" {
+  set_time_limit(120s)
+  (zone, change) = each(
+    ("America/New_York", "2026-11-01T06:00:00Z"),
+    ("America/New_York", "2027-03-14T07:00:00Z"),
+    ("America/Havana", "2026-11-01T05:00:00Z"),
+    ("Australia/Lord_Howe", "2027-04-03T15:00:00Z"),
+    ("Antarctica/Troll", "2026-10-25T01:00:00Z"),
+  )
+  changed_at = local_time.minute_of(time.parse(change) else panic("that's a time"))
+    else panic("it's in the calendar")
+  var watch = Watch("Ines", zone, [chore(4)])
+  watch.add_forecast(storm())
+  tab = open_tab("/")
+  for minutes in [-61, -30, -1, 0, 29, 30, 59, 60, 119] {
+    for waited in [0, 60] {
+      opened_at = changed_at + minutes
+      tab.store(:local, "drill", json.encode(Drill { watch, now: opened_at }))
+      tab.click("Done earlier: Chore")
+      tab.store(:local, "drill", json.encode(Drill { watch, now: opened_at + waited }))
+      tab.click("Save")
+      saved = json.decode<Drill>(tab.stored(:local, "drill") else "")
+      expect saved.watch.completions.map(it => (it.done_at(), it.at))
+        == [(opened_at, opened_at + waited)]
+    }
+  }
 }
