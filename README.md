@@ -52,7 +52,7 @@ These must always hold:
 ## Done earlier
 
 - **Each row that has a tick also has "Done earlier…",** which asks when the duty was done. Saving does what the tick does, with the same question and the same Undo. The row, the log and the handover note give the time of doing. After a no, the form stays open.
-- **The time may be from 24 hours before the minute of saving up to that minute.** It's read as a forecast's times are, so in the hour that the clocks repeat, it's the first time round. The minute of saving is when Save was pressed, however long a yes then takes.
+- **The time may be from 24 hours before the minute of saving up to that minute.** The time that the form starts with always means the minute at which it opened. The minute of saving is when Save was pressed, however long a yes then takes.
 - **The log adds "Logged" and the minute of saving,** when that isn't the time of doing. Entries stay in the order in which they were made, and a watch's last entry goes by the minute of saving.
 - **It's recorded under the forecast that it was done under:** the last one that had been entered by that minute. The form says so when that isn't the latest. A briefing or bulletin whose numbers have gone stale since is then reopened at once, and doesn't go under Done.
 - **So two more kinds of time are refused, with a reason.** One is before the watch's first forecast, since there's none to keep. The other, for a reopened duty, is under the forecast that it was last done under or an older one, since a duty counts only once for each forecast. A duty that another tab has just made done is refused too.
@@ -85,6 +85,7 @@ These must always hold:
 
 - **The check of a tide table's headings knows just those six words.** A table with no heading, or one that says mm, inches, pieds, Zulu or EST, is still taken as meters and station time. It doesn't read for sense, so "meters, not feet" is refused, and so is GMT in London's winter. A heading that has a digit is always refused, as a bad row if not for a word.
 - **The check for missing tides goes by the 15 hours alone.** A coast whose tides really are that long is asked each time. Missing rows that leave a gap of 15 hours or less aren't noticed, and a yes takes the table as it is, so either can understate the water.
+- **A time in the hour that the clocks repeat is taken the first time round,** in a forecast, a tide table or "Done earlier…". The one exception is the time that "Done earlier…" starts with, so no other minute of the second round can be entered.
 - **Saved text that can't be split into watches** hides them all, with a warning. Starting another watch clears that, and moves the old text to the key `watches.unread`.
 - **A file whose `next_id` is 9223372036854775807 is refused,** since it has no id left for a new duty. A saved watch that has reached that number still opens, and refuses new duties.
 - **A copy of the page from before there were levels,** such as a tab that hasn't been reloaded since, drops levels, needs and stand-downs when it saves. One from before "Done earlier…" drops the earlier times, and leaves each such entry at its minute of saving.

@@ -39,9 +39,16 @@ pub view EarlierDialog() {
 }
 
 view EarlierForm(item: Item, on.close) {
-  var typed = local_time.write_field(desk.now, desk.watch.zone)
+  var opened_at = desk.now
+  var typed = local_time.write_field(@opened_at, desk.watch.zone)
   var complaint = ""
-  live done_at = local_time.read_field(@typed, desk.watch.zone)
+
+  // In an hour that the clocks repeat, reading the starting time back could give the wrong round.
+  live done_at: Minute? = if @typed == local_time.write_field(@opened_at, desk.watch.zone) {
+    @opened_at
+  } else {
+    local_time.read_field(@typed, desk.watch.zone)
+  }
 
   action save() {
     skip if running
