@@ -1,6 +1,9 @@
 // A form or a sheet that has closed stays closed until it's asked for.
+import json
 import test_tabs { BrowserTab, css, open_tab, role }
+import ../drill { Drill }
 import ../reading { open_duties }
+import ../watch { Watch }
 
 with test_tabs
 
@@ -24,4 +27,44 @@ test "a sheet that another tab's restart has closed doesn't come back with its a
   restart_drill(other)
   tab.click("Next advisory")
   expect tab.texts(css("h1")) == ["Exercise Marlow · Advisory 13"] and tab.count(css("dialog")) == 0
+}
+
+// Each button that opens a form or a sheet on a watch. Some are about just one part of that.
+table Opener    | pane: Str   | button: Str                        | is_about_part: Bool {
+  forecast      | "Checklist" | "New forecast"                     | false
+  earlier       | "Checklist" | "Done earlier: Recall field crews" | true
+  sheet         | "Forecasts" | "Advisory 12"                      | true
+  new_duty      | "Duties"    | "Add a duty"                       | false
+  changed_duty  | "Duties"    | "Change Recall field crews"        | true
+  new_level     | "Duties"    | "Add a level"                      | false
+  changed_level | "Duties"    | "Change Minor"                     | true
+}
+
+fn shelf_with(saved: Str) -> Text { "\{\"ines\":{saved}}" }
+
+test "whatever has closed a form or a sheet, it stays closed when that's put back, until asked for" {
+  set_time_limit(120s)
+  opener = each(Opener.all)
+  whole = shelf_with(json.encode(Drill().watch))
+  (deleted, damaged) = ("\{}", shelf_with("7"))
+  emptied = shelf_with(json.encode(Watch("Ines", "UTC", [])))
+  tab = open_tab("/")
+  tab.store(:unsent, "watches", whole)
+  tab.store(:session, "open", `"ines"`)
+  tab.reload()
+  tab.click(role(:tab, opener.pane))
+  for is_hidden in [false, true] {
+    for erased in [deleted, damaged, emptied] {
+      if erased == emptied and not opener.is_about_part { continue }
+      tab.click(opener.button)
+      expect tab.count(css("dialog")) == 1 and tab.count(css(".drill-bar")) == 0
+      if is_hidden { tab.hide() }
+      for saved in [erased, whole] {
+        tab.store(:unsent, "watches", saved)
+        expect tab.count(css("dialog")) == 0
+      }
+
+      if is_hidden { tab.show() }
+    }
+  }
 }
