@@ -78,6 +78,7 @@ These must always hold:
 - **The record only grows.** A wrong forecast is corrected by entering another. Undo marks a completion as withdrawn, and leaves it in the log. A reopened briefing has an Undo too. It withdraws the completion that's shown, and the briefing is then judged by the one before, if there is one.
 - **A tick or an Undo goes by what was on the screen,** even if another tab has just changed the watch. A duty's or a level's form warns before it replaces another tab's change.
 - **A tab stays on its watch, or on the drill,** until you choose another or that watch is deleted or damaged. A new tab opens on the newest sound watch.
+- **A form or a sheet closes if what it's about goes,** such as its duty or its watch. Once it has closed, for any reason, it stays closed until you ask for it.
 - **A loaded file always becomes a watch of its own.** To tell copies apart, the Watches menu and the question before deleting give each one's last entry. That's the latest time at which a forecast was entered, a duty ticked, a tick undone or a stand-down pressed, in that watch's zone, or else "no entries".
 - **A saved watch is damaged** if it can't be read, or the browser doesn't know its zone. It never hides or alters a sound one. All that it holds is kept, with a warning, until you delete it and say yes. A damaged drill just starts afresh.
 

@@ -17,6 +17,7 @@ import ./views/forecast_sheet { ForecastSheet }
 import ./views/in_force { StillInForce }
 import ./views/level_list { LevelList }
 import ./views/log { CompletionLog }
+import ./views/opening { opening }
 import ./views/outlook { Outlook }
 import ./views/timeline { Timeline }
 import ./views/unsaved { FailedSaveAlert }
@@ -73,9 +74,6 @@ claim never uses Storage.set except [
   desk.restart_drill,
 ]
 
-// The forecast's form names its watch, so that it closes if another tab deletes that.
-type Form = new_watch | new_forecast(watch_id: Text)
-
 table Pane  | title: Str {
   checklist | "Checklist"
   forecasts | "Forecasts"
@@ -83,10 +81,13 @@ table Pane  | title: Str {
   duties    | "Duties"
 }
 
-var form: Form? = none
+var is_starting_watch = false
 var pane = Pane.checklist
 
-fn enter_forecast() { @form = :new_forecast(desk.open_id) }
+// This form is about the whole watch, so it closes only if that goes.
+live entering = opening<()>(_ => true)
+
+fn enter_forecast() { @entering.open(()) }
 
 view Page() {
   // The count shows on the browser's tab, for when the forecaster is working in another.
@@ -95,7 +96,7 @@ view Page() {
   <div class="desk">
     <title>"{@due_now} due now · {desk.watch.storm}"</title>
     if desk.has_failed_to_save { <FailedSaveAlert/> }
-    if desk.is_drill { <DrillBar on.start={@form = :new_watch}/> }
+    if desk.is_drill { <DrillBar on.start={@is_starting_watch = true}/> }
     <div class="storm dark">
       <Masthead/>
       if desk.forecast is some(forecast) {
@@ -108,8 +109,8 @@ view Page() {
       <DamageAlerts/>
       <Panes/>
     </main>
-    if @form == :new_watch { <WatchForm on.close={@form = none}/> }
-    if @form == :new_forecast(desk.open_id) { <ForecastForm on.close={@form = none}/> }
+    if @is_starting_watch { <WatchForm on.close={@is_starting_watch = false}/> }
+    if @entering.subject is not none { <ForecastForm on.close={@entering.close()}/> }
     <EarlierDialog/>
     <ForecastSheet/>
     <dialog.ConfirmDialog/>
@@ -132,7 +133,7 @@ view Masthead() {
       <strong>{desk.long_time(desk.now)}</strong>
       <small>{desk.watch.zone.replace("_", " ")}</small>
     </p>
-    <WatchMenu on.start={@form = :new_watch}/>
+    <WatchMenu on.start={@is_starting_watch = true}/>
     <button class.primary={not desk.is_drill} on.click={enter_forecast()}>
       <Icon name={icons.plus}/>"New forecast"
     </button>

@@ -6,6 +6,7 @@ import ../desk
 import ../duty { Duty, Kind }
 import ../words
 import ./duty_form { DutyForm }
+import ./opening { opening }
 
 data DutyRow {
   id: Int,
@@ -41,7 +42,7 @@ fn rule_of(kind: Kind) -> Text {
 
 pub view DutyList() {
   var is_adding = false
-  var editing: Int? = none
+  live editing = opening<Int>(id => desk.watch.duties.has(id))
   live rows = desk.watch.duties.map((id, duty) => row_for(id, duty))
   live columns = [
     data_table.column("title", "Duty"),
@@ -71,7 +72,7 @@ pub view DutyList() {
         "actions" => <button
           class="ghost icon small"
           aria-label="Change {row.title}"
-          on.click={@editing = row.id}
+          on.click={@editing.open(row.id)}
         >
           <Icon name={icons.pencil}/>
         </button>
@@ -81,7 +82,7 @@ pub view DutyList() {
   </data_table.Table>
   if @duties.page_count > 1 { <data_table.Footer table={@duties}/> }
   if @is_adding { <DutyForm duty_id={none} on.close={@is_adding = false}/> }
-  if @editing is some(id) and desk.watch.duties.has(id) {
-    <DutyForm duty_id={id} on.close={@editing = none}/>
+  if @editing.subject is some(id) {
+    <DutyForm duty_id={id} on.close={@editing.close()}/>
   }
 }

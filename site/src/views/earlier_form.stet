@@ -6,36 +6,26 @@ import ../forecast { Forecast }
 import ../local_time
 import ../tick { Refusal, Tick }
 import ../units { Minute }
+import ./opening { opening }
 import ./tick_question { ask_and_complete }
 
-// The watch and the duty whose form is open. It's kept outside the row, which may move meanwhile.
-var chosen: (Text, Int)? = none
-
-live chosen_item: Item? = if @chosen is some((watch_id, duty_id)) and watch_id == desk.open_id {
-  desk.items.first_where(item => item.id == duty_id)
-} else {
-  none
-}
+// The duty whose form is open. It's kept outside the row, which may move meanwhile.
+live chosen = opening<Int>(id => desk.items.any(item => item.id == id))
 
 pub view EarlierButton(item: Item) {
   <button
     class="small ghost quiet"
     aria-label="Done earlier: {item.duty.title}"
-    on.click={@chosen = (desk.open_id, item.id)}
+    on.click={@chosen.open(item.id)}
   >
     "Done earlier…"
   </button>
 }
 
 pub view EarlierDialog() {
-  // Otherwise a removed duty's form would open again when a restarted drill brings the duty back.
-  task forget_removed {
-    run while @chosen is not none and @chosen_item is none
+  item = desk.items.first_where(item => item.id == @chosen.subject) else return
 
-    @chosen = none
-  }
-
-  if @chosen_item is some(item) { <EarlierForm item={item} on.close={@chosen = none}/> }
+  <EarlierForm item={item} on.close={@chosen.close()}/>
 }
 
 view EarlierForm(item: Item, on.close) {

@@ -6,30 +6,28 @@ import ../desk
 import ../forecast { Forecast }
 import ../local_time
 import ../units { Meters, Window }
+import ./opening { opening }
 
 data TideRow { time: Text, turn: Text, height: Meters }
 pub TideRow is fields.Fields
 
-// The watch and the position of the forecast that's being looked at.
-var shown: (Text, Size)? = none
+// The position of the forecast that's being looked at.
+live shown = opening<Size>(index => index < desk.watch.forecasts.size)
 
 pub view ForecastLink(index: Size) {
   forecast = desk.watch.forecasts.get(index) else return
 
-  <button class="link" on.click={@shown = (desk.open_id, index)}>{forecast.name}</button>
+  <button class="link" on.click={@shown.open(index)}>{forecast.name}</button>
 }
 
 pub view ForecastSheet() {
-  (watch_id, index) = @shown else return
+  index = @shown.subject else return
+  forecast = desk.watch.forecasts[index]
 
-  if watch_id != desk.open_id { return }
-
-  forecast = desk.watch.forecasts.get(index) else return
-
-  <dialog.Sheet side={:right} aria-label={forecast.name} on.close={@shown = none}>
+  <dialog.Sheet side={:right} aria-label={forecast.name} on.close={@shown.close()}>
     <header class="row">
       <h2>{forecast.name}</h2>
-      <button class="ghost end" on.click={@shown = none}>"Close"</button>
+      <button class="ghost end" on.click={@shown.close()}>"Close"</button>
     </header>
     <dl class="facts">
       <dt>"Entered"</dt><dd>{desk.long_time(forecast.entered_at)}</dd>

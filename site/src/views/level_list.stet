@@ -6,13 +6,14 @@ import ../desk
 import ../flood { max_levels }
 import ../units { Meters }
 import ./level_form { LevelForm }
+import ./opening { opening }
 
 data LevelRow { id: Text, name: Text, height: Meters }
 pub LevelRow is fields.Fields
 
 pub view LevelList() {
   var is_adding = false
-  var editing: Text? = none
+  live editing = opening<Text>(id => desk.watch.levels.has(id))
   live rows =
     desk.watch.levels.map((id, level) => LevelRow { id, name: level.name, height: level.height })
   live columns = [
@@ -21,13 +22,6 @@ pub view LevelList() {
     data_table.actions_column("Change"),
   ]
   live levels = data_table.table(@rows.sorted_by(row => row.height), row => row.id, @columns)
-
-  // Otherwise a removed level's form would open again when a restarted drill brings the level back.
-  task forget_removed {
-    run while @editing is some(id) and not desk.watch.levels.has(id)
-
-    @editing = none
-  }
 
   <div class="row">
     <p class="muted">"Up to five flood levels say what a height of water means at your station."</p>
@@ -44,7 +38,7 @@ pub view LevelList() {
           else => <button
             class="ghost icon small"
             aria-label="Change {row.name}"
-            on.click={@editing = row.id}
+            on.click={@editing.open(row.id)}
           >
             <Icon name={icons.pencil}/>
           </button>
@@ -55,7 +49,7 @@ pub view LevelList() {
   if @is_adding {
     <LevelForm level_id={none} on.close={@is_adding = false}/>
   }
-  if @editing is some(id) {
-    <LevelForm level_id={id} on.close={@editing = none}/>
+  if @editing.subject is some(id) {
+    <LevelForm level_id={id} on.close={@editing.close()}/>
   }
 }
