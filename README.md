@@ -18,7 +18,7 @@ For a real storm, choose **Watches → Start or load a watch**, fit the **Duties
 
 Nothing is converted. A table is refused if a heading has the word ft, feet, foot or cm, in capitals or not, or has GMT or UTC when the watch's zone isn't UTC. A word is a whole run of letters, so "Pred(FT)" is refused and "Lowestoft" isn't.
 
-The **Log** opens the forecast that each duty was done under. Watches are saved only in this browser, so at the end of a shift the Watches menu can copy a handover note, or download the watch to load elsewhere. If the browser can't save a watch, the page says so until it can, and asks before the tab is closed. It asks before a half-typed forecast, duty or level is lost, too.
+The **Log** opens the forecast that each duty was done under. Watches are saved only in this browser, so at the end of a shift the Watches menu can copy a handover note, or download the watch to load elsewhere. If the browser can't save a watch, the page says so for as long as that lasts, and asks before the tab is closed. It asks before you discard or leave a half-typed forecast, duty or level, too.
 
 ## Entering a forecast
 
@@ -64,8 +64,6 @@ These must always hold:
 - An ordinary tick is one press, and is recorded at that minute, under the forecast on the screen.
 - Every completed duty keeps the exact forecast that it was done under.
 
-**An open question for the owner:** the ticket for this says that any time in the 24 hours puts the duty under Done, as a tick would. Before the latest forecast, that would credit the work to numbers that hadn't come in, and could hide a stale briefing, so the brief's rule was kept. If forecasts are often acted on before they're entered, a forecast may need a time of issue.
-
 ## Where the brief was silent
 
 - **Last daylight** is the last sunset at or before the earliest wind. If the wind may come at 17:00, that day's light isn't counted on. The sunset in the form is that one. It may come after midnight, as in a far northern summer. In a polar day or night, enter the working day's start and end as sunrise and sunset.
@@ -87,6 +85,10 @@ These must always hold:
 - **The check of a tide table's headings knows just those six words.** A table with no heading, or one that says mm, inches, pieds, Zulu or EST, is still taken as meters and station time. It doesn't read for sense, so "meters, not feet" is refused, and so is GMT in London's winter. A heading that has a digit is always refused, as a bad row if not for a word.
 - **The check for missing tides goes by the 15 hours alone.** A coast whose tides really are that long is asked each time. Missing rows that leave a gap of 15 hours or less aren't noticed, and a yes takes the table as it is, so either can understate the water.
 - **A time in the hour that the clocks repeat is taken the first time round,** in a forecast, a tide table or "Done earlier…". The one exception is the time that "Done earlier…" starts with, so no other minute of the second round can be entered.
+- **A sunset that's typed as a.m. for p.m. is accepted** if it's after the sunrise.
+- **Work can't be logged for a superseded bulletin,** or for a briefing that has closed again.
+- **Another tab can close a half-typed form,** with no question, by erasing what it's about.
+- **Once another tab has saved, a tab whose save failed can't save again,** even with room. Its work has to be downloaded, by **Watches → Download this watch**.
 - **Saved text that can't be split into watches** hides them all, with a warning. Starting another watch clears that, and moves the old text to the key `watches.unread`.
 - **A file whose `next_id` is 9223372036854775807 is refused,** since it has no id left for a new duty. A saved watch that has reached that number still opens, and refuses new duties.
 - **A copy of the page from before there were levels,** such as a tab that hasn't been reloaded since, drops levels, needs and stand-downs when it saves. One from before "Done earlier…" drops the earlier times, and leaves each such entry at its minute of saving.
@@ -103,6 +105,8 @@ The rules below are proved for every input, in the files of site/src that are na
 The rules:
 
 - **Deadlines use the earliest arrival.** Each duty is due exactly its lead before the earliest wind, the last daylight or the highest water. That's never later than its lead before the earliest wind, or the earliest surge peak if it counts down to the water. With the same tides and sun, a faster storm never puts a duty off, and the late end of a range never moves one. Those moments, and the water's height, are as defined above (tides.stet, forecast.stet, duty.stet). That the last daylight is at the form's sunset isn't proved, but is checked on every save (draft.stet).
+- **A forecast from the form is added just when** the latest is still the one that it says it follows, and the page has no other way to add one, apart from the drill's advisories (watch.stet, app.stet). It's only tested that the form gives the one that it started from or last warned of, and that it names the newer one first.
+- **No forecast is saved from the form without a yes** if two neighboring tides are over 15 hours apart, and the time between them touches the surge's range (app.stet). Each such pair is found, and no other pair of neighbors is (tides.stet). It's only tested that the question names them, and that nothing is asked otherwise.
 - **A duty that jumps into the past is overdue or explicitly superseded.** Every duty is on the checklist once, in order of deadline. One that's past and not done is under Now, or is folded under a later bulletin that's there or done, or is under Standby (checklist.stet). That a row under Standby says it's overdue is only tested.
 - **An unsent bulletin is superseded just when** a later one is due or sent, and neither is on standby. A later one has the same series, counts down to the same moment, and has a later deadline. It's folded under the latest of those (duty.stet, checklist.stet).
 - **A duty is on standby just when** it needs a level that isn't in force, and it has never been ticked or all its ticks are undone. So none is there while the latest forecast reaches its level, and no new forecast puts one there (watch.stet, checklist.stet).
@@ -116,11 +120,11 @@ The rules:
 - **Now has just what's overdue or reopened,** and Next just what's upcoming. Each duty under Done has a tick that hasn't been undone, and whose numbers aren't stale, unless a later bulletin has taken its place. Ticking a duty under the latest forecast always makes it done (checklist.stet).
 - **Every completed duty keeps the exact forecast that it was recorded under,** tide table and all. Short of deleting the watch or restarting the drill, nothing removes or alters a forecast or a completion, except that Undo marks one completion as withdrawn, for good. A tick adds just its own completion (watch.stet, shelf.stet, drill.stet).
 - **A change touches only what it names.** Each one that the page asks for in a real watch is applied (shelf.stet), though in the drill that's only tested. Adding, changing or removing a duty or a level does just that. A change to a duty is refused just when another tab has changed it, or its level is found to be missing. Adding a duty never runs past the last id. A new watch has just the duties and levels that it was given (watch.stet). Adding, changing or deleting a watch leaves the others as they were, sound or damaged, and no change alters a damaged one (shelf.stet).
-- **Deleting a watch, removing a duty or a level, standing down and restarting the drill each wait for a yes.** Only seven functions of desk.stet save anything (app.stet). These, and a tick's wait for its yes, rest on Stet's experimental model of a page.
+- **Deleting a watch, removing a duty or a level, standing down and restarting the drill each wait for a yes.** Only seven functions of desk.stet save anything (app.stet). These, a tick's or a forecast's wait for its yes, and the one way to add a forecast, rest on Stet's experimental model of a page.
 
 These are checked at run time, whenever a forecast is entered, or a watch is read from a file or from storage: numbers are within their limits, tides take turns and cover the surge, and a forecast's times lie within a week. A watch that's read also has to have each completion's and stand-down's forecast, no duty done after it was logged, each duty's level, levels that keep their rules, and a zone that the browser knows.
 
-The rest is only tested. That includes reading forecasts, tide tables and files; which tide may follow which; a watch's last entry; time zones and changes of the clocks; saving, telling damaged watches from sound ones, and sharing between tabs; and all that's drawn or copied. model.tests also compares the checklist with a plain model of levels, standby, reopening and earlier times, over drawn steps.
+The rest is only tested. That includes reading forecasts, tide tables and files; which tide may follow which; a watch's last entry; time zones and changes of the clocks, with the sun's times and the time that "Done earlier…" starts with; keeping closed forms closed; saving, telling damaged watches from sound ones, and sharing between tabs; and all that's drawn or copied. model.tests also compares the checklist with a plain model of levels, standby, reopening and earlier times, over drawn steps.
 
 ## The code
 
