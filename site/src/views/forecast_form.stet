@@ -20,7 +20,6 @@ pub view ForecastForm(on.close) {
   action save(watch_id: Text) {
     skip if running
 
-    if complain_if_outdated() { return }
     forecast = @typed.finish(desk.watch.forecasts, desk.watch.zone, desk.now) catch problem {
       @complaint = problem.message
       return
@@ -40,6 +39,7 @@ pub view ForecastForm(on.close) {
     @seen = desk.forecast
     @complaint = "{@seen?.name else "A change"} has come in since this form was opened. "
       + "Cancel to see it, or save again to replace it with this one."
+    Window.scroll_into_view("forecast-complaint")
     true
   }
 
@@ -106,14 +106,18 @@ pub view ForecastForm(on.close) {
         </div>
       </div>
       if not @complaint.is_empty() {
-        <p class="alert danger" role="alert">{@complaint}</p>
+        <p id="forecast-complaint" class="alert danger" role="alert">{@complaint}</p>
       } else {
         <Preview typed={@typed}/>
       }
       <footer>
         <button type="button" class="ghost" on.click={cancel()}>"Cancel"</button>
-        // The second half of a double click would answer a warning that nobody had read.
-        <button class="primary" on.click={if event.click_count > 1 { event.prevent_default() }}>
+        // A click, which Enter makes too, comes before the browser's own complaints. The second
+        // half of a double click would answer a warning that nobody had read.
+        <button
+          class="primary"
+          on.click={if event.click_count > 1 or complain_if_outdated() { event.prevent_default() }}
+        >
           "Save forecast"
         </button>
       </footer>

@@ -255,6 +255,23 @@ test "however the latest forecast has changed, Save names it first and saves not
   expect tab.texts(css("h1 span")) == ["· Mine"] and water(tab) == "2.50 m"
 }
 
+test "on a phone, Enter brings the newer forecast into view, ahead of the browser's own complaints" {
+  (tab, other) = (open_form(), open_tab("/"))
+  tab.resize(360, 640)
+  _ = tab.bounding_box(css("dialog"))  // This moves the test to a real browser.
+  if each("surge", "time") == "surge" {
+    tab.type(surge_field, "99")
+  } else {
+    tab.press_in("Earliest wind", "backspace")
+  }
+
+  other.click("Next advisory")
+  tab.press_in("Name", "enter")
+  expect complaint(tab) == warning_of("Advisory 13")
+  shown = tab.bounding_box(css("form [role=alert]"))
+  expect shown.y >= 0.0 and shown.y + shown.height <= 640.0
+}
+
 fn delete_tides(tab: BrowserTab, times: [Str]) {
   rows = tab.value("Tide table").lines().filter(row => not times.any(it => row.starts_with(it)))
   tab.type("Tide table", rows.join("\n"))
