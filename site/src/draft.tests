@@ -147,3 +147,31 @@ test "the sun is the form's, and is refused just if the 24 hours before the wind
       == (local_time.clock(forecast.sun.rise, "Station"), local_time.clock(set, "Station"))
   }
 }
+
+fn with_sun_and_wind(sunrise: Str, sunset: Str, wind: Str) -> Forecast? {
+  field = "1972-09-29T{wind}"
+  draft = Draft {
+    ..Draft.after(storm(), "Station"),
+    wind: DraftWindow { earliest: field, latest: field },
+    sunrise,
+    sunset,
+  }
+
+  draft.finish([], "Station", at(6)) catch _ { return none }
+}
+
+test "on the day that has 25 hours, a typed sunset is refused for just the hour before it" {
+  with Intl = ChangingClocks { shift: -60 } {
+    expect ["16:59", "17:00", "17:59", "18:00"].map(
+      wind => with_sun_and_wind("07:00", "18:00", wind)?.time_of(:daylight)
+    ) == [some(at(42)), none, none, some(at(67))]
+  }
+}
+
+test "a sunrise or a sunset that the clocks skip is refused" {
+  with Intl = ChangingClocks { shift: 60 } {
+    expect with_sun_and_wind("02:30", "22:00", "23:00") is none
+    expect with_sun_and_wind("04:00", "02:30", "23:00") is none
+    expect with_sun_and_wind("03:00", "22:00", "23:00")?.sun == Sun { rise: at(50), set: at(69) }
+  }
+}
