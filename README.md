@@ -105,7 +105,7 @@ The rules below are proved for every input, in the files of site/src that are na
 The rules:
 
 - **Deadlines use the earliest arrival.** Each duty is due exactly its lead before the earliest wind, the last daylight or the highest water. That's never later than its lead before the earliest wind, or the earliest surge peak if it counts down to the water. With the same tides and sun, a faster storm never puts a duty off, and the late end of a range never moves one. Those moments, and the water's height, are as defined above (tides.stet, forecast.stet, duty.stet). That the last daylight is at the form's sunset isn't proved, but is checked on every save (draft.stet).
-- **A forecast from the form is added just when** the latest is still the one that it says it follows, and the page has no other way to add one, apart from the drill's advisories (watch.stet, app.stet). It's only tested that the form gives the one that it started from or last warned of, and that it names the newer one first.
+- **A watch takes a forecast from the form just when** its latest is still the one that the form has seen. The page has no other way to add one to a watch, apart from the drill's advisories (watch.stet, app.stet). It's only tested that the form counts as seen just the one that it started from or last warned of, and that its warning comes first.
 - **No forecast is saved from the form without a yes** if two neighboring tides are over 15 hours apart, and the time between them touches the surge's range (app.stet). Each such pair is found, and no other pair of neighbors is (tides.stet). It's only tested that the question names them, and that nothing is asked otherwise.
 - **A duty that jumps into the past is overdue or explicitly superseded.** Every duty is on the checklist once, in order of deadline. One that's past and not done is under Now, or is folded under a later bulletin that's there or done, or is under Standby (checklist.stet). That a row under Standby says it's overdue is only tested.
 - **An unsent bulletin is superseded just when** a later one is due or sent, and neither is on standby. A later one has the same series, counts down to the same moment, and has a later deadline. It's folded under the latest of those (duty.stet, checklist.stet).
