@@ -87,6 +87,10 @@ These must always hold:
 - **A time in the hour that the clocks repeat is taken the first time round,** in a forecast, a tide table or "Done earlier…". The one exception is the time that "Done earlier…" starts with, so no other minute of the second round can be entered.
 - **A sunset that's typed as a.m. for p.m. is accepted** if it's after the sunrise.
 - **Work can't be logged for a superseded bulletin,** or for a briefing that has closed again.
+- **Changing a sent bulletin's lead can supersede the rest, with no question.** In the drill, changing Public bulletin 1 from 54 hours to 5 supersedes bulletins 2 to 7. The lead can be changed back.
+- **Standing down after a mistyped surge can take a true level with it,** since it sets aside all the older forecasts. Its question does name each duty that will go on standby.
+- **Deadlines are given by weekday alone, even a week ahead.** So on a Friday, "Fri 16:00" may mean next Friday.
+- **A loaded file can have a duty done at a time to come,** as from a device whose clock is fast. It's shown under Done, with no warning.
 - **Another tab can close a half-typed form,** with no question, by erasing what it's about.
 - **Once another tab has saved, a tab whose save failed can't save again,** even with room. Its work has to be downloaded, by **Watches → Download this watch**.
 - **Saved text that can't be split into watches** hides them all, with a warning. Starting another watch clears that, and moves the old text to the key `watches.unread`.
