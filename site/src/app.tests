@@ -1,10 +1,10 @@
-import json
 import test_tabs { css, open_blank_tab, open_tab, role }
 import ./drill { Drill }
 import ./duty { Duty }
 import ./forecast { Forecast }
 import ./reading { done_titles }
 import ./samples { at, chore, storm }
+import ./steps { plant_drill, restart_drill }
 import ./watch { Watch }
 
 with test_tabs
@@ -26,8 +26,7 @@ test "the drill outlasts a reload, runs out of advisories, and restarts only whe
   tab.click("Restart")
   tab.click("Cancel")
   expect tab.texts(css(".clock strong")) == ["Tue 15 Sep, 05:00"]
-  tab.click("Restart")
-  tab.click("Restart the drill")
+  restart_drill(tab)
   expect tab.texts(css(".clock strong")) == ["Mon 14 Sep, 11:00"]
   expect not done_titles(tab).has("Public bulletin 3")
 }
@@ -48,7 +47,7 @@ test "in a long watch, the rows that don't fit on a table's first page can be re
   }
 
   tab = open_tab("/")
-  tab.store(:local, "drill", json.encode(Drill { watch: long, now: at(26) }))
+  plant_drill(tab, Drill { watch: long, now: at(26) })
   for (title, oldest) in [("Log", "Chore 1"), ("Forecasts", "Advisory 1"), ("Duties", "Chore 1")] {
     tab.click(role(:tab, title))
     tab.click("Next page")

@@ -2,7 +2,8 @@ import clock { FakeClock }
 import json
 import messages
 import test_tabs { BrowserTab, css, open_tab, role, wait }
-import ./reading { done_titles, log_entries, now_titles, start_watch }
+import ./reading { done_titles, log_entries, now_titles, stored_watches }
+import ./steps { choose_from_menu, download_watch, pass_on_drill, plant_drill, start_watch }
 
 with test_tabs, Intl = messages.English {}
 
@@ -131,8 +132,7 @@ test "a tab stays with its watch while another starts one, and over a reload" {
   expect second.texts(css("h1")) == ["Ines"]
   second.reload()
   expect second.texts(css("h1")) == ["Ines"]
-  first.click("Watches")
-  first.click("The drill")
+  choose_from_menu(first, "The drill")
   first.reload()
   expect first.count(css(".drill-bar")) == 1
 }
@@ -142,29 +142,18 @@ test "a form closes if its watch is deleted, so that it can't be saved to anothe
   start_watch(first, "Ines")
   second = open_tab("/")
   second.click("New forecast")
-  first.click("Watches")
-  first.click("Delete this watch…")
+  choose_from_menu(first, "Delete this watch…")
   expect second.is_visible("Save forecast")
   first.click("Delete")
   expect not second.is_visible("Save forecast")
   expect second.count(css(".drill-bar")) == 1
 }
 
-fn saved_watches_of(tab: BrowserTab) -> List<Watch> {
-  saved = tab.stored(:unsent, "watches") else panic("the test has started a watch")
-  json.decode<Map<Text, Watch>>(saved).values()
-}
-
-fn choose(tab: BrowserTab, menu_item: Str) {
-  tab.click("Watches")
-  tab.click(menu_item)
-}
-
 // The one that's open is neither the first nor the last.
 fn open_second_of_three() -> BrowserTab {
   tab = open_tab("/")
   for storm in ["Ines", "Jonas", "Katia"] { start_watch(tab, storm) }
-  choose(tab, "Jonas no entries")
+  choose_from_menu(tab, "Jonas no entries")
   tab
 }
 
@@ -175,23 +164,23 @@ test "a new tab opens on the newest watch" {
 
 test "deleting a watch erases just that one, and only after a yes" {
   tab = open_second_of_three()
-  before = saved_watches_of(tab)
-  choose(tab, "Delete this watch…")
+  before = stored_watches(tab)
+  choose_from_menu(tab, "Delete this watch…")
   expect tab.is_visible("Delete Jonas?")
   expect tab.has_text(css("dialog"), "Its duties, its forecasts and its log will be erased")
   tab.click("Cancel")
-  expect saved_watches_of(tab) == before
-  choose(tab, "Delete this watch…")
+  expect stored_watches(tab) == before
+  choose_from_menu(tab, "Delete this watch…")
   tab.click("Delete")
-  expect saved_watches_of(tab) == [before[0], before[2]]
+  expect stored_watches(tab) == [before[0], before[2]]
 }
 
 test "work on one watch reaches neither the others nor the drill" {
   tab = open_second_of_three()
-  before = saved_watches_of(tab)
+  before = stored_watches(tab)
   enter_forecast(tab, 70 * hour)
   tab.click("Mark done: Public bulletin 1")
-  after = saved_watches_of(tab)
+  after = stored_watches(tab)
   expect after == [before[0], after[1], before[2]]
   expect after[1].completions.map(it => (it.title, it.at)) == [("Public bulletin 1", read_clock())]
   expect tab.stored(:local, "drill") is none
@@ -200,21 +189,12 @@ test "work on one watch reaches neither the others nor the drill" {
 test "nothing that's done in the drill reaches a real watch" {
   tab = open_second_of_three()
   enter_forecast(tab, 70 * hour)
-  before = saved_watches_of(tab)
-  choose(tab, "The drill")
-  for button in [
-    "Mark done: Public bulletin 3",
-    "New forecast",
-    "Save forecast",
-    "+1 hour",
-    "Next advisory",
-    "Restart",
-    "Restart the drill",
-  ] {
-    tab.click(button)
-  }
-
-  expect saved_watches_of(tab) == before
+  before = stored_watches(tab)
+  choose_from_menu(tab, "The drill")
+  tab.click("Mark done: Public bulletin 3")
+  for button in ["New forecast", "Save forecast", "+1 hour", "Next advisory"] { tab.click(button) }
+  steps.restart_drill(tab)
+  expect stored_watches(tab) == before
 }
 
 test "the page says so if its saved watches can't be read" {
@@ -223,15 +203,10 @@ test "the page says so if its saved watches can't be read" {
   expect tab.has_text(css("main > .alert"), "couldn't be read")
 }
 
-// The tab's storage takes on the other's drill, and the news of that hasn't reached the page yet.
-fn fall_behind(tab: BrowserTab, other: BrowserTab) {
-  tab.store(:local, "drill", other.stored(:local, "drill"), is_heard: false)
-}
-
 test "a tick keeps the forecast that was on the screen, though another tab has just saved a newer" {
   (tab, other) = (open_tab("/"), open_tab("/", browser: "other"))
   other.click("Next advisory")
-  fall_behind(tab, other)
+  pass_on_drill(other, tab, is_heard: false)
   tab.click("Mark done: Brief barrier and pump crews")
   expect tab.texts(css("h1")) == ["Exercise Marlow · Advisory 13"]
   expect tab.texts(css(".duty.reopened .detail"))
@@ -242,7 +217,7 @@ test "two tabs that undo a second briefing at once leave the first one standing"
   (tab, other) = (open_tab("/"), open_tab("/", browser: "other"))
   for either in [tab, other] { either.click("Briefed again: Brief emergency managers") }
   other.click("Undo: Brief emergency managers")
-  fall_behind(tab, other)
+  pass_on_drill(other, tab, is_heard: false)
   tab.click("Undo: Brief emergency managers")
   expect tab.texts(css(".duty.reopened .detail"))
     == ["Done Mon 08:30 under Advisory 11 · tolerance 0.30 m or 4 h"]
@@ -267,9 +242,9 @@ test "whatever a tab opened on, nothing that another tab does to other watches m
     () => tab.texts(css("h1")) == opened_on,
     () => {
       for storm in ["Ines", "Jonas"] { start_watch(other, storm) }
-      choose(other, "Delete this watch…")
+      choose_from_menu(other, "Delete this watch…")
       other.click("Delete")
-      choose(other, "Ines no entries")
+      choose_from_menu(other, "Ines no entries")
     },
   )
 
@@ -325,10 +300,9 @@ test "the page warns just while a watch differs from what's saved, and a downloa
     if is_shared and not is_full { open_tab("/").click("Mark done: Shutter the station") }
     for buttons in changes {
       for button in buttons { tab.click(button) }
-      choose(tab, "Download this watch")
-      shown = json.decode<Watch>(tab.downloads().last()?.text() else "")
+      shown = json.decode<Watch>(download_watch(tab))
       is_warned = tab.texts(role(:alert)).any(it => it.contains("aren't saved"))
-      expect is_warned == (saved_watches_of(tab) != [shown])
+      expect is_warned == (stored_watches(tab) != [shown])
       expect is_shared or is_warned == is_full
     }
   }
@@ -348,12 +322,12 @@ test "a yes doesn't tick the drill, if the tick's own watch has been deleted and
   tab = open_tab("/")
   start_watch(tab, "Ines")
   enter_forecast(tab, 70 * hour)
-  twin = json.encode(Drill { watch: saved_watches_of(tab)[0], now: read_clock() })
-  tab.store(:local, "drill", twin)
+  twin = Drill { watch: stored_watches(tab)[0], now: read_clock() }
+  plant_drill(tab, twin)
   tab.click("Mark done: Public bulletin 2")
   tab.store(:unsent, "watches", "\{}")
   tab.click("Mark done and supersede")
-  expect tab.stored(:local, "drill") == twin and saved_watches_of(tab) == []
+  expect tab.stored(:local, "drill") == json.encode(twin) and stored_watches(tab) == []
 }
 
 test "a real watch keeps twelve forecasts, and a tick under the last, over a reload" {
@@ -366,7 +340,7 @@ test "a real watch keeps twelve forecasts, and a tick under the last, over a rel
 
   tab.click("Mark done: Recall field crews")
   tab.reload()
-  expect saved_watches_of(tab)[0].forecasts.map(it => it.name)
+  expect stored_watches(tab)[0].forecasts.map(it => it.name)
     == List.filled_by(12, i => "Advisory {i + 1}")
   expect tab.texts(css(".section-done .about"))
     == ["Recall field crews Done Mon 09:00 under Advisory 12"]

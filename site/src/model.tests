@@ -7,6 +7,7 @@ import ./flood { Level }
 import ./forecast { Forecast }
 import ./samples { at, briefing, bulletin, chore, storm }
 import ./stand_down { StandDown }
+import ./steps { set_need }
 import ./tick { Tick }
 import ./units { Meters, Minute }
 import ./watch { Watch }

@@ -1,5 +1,8 @@
-// Steps and readings that the page's tests share.
-import test_tabs { BrowserTab, css, open_tab, role }
+// What the page's tests read from it. The steps that they take are in steps.tests.
+import json
+import test_tabs { BrowserTab, css, role }
+import ./drill { Drill }
+import ./watch { Watch }
 
 pub fn now_titles(tab: BrowserTab) -> List<Text> { tab.texts(css(".section-now h3")) }
 pub fn next_titles(tab: BrowserTab) -> List<Text> { tab.texts(css(".section-next h3")) }
@@ -27,49 +30,16 @@ pub fn log_entries(tab: BrowserTab) -> List<Text> {
   entries
 }
 
-pub fn open_duties() -> BrowserTab {
-  tab = open_tab("/")
-  tab.click(role(:tab, "Duties"))
-  tab
-}
-
-// These three need the Duties pane to be showing.
+// This needs the Duties pane to be showing.
 pub fn listed_levels(tab: BrowserTab) -> List<Text> {
   tab.texts(css(".levels tbody td")).chunks(3).map(cells => cells[..2].join(" "))
 }
 
-pub fn save_level(tab: BrowserTab, button: Str, name: Str, height: Str) {
-  tab.click(button)
-  tab.type("Name", name)
-  tab.type("Height, in meters", height)
-  tab.click("Save level")
+pub fn stored_drill(tab: BrowserTab) -> Drill {
+  json.decode<Drill>(tab.stored(:local, "drill") else panic("the drill hasn't been saved"))
 }
 
-pub fn set_need(tab: BrowserTab, title: Str, level: Str) {
-  tab.click("Change {title}")
-  tab.type("Needs", level)
-  tab.click("Save duty")
-}
-
-pub fn enter_surge(tab: BrowserTab, meters: Str) {
-  tab.click("New forecast")
-  tab.type("Surge above the tide, in meters", meters)
-  tab.click("Save forecast")
-}
-
-pub fn start_watch(tab: BrowserTab, storm: Str, zone: Str = "UTC") {
-  tab.click("Watches")
-  tab.click("Start or load a watch…")
-  tab.type("The station's time zone", zone)
-  tab.type("Storm", storm)
-  tab.click("Start")
-}
-
-// The drill on Monday at 23:00, under Advisory 14. Its surge may peak from Wednesday at 00:00, on
-// the ebb, so the highest water may come at the high tide before, on Tuesday at 22:51. In the
-// earlier advisories those two times are the same, and a test can't tell which is shown.
-pub fn open_on_falling_tide() -> BrowserTab {
-  tab = open_tab("/")
-  for _ in 0..2 { tab.click("Next advisory") }
-  tab
+pub fn stored_watches(tab: BrowserTab) -> List<Watch> {
+  saved = tab.stored(:unsent, "watches") else panic("no watch has been saved")
+  json.decode<Map<Text, Watch>>(saved).values()
 }

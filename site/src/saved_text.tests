@@ -1,5 +1,6 @@
 import test_tabs { css, open_tab }
-import ./reading { done_titles, log_entries, now_titles, start_watch }
+import ./reading { done_titles, log_entries, now_titles }
+import ./steps { start_watch }
 
 // This is how the page wrote a watch before there were levels. Its surge has doubled.
 fn older_watch() -> Text {

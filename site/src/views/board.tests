@@ -1,14 +1,14 @@
 // The drill opens on Monday at 11:00. The wind is then due on Wednesday at 04:00, the highest water
 // at 11:00 that day, and the last sunset is Tuesday's, at 19:20.
-import json
 import messages
 import test_tabs { css, open_tab }
 import ../drill { Drill }
 import ../duty { Duty, Kind }
 import ../forecast { Anchor }
 import ../local_time
-import ../reading { done_titles, log_entries, next_titles, now_titles, open_on_falling_tide }
+import ../reading { done_titles, log_entries, next_titles, now_titles, stored_drill }
 import ../samples { at, storm }
+import ../steps { copy_note, open_on_falling_tide, plant_drill, restart_drill }
 import ../watch { Watch }
 
 with test_tabs, Intl = messages.English {}
@@ -105,10 +105,8 @@ test "just what isn't done has a deadline, and the checklist and note call just 
   tab.type("Surge above the tide, in meters", "3")
   for button in ["Save forecast", "Next advisory", "Next advisory", "Next advisory"] {
     tab.click(button)
-    tab.click("Watches")
-    tab.click("Copy a handover note")
-    (note, rows) = (tab.copied() else "", tab.texts(css(".duty")))
-    Drill { watch, now } = json.decode<Drill>(tab.stored(:local, "drill") else "")
+    (note, rows) = (copy_note(tab), tab.texts(css(".duty")))
+    Drill { watch, now } = stored_drill(tab)
     for item in checklist.items(watch, watch.forecasts[watch.forecasts.size - 1], now) {
       row = rows.first_where(it => it.contains(item.duty.title)) else ""
       due = local_time.short(item.deadline - 4 * hour, "UTC")  // That's the drill's zone.
@@ -179,11 +177,7 @@ test "in any order of ticks, what else leaves Next is just what a question named
 ) {
   set_time_limit(120s)
   tab = open_tab("/")
-  tab.store(:local, "drill", json.encode(Drill {
-    watch: watch_of_mixed_duties(),
-    now: at(32 + hours),
-  }))
-
+  plant_drill(tab, Drill { watch: watch_of_mixed_duties(), now: at(32 + hours) })
   for number in presses {
     title = "Duty {number}"
     if tab.texts(css(".folded s")).has(title) { continue }  // It has no button.
@@ -228,7 +222,8 @@ test "a yes records nothing if a restart has put another forecast in the place o
     tab.click(button)
   }
 
-  for button in ["Restart", "Restart the drill", "Next advisory"] { other.click(button) }
+  restart_drill(other)
+  other.click("Next advisory")
   tab.click("Mark done and supersede")
   expect log_entries(tab).size == 4
 }

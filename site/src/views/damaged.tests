@@ -2,7 +2,8 @@ import json
 import test_tabs { BrowserTab, css, open_tab }
 import ../drill { Drill }
 import ../local_time
-import ../reading { done_titles, start_watch }
+import ../reading { done_titles }
+import ../steps { start_watch }
 import ../watch { Watch }
 
 with test_tabs

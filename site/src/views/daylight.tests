@@ -5,7 +5,7 @@ import test_tabs { BrowserTab, css, open_tab, role }
 import ../drill { Drill }
 import ../forecast { Forecast, Sun }
 import ../local_time
-import ../reading { start_watch }
+import ../steps { plant_drill, start_watch }
 import ../tides { Tide, TideTable }
 import ../units { Minute, Window, day, hour }
 import ../watch { Watch }
@@ -106,7 +106,7 @@ fn open_with_saved_storm(change: Change) -> BrowserTab {
   })
 
   tab = open_tab("/")
-  tab.store(:local, "drill", json.encode(Drill { watch, now: at - 3 * day }))
+  plant_drill(tab, Drill { watch, now: at - 3 * day })
   tab
 }
 

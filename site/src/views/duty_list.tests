@@ -1,5 +1,6 @@
 import test_tabs { css, role }
-import ../reading { done_titles, now_titles, open_duties, save_level, set_need, start_watch }
+import ../reading { done_titles, now_titles }
+import ../steps { open_duties, save_level, set_need, start_watch }
 
 with test_tabs
 

@@ -1,9 +1,11 @@
-import json
 import test_tabs { BrowserTab, css, open_tab, role }
 import time
 import ../drill { Drill }
-import ../reading { log_entries, open_duties, place_of }
+import ../reading { log_entries, place_of, stored_drill }
 import ../samples { chore, storm }
+import ../steps {
+  copy_note, download_watch, load_watch, open_duties, pass_on_drill, plant_drill, restart_drill,
+}
 import ../watch { Watch }
 
 with test_tabs
@@ -40,8 +42,7 @@ test "the row, the log and the handover note give the time of doing" {
   expect tab.count(css("dialog")) == 0 and place_of(tab, ensemble) == "Done"
   expect row(tab, ensemble) == "{ensemble} Done Mon 12:40 under Advisory 12"
   expect log_entries(tab)[0] == "{ensemble} Logged Mon 14:00 | Mon 14 Sep, 12:40 | Advisory 12"
-  for button in ["Watches", "Copy a handover note"] { tab.click(button) }
-  expect (tab.copied() else "").contains("- {ensemble}: done Mon 12:40 under Advisory 12\n")
+  expect copy_note(tab).contains("- {ensemble}: done Mon 12:40 under Advisory 12\n")
 }
 
 test "a time to come and a blank are refused, Cancel records nothing, and now is a plain tick" {
@@ -104,9 +105,7 @@ test "the log stays in the order in which its entries were made" {
 test "a download keeps both times, and its last entry goes by the minute of saving" {
   tab = open_at_14()
   save_monday(tab, ensemble, "12:40")
-  for button in ["Watches", "Download this watch", "Start a real watch"] { tab.click(button) }
-  tab.add_file("watch.json", "application/json", tab.downloads()[0].body)
-  tab.type(css("input[type=file]"), "watch.json")
+  load_watch(tab, download_watch(tab))
   expect tab.count(css(".drill-bar")) == 0
   expect log_entries(tab)[0] == "{ensemble} Logged Mon 14:00 | Mon 14 Sep, 12:40 | Advisory 12"
   tab.click("Watches")
@@ -178,8 +177,8 @@ test "a yes records nothing at a time to come, if another tab has put the drill'
     save_monday(tab, "Public bulletin 5", "13:30")
   }
 
-  for button in ["Restart", "Restart the drill"] { other.click(button) }
-  tab.store(:local, "drill", other.stored(:local, "drill"), is_heard: each(true, false))
+  restart_drill(other)
+  pass_on_drill(other, tab, is_heard: each(true, false))
   tab.click("Mark done and supersede")
   expect log_entries(tab).size == 4
 }
@@ -220,7 +219,7 @@ test "the form closes for good if another tab removes its duty" {
   expect tab.count(css("dialog")) == 1
   for button in ["Change {ensemble}", "Remove", "Remove it"] { other.click(button) }
   expect tab.count(css("dialog")) == 0
-  for button in ["Restart", "Restart the drill"] { other.click(button) }
+  restart_drill(other)
   expect tab.count(css("dialog")) == 0
 }
 
@@ -242,11 +241,11 @@ test "around any change of the clocks, the time that the form starts with is whe
   for minutes in [-61, -30, -1, 0, 29, 30, 59, 60, 119] {
     for waited in [0, 60] {
       opened_at = changed_at + minutes
-      tab.store(:local, "drill", json.encode(Drill { watch, now: opened_at }))
+      plant_drill(tab, Drill { watch, now: opened_at })
       tab.click("Done earlier: Chore")
-      tab.store(:local, "drill", json.encode(Drill { watch, now: opened_at + waited }))
+      plant_drill(tab, Drill { watch, now: opened_at + waited })
       tab.click("Save")
-      saved = json.decode<Drill>(tab.stored(:local, "drill") else "")
+      saved = stored_drill(tab)
       expect saved.watch.completions.map(it => (it.done_at(), it.at))
         == [(opened_at, opened_at + waited)]
     }

@@ -1,5 +1,9 @@
 import test_tabs { BrowserTab, css, open_tab, role }
-import ../reading { now_titles, open_on_falling_tide, place_of, start_watch }
+import ../reading { now_titles, place_of }
+import ../steps {
+  download_watch, load_tides, load_watch, open_on_falling_tide, pass_on_drill, restart_drill,
+  start_watch,
+}
 
 with test_tabs
 
@@ -36,8 +40,7 @@ test "the early end of a range moves deadlines, and the late end doesn't" {
 
 test "a tide table from a file changes the time and height of the water" {
   tab = open_form()
-  tab.add_file("tides.csv", "text/csv", "2026-09-16 09:00,2.00,H\n2026-09-16 21:00,0.10,L".bytes)
-  tab.type(css("input[type=file]"), "tides.csv")
+  load_tides(tab, "2026-09-16 09:00,2.00,H\n2026-09-16 21:00,0.10,L".bytes)
   tab.click("Save forecast")
   expect tab.texts(css(".outlook .figure"))[2..] == ["in 46 h", "3.80 m"]
 }
@@ -124,8 +127,7 @@ test "a tide table that's headed feet or GMT is refused, typed or loaded, and th
   if each("typed", "loaded") == "typed" {
     tab.type("Tide table", headed)
   } else {
-    tab.add_file("tides.csv", "text/csv", headed.bytes)
-    tab.type(css("input[type=file]"), "tides.csv")
+    load_tides(tab, headed.bytes)
   }
 
   tab.click("Save forecast")
@@ -212,11 +214,9 @@ fn saved_text(tab: BrowserTab) -> (Text?, Text?) {
   (tab.stored(:local, "drill"), tab.stored(:unsent, "watches"))
 }
 
-// The tabs are in different browsers, so that the news of a save can be held back.
 fn pass_on(from: BrowserTab, to: BrowserTab, is_heard: Bool = true) {
-  (drill, watches) = saved_text(from)
-  to.store(:local, "drill", drill, is_heard: is_heard)
-  to.store(:unsent, "watches", watches, is_heard: is_heard)
+  pass_on_drill(from, to, is_heard: is_heard)
+  to.store(:unsent, "watches", from.stored(:unsent, "watches"), is_heard: is_heard)
 }
 
 type Meanwhile = first_of_watch | next_of_watch | next_advisory | restart | restart_and_enter
@@ -236,10 +236,7 @@ test "however the latest forecast has changed, Save names it first and saves not
   tab.click("New forecast")
   fill_in(tab, if has_mistake { "" } else { "Mine" })
 
-  if meanwhile is :restart | :restart_and_enter {
-    for button in ["Restart", "Restart the drill"] { other.click(button) }
-  }
-
+  if meanwhile is :restart | :restart_and_enter { restart_drill(other) }
   match meanwhile {
     :restart => {}
     :next_advisory => other.click("Next advisory")
@@ -319,12 +316,8 @@ test "a minute more is asked about in the form, and not when the watch's file is
   tab.type("Tide table", "2026-09-16 05:00 0.10 L\n2026-09-16 20:01 1.50 H")
   tab.click("Save forecast")
   expect gap_question(tab) == asking_about("between Wed 05:00 and Wed 20:01")
-  for button in ["Save anyway", "Watches", "Download this watch", "Start a real watch"] {
-    tab.click(button)
-  }
-
-  tab.add_file("watch.json", "application/json", tab.downloads()[0].body)
-  tab.type(css("input[type=file]"), "watch.json")
+  tab.click("Save anyway")
+  load_watch(tab, download_watch(tab))
   expect tab.count(css(".drill-bar")) == 0 and tab.count(css("dialog")) == 0
   expect water(tab) == "3.30 m"
 }
@@ -358,9 +351,7 @@ test "a yes doesn't replace a forecast that came in during the question" {
 
 test "a yes doesn't reach the drill, if the forecast's watch has been deleted and the drill is like it" {
   tab = open_tab("/")
-  for button in ["Watches", "Download this watch", "Start a real watch"] { tab.click(button) }
-  tab.add_file("watch.json", "application/json", tab.downloads()[0].body)
-  tab.type(css("input[type=file]"), "watch.json")
+  load_watch(tab, download_watch(tab))
   ask_about_two_gaps(tab)
   tab.store(:unsent, "watches", "\{}")
   tab.click("Save anyway")

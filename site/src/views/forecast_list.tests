@@ -1,5 +1,5 @@
 import test_tabs { css, open_tab, role }
-import ../reading { open_on_falling_tide }
+import ../steps { open_on_falling_tide }
 
 test "the forecasts are listed newest first" with test_tabs {
   tab = open_tab("/")

@@ -1,7 +1,6 @@
-import json
 import test_tabs { BrowserTab, css, open_tab, role, wait }
-import ../drill { Drill }
-import ../reading { enter_surge, log_entries, place_of, save_level }
+import ../reading { log_entries, place_of, stored_drill }
+import ../steps { enter_surge, plant_watch, restart_drill, save_level }
 
 with test_tabs
 
@@ -72,7 +71,7 @@ test "a late yes doesn't undo a newer stand-down, and two under one forecast cou
 test "a yes records nothing if a restart has put another forecast in the stand-down's place" {
   (tab, other) = (open_after_a_drop(), open_tab("/"))
   tab.click("Stand down")
-  for button in ["Restart", "Restart the drill"] { other.click(button) }
+  restart_drill(other)
   for _ in 0..3 { other.click("Next advisory") }
   tab.click("Yes, stand down")
   expect log_entries(tab).size == 4 and notices(tab) == ["Major still in force"]
@@ -80,8 +79,7 @@ test "a yes records nothing if a restart has put another forecast in the stand-d
 
 test "a yes keeps its time and its watch, and doesn't reach a drill that's like a deleted watch" {
   first = open_after_a_drop()
-  twin = json.decode<Drill>(first.stored(:local, "drill") else "").watch
-  first.store(:unsent, "watches", "\{\"real\":{json.encode(twin)}}")
+  plant_watch(first, stored_drill(first).watch)
   tab = open_tab("/")
   tab.click("Stand down")
   wait(2m)

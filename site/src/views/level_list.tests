@@ -1,5 +1,6 @@
 import test_tabs { css, open_tab, role }
-import ../reading { listed_levels, open_duties, save_level, set_need, start_watch }
+import ../reading { listed_levels }
+import ../steps { open_duties, pass_on_drill, restart_drill, save_level, set_need, start_watch }
 
 with test_tabs
 
@@ -57,7 +58,7 @@ test "a level is removed only after a yes" {
   expect listed_levels(tab) == drill_levels[1..] and tab.count(css("dialog")) == 0
 
   // The level comes back with the drill, and its form doesn't.
-  for button in ["Restart", "Restart the drill"] { tab.click(button) }
+  restart_drill(tab)
   expect listed_levels(tab) == drill_levels and tab.count(css("dialog")) == 0
 }
 
@@ -76,7 +77,7 @@ test "a level's form warns before it replaces another tab's change, heard of or 
   save_level(quick, "Change Minor", "Minor", "2.00")
   slow.click("Change Minor")
   slow.type("Name", "Quay")
-  slow.store(:local, "drill", quick.stored(:local, "drill"), is_heard: each(true, false))
+  pass_on_drill(quick, slow, is_heard: each(true, false))
   slow.click("Save level")
   expect slow.has_text(css("form .alert"), "Another tab has changed this level")
   expect slow.stored(:local, "drill") == quick.stored(:local, "drill")

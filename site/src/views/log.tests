@@ -1,8 +1,8 @@
-import json
 import test_tabs { css, in_row, open_tab, role }
 import ../drill { Drill }
 import ../duty { Duty }
-import ../reading { log_entries, open_on_falling_tide }
+import ../reading { log_entries }
+import ../steps { choose_from_menu, open_on_falling_tide, plant_drill, plant_watch }
 
 with test_tabs
 
@@ -74,9 +74,8 @@ test "an entry keeps its title and its tides, though the duty is renamed and the
 
 test "an open forecast closes if the drill takes its watch's place" {
   tab = open_tab("/")
-  tab.store(:unsent, "watches", "\{\"real\":{json.encode(Drill().watch)}}")
-  tab.click("Watches")
-  tab.click("Exercise Marlow Advisory 12 · last entry Mon 14 Sep, 11:00")
+  plant_watch(tab, Drill().watch)
+  choose_from_menu(tab, "Exercise Marlow Advisory 12 · last entry Mon 14 Sep, 11:00")
   tab.click(in_row("Call in the storm roster", "Advisory 11"))
   expect tab.count(css(".facts")) == 1
   tab.store(:unsent, "watches", none)
@@ -88,7 +87,7 @@ test "an entry that was made after the fact gives both times, even once it's wit
   drill.advance_to(drill.now + 180)
   drill.watch.complete(5, 1, drill.now, earlier_at: drill.now - 80)
   tab = open_tab("/")
-  tab.store(:local, "drill", json.encode(drill))
+  plant_drill(tab, drill)
   title = "Run the surge model ensemble"
   expect tab.texts(css(".about", showing: title)) == ["{title} Done Mon 12:40 under Advisory 12"]
   expect log_entries(tab)[0] == "{title} Logged Mon 14:00 | Mon 14 Sep, 12:40 | Advisory 12"
@@ -108,7 +107,7 @@ test "however long its title, an entry's Logged and Withdrawn aren't cut off" {
   drill.watch.complete(5, 1, drill.now, earlier_at: drill.now - 1)
   drill.watch.withdraw(copy drill.watch.completions[4], copy drill.now)
   tab = open_tab("/")
-  tab.store(:local, "drill", json.encode(drill))
+  plant_drill(tab, drill)
   tab.resize(each(360, 800, 1280), 800)
   tab.click(role(:tab, "Log"))
   cell = tab.bounding_box(css("td", showing: "Logged"))

@@ -2,14 +2,10 @@
 import json
 import test_tabs { BrowserTab, css, open_tab, role }
 import ../drill { Drill }
-import ../reading { open_duties }
+import ../steps { open_duties, restart_drill }
 import ../watch { Watch }
 
 with test_tabs
-
-fn restart_drill(tab: BrowserTab) {
-  for button in ["Restart", "Restart the drill"] { tab.click(button) }
-}
 
 test "a removed duty comes back with the drill, and its form doesn't" {
   tab = open_duties()

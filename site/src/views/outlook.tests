@@ -1,7 +1,6 @@
-import json
 import test_tabs { css, open_tab }
 import ../drill { Drill }
-import ../reading { enter_surge, open_on_falling_tide }
+import ../steps { enter_surge, open_on_falling_tide, plant_drill }
 
 test "the countdowns run to the early end of each range, and say how it moved" with test_tabs {
   tab = open_tab("/")
@@ -48,7 +47,7 @@ test "each danger may come at any time until its own range ends" with test_tabs 
   ] {
     var moved = Drill()
     moved.advance_to(moved.now + hours * 60)
-    tab.store(:local, "drill", json.encode(moved))
+    plant_drill(tab, moved)
     expect tab.texts(css(".outlook .figure"))[1..3].join(", ") == "{wind}, {water}"
   }
 }

@@ -1,5 +1,6 @@
 import test_tabs { BrowserTab, css, open_tab, role }
-import ../reading { enter_surge, log_entries, open_duties, place_of, save_level, set_need }
+import ../reading { log_entries, place_of }
+import ../steps { enter_surge, open_duties, save_level, set_need }
 
 with test_tabs
 

@@ -1,5 +1,6 @@
 import test_tabs { css, open_tab, role }
-import ../reading { enter_surge, log_entries, open_duties, place_of, set_need, standby_titles }
+import ../reading { log_entries, place_of, standby_titles }
+import ../steps { copy_note, enter_surge, open_duties, set_need }
 
 with test_tabs
 
@@ -79,8 +80,8 @@ test "the handover note has the Standby section, unless that's empty" {
     "STANDBY (1)\n- {evacuation}: Needs Major, 4.30 m; OVERDUE if needed, was due Mon 15:00",
     "",
   ] {
-    for button in ["Watches", "Copy a handover note", "Next advisory"] { tab.click(button) }
-    note = tab.copied() else ""
+    note = copy_note(tab)
+    tab.click("Next advisory")
     expect note.split_text("\n\n").list().filter(it => it.starts_with("STANDBY")).join("")
       == section
   }

@@ -1,5 +1,5 @@
 import test_tabs { BrowserTab, css, open_tab }
-import ../reading { open_on_falling_tide }
+import ../steps { open_on_falling_tide }
 
 with test_tabs
 

@@ -1,6 +1,6 @@
 import test_tabs { css, open_tab, role }
 import tzdata
-import ../reading { start_watch }
+import ../steps { start_watch }
 
 with test_tabs
 

@@ -2,30 +2,21 @@ import json
 import test_tabs { BrowserTab, css, open_tab, role }
 import ../drill { Drill }
 import ../forecast { Forecast }
-import ../reading { enter_surge, log_entries, open_on_falling_tide, place_of, start_watch }
+import ../reading { log_entries, place_of, stored_drill, stored_watches }
 import ../samples { at, chore, storm }
+import ../steps {
+  choose_from_menu, copy_note, download_watch, enter_surge, load_watch, open_on_falling_tide,
+  plant_watch, start_watch,
+}
 import ../watch { Watch }
 
 with test_tabs
 
-fn load(tab: BrowserTab, contents: [u8]) {
-  tab.add_file("watch.json", "application/json", contents)
-  tab.click("Start a real watch")
-  tab.type(css("input[type=file]"), "watch.json")
-}
-
-fn downloaded_drill() -> List<u8> {
-  tab = open_tab("/", browser: "day shift")
-  tab.click("Watches")
-  tab.click("Download this watch")
-  tab.downloads()[0].body
-}
+fn downloaded_drill() -> List<u8> { download_watch(open_tab("/", browser: "day shift")) }
 
 test "the handover note says what's open, what's folded and what's done" {
   tab = open_tab("/")
-  tab.click("Watches")
-  tab.click("Copy a handover note")
-  note = tab.copied() else ""
+  note = copy_note(tab)
   expect note.lines()[..16] == [
     "Exercise Marlow, Advisory 12",
     "As of Mon 14 Sep, 11:00 (America/New_York)",
@@ -49,9 +40,7 @@ test "the handover note says what's open, what's folded and what's done" {
 
 test "on a falling tide, the note gives the high tide, and names each superseded bulletin" {
   tab = open_on_falling_tide()
-  tab.click("Watches")
-  tab.click("Copy a handover note")
-  lines = (tab.copied() else "").lines()
+  lines = copy_note(tab).lines()
   expect lines[5] == "Highest water: Tue 15 Sep, 22:51 at the earliest"
   expect lines.filter(line => line.contains("supersedes")).map(line => copy line)
     == [2, 3, 4, 5].map(number => "  supersedes Public bulletin {number}")
@@ -59,7 +48,7 @@ test "on a falling tide, the note gives the high tide, and names each superseded
 
 test "a downloaded watch opens in another browser with its record" {
   tab = open_tab("/")
-  load(tab, downloaded_drill())
+  load_watch(tab, downloaded_drill())
   expect tab.count(css(".drill-bar")) == 0
   expect tab.texts(css(".section-done .detail"))[0] == "Done Mon 05:10 under Advisory 11"
   expect tab.texts(css(".duty.reopened h3")) == ["Brief emergency managers"]
@@ -68,17 +57,15 @@ test "a downloaded watch opens in another browser with its record" {
 test "a file carries the whole watch, and loading it again leaves newer work alone" {
   day_shift = open_tab("/", browser: "day shift")
   day_shift.click("Undo: Public bulletin 1")
-  day_shift.click("Watches")
-  day_shift.click("Download this watch")
-  handed_over = json.decode<Drill>(day_shift.stored(:local, "drill") else "").watch
+  file = download_watch(day_shift)
+  handed_over = stored_drill(day_shift).watch
 
   tab = open_tab("/")
-  load(tab, day_shift.downloads()[0].body)
+  load_watch(tab, file)
   tab.click("Mark done: Recall field crews")
-  tab.click("Watches")
-  tab.click("The drill")
-  load(tab, day_shift.downloads()[0].body)
-  saved = json.decode<Map<Text, Watch>>(tab.stored(:unsent, "watches") else "").values()
+  choose_from_menu(tab, "The drill")
+  load_watch(tab, file)
+  saved = stored_watches(tab)
   expect saved.size == 2 and saved[1] == handed_over
   expect saved[0].completions.last()?.title == "Recall field crews"
 }
@@ -86,7 +73,7 @@ test "a file carries the whole watch, and loading it again leaves newer work alo
 test "a damaged file is refused" {
   (good, bad) = each(("America/New_York", "Atlantis"), (`"low"`, `"high"`), ("storm", "strom"))
   tab = open_tab("/")
-  load(tab, downloaded_drill().replace(good, bad))
+  load_watch(tab, downloaded_drill().replace(good, bad))
   expect tab.is_visible("That file isn't a watch that was downloaded from this page.")
 }
 
@@ -106,37 +93,27 @@ test "a file is refused just when its levels break the rules" {
     (`"height":2.50}`, `"height":2.50},"sixth":{"name":"C","height":9.00}`, false),
   )
   tab = open_tab("/")
-  load(tab, downloaded_drill().replace(`"levels":{`, extra).replace(good, edited))
+  load_watch(tab, downloaded_drill().replace(`"levels":{`, extra).replace(good, edited))
   expect tab.is_visible("That file isn't a watch that was downloaded from this page.") != is_sound
 }
 
 test "the note and a file carry what's in force, and a new watch takes just levels and duties" {
   tab = open_tab("/")
   for surge in ["1.87", "1.88", "1.80"] { enter_surge(tab, surge) }
-  for button in ["Watches", "Download this watch"] { tab.click(button) }
-  load(tab, tab.downloads()[0].body)
+  load_watch(tab, download_watch(tab))
   expect tab.count(css(".drill-bar")) == 0 and tab.is_visible("Moderate still in force")
-  for button in ["Watches", "Copy a handover note"] { tab.click(button) }
-  expect (tab.copied() else "").lines()[6..10]
+  expect copy_note(tab).lines()[6..10]
     == ["Water may reach 3.42 m", "Minor · 0.08 m below Moderate", "Moderate still in force", ""]
 
-  for button in [
-    "Stand down",
-    "Yes, stand down",
-    "Watches",
-    "Download this watch",
-    "Watches",
-    "The drill",
-  ] {
-    tab.click(button)
-  }
-
-  load(tab, tab.downloads()[1].body)
+  for button in ["Stand down", "Yes, stand down"] { tab.click(button) }
+  file = download_watch(tab)
+  choose_from_menu(tab, "The drill")
+  load_watch(tab, file)
   expect place_of(tab, "Close the coast road").starts_with("Standby")
   expect log_entries(tab)[0] == "Stood down | Mon 1 Mar, 04:00 | Advisory 15"
 
   start_watch(tab, "Ines")
-  started = json.decode<Map<Text, Watch>>(tab.stored(:unsent, "watches") else "").values()[2]
+  started = stored_watches(tab)[2]
   expect started.levels == Drill().watch.levels and started.duties.size == 20
   expect started.duties.values().filter_map(it => started.level_for(it)?.name)
     == ["Moderate", "Major"]
@@ -149,9 +126,10 @@ fn offered(tab: BrowserTab) -> List<Text> { tab.texts(css("[role=menuitemradio]"
 test "two copies of a watch are told apart by their last entries, in the menu and before a deletion" {
   tab = open_tab("/")
   file = downloaded_drill()
-  load(tab, file)
-  for button in ["Mark done: Recall field crews", "Watches", "The drill"] { tab.click(button) }
-  load(tab, file)
+  load_watch(tab, file)
+  tab.click("Mark done: Recall field crews")
+  choose_from_menu(tab, "The drill")
+  load_watch(tab, file)
   tab.click("Watches")
   expect offered(tab) == [
     "Exercise Marlow Advisory 12 · last entry Mon 1 Mar, 04:00",
@@ -174,7 +152,7 @@ test "a new watch has no entries" {
 // The tab stays on the drill, whose zone is New York's.
 fn menu_line_for(watch: Watch) -> Text {
   tab = open_tab("/")
-  tab.store(:unsent, "watches", "\{\"real\":{json.encode(watch)}}")
+  plant_watch(tab, watch)
   tab.click("Watches")
   offered(tab)[0]
 }
@@ -208,7 +186,7 @@ test "an entry at either end of the calendar doesn't break the menu" {
 
 test "a file that has no id left for a new duty is refused, and adds no watch" {
   tab = open_tab("/")
-  load(tab, downloaded_drill().replace(`"next_id":21`, `"next_id":9223372036854775807`))
+  load_watch(tab, downloaded_drill().replace(`"next_id":21`, `"next_id":9223372036854775807`))
   expect tab.is_visible("That file isn't a watch that was downloaded from this page.")
   expect tab.stored(:unsent, "watches") is none
 }
