@@ -3,37 +3,18 @@ import json
 import messages
 import test_tabs { BrowserTab, css, open_tab, role, wait }
 import ./reading { done_titles, log_entries, now_titles, stored_watches }
-import ./steps { choose_from_menu, download_watch, pass_on_drill, plant_drill, start_watch }
+import ./steps {
+  TypedForecast, choose_from_menu, download_watch, enter_forecast, open_with_storm_at,
+  pass_on_drill, plant_drill, start_watch, storm_in, type_forecast,
+}
 
 with test_tabs, Intl = messages.English {}
-
-// The wind is due this many minutes from now, and the surge an hour after it, on a rising tide.
-fn enter_forecast(tab: BrowserTab, minutes: Int) {
-  wind = read_clock() + minutes
-  tab.click("New forecast")
-  for field in ["Earliest wind", "Latest wind", "Earliest surge peak", "Latest surge peak"] {
-    at = if field.ends_with("wind") { wind } else { wind + hour }
-    tab.type(field, local_time.format("%Y-%m-%dT%H:%M", at, "UTC"))
-  }
-
-  low = local_time.format("%Y-%m-%d %H:%M 0.10 L", wind, "UTC")
-  high = local_time.format("%Y-%m-%d %H:%M 1.00 H", wind + 6 * hour, "UTC")
-  finish_forecast(tab, "{low}\n{high}")
-}
-
-fn finish_forecast(tab: BrowserTab, tides: Str) {
-  tab.type("Tide table", tides)
-  tab.type("Surge above the tide, in meters", "1")
-  tab.type("Sunrise", "07:00")
-  tab.type("Sunset", "18:00")
-  tab.click("Save forecast")
-}
 
 test "a real watch starts empty, and its duties fall due by the real clock" {
   tab = open_tab("/")
   start_watch(tab, "Ines")
   expect tab.is_visible("No forecast yet") and tab.count(css(".drill-bar")) == 0
-  enter_forecast(tab, 57 * hour + 2)
+  enter_forecast(tab, storm_in(57 * hour + 2))
   expect now_titles(tab) == [] and done_titles(tab) == []
   wait(121s)
   expect now_titles(tab) == ["Call in the storm roster"]
@@ -66,30 +47,19 @@ test "leads are real hours, and the sun stays put, across a change of the clocks
   tab = open_tab("/")
   start_watch(tab, "Ines", zone: "America/New_York")
   tab.click("New forecast")
-  for field in ["Earliest wind", "Latest wind", "Earliest surge peak", "Latest surge peak"] {
-    tab.type(field, "2026-11-01T12:00")
-  }
+  type_forecast(tab, TypedForecast {
+    wind: "2026-11-01T12:00",
+    surge_peak: "2026-11-01T12:00",
+    tides: "2026-11-01 08:00 0.10 L\n2026-11-01 14:00 1.00 H",
+  })
 
   tab.type("Earliest wind", "2026-10-31T20:00")
-  finish_forecast(tab, "2026-11-01 08:00 0.10 L\n2026-11-01 14:00 1.00 H")
+  tab.click("Save forecast")
   tab.click("New forecast")
   tab.type("Earliest wind", "2026-11-01T06:00")
   tab.click("Save forecast")
   expect tab.is_visible("Sunset Sat 18:00")
   expect tab.is_visible("Due Sat 19:00 · 12 h before the wind · moved 11 h later")
-}
-
-fn open_with_storm_at(date: Str, clock: Str, zone: Str) -> BrowserTab {
-  tab = open_tab("/")
-  start_watch(tab, "Ines", zone: zone)
-  tab.click("New forecast")
-  for field in ["Earliest wind", "Latest wind", "Earliest surge peak", "Latest surge peak"] {
-    tab.type(field, "{date}T{clock}")
-  }
-
-  finish_forecast(tab, "{date} 00:00 0.10 L\n{date} 22:00 1.00 H")
-  tab.click("Save anyway")
-  tab
 }
 
 test "a wind in the hour that the clocks repeat is taken at its first time round" {
@@ -110,7 +80,7 @@ test "a storm at either end of the calendar still has its checklist and its time
 test "two tabs work on one watch without losing each other's ticks" {
   first = open_tab("/")
   start_watch(first, "Ines")
-  enter_forecast(first, 70 * hour)
+  enter_forecast(first, storm_in(70 * hour))
   second = open_tab("/")
   second.click("New forecast")
   first.click("Mark done: Call in the storm roster")
@@ -178,7 +148,7 @@ test "deleting a watch erases just that one, and only after a yes" {
 test "work on one watch reaches neither the others nor the drill" {
   tab = open_second_of_three()
   before = stored_watches(tab)
-  enter_forecast(tab, 70 * hour)
+  enter_forecast(tab, storm_in(70 * hour))
   tab.click("Mark done: Public bulletin 1")
   after = stored_watches(tab)
   expect after == [before[0], after[1], before[2]]
@@ -188,7 +158,7 @@ test "work on one watch reaches neither the others nor the drill" {
 
 test "nothing that's done in the drill reaches a real watch" {
   tab = open_second_of_three()
-  enter_forecast(tab, 70 * hour)
+  enter_forecast(tab, storm_in(70 * hour))
   before = stored_watches(tab)
   choose_from_menu(tab, "The drill")
   tab.click("Mark done: Public bulletin 3")
@@ -226,7 +196,7 @@ test "two tabs that undo a second briefing at once leave the first one standing"
 test "a tick that's meant for the drill doesn't land on a watch that another tab has started" {
   (trainee, forecaster) = (open_tab("/"), open_tab("/"))
   start_watch(forecaster, "Ines")
-  enter_forecast(forecaster, 70 * hour)
+  enter_forecast(forecaster, storm_in(70 * hour))
   trainee.click("Mark done: Recall field crews")
   expect done_titles(forecaster) == []
   expect done_titles(trainee).has("Recall field crews")
@@ -275,7 +245,7 @@ test "once the browser is full, a tick doesn't pass for saved" {
   tab = open_tab("/")
   start_watch(tab, "Ines")
   tab.set_storage_full(true)
-  enter_forecast(tab, 70 * hour)
+  enter_forecast(tab, storm_in(70 * hour))
   tab.click("Dismiss")
   tab.click("Mark done: Recall field crews")
   expect tab.texts(role(:alert)).any(it => it.contains("aren't saved"))
@@ -287,7 +257,7 @@ test "the page warns just while a watch differs from what's saved, and a downloa
   set_time_limit(120s)
   tab = open_tab("/")
   start_watch(tab, "Ines")
-  enter_forecast(tab, 70 * hour)
+  enter_forecast(tab, storm_in(70 * hour))
   is_shared = each(false, true)
   changes: List<List<Text>> = [
     ["Mark done: Recall field crews"],
@@ -311,7 +281,7 @@ test "the page warns just while a watch differs from what's saved, and a downloa
 test "a tick that waits for its yes keeps the time at which it was pressed" {
   tab = open_tab("/")
   start_watch(tab, "Ines")
-  enter_forecast(tab, 70 * hour)
+  enter_forecast(tab, storm_in(70 * hour))
   tab.click("Mark done: Public bulletin 2")
   wait(2m)
   tab.click("Mark done and supersede")
@@ -321,7 +291,7 @@ test "a tick that waits for its yes keeps the time at which it was pressed" {
 test "a yes doesn't tick the drill, if the tick's own watch has been deleted and the drill is like it" {
   tab = open_tab("/")
   start_watch(tab, "Ines")
-  enter_forecast(tab, 70 * hour)
+  enter_forecast(tab, storm_in(70 * hour))
   twin = Drill { watch: stored_watches(tab)[0], now: read_clock() }
   plant_drill(tab, twin)
   tab.click("Mark done: Public bulletin 2")
@@ -333,7 +303,7 @@ test "a yes doesn't tick the drill, if the tick's own watch has been deleted and
 test "a real watch keeps twelve forecasts, and a tick under the last, over a reload" {
   tab = open_tab("/")
   start_watch(tab, "Ines")
-  enter_forecast(tab, 70 * hour)
+  enter_forecast(tab, storm_in(70 * hour))
   for _ in 2..=12 {
     for button in ["New forecast", "Save forecast"] { tab.click(button) }
   }
@@ -361,7 +331,7 @@ test "the drill keeps its record through its last advisory" {
 test "in a real watch, a duty that was done earlier is logged by the real clock, over a reload" {
   tab = open_tab("/")
   start_watch(tab, "Ines")
-  enter_forecast(tab, 70 * hour)
+  enter_forecast(tab, storm_in(70 * hour))
   wait(61s)
   tab.click("Done earlier: Recall field crews")
   wait(2m)
@@ -373,7 +343,7 @@ test "in a real watch, a duty that was done earlier is logged by the real clock,
 test "the form for an earlier time closes if its watch is deleted, and can't tick the drill" {
   tab = open_tab("/")
   start_watch(tab, "Ines")
-  enter_forecast(tab, 70 * hour)
+  enter_forecast(tab, storm_in(70 * hour))
   tab.click("Done earlier: Recall field crews")
   expect tab.is_visible("Save")
   tab.store(:unsent, "watches", "\{}")
@@ -386,7 +356,7 @@ test "in the second of the hours that the clocks repeat, the form for an earlier
   with Clock = FakeClock { ms: 1_806_768_000_000 } {
     tab = open_tab("/")
     start_watch(tab, "Ines", zone: "Australia/Sydney")
-    enter_forecast(tab, 70 * hour)
+    enter_forecast(tab, storm_in(70 * hour))
     wait(30m + 1s)
     tab.click("Done earlier: Recall field crews")
     expect tab.value("Done at") == "2027-04-04T02:30"

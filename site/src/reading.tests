@@ -22,6 +22,11 @@ pub fn place_of(tab: BrowserTab, title: Str) -> Text {
   "in no section"
 }
 
+pub fn water(tab: BrowserTab) -> Text { tab.texts(css(".outlook .figure"))[3] }
+
+// Why the open form has refused, or "" if it hasn't.
+pub fn complaint(tab: BrowserTab) -> Text { tab.texts(css("form [role=alert]")).join("") }
+
 // Each entry's duty, time and forecast, with the newest first. This leaves the checklist showing.
 pub fn log_entries(tab: BrowserTab) -> List<Text> {
   tab.click(role(:tab, "Log"))

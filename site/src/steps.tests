@@ -2,11 +2,19 @@
 import json
 import test_tabs { BrowserTab, css, open_tab, role }
 import ./drill { Drill }
+import ./local_time
+import ./units { hour }
 import ./watch { Watch }
 
 pub fn open_duties() -> BrowserTab {
   tab = open_tab("/")
   tab.click(role(:tab, "Duties"))
+  tab
+}
+
+pub fn open_new_forecast() -> BrowserTab {
+  tab = open_tab("/")
+  tab.click("New forecast")
   tab
 }
 
@@ -19,9 +27,70 @@ pub fn open_on_falling_tide() -> BrowserTab {
   tab
 }
 
+// A new watch whose wind and surge both come at this time, which has to be before 22:00.
+pub fn open_with_storm_at(date: Str, clock: Str, zone: Str) -> BrowserTab {
+  tab = open_tab("/")
+  start_watch(tab, "Ines", zone: zone)
+  at = "{date}T{clock}"
+  enter_forecast(tab, TypedForecast {
+    wind: at,
+    surge_peak: at,
+    tides: "{date} 00:00 0.10 L\n{date} 22:00 1.00 H",
+  })
+
+  // One rising tide spans the day, to cover any such time. That's a long gap, so the form asks.
+  tab.click("Save anyway")
+  tab
+}
+
+pub const surge_field = "Surge above the tide, in meters"
+
+// Each of its two ranges starts and ends at the one time.
+pub data TypedForecast {
+  wind: Text,
+  surge_peak: Text,
+  tides: Text,
+  surge: Text = "1",
+  sunrise: Text = "07:00",
+  sunset: Text = "18:00",
+}
+
+// This fills in all but the name, in a form that's open.
+pub fn type_forecast(tab: BrowserTab, typed: TypedForecast) {
+  type_range(tab, "wind", typed.wind)
+  type_range(tab, "surge peak", typed.surge_peak)
+  tab.type(surge_field, typed.surge)
+  tab.type("Tide table", typed.tides)
+  tab.type("Sunrise", typed.sunrise)
+  tab.type("Sunset", typed.sunset)
+}
+
+pub fn type_range(tab: BrowserTab, subject: Str, time: Str) {
+  for end in ["Earliest", "Latest"] { tab.type("{end} {subject}", time) }
+}
+
+pub fn enter_forecast(tab: BrowserTab, typed: TypedForecast) {
+  tab.click("New forecast")
+  type_forecast(tab, typed)
+  tab.click("Save forecast")
+}
+
+// The wind is due this many minutes from now in UTC, and the surge an hour later, on a rising tide.
+pub fn storm_in(minutes: Int) -> TypedForecast {
+  wind = minutes + (local_time.minute_of(Clock.now()) else panic("the tests' clock is in 2027"))
+  low = local_time.format("%Y-%m-%d %H:%M 0.10 L", wind, "UTC")
+  high = local_time.format("%Y-%m-%d %H:%M 1.00 H", wind + 6 * hour, "UTC")
+  TypedForecast {
+    wind: local_time.write_field(wind, "UTC"),
+    surge_peak: local_time.write_field(wind + hour, "UTC"),
+    tides: "{low}\n{high}",
+  }
+}
+
+// This keeps the rest of the latest forecast.
 pub fn enter_surge(tab: BrowserTab, meters: Str) {
   tab.click("New forecast")
-  tab.type("Surge above the tide, in meters", meters)
+  tab.type(surge_field, meters)
   tab.click("Save forecast")
 }
 

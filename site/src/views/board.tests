@@ -8,7 +8,7 @@ import ../forecast { Anchor }
 import ../local_time
 import ../reading { done_titles, log_entries, next_titles, now_titles, stored_drill }
 import ../samples { at, storm }
-import ../steps { copy_note, open_on_falling_tide, plant_drill, restart_drill }
+import ../steps { copy_note, open_on_falling_tide, plant_drill, restart_drill, surge_field }
 import ../watch { Watch }
 
 with test_tabs, Intl = messages.English {}
@@ -102,7 +102,7 @@ test "just what isn't done has a deadline, and the checklist and note call just 
 
   // A higher surge reopens those two before they're due, and the advisories then overtake them.
   tab.click("New forecast")
-  tab.type("Surge above the tide, in meters", "3")
+  tab.type(surge_field, "3")
   for button in ["Save forecast", "Next advisory", "Next advisory", "Next advisory"] {
     tab.click(button)
     (note, rows) = (copy_note(tab), tab.texts(css(".duty")))

@@ -5,16 +5,12 @@ import test_tabs { BrowserTab, css, open_tab, role }
 import ../drill { Drill }
 import ../forecast { Forecast, Sun }
 import ../local_time
-import ../steps { plant_drill, start_watch }
+import ../steps { TypedForecast, enter_forecast, plant_drill, start_watch, type_range }
 import ../tides { Tide, TideTable }
 import ../units { Minute, Window, day, hour }
 import ../watch { Watch }
 
 with test_tabs, Intl = messages.English {}
-
-fn type_wind(tab: BrowserTab, time: Str) {
-  for field in ["Earliest wind", "Latest wind"] { tab.type(field, time) }
-}
 
 fn type_sun(tab: BrowserTab) {
   tab.type("Sunrise", "07:25")
@@ -39,19 +35,21 @@ fn shutters(tab: BrowserTab) -> Text { tab.texts(css(".about", showing: "Shutter
 fn open_with_wind_on_sunday() -> BrowserTab {
   tab = open_tab("/")
   start_watch(tab, "Ines", zone: "America/New_York")
-  tab.click("New forecast")
-  type_wind(tab, "2026-11-01T22:00")
-  for field in ["Earliest surge peak", "Latest surge peak"] { tab.type(field, "2026-11-01T02:00") }
-  tab.type("Surge above the tide, in meters", "1.50")
-  tab.type("Tide table", "2026-10-31 22:00 0.10 L\n2026-11-01 04:00 1.50 H")
-  type_sun(tab)
-  tab.click("Save forecast")
+  enter_forecast(tab, TypedForecast {
+    wind: "2026-11-01T22:00",
+    surge_peak: "2026-11-01T02:00",
+    tides: "2026-10-31 22:00 0.10 L\n2026-11-01 04:00 1.50 H",
+    surge: "1.50",
+    sunrise: "07:25",
+    sunset: "17:55",
+  })
+
   tab
 }
 
 fn correct_wind_to_saturday(tab: BrowserTab) {
   tab.click("New forecast")
-  type_wind(tab, "2026-10-31T22:00")
+  type_range(tab, "wind", "2026-10-31T22:00")
   type_sun(tab)
   tab.click("Save forecast")
 }
@@ -67,7 +65,7 @@ test "a sun that's left alone repeats every 24 hours, and the form and the sheet
   tab = open_with_wind_on_sunday()
   correct_wind_to_saturday(tab)
   tab.click("New forecast")
-  type_wind(tab, "2026-11-01T22:00")
+  type_range(tab, "wind", "2026-11-01T22:00")
   expect shown_sun(tab) == "06:25 to 16:55"
   tab.click("Save forecast")
   expect last_daylight(tab) == "Sunset Sun 16:55" and shutters(tab).contains("Due Sun 13:55")

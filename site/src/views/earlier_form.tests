@@ -30,7 +30,8 @@ fn save_monday(tab: BrowserTab, title: Str, clock: Str) {
   save(tab, "2026-09-14T{clock}")
 }
 
-fn complaint(tab: BrowserTab) -> Text { tab.texts(css("dialog form .alert")).join("") }
+// This is a complaint, or else the note about an older forecast.
+fn message(tab: BrowserTab) -> Text { tab.texts(css("dialog form .alert")).join("") }
 fn row(tab: BrowserTab, title: Str) -> Text { tab.texts(css(".about", showing: title)).join("") }
 
 test "the row, the log and the handover note give the time of doing" {
@@ -48,9 +49,9 @@ test "the row, the log and the handover note give the time of doing" {
 test "a time to come and a blank are refused, Cancel records nothing, and now is a plain tick" {
   tab = open_at_14()
   save_monday(tab, ensemble, "14:01")
-  expect complaint(tab) == "That time hasn't come yet. It's now Mon 14 Sep, 14:00."
+  expect message(tab) == "That time hasn't come yet. It's now Mon 14 Sep, 14:00."
   save(tab, "")
-  expect complaint(tab) == "Enter the date and the time at which it was done."
+  expect message(tab) == "Enter the date and the time at which it was done."
   tab.click("Cancel")
   expect tab.count(css("dialog")) == 0 and log_entries(tab).size == 4
   for button in ["Done earlier: {ensemble}", "Save"] { tab.click(button) }
@@ -121,7 +122,7 @@ test "24 hours ago is saved, and a minute more is refused" {
   crews = "Recall field crews"
   tab.click("Done earlier: {crews}")
   save(tab, "2026-09-15T05:59")
-  expect complaint(tab) == "That's more than 24 hours ago. It's now Wed 16 Sep, 06:00."
+  expect message(tab) == "That's more than 24 hours ago. It's now Wed 16 Sep, 06:00."
   save(tab, "2026-09-15T06:00")
   expect row(tab, crews) == "{crews} Done Tue 06:00 under Advisory 15"
   expect log_entries(tab)[0] == "{crews} Logged Wed 06:00 | Tue 15 Sep, 06:00 | Advisory 15"
@@ -132,9 +133,9 @@ test "a briefing from before the latest forecast keeps its own, and is reopened 
   barrier = "Brief barrier and pump crews"
   tab.click("Done earlier: {barrier}")
   tab.type("Done at", "2026-09-14T11:00")
-  expect complaint(tab) == ""
+  expect message(tab) == ""
   tab.type("Done at", "2026-09-14T10:59")
-  expect complaint(tab)
+  expect message(tab)
     == "This will be recorded under Advisory 11, which was the latest forecast at that time."
   tab.click("Save")
   expect place_of(tab, barrier) == "Now: Reopened"
@@ -144,9 +145,9 @@ test "a briefing from before the latest forecast keeps its own, and is reopened 
 test "a time with no forecast, or none newer than a reopened briefing's, is refused with its reason" {
   tab = open_at_14()
   save_monday(tab, managers, "04:59")
-  expect complaint(tab).starts_with("That's before this watch's first forecast was entered")
+  expect message(tab).starts_with("That's before this watch's first forecast was entered")
   save(tab, "2026-09-14T10:59")
-  expect complaint(tab).starts_with("It was already done under the forecast of that time")
+  expect message(tab).starts_with("It was already done under the forecast of that time")
   tab.click("Cancel")
   expect log_entries(tab).size == 4
 }
@@ -157,7 +158,7 @@ test "a time that's half rubbed out gets the same sentence as a blank" {
   tab.click("Done earlier: {ensemble}")
   tab.press_in("Done at", "backspace")
   tab.click("Save")
-  expect complaint(tab) == "Enter the date and the time at which it was done."
+  expect message(tab) == "Enter the date and the time at which it was done."
 }
 
 test "on a phone, a row's buttons don't squeeze its words" {
@@ -209,7 +210,7 @@ test "the form says so if another tab has just ticked its duty" {
   tab.click("Done earlier: {ensemble}")
   for button in ["Mark done: {ensemble}", "Next advisory"] { other.click(button) }
   save(tab, "2026-09-14T17:00")
-  expect complaint(tab) == "This duty is already under Done."
+  expect message(tab) == "This duty is already under Done."
   expect log_entries(other).size == 5
 }
 

@@ -1,20 +1,14 @@
 import test_tabs { BrowserTab, css, open_tab, role }
-import ../reading { now_titles, place_of }
+import ../reading { complaint, now_titles, place_of, water }
 import ../steps {
-  download_watch, load_tides, load_watch, open_on_falling_tide, pass_on_drill, restart_drill,
-  start_watch,
+  TypedForecast, download_watch, load_tides, load_watch, open_new_forecast, open_on_falling_tide,
+  pass_on_drill, restart_drill, start_watch, surge_field, type_forecast,
 }
 
 with test_tabs
 
-fn open_form() -> BrowserTab {
-  tab = open_tab("/")
-  tab.click("New forecast")
-  tab
-}
-
 test "a new forecast starts from the last one, and saved as it is moves nothing" {
-  tab = open_form()
+  tab = open_new_forecast()
   expect tab.value("Earliest wind") == "2026-09-16T04:00" and tab.value("Sunset") == "19:20"
   tab.click("Save forecast")
   expect tab.texts(css("h1")) == ["Exercise Marlow · Advisory 13"]
@@ -22,7 +16,7 @@ test "a new forecast starts from the last one, and saved as it is moves nothing"
 }
 
 test "the early end of a range moves deadlines, and the late end doesn't" {
-  tab = open_form()
+  tab = open_new_forecast()
   tab.type("Latest wind", "2026-09-17T14:00")
   tab.click("Save forecast")
   expect now_titles(tab) == ["Brief emergency managers", "Public bulletin 3"]
@@ -30,7 +24,7 @@ test "the early end of a range moves deadlines, and the late end doesn't" {
   tab.click("New forecast")
   tab.type("Earliest wind", "2026-09-15T20:00")
   tab.type("Sunset", "19:00")
-  tab.type("Surge above the tide, in meters", "2.5")
+  tab.type(surge_field, "2.5")
   tab.click("Save forecast")
   expect tab.texts(css(".outlook .figure")) == ["in 32 h", "in 33 h", "in 48 h", "4.12 m"]
   expect now_titles(tab)
@@ -39,21 +33,21 @@ test "the early end of a range moves deadlines, and the late end doesn't" {
 }
 
 test "a tide table from a file changes the time and height of the water" {
-  tab = open_form()
+  tab = open_new_forecast()
   load_tides(tab, "2026-09-16 09:00,2.00,H\n2026-09-16 21:00,0.10,L".bytes)
   tab.click("Save forecast")
   expect tab.texts(css(".outlook .figure"))[2..] == ["in 46 h", "3.80 m"]
 }
 
 test "a mistake is explained, and nothing is saved" {
-  (field, typed, complaint) = each(
+  (field, typed, expected) = each(
     ("Name", " ", "Give the forecast a name."),
     (
       "Name",
       "Advisory 11",
       "There's already a forecast named Advisory 11. The log needs to tell them apart.",
     ),
-    ("Surge above the tide, in meters", "", "Enter the height of the surge."),
+    (surge_field, "", "Enter the height of the surge."),
     ("Earliest wind", "", "Enter the earliest and the latest time for the wind."),
     (
       "Latest surge peak",
@@ -76,15 +70,15 @@ test "a mistake is explained, and nothing is saved" {
       "Enter a sunrise, and a sunset that's later that day or soon after midnight.",
     ),
   )
-  tab = open_form()
+  tab = open_new_forecast()
   tab.type(field, typed)
   tab.click("Save forecast")
-  expect tab.texts(css("form .alert")) == [complaint]
+  expect tab.texts(css("form .alert")) == [expected]
   expect tab.texts(css("h1")) == ["Exercise Marlow · Advisory 12"]
 }
 
 test "a half-typed forecast isn't lost to a stray Escape" {
-  tab = open_form()
+  tab = open_new_forecast()
   tab.type("Name", "Special")
   tab.press("escape")
   tab.click("Keep editing")
@@ -96,7 +90,7 @@ test "a half-typed forecast isn't lost to a stray Escape" {
 }
 
 test "the form shows what a forecast will do before it's saved" {
-  tab = open_form()
+  tab = open_new_forecast()
   tab.type("Earliest wind", "2026-09-15T11:00")
   expect tab.texts(css(".preview")) == [
     "The water may reach 3.42 m from Wed 16 Sep, 11:00. Saving leaves 2 overdue, 2 reopened and 4 superseded.",
@@ -113,7 +107,7 @@ test "on a falling tide, the form keeps the surge's peak and previews the high t
 }
 
 test "a sunset after midnight, as in Nome in July, is the last daylight" {
-  tab = open_form()
+  tab = open_new_forecast()
   tab.type("Sunrise", "05:20")
   tab.type("Sunset", "00:55")
   tab.click("Save forecast")
@@ -122,7 +116,7 @@ test "a sunset after midnight, as in Nome in July, is the last daylight" {
 
 test "a tide table that's headed feet or GMT is refused, typed or loaded, and the form keeps it" {
   (heading, word) = each(("Date Time Pred(FT) High/Low", "FT"), ("Time (GMT)", "GMT"))
-  tab = open_form()
+  tab = open_new_forecast()
   headed = "{heading}\n{tab.value("Tide table")}"
   if each("typed", "loaded") == "typed" {
     tab.type("Tide table", headed)
@@ -139,17 +133,13 @@ test "a tide table that's headed feet or GMT is refused, typed or loaded, and th
 }
 
 test "a heading that only has those letters inside a word is skipped" {
-  tab = open_form()
+  tab = open_new_forecast()
   tab.type("Tide table", "Lowestoft tides, meters\n{tab.value("Tide table")}")
   tab.click("Save forecast")
   expect tab.texts(css("h1")) == ["Exercise Marlow · Advisory 13"]
   expect tab.texts(css(".outlook .figure")).last() == "3.42 m"
 }
 
-const surge_field = "Surge above the tide, in meters"
-
-fn complaint(tab: BrowserTab) -> Text { tab.texts(css("form [role=alert]")).join("") }
-fn water(tab: BrowserTab) -> Text { tab.texts(css(".outlook .figure"))[3] }
 fn wind(tab: BrowserTab) -> Text { tab.texts(css(".outlook .anchor-wind .note"))[0] }
 
 fn warning_of(name: Str) -> Text {
@@ -157,7 +147,7 @@ fn warning_of(name: Str) -> Text {
 }
 
 test "a form that was left open names another tab's forecast before it puts the wind back" {
-  (tab, other) = (open_form(), open_form())
+  (tab, other) = (open_new_forecast(), open_new_forecast())
   tab.type(surge_field, "2.00")
   other.type("Earliest wind", "2026-09-15T16:00")
   other.click("Save forecast")
@@ -171,7 +161,7 @@ test "a form that was left open names another tab's forecast before it puts the 
 }
 
 test "each forecast that comes in is named once, and then the form is entered as it stands" {
-  (tab, other) = (open_form(), open_tab("/"))
+  (tab, other) = (open_new_forecast(), open_tab("/"))
   tab.type("Name", "Special")
   for name in ["Advisory 13", "Advisory 14"] {
     other.click("Next advisory")
@@ -185,28 +175,27 @@ test "each forecast that comes in is named once, and then the form is entered as
 }
 
 test "another tab's tick doesn't hold up a forecast" {
-  (tab, other) = (open_form(), open_tab("/"))
+  (tab, other) = (open_new_forecast(), open_tab("/"))
   tab.type("Name", "Special")
   other.click("Mark done: Recall field crews")
   tab.click("Save forecast")
   expect other.texts(css("h1")) == ["Exercise Marlow · Special"]
 }
 
-fn fill_in(tab: BrowserTab, name: Str) {
-  tab.type("Name", name)
-  for field in ["Earliest wind", "Latest wind", "Earliest surge peak", "Latest surge peak"] {
-    tab.type(field, "2026-09-16T12:00")
-  }
-
-  tab.type(surge_field, "1")
-  tab.type("Tide table", "2026-09-16 09:00 0.10 L\n2026-09-16 15:00 1.50 H")
-  tab.type("Sunrise", "07:00")
-  tab.type("Sunset", "18:00")
+const noon_storm = TypedForecast {
+  wind: "2026-09-16T12:00",
+  surge_peak: "2026-09-16T12:00",
+  tides: "2026-09-16 09:00 0.10 L\n2026-09-16 15:00 1.50 H",
 }
 
-fn enter(tab: BrowserTab, name: Str) {
+fn begin_forecast(tab: BrowserTab, name: Str) {
   tab.click("New forecast")
-  fill_in(tab, name)
+  tab.type("Name", name)
+  type_forecast(tab, noon_storm)
+}
+
+fn save_forecast(tab: BrowserTab, name: Str) {
+  begin_forecast(tab, name)
   tab.click("Save forecast")
 }
 
@@ -228,19 +217,18 @@ test "however the latest forecast has changed, Save names it first and saves not
     each((true, true, false), (true, false, true), (false, false, false))
   other = open_tab("/", browser: "other")
   if meanwhile is :first_of_watch | :next_of_watch { start_watch(other, "Ines") }
-  if meanwhile != :first_of_watch { enter(other, "Older") }
+  if meanwhile != :first_of_watch { save_forecast(other, "Older") }
   tab = open_tab("/")
   pass_on(other, tab)
   tab.store(:session, "open", other.stored(:session, "open"))
   tab.reload()
-  tab.click("New forecast")
-  fill_in(tab, if has_mistake { "" } else { "Mine" })
+  begin_forecast(tab, if has_mistake { "" } else { "Mine" })
 
   if meanwhile is :restart | :restart_and_enter { restart_drill(other) }
   match meanwhile {
     :restart => {}
     :next_advisory => other.click("Next advisory")
-    else => enter(other, "Newer")
+    else => save_forecast(other, "Newer")
   }
 
   pass_on(other, tab, is_heard: is_heard)
@@ -253,7 +241,7 @@ test "however the latest forecast has changed, Save names it first and saves not
 }
 
 test "on a phone, Enter brings the newer forecast into view, ahead of the browser's own complaints" {
-  (tab, other) = (open_form(), open_tab("/"))
+  (tab, other) = (open_new_forecast(), open_tab("/"))
   tab.resize(360, 640)
   _ = tab.bounding_box(css("dialog"))  // This moves the test to a real browser.
   if each("surge", "time") == "surge" {
@@ -282,7 +270,7 @@ fn asking_about(gaps: Str) -> Text {
 }
 
 test "a table that lacks the tides of the surge is saved only after a yes" {
-  tab = open_form()
+  tab = open_new_forecast()
   tab.type(surge_field, "1.90")
   delete_tides(tab, ["2026-09-16 11:17", "2026-09-16 17:30"])
   typed = tab.value("Tide table")
@@ -296,7 +284,7 @@ test "a table that lacks the tides of the surge is saved only after a yes" {
 }
 
 test "tides that are missing days before the surge aren't asked about" {
-  tab = open_form()
+  tab = open_new_forecast()
   tab.type(surge_field, "1.90")
   delete_tides(tab, ["2026-09-13 08:41", "2026-09-13 14:54"])
   tab.click("Save forecast")
@@ -305,14 +293,14 @@ test "tides that are missing days before the surge aren't asked about" {
 }
 
 test "tides that are 15 hours apart are saved unasked" {
-  tab = open_form()
+  tab = open_new_forecast()
   tab.type("Tide table", "2026-09-16 05:00 0.10 L\n2026-09-16 20:00 1.50 H")
   tab.click("Save forecast")
   expect water(tab) == "3.30 m" and tab.count(css("dialog")) == 0
 }
 
 test "a minute more is asked about in the form, and not when the watch's file is loaded" {
-  tab = open_form()
+  tab = open_new_forecast()
   tab.type("Tide table", "2026-09-16 05:00 0.10 L\n2026-09-16 20:01 1.50 H")
   tab.click("Save forecast")
   expect gap_question(tab) == asking_about("between Wed 05:00 and Wed 20:01")
@@ -323,8 +311,7 @@ test "a minute more is asked about in the form, and not when the watch's file is
 }
 
 fn ask_about_two_gaps(tab: BrowserTab) {
-  tab.click("New forecast")
-  fill_in(tab, "Mine")
+  begin_forecast(tab, "Mine")
   tab.type("Tide table", "2026-09-15 20:00 0 L\n2026-09-16 12:00 1 H\n2026-09-17 05:00 0 L")
   tab.click("Save forecast")
 }

@@ -29,7 +29,7 @@ test "levels are listed lowest first, and there are at most five, even from two 
 test "a repeated height or name is refused, and so is a blank or a long name" {
   set_time_limit(120s)
   incomplete = "Enter a name of 1 to 30 characters, and a height."
-  (name, height, complaint) = each(
+  (name, height, expected) = each(
     ("Quay", "3.50", "Another level has that height."),
     (" Minor ", "1", "Another level has that name."),
     (" ", "1", incomplete),
@@ -38,7 +38,7 @@ test "a repeated height or name is refused, and so is a blank or a long name" {
   )
   tab = open_duties()
   save_level(tab, each("Add a level", "Change Major"), name, height)
-  expect tab.texts(css("form .alert")) == [complaint]
+  expect tab.texts(css("form .alert")) == [expected]
   for button in ["Cancel", "Discard"] { tab.click(button) }
   expect listed_levels(tab) == drill_levels
 }

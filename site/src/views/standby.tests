@@ -1,6 +1,6 @@
 import test_tabs { css, open_tab, role }
 import ../reading { log_entries, place_of, standby_titles }
-import ../steps { copy_note, enter_surge, open_duties, set_need }
+import ../steps { copy_note, enter_surge, open_duties, set_need, surge_field }
 
 with test_tabs
 
@@ -67,9 +67,9 @@ test "a bulletin on standby neither supersedes nor is superseded" {
 test "a forecast's preview counts what its water would take off standby" {
   tab = open_tab("/")
   for button in ["Next advisory", "New forecast"] { tab.click(button) }
-  tab.type("Surge above the tide, in meters", "2.67")
+  tab.type(surge_field, "2.67")
   expect tab.has_text(css(".preview"), "leaves 5 overdue")
-  tab.type("Surge above the tide, in meters", "2.68")
+  tab.type(surge_field, "2.68")
   expect tab.has_text(css(".preview"), "leaves 6 overdue")
 }
 

@@ -1,20 +1,13 @@
-import test_tabs { BrowserTab, css, open_tab, role }
+import test_tabs { css }
+import ../steps { open_duties, open_new_forecast }
 
 with test_tabs
 
 test "a tide table that's being typed isn't lost to a reload without a question" {
-  tab = open_tab("/")
-  tab.click("New forecast")
+  tab = open_new_forecast()
   tab.type("Tide table", "2026-09-16 09:00 2.00 H")
   tab.reload()
   expect tab.browser_messages() == ["Leave site?"]
-}
-
-fn open_form(button: Str) -> BrowserTab {
-  tab = open_tab("/")
-  tab.click(role(:tab, "Duties"))
-  tab.click(button)
-  tab
 }
 
 test "Escape, Cancel and a reload ask first just when a forecast, duty or level has been edited" {
@@ -27,7 +20,8 @@ test "Escape, Cancel and a reload ask first just when a forecast, duty or level 
     ("Change Minor", "Height, in meters"),
   )
   is_edited = each(false, true)
-  tab = open_form(button)
+  tab = open_duties()
+  tab.click(button)
   if is_edited { tab.type(field, "7") }
   way_out = each("escape", "Cancel", "reload")
   if way_out == "reload" {
