@@ -3,7 +3,7 @@ import json
 import test_tabs { BrowserTab, css, open_tab, role }
 import ./drill { Drill }
 import ./local_time
-import ./units { hour }
+import ./units { Minute, hour }
 import ./watch { Watch }
 
 pub fn open_duties() -> BrowserTab {
@@ -75,9 +75,13 @@ pub fn enter_forecast(tab: BrowserTab, typed: TypedForecast) {
   tab.click("Save forecast")
 }
 
+pub fn present_minute() -> Minute {
+  local_time.minute_of(Clock.now()) else panic("the tests' clock is in 2027")
+}
+
 // The wind is due this many minutes from now in UTC, and the surge an hour later, on a rising tide.
 pub fn storm_in(minutes: Int) -> TypedForecast {
-  wind = minutes + (local_time.minute_of(Clock.now()) else panic("the tests' clock is in 2027"))
+  wind = minutes + present_minute()
   low = local_time.format("%Y-%m-%d %H:%M 0.10 L", wind, "UTC")
   high = local_time.format("%Y-%m-%d %H:%M 1.00 H", wind + 6 * hour, "UTC")
   TypedForecast {

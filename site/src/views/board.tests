@@ -1,14 +1,20 @@
 // The drill opens on Monday at 11:00. The wind is then due on Wednesday at 04:00, the highest water
 // at 11:00 that day, and the last sunset is Tuesday's, at 19:20.
+import json
 import messages
-import test_tabs { css, open_tab }
+import test_tabs { css, open_tab, wait }
 import ../drill { Drill }
 import ../duty { Duty, Kind }
 import ../forecast { Anchor }
 import ../local_time
-import ../reading { done_titles, log_entries, next_titles, now_titles, stored_drill }
+import ../reading {
+  done_titles, log_entries, next_titles, now_titles, stored_drill, stored_watches,
+}
 import ../samples { at, storm }
-import ../steps { copy_note, open_on_falling_tide, plant_drill, restart_drill, surge_field }
+import ../steps {
+  copy_note, enter_forecast, open_on_falling_tide, plant_drill, present_minute, restart_drill,
+  start_watch, storm_in, surge_field,
+}
 import ../watch { Watch }
 
 with test_tabs, Intl = messages.English {}
@@ -301,4 +307,26 @@ test "at any width, every duty's buttons show their words, and fit the screen" {
     == List.filled(12, "Mark done, Done earlier…")
   expect tab.texts(css(".section-done .buttons button")) == List.filled(3, "Undo")
   expect not tab.overflows_horizontally(css(".board"))
+}
+
+test "a tick that waits for its yes keeps the time at which it was pressed" {
+  tab = open_tab("/")
+  start_watch(tab, "Ines")
+  enter_forecast(tab, storm_in(70 * hour))
+  tab.click("Mark done: Public bulletin 2")
+  wait(2m)
+  tab.click("Mark done and supersede")
+  expect log_entries(tab) == ["Public bulletin 2 | Mon 1 Mar, 09:00 | Advisory 1"]
+}
+
+test "a yes doesn't tick the drill, if the tick's own watch has been deleted and the drill is like it" {
+  tab = open_tab("/")
+  start_watch(tab, "Ines")
+  enter_forecast(tab, storm_in(70 * hour))
+  twin = Drill { watch: stored_watches(tab)[0], now: present_minute() }
+  plant_drill(tab, twin)
+  tab.click("Mark done: Public bulletin 2")
+  tab.store(:unsent, "watches", "\{}")
+  tab.click("Mark done and supersede")
+  expect tab.stored(:local, "drill") == json.encode(twin) and stored_watches(tab) == []
 }

@@ -1,9 +1,8 @@
 import json
 import test_tabs { BrowserTab, css, open_tab }
 import ../drill { Drill }
-import ../local_time
 import ../reading { done_titles }
-import ../steps { start_watch }
+import ../steps { present_minute, start_watch }
 import ../watch { Watch }
 
 with test_tabs
@@ -95,11 +94,7 @@ test "in any mix of saved watches, each sound one is offered, and a tick alters 
   tab.click("Mark done: Recall field crews")
   if sound.last() is some(newest) {
     var ticked = json.decode<Watch>(watch_text("Storm {newest}"))
-    ticked.complete(
-      4,
-      1,
-      local_time.minute_of(Clock.now()) else panic("the tests' clock is in 2027"),
-    )
+    ticked.complete(4, 1, present_minute())
     entries[newest] = "\"id{newest}\":{json.encode(ticked)}"
   }
 
@@ -138,4 +133,10 @@ test "a tab that hasn't yet heard of a damaged watch doesn't erase it" {
   other.click("Delete the damaged watch Jude")
   other.click("Delete")
   expect warnings(tab) == [] and not saved(tab).contains("Jude")
+}
+
+test "the page says so if its saved watches can't be read" {
+  tab = open_tab("/")
+  tab.store(:unsent, "watches", "[oops")
+  expect tab.has_text(css("main > .alert"), "couldn't be read")
 }

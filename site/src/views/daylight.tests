@@ -5,7 +5,10 @@ import test_tabs { BrowserTab, css, open_tab, role }
 import ../drill { Drill }
 import ../forecast { Forecast, Sun }
 import ../local_time
-import ../steps { TypedForecast, enter_forecast, plant_drill, start_watch, type_range }
+import ../steps {
+  TypedForecast, enter_forecast, open_with_storm_at, plant_drill, start_watch, type_forecast,
+  type_range,
+}
 import ../tides { Tide, TideTable }
 import ../units { Minute, Window, day, hour }
 import ../watch { Watch }
@@ -167,4 +170,42 @@ test "a sunset can be rubbed out and typed again by keys, and then there's nothi
   expect shown_sun(tab) == "06:50 to 19:20"
   tab.click("Cancel")
   expect tab.count(css("dialog")) == 0
+}
+
+test "leads are real hours, and the sun stays put, across a change of the clocks" {
+  tab = open_tab("/")
+  start_watch(tab, "Ines", zone: "America/New_York")
+  tab.click("New forecast")
+  type_forecast(tab, TypedForecast {
+    wind: "2026-11-01T12:00",
+    surge_peak: "2026-11-01T12:00",
+    tides: "2026-11-01 08:00 0.10 L\n2026-11-01 14:00 1.00 H",
+  })
+
+  tab.type("Earliest wind", "2026-10-31T20:00")
+  tab.click("Save forecast")
+  tab.click("New forecast")
+  tab.type("Earliest wind", "2026-11-01T06:00")
+  tab.click("Save forecast")
+  expect tab.is_visible("Sunset Sat 18:00")
+  expect tab.is_visible("Due Sat 19:00 · 12 h before the wind · moved 11 h later")
+}
+
+test "the last daylight is the sunset that was typed, though the clocks go back before the wind" {
+  tab = open_with_storm_at("2027-11-07", "06:00", "America/New_York")
+  expect tab.texts(css(".outlook .anchor-daylight .note")) == ["Sunset Sat 18:00"]
+}
+
+test "around either change of the clocks, the last daylight is the typed sunset before the wind" {
+  set_time_limit(120s)
+  (month, sunday) = each(("2027-03", 14), ("2027-11", 7))
+  (days_after, wind, evening) = each(
+    (-1, "20:00", "Sat"),
+    (0, "00:30", "Sat"),
+    (0, "12:00", "Sat"),
+    (0, "18:00", "Sun"),
+    (1, "17:59", "Sun"),
+  )
+  tab = open_with_storm_at("{month}-{(sunday + days_after).zero_pad(2)}", wind, "America/New_York")
+  expect tab.texts(css(".outlook .anchor-daylight .note")) == ["Sunset {evening} 18:00"]
 }

@@ -1,14 +1,18 @@
-import test_tabs { BrowserTab, css, open_tab, role }
+import clock { FakeClock }
+import messages
+import test_tabs { BrowserTab, css, open_tab, role, wait }
 import time
 import ../drill { Drill }
-import ../reading { log_entries, place_of, stored_drill }
+import ../reading { done_titles, log_entries, place_of, stored_drill }
 import ../samples { chore, storm }
 import ../steps {
-  copy_note, download_watch, load_watch, open_duties, pass_on_drill, plant_drill, restart_drill,
+  copy_note, download_watch, enter_forecast, load_watch, open_duties, pass_on_drill, plant_drill,
+  restart_drill, start_watch, storm_in,
 }
+import ../units { hour }
 import ../watch { Watch }
 
-with test_tabs
+with test_tabs, Intl = messages.English {}
 
 const ensemble = "Run the surge model ensemble"
 const managers = "Brief emergency managers"
@@ -250,5 +254,53 @@ test "around any change of the clocks, the time that the form starts with is whe
       expect saved.watch.completions.map(it => (it.done_at(), it.at))
         == [(opened_at, opened_at + waited)]
     }
+  }
+}
+
+test "in a real watch, a duty that was done earlier is logged by the real clock, over a reload" {
+  tab = open_tab("/")
+  start_watch(tab, "Ines")
+  enter_forecast(tab, storm_in(70 * hour))
+  wait(61s)
+  tab.click("Done earlier: Recall field crews")
+  wait(2m)
+  tab.click("Save")
+  tab.reload()
+  expect log_entries(tab) == ["Recall field crews Logged Mon 09:03 | Mon 1 Mar, 09:01 | Advisory 1"]
+}
+
+test "the form for an earlier time closes if its watch is deleted, and can't tick the drill" {
+  tab = open_tab("/")
+  start_watch(tab, "Ines")
+  enter_forecast(tab, storm_in(70 * hour))
+  tab.click("Done earlier: Recall field crews")
+  expect tab.is_visible("Save")
+  tab.store(:unsent, "watches", "\{}")
+  expect tab.count(css(".drill-bar")) == 1 and not tab.is_visible("Save")
+}
+
+// The clock is at 16:00 UTC on April 3, 2027, which is the second 02:00 of the 4th in Sydney.
+test "in the second of the hours that the clocks repeat, the form for an earlier time starts at now" {
+  set_time_limit(120s)
+  with Clock = FakeClock { ms: 1_806_768_000_000 } {
+    tab = open_tab("/")
+    start_watch(tab, "Ines", zone: "Australia/Sydney")
+    enter_forecast(tab, storm_in(70 * hour))
+    wait(30m + 1s)
+    tab.click("Done earlier: Recall field crews")
+    expect tab.value("Done at") == "2027-04-04T02:30"
+    tab.click("Save")
+    expect done_titles(tab) == ["Recall field crews"]
+    tab.click("Done earlier: Shutter the station")
+    wait(1m)
+    tab.click("Save")
+    expect log_entries(tab) == [
+      "Shutter the station Logged Sun 02:31 | Sun 4 Apr, 02:30 | Advisory 1",
+      "Recall field crews | Sun 4 Apr, 02:30 | Advisory 1",
+    ]
+    tab.click("Done earlier: Call in the storm roster")
+    tab.type("Done at", "2027-04-04T02:15")
+    tab.click("Save")
+    expect tab.has_text(css("form .alert"), "That's before this watch's first forecast")
   }
 }

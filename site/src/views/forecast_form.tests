@@ -2,7 +2,7 @@ import test_tabs { BrowserTab, css, open_tab, role }
 import ../reading { complaint, now_titles, place_of, water }
 import ../steps {
   TypedForecast, download_watch, load_tides, load_watch, open_new_forecast, open_on_falling_tide,
-  pass_on_drill, restart_drill, start_watch, surge_field, type_forecast,
+  open_with_storm_at, pass_on_drill, restart_drill, start_watch, surge_field, type_forecast,
 }
 
 with test_tabs
@@ -343,4 +343,9 @@ test "a yes doesn't reach the drill, if the forecast's watch has been deleted an
   tab.store(:unsent, "watches", "\{}")
   tab.click("Save anyway")
   expect tab.stored(:local, "drill") is none and tab.stored(:unsent, "watches") == "\{}"
+}
+
+test "a wind in the hour that the clocks repeat is taken at its first time round" {
+  tab = open_with_storm_at("2027-11-07", "01:30", "America/New_York")
+  expect tab.is_visible("Due Sat 21:30 · 4 h before the wind")
 }

@@ -2,7 +2,7 @@
 import json
 import test_tabs { BrowserTab, css, open_tab, role }
 import ../drill { Drill }
-import ../steps { open_duties, restart_drill }
+import ../steps { choose_from_menu, open_duties, restart_drill, start_watch }
 import ../watch { Watch }
 
 with test_tabs
@@ -63,4 +63,16 @@ test "whatever has closed a form or a sheet, it stays closed when that's put bac
       if is_hidden { tab.show() }
     }
   }
+}
+
+test "a form closes if its watch is deleted, so that it can't be saved to another" {
+  first = open_tab("/")
+  start_watch(first, "Ines")
+  second = open_tab("/")
+  second.click("New forecast")
+  choose_from_menu(first, "Delete this watch…")
+  expect second.is_visible("Save forecast")
+  first.click("Delete")
+  expect not second.is_visible("Save forecast")
+  expect second.count(css(".drill-bar")) == 1
 }

@@ -1,5 +1,5 @@
 import test_tabs { BrowserTab, css, open_tab }
-import ../steps { open_on_falling_tide }
+import ../steps { open_on_falling_tide, open_with_storm_at }
 
 with test_tabs
 
@@ -56,4 +56,14 @@ test "on a falling tide, the highest water and the surge are drawn from the high
   for selector in [".anchor-water .moment", ".surge"] {
     expect ((tab.bounding_box(css(selector)).x - tuesday) / day_width * 24.0).round() == 23.0
   }
+}
+
+test "a storm at either end of the calendar still has its checklist and its timeline" {
+  (date, headings) = each(
+    ("1970-01-01", "Now 12, Next 0, Standby 2, Done 0"),
+    ("9999-12-31", "Now 0, Next 18, Standby 2, Done 0"),
+  )
+  tab = open_with_storm_at(date, "20:00", "UTC")
+  expect tab.texts(css(".board h2")).join(", ") == headings
+  expect tab.count(css(".lane .dot")) == 20
 }

@@ -1,7 +1,14 @@
-import test_tabs { css }
-import ../steps { open_duties, open_new_forecast }
+import json
+import messages
+import test_tabs { css, open_tab, role }
+import ../reading { stored_watches }
+import ../steps {
+  download_watch, enter_forecast, open_duties, open_new_forecast, start_watch, storm_in,
+}
+import ../units { hour }
+import ../watch { Watch }
 
-with test_tabs
+with test_tabs, Intl = messages.English {}
 
 test "a tide table that's being typed isn't lost to a reload without a question" {
   tab = open_new_forecast()
@@ -41,4 +48,41 @@ test "Escape, Cancel and a reload ask first just when a forecast, duty or level 
   expect tab.count(css("dialog form")) == 0
   tab.reload()
   expect tab.browser_messages() == []
+}
+
+test "once the browser is full, a tick doesn't pass for saved" {
+  tab = open_tab("/")
+  start_watch(tab, "Ines")
+  tab.set_storage_full(true)
+  enter_forecast(tab, storm_in(70 * hour))
+  tab.click("Dismiss")
+  tab.click("Mark done: Recall field crews")
+  expect tab.texts(role(:alert)).any(it => it.contains("aren't saved"))
+  tab.reload()
+  expect tab.browser_messages() == ["Leave site?"]
+}
+
+test "the page warns just while a watch differs from what's saved, and a download has it all" {
+  set_time_limit(120s)
+  tab = open_tab("/")
+  start_watch(tab, "Ines")
+  enter_forecast(tab, storm_in(70 * hour))
+  is_shared = each(false, true)
+  changes: List<List<Text>> = [
+    ["Mark done: Recall field crews"],
+    ["Undo: Recall field crews"],
+    ["New forecast", "Save forecast"],
+  ]
+
+  for is_full in [true, false] {
+    tab.set_storage_full(is_full)
+    if is_shared and not is_full { open_tab("/").click("Mark done: Shutter the station") }
+    for buttons in changes {
+      for button in buttons { tab.click(button) }
+      shown = json.decode<Watch>(download_watch(tab))
+      is_warned = tab.texts(role(:alert)).any(it => it.contains("aren't saved"))
+      expect is_warned == (stored_watches(tab) != [shown])
+      expect is_shared or is_warned == is_full
+    }
+  }
 }

@@ -42,3 +42,16 @@ test "a place's zone gives its clock, however it's capitalized or spaced" {
   start_watch(tab, "Ines", zone: typed)
   expect tab.texts(css(".clock strong")) == ["Mon 1 Mar, {clock}"]
 }
+
+test "a watch needs a name and a known zone" {
+  tab = open_tab("/")
+  start_watch(tab, " ", zone: "Atlantis")
+  expect tab.is_visible("Give the storm a name.")
+  tab.type("Storm", "Ines")
+  tab.click("Start")
+  expect tab.has_text(css("form .alert"), "pick its zone")
+  tab.type("The station's time zone", "hong kong")
+  tab.click("Asia/Hong_Kong")
+  tab.click("Start")
+  expect tab.texts(css(".clock small")) == ["Asia/Hong Kong"]
+}
