@@ -2,9 +2,9 @@ import test_tabs { css, open_blank_tab, open_tab, role }
 import ./drill { Drill }
 import ./duty { Duty }
 import ./forecast { Forecast }
-import ./reading { done_titles }
+import ./reading { complaint, done_titles }
 import ./samples { at, chore, storm }
-import ./steps { plant_drill, restart_drill }
+import ./steps { plant_drill, restart_drill, start_watch }
 import ./watch { Watch }
 
 with test_tabs
@@ -36,6 +36,24 @@ test "the browser's tab counts what's due now" {
   expect tab.title() == "2 due now · Exercise Marlow"
   tab.click("Mark done: Public bulletin 3")
   expect tab.title() == "1 due now · Exercise Marlow"
+}
+
+test "a new watch has nothing due, nothing to hand over, and a blank first forecast" {
+  tab = open_tab("/")
+  start_watch(tab, "Ines")
+  expect tab.title() == "0 due now · Ines"
+  tab.click("Enter the first forecast")
+  expect tab.value("Name") == "Advisory 1"
+  for field in ["Tide table", "Sunrise", "Sunset"] { expect tab.value(field) == "" }
+  tab.click("Save forecast")
+  expect complaint(tab) == "Enter the height of the surge."
+  tab.click("Cancel")
+  expect tab.count(css("dialog")) == 0
+
+  tab.click(role(:tab, "Forecasts"))
+  expect tab.is_visible("No forecast has been entered.")
+  tab.click("Watches")
+  expect tab.is_disabled("Copy a handover note")
 }
 
 test "in a long watch, the rows that don't fit on a table's first page can be reached" {

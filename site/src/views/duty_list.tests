@@ -1,5 +1,5 @@
 import test_tabs { css, role }
-import ../reading { done_titles, now_titles }
+import ../reading { done_titles, now_titles, place_of, stored_drill }
 import ../steps { open_duties, save_level, set_need, start_watch }
 
 with test_tabs
@@ -121,4 +121,38 @@ test "a duty can't come to need a level that another tab has removed" {
   expect not other.is_visible("Fill sandbags")
   tab.click("Save duty")
   expect other.texts(css(".duties tr", showing: "Fill sandbags"))[0].ends_with("Stays done")
+}
+
+test "a lead may be from 0 to 168 hours" {
+  tab = open_duties()
+  for (title, hours) in [("Earliest", "168"), ("Latest", "0"), ("Too early", "169")] {
+    tab.click("Add a duty")
+    tab.type("Title", title)
+    tab.type("Hours before", hours)
+    tab.click("Save duty")
+  }
+
+  expect tab.value("Title") == "Too early" and stored_drill(tab).watch.duties.size == 22
+  for button in ["Cancel", "Discard"] { tab.click(button) }
+  tab.click(role(:tab, "Checklist"))
+  expect place_of(tab, "Earliest") == "Now: Overdue by 127 h"
+  expect place_of(tab, "Latest") == "Next: in 41 h"
+  expect tab.has_text(css(".about", showing: "Latest"), "Due Wed 04:00 · 0 h before the wind")
+}
+
+test "Needs offers the levels lowest first" {
+  tab = open_duties()
+  save_level(tab, "Add a level", "Quay", "1.00")
+  save_level(tab, "Change Minor", "Minor", "10.00")
+  tab.click("Change Recall field crews")
+  expect tab.texts(css("select[aria-label=Needs] option"))
+    == ["No level", "Quay, 1.00 m", "Moderate, 3.50 m", "Major, 4.30 m", "Minor, 10.00 m"]
+}
+
+test "each watch's duties start in order of lead, however the last one's were sorted" {
+  tab = open_duties()
+  tab.click(css(".duties th button", showing: "Duty"))
+  expect tab.texts(css(".duties tbody td"))[0] == "Advise evacuation"
+  start_watch(tab, "Ines")
+  expect tab.texts(css(".duties tbody td"))[0] == "Call in the storm roster"
 }

@@ -1,8 +1,9 @@
 import test_tabs { BrowserTab, css, open_tab, role }
-import ../reading { complaint, now_titles, place_of, water }
+import ../reading { complaint, now_titles, place_of, stored_drill, water }
 import ../steps {
-  TypedForecast, download_watch, load_tides, load_watch, open_new_forecast, open_on_falling_tide,
-  open_with_storm_at, pass_on_drill, restart_drill, start_watch, surge_field, type_forecast,
+  TypedForecast, download_watch, enter_surge, load_tides, load_watch, open_new_forecast,
+  open_on_falling_tide, open_with_storm_at, pass_on_drill, restart_drill, start_watch, surge_field,
+  type_forecast,
 }
 
 with test_tabs
@@ -75,6 +76,68 @@ test "a mistake is explained, and nothing is saved" {
   tab.click("Save forecast")
   expect tab.texts(css("form .alert")) == [expected]
   expect tab.texts(css("h1")) == ["Exercise Marlow · Advisory 12"]
+}
+
+test "complaints come one at a time, in a set order, and all before the question about the tides" {
+  tab = open_new_forecast()
+  tab.type("Name", "")
+  tab.type(surge_field, "")
+  tab.type("Latest wind", "2026-09-16T03:00")
+  tab.type("Tide table", "oops 1")
+  tab.type("Sunset", "06:00")
+  for (expected, field, mended) in [
+    ("Give the forecast a name.", "Name", "Special"),
+    ("Enter the height of the surge.", surge_field, "1.90"),
+    ("The earliest time for the wind is after the latest.", "Latest wind", "2026-09-16T14:00"),
+    (
+      "Line 1 of the tide table should look like 2026-09-14 09:33 1.48 H.",
+      "Tide table",
+      "2026-09-16 05:00 0.10 L\n2026-09-16 20:01 1.50 H",
+    ),
+    (
+      "Enter a sunrise, and a sunset that's later that day or soon after midnight.",
+      "Sunset",
+      "19:20",
+    ),
+  ] {
+    tab.click("Save forecast")
+    expect complaint(tab) == expected and not tab.is_visible("Is the tide table complete?")
+    tab.type(field, mended)
+  }
+
+  tab.click("Save forecast")
+  expect tab.is_visible("Is the tide table complete?")
+  tab.click("Save anyway")
+  expect water(tab) == "3.40 m"
+}
+
+test "a file that isn't text leaves the tide table alone, and its complaint gives way to typing" {
+  tab = open_new_forecast()
+  before = tab.value("Tide table")
+  load_tides(tab, [255, 254, 0, 200])
+  expect tab.texts(css("form .alert"))
+    == ["That file isn't plain text. Save the table as CSV, and try again."]
+  expect tab.value("Tide table") == before
+  tab.type(surge_field, "1.90")
+  expect tab.texts(css("form .alert")) == [
+    "The water may reach 3.52 m from Wed 16 Sep, 11:00. Saving leaves 1 overdue, 2 reopened and 1 superseded.",
+  ]
+}
+
+test "a name is trimmed, and one that doesn't end in a number leaves the next form's blank" {
+  tab = open_new_forecast()
+  tab.type("Name", " Advisory 12A ")
+  tab.click("Save forecast")
+  expect tab.texts(css("h1")) == ["Exercise Marlow · Advisory 12A"]
+  expect stored_drill(tab).watch.forecasts.last()?.name == "Advisory 12A"
+  tab.click("New forecast")
+  expect tab.value("Name") == ""
+  tab.click("Save forecast")
+  expect complaint(tab) == "Give the forecast a name."
+  tab.click("Cancel")
+  expect tab.count(css("dialog")) == 0
+  tab.click("Next advisory")
+  expect tab.texts(css("h1")) == ["Exercise Marlow · Advisory 14"]
 }
 
 test "a half-typed forecast isn't lost to a stray Escape" {
@@ -172,6 +235,19 @@ test "each forecast that comes in is named once, and then the form is entered as
 
   tab.click("Save forecast")
   expect other.texts(css("h1")) == ["Exercise Marlow · Special"] and water(other) == "3.42 m"
+}
+
+test "a newer forecast is named even if it has the name of the one that the form started from" {
+  (tab, other) = (open_tab("/"), open_tab("/"))
+  enter_surge(tab, "2.00")
+  expect tab.texts(css("h1")) == ["Exercise Marlow · Advisory 13"]
+  tab.click("New forecast")
+  restart_drill(other)
+  other.click("Next advisory")
+  tab.click("Save forecast")
+  expect complaint(tab) == warning_of("Advisory 13") and water(tab) == "3.92 m"
+  tab.click("Save forecast")
+  expect tab.texts(css("h1")) == ["Exercise Marlow · Advisory 14"] and water(tab) == "3.62 m"
 }
 
 test "another tab's tick doesn't hold up a forecast" {

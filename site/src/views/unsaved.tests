@@ -1,9 +1,10 @@
 import json
 import messages
 import test_tabs { css, open_tab, role }
-import ../reading { stored_watches }
+import ../reading { log_entries, stored_watches }
 import ../steps {
-  download_watch, enter_forecast, open_duties, open_new_forecast, start_watch, storm_in,
+  choose_from_menu, download_watch, enter_forecast, open_duties, open_new_forecast, start_watch,
+  storm_in,
 }
 import ../units { hour }
 import ../watch { Watch }
@@ -85,4 +86,33 @@ test "the page warns just while a watch differs from what's saved, and a downloa
       expect is_shared or is_warned == is_full
     }
   }
+}
+
+test "the question names what would be discarded" {
+  set_time_limit(120s)
+  (button, field, noun) = each(
+    ("New forecast", "Name", "forecast"),
+    ("Add a duty", "Title", "duty"),
+    ("Add a level", "Name", "level"),
+    ("Change Recall field crews", "Title", "change"),
+    ("Change Minor", "Name", "change"),
+  )
+  tab = open_duties()
+  tab.click(button)
+  tab.type(field, "Edited")
+  tab.click("Cancel")
+  expect tab.is_visible("Discard this {noun}?")
+}
+
+test "the forms for a watch and for an earlier time close with no question, though they're edited" {
+  tab = open_tab("/")
+  choose_from_menu(tab, "Start or load a watch…")
+  tab.type("Storm", "Ines")
+  tab.click("Cancel")
+  expect tab.count(css("dialog")) == 0
+
+  tab.click("Done earlier: Recall field crews")
+  tab.type("Done at", "2026-09-14T10:00")
+  tab.press("escape")
+  expect tab.count(css("dialog")) == 0 and log_entries(tab).size == 4
 }
