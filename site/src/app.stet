@@ -131,7 +131,7 @@ view Masthead() {
     </hgroup>
     <p class="clock">
       <strong>{desk.long_time(desk.now)}</strong>
-      <small>{desk.watch.zone.replace("_", " ")}</small>
+      <small>{desk.zone_label}</small>
     </p>
     <WatchMenu on.start={@is_starting_watch = true}/>
     <button class.primary={not desk.is_drill} on.click={enter_forecast()}>

@@ -72,6 +72,9 @@ fn read_clock() -> Minute {
   local_time.minute_of(Clock.now()) else panic("this device's clock is outside the calendar")
 }
 
+// "America/New York"
+pub live zone_label = @watch.zone.replace("_", " ")
+
 pub fn short_time(at: Int) -> Text { local_time.short(at, @watch.zone) }
 pub fn long_time(at: Int) -> Text { local_time.long(at, @watch.zone) }
 

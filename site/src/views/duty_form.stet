@@ -5,7 +5,7 @@ import ../duty { Duty, Hours, Kind, Tolerance }
 import ../forecast { Anchor }
 import ../units { Rise }
 import ../words
-import ./unsaved { AskBeforeLeaving, may_discard }
+import ./edit_dialog { EditDialog, changed_elsewhere }
 
 table Choice | label: Str | hint: Str {
   task       | "Task"     | "Once it's done, it stays done."
@@ -67,8 +67,6 @@ pub view DutyForm(duty_id: Int?, on.close) {
   var seen: Duty? = if duty_id is some(id) { desk.watch.duties.get(id) } else { none }
   var typed = Typed.of(@seen)
   var complaint = ""
-  live is_edited = @typed != Typed.of(@seen)
-  live heading = if duty_id is none { "Add a duty" } else { "Change a duty" }
 
   fn submit() {
     finished = @typed.to_duty() else {
@@ -89,19 +87,10 @@ pub view DutyForm(duty_id: Int?, on.close) {
       @complaint = "Another tab has removed that level. Choose another, or save again to need none."
     } else if duty_id is some(id) {
       @seen = desk.watch.duties.get(id)
-      @complaint =
-        "Another tab has changed this duty. Cancel to see how, or save again to replace that."
+      @complaint = changed_elsewhere("duty")
     } else {
       @complaint = "This watch can't take any more duties. Start another from it."
     }
-  }
-
-  action cancel() {
-    skip if running
-
-    noun = if duty_id is none { "duty" } else { "change" }
-    if @is_edited and not await may_discard(noun) { return }
-    await on.close()
   }
 
   action remove(watch_id: Text, id: Int) {
@@ -118,34 +107,28 @@ pub view DutyForm(duty_id: Int?, on.close) {
     }
   }
 
-  if @is_edited { <AskBeforeLeaving/> }
-  <dialog.AlertDialog aria-label={@heading} on.close={cancel()}>
-    <h2>{@heading}</h2>
-    <form on.submit={submit()} on.input={@complaint = ""}>
-      <label>"Title" <input value={edit @typed.title}/></label>
-      <div class="pair">
-        <label>"Hours before" <input inputmode="numeric" value={edit @typed.hours_before}/></label>
-        <label>
-          "Counts down to"
-          <select aria-label="Counts down to" value={edit @typed.anchor}>
-            for anchor in Anchor.all { <option value={anchor.name}>{anchor.label}</option> }
-          </select>
-        </label>
-      </div>
-      <KindFields typed={edit @typed}/>
-      <NeedsField needs={edit @typed.needs}/>
-      if not @complaint.is_empty() { <p class="alert danger" role="alert">{@complaint}</p> }
-      <footer>
-        if duty_id is some(id) {
-          <button type="button" class="ghost danger" on.click={remove(desk.open_id, id)}>
-            "Remove"
-          </button>
-        }
-        <button type="button" class="ghost" on.click={cancel()}>"Cancel"</button>
-        <button class="primary">"Save duty"</button>
-      </footer>
-    </form>
-  </dialog.AlertDialog>
+  <EditDialog
+    noun="duty"
+    is_new={duty_id is none}
+    is_edited={@typed != Typed.of(@seen)}
+    complaint={edit @complaint}
+    on.save={submit()}
+    on.remove={if duty_id is some(id) { remove(desk.open_id, id) }}
+    on.close={on.close()}
+  >
+    <label>"Title" <input value={edit @typed.title}/></label>
+    <div class="pair">
+      <label>"Hours before" <input inputmode="numeric" value={edit @typed.hours_before}/></label>
+      <label>
+        "Counts down to"
+        <select aria-label="Counts down to" value={edit @typed.anchor}>
+          for anchor in Anchor.all { <option value={anchor.name}>{anchor.label}</option> }
+        </select>
+      </label>
+    </div>
+    <KindFields typed={edit @typed}/>
+    <NeedsField needs={edit @typed.needs}/>
+  </EditDialog>
 }
 
 view KindFields(edit typed: Typed) {

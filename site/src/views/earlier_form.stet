@@ -6,6 +6,7 @@ import ../forecast { Forecast }
 import ../local_time
 import ../tick { Refusal, Tick }
 import ../units { Minute }
+import ./complaint { Complaint }
 import ./opening { opening }
 import ./tick_question { ask_and_complete }
 
@@ -58,15 +59,12 @@ view EarlierForm(item: Item, on.close) {
 
   <dialog.AlertDialog aria-label="Done earlier" on.close={on.close()}>
     <h2>{item.duty.title}</h2>
-    <p class="muted">
-      "Up to 24 hours ago, on the station's clocks, in {desk.watch.zone.replace("_", " ")}."
-    </p>
+    <p class="muted">"Up to 24 hours ago, on the station's clocks, in {desk.zone_label}."</p>
     // A half-blank time gets the form's own sentence, and not the browser's.
     <form novalidate on.submit={save()} on.input={@complaint = ""}>
       <label>"Done at" <input type="datetime-local" value={edit @typed}/></label>
-      if not @complaint.is_empty() {
-        <p class="alert danger" role="alert">{@complaint}</p>
-      } else if @done_at is some(at) {
+      <Complaint text={@complaint}/>
+      if @complaint.is_empty() and @done_at is some(at) {
         <OlderForecast duty_id={item.id} done_at={at}/>
       }
       <footer>

@@ -6,6 +6,7 @@ import ../desk
 import ../draft { Draft, DraftWindow }
 import ../forecast { Forecast }
 import ../words
+import ./complaint { Complaint }
 import ./unsaved { AskBeforeLeaving, may_discard }
 
 pub view ForecastForm(on.close) {
@@ -63,9 +64,7 @@ pub view ForecastForm(on.close) {
   if @is_edited { <AskBeforeLeaving/> }
   <dialog.AlertDialog class="roomy" aria-label="Enter a forecast" on.close={cancel()}>
     <h2>"Enter a forecast"</h2>
-    <p class="muted">
-      "Times are on the station's clocks, in {desk.watch.zone.replace("_", " ")}."
-    </p>
+    <p class="muted">"Times are on the station's clocks, in {desk.zone_label}."</p>
     <form on.submit={save(desk.open_id)} on.input={@complaint = ""}>
       <div class="pair">
         <label>"Name" <input value={edit @typed.name}/></label>
@@ -105,11 +104,8 @@ pub view ForecastForm(on.close) {
           </uploads.FileButton>
         </div>
       </div>
-      if not @complaint.is_empty() {
-        <p id="forecast-complaint" class="alert danger" role="alert">{@complaint}</p>
-      } else {
-        <Preview typed={@typed}/>
-      }
+      <Complaint id="forecast-complaint" text={@complaint}/>
+      if @complaint.is_empty() { <Preview typed={@typed}/> }
       <footer>
         <button type="button" class="ghost" on.click={cancel()}>"Cancel"</button>
         // A click, which Enter makes too, comes before the browser's own complaints. The second

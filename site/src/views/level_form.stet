@@ -5,7 +5,7 @@ import widgets/dialog
 import ../desk
 import ../flood { Level, LevelName, Refusal }
 import ../units { Rise }
-import ./unsaved { AskBeforeLeaving, may_discard }
+import ./edit_dialog { EditDialog, changed_elsewhere }
 
 data Typed { name: Text, height: Rise? }
 
@@ -24,8 +24,6 @@ pub view LevelForm(level_id: Text?, on.close) {
   var seen: Level? = desk.watch.levels.get(@id)
   var typed = Typed.of(@seen)
   var complaint = ""
-  live is_edited = @typed != Typed.of(@seen)
-  live heading = if level_id is none { "Add a level" } else { "Change a level" }
 
   fn submit() {
     (some(name), some(height)) = (LevelName.of(unicode.trim(@typed.name)), @typed.height) else {
@@ -40,17 +38,8 @@ pub view LevelForm(level_id: Text?, on.close) {
       @complaint = explain(refusal)
     } else {
       @seen = desk.watch.levels.get(@id)
-      @complaint =
-        "Another tab has changed this level. Cancel to see how, or save again to replace that."
+      @complaint = changed_elsewhere("level")
     }
-  }
-
-  action cancel() {
-    skip if running
-
-    noun = if level_id is none { "level" } else { "change" }
-    if @is_edited and not await may_discard(noun) { return }
-    await on.close()
   }
 
   action remove(watch_id: Text, removed_id: Text) {
@@ -77,28 +66,22 @@ pub view LevelForm(level_id: Text?, on.close) {
     true
   }
 
-  if @is_edited { <AskBeforeLeaving/> }
-  <dialog.AlertDialog aria-label={@heading} on.close={cancel()}>
-    <h2>{@heading}</h2>
-    <form on.submit={submit()} on.input={@complaint = ""}>
-      <div class="pair">
-        <label>"Name" <input value={edit @typed.name}/></label>
-        <label>
-          "Height, in meters"
-          <input inputmode="decimal" aria-label="Height, in meters" value={edit @typed.height}/>
-          <small>"From 0.00 to 30.00."</small>
-        </label>
-      </div>
-      if not @complaint.is_empty() { <p class="alert danger" role="alert">{@complaint}</p> }
-      <footer>
-        if level_id is not none {
-          <button type="button" class="ghost danger" on.click={remove(desk.open_id, @id)}>
-            "Remove"
-          </button>
-        }
-        <button type="button" class="ghost" on.click={cancel()}>"Cancel"</button>
-        <button class="primary">"Save level"</button>
-      </footer>
-    </form>
-  </dialog.AlertDialog>
+  <EditDialog
+    noun="level"
+    is_new={level_id is none}
+    is_edited={@typed != Typed.of(@seen)}
+    complaint={edit @complaint}
+    on.save={submit()}
+    on.remove={remove(desk.open_id, @id)}
+    on.close={on.close()}
+  >
+    <div class="pair">
+      <label>"Name" <input value={edit @typed.name}/></label>
+      <label>
+        "Height, in meters"
+        <input inputmode="decimal" aria-label="Height, in meters" value={edit @typed.height}/>
+        <small>"From 0.00 to 30.00."</small>
+      </label>
+    </div>
+  </EditDialog>
 }

@@ -11,6 +11,7 @@ import ../local_time
 import ../saved_text
 import ../watch { Watch }
 import ../words
+import ./complaint { Complaint }
 
 // Only a place says what a station's clocks do. A browser takes other names too, but to it AST is
 // Alaska, EST has no summer time, and Etc/GMT-5 is five hours ahead.
@@ -72,7 +73,7 @@ pub view WatchForm(on.close) {
           view row(name) { {name} }
         </combobox.Combobox>
       </label>
-      if not @complaint.is_empty() { <p class="alert danger" role="alert">{@complaint}</p> }
+      <Complaint text={@complaint}/>
       <footer>
         <uploads.FileButton
           class="ghost"
