@@ -81,8 +81,10 @@ table Pane  | title: Str {
   duties    | "Duties"
 }
 
-var is_starting_watch = false
 var pane = Pane.checklist
+
+// This form is about no watch, so unlike an `opening` it outlasts the one that's open.
+var is_starting_watch = false
 
 // This form is about the whole watch, so it closes only if that goes.
 live entering = opening<()>(_ => true)
@@ -160,7 +162,8 @@ view Panes() {
       :forecasts => <ForecastList/>
       :log => <CompletionLog/>
       :duties => {
-        <LevelList key={desk.open_id}/>
+        <LevelList/>
+        // The key starts each watch's table on its first page, and in its usual order.
         <DutyList key={desk.open_id}/>
       }
     }

@@ -34,11 +34,12 @@ pub fn refusal(levels: Levels, id: Str, level: Level) -> Refusal? {
   none
 }
 
-pub fn lowest_first(levels: Levels) -> List<Level> {
-  claim is_permutation(result, levels.values())
-  claim every i in 1..result.size { result[i - 1].height <= result[i].height }
+// Each level with its id.
+pub fn lowest_first(levels: Levels) -> List<(Text, Level)> {
+  claim is_permutation(result, levels.map((id, level) => (id, level)))
+  claim every i in 1..result.size { result[i - 1].1.height <= result[i].1.height }
 
-  levels.values().sorted_by(it => it.height)
+  levels.map((id, level) => (id, level)).sorted_by(((_, level)) => level.height)
 }
 
 // The highest level that this water is at or above.

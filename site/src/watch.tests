@@ -76,7 +76,7 @@ test "a level is refused if it repeats a name or a height, or would be the sixth
 
   expect watch.levels.keys() == ["quay", "1", "2", "3", "4"]
   watch.set_level("quay", quay, Level { ..quay, height: 30.00 })
-  expect flood.lowest_first(watch.levels).last()?.name == "Quay"
+  expect flood.lowest_first(watch.levels).last() == ("quay", Level { ..quay, height: 30.00 })
   watch.remove_level("2")
   expect watch.levels.keys() == ["quay", "1", "3", "4"]
 }

@@ -2,6 +2,7 @@
 import widgets/dialog
 import ../desk
 import ../duty { Duty, Hours, Kind, Tolerance }
+import ../flood
 import ../forecast { Anchor }
 import ../units { Rise }
 import ../words
@@ -156,14 +157,12 @@ view KindFields(edit typed: Typed) {
 }
 
 view NeedsField(edit needs: Text?) {
-  levels = desk.watch.levels.entry_list().sorted_by(entry => entry.value.height)
-
   <label>
     "Needs"
     <select aria-label="Needs" value={edit @needs}>
       <option value="">"No level"</option>
-      for entry in levels key entry.key {
-        <option value={entry.key}>{words.name_and_height(entry.value)}</option>
+      for (id, level) in flood.lowest_first(desk.watch.levels) key id {
+        <option value={id}>{words.name_and_height(level)}</option>
       }
     </select>
     <small>"A duty that needs a flood level is on standby until that's in force."</small>

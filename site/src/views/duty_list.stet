@@ -41,8 +41,8 @@ fn rule_of(kind: Kind) -> Text {
 }
 
 pub view DutyList() {
-  var is_adding = false
-  live editing = opening<Int>(id => desk.watch.duties.has(id))
+  // The form is open on a duty's id, or on none to add one.
+  live editing = opening<Int?>(wanted => wanted.map(id => desk.watch.duties.has(id)) else true)
   live rows = desk.watch.duties.map((id, duty) => row_for(id, duty))
   live columns = [
     data_table.column("title", "Duty"),
@@ -58,7 +58,9 @@ pub view DutyList() {
     <p class="muted">
       "Make these your station's own. A watch that you start from here gets a copy."
     </p>
-    <button class="end" on.click={@is_adding = true}><Icon name={icons.plus}/>"Add a duty"</button>
+    <button class="end" on.click={@editing.open(none)}>
+      <Icon name={icons.plus}/>"Add a duty"
+    </button>
   </div>
   <data_table.Table
     class="ledger duties"
@@ -81,7 +83,6 @@ pub view DutyList() {
     }
   </data_table.Table>
   if @duties.page_count > 1 { <data_table.Footer table={@duties}/> }
-  if @is_adding { <DutyForm duty_id={none} on.close={@is_adding = false}/> }
   if @editing.subject is some(id) {
     <DutyForm duty_id={id} on.close={@editing.close()}/>
   }

@@ -12,20 +12,20 @@ data LevelRow { id: Text, name: Text, height: Meters }
 pub LevelRow is fields.Fields
 
 pub view LevelList() {
-  var is_adding = false
-  live editing = opening<Text>(id => desk.watch.levels.has(id))
-  live rows =
-    desk.watch.levels.map((id, level) => LevelRow { id, name: level.name, height: level.height })
+  // The form is open on a level's id, or on none to add one.
+  live editing = opening<Text?>(wanted => wanted.map(id => desk.watch.levels.has(id)) else true)
+  live rows = flood.lowest_first(desk.watch.levels)
+    .map(((id, level)) => LevelRow { id, name: level.name, height: level.height })
   live columns = [
     data_table.column("name", "Flood level", sortable: false),
     data_table.column("height", "Water at or above", sortable: false),
     data_table.actions_column("Change"),
   ]
-  live levels = data_table.table(@rows.sorted_by(row => row.height), row => row.id, @columns)
+  live levels = data_table.table(@rows, row => row.id, @columns)
 
   <div class="row">
     <p class="muted">"Up to five flood levels say what a height of water means at your station."</p>
-    <button class="end" disabled={@rows.size >= max_levels} on.click={@is_adding = true}>
+    <button class="end" disabled={@rows.size >= max_levels} on.click={@editing.open(none)}>
       <Icon name={icons.plus}/>"Add a level"
     </button>
   </div>
@@ -45,9 +45,6 @@ pub view LevelList() {
         }
       }
     </data_table.Table>
-  }
-  if @is_adding {
-    <LevelForm level_id={none} on.close={@is_adding = false}/>
   }
   if @editing.subject is some(id) {
     <LevelForm level_id={id} on.close={@editing.close()}/>

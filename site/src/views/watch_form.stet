@@ -95,7 +95,7 @@ view CopiedLevels() {
   <div class="copied-levels">
     <p>"It gets these flood levels too. The drill's are made up, so check them under Duties."</p>
     <ul>
-      for level in flood.lowest_first(desk.watch.levels) key level.name {
+      for (id, level) in flood.lowest_first(desk.watch.levels) key id {
         <li>{words.name_and_height(level)}</li>
       }
     </ul>
