@@ -1,4 +1,5 @@
 import messages
+import ./forecast { Sun }
 import ./samples { at, storm }
 import ./tides { Tide, TideTable }
 import ./units { Height, day }
@@ -46,8 +47,7 @@ test "each typed time lands in its own field, and the sun's are read on the last
     ..Draft.after(storm(), "UTC"),
     wind: DraftWindow { earliest: "1972-09-29T23:01", latest: "1972-09-30T02:02" },
     surge_peak: DraftWindow { earliest: "1972-09-30T03:03", latest: "1972-09-30T04:04" },
-    sunrise: "05:05",
-    sunset: "18:06",
+    sun: SunDraft { sunrise: "05:05", sunset: "18:06", carried: storm().sun },
   }
 
   forecast = typed.finish([storm()], "UTC", at(6))
@@ -70,11 +70,10 @@ type NightsMiddle = Int where -90 <= it <= 210
 type HalfNight = Int where 1 <= it < 12 * 60
 
 fn with_sun(rise: Int, set: Int) -> Draft {
-  Draft {
-    ..Draft.after(storm(), "UTC"),
-    sunrise: local_time.format("%H:%M", rise, "UTC"),
-    sunset: local_time.format("%H:%M", set, "UTC"),
-  }
+  var draft = Draft.after(storm(), "UTC")
+  draft.sun.sunrise = local_time.format("%H:%M", rise, "UTC")
+  draft.sun.sunset = local_time.format("%H:%M", set, "UTC")
+  draft
 }
 
 test "any night that a station can have is accepted, and the last daylight is when it begins" (
@@ -132,19 +131,21 @@ test "the sun is the form's, and is refused just if the 24 hours before the wind
     var draft = Draft.after(before, "Station")
     field = local_time.write_field(at(50) + wind, "Station")
     draft.wind = DraftWindow { earliest: field, latest: field }
-    draft.sunrise = typed.0.map(it => local_time.clock(it, "Station"))
-    draft.sunset = typed.1.map(it => local_time.clock(it, "Station"))
+    draft.sun.sunrise = typed.0.map(it => local_time.clock(it, "Station"))
+    draft.sun.sunset = typed.1.map(it => local_time.clock(it, "Station"))
     wind_at = local_time.read_field(field, "Station") else panic("that's a time")
-    set = last_match(draft.sunset, before.sun.set, wind_at) else {
+    set = last_match(draft.sun.sunset, before.sun.set, wind_at) else {
       expect draft.finish([], "Station", at(6)) fails Problem { .. }
       return
     }
 
     forecast = draft.finish([], "Station", at(6))
     expect forecast.time_of(:daylight) == set and forecast.sun.set == set
-    expect last_match(draft.sunrise, before.sun.rise, set) == forecast.sun.rise
-    expect draft.shown_sun("Station")
-      == (local_time.clock(forecast.sun.rise, "Station"), local_time.clock(set, "Station"))
+    expect last_match(draft.sun.sunrise, before.sun.rise, set) == forecast.sun.rise
+    expect draft.sun_fields("Station") == SunFields {
+      sunrise: local_time.clock(forecast.sun.rise, "Station"),
+      sunset: local_time.clock(set, "Station"),
+    }
   }
 }
 
@@ -153,8 +154,7 @@ fn with_sun_and_wind(sunrise: Str, sunset: Str, wind: Str) -> Forecast? {
   draft = Draft {
     ..Draft.after(storm(), "Station"),
     wind: DraftWindow { earliest: field, latest: field },
-    sunrise,
-    sunset,
+    sun: SunDraft { sunrise, sunset, carried: storm().sun },
   }
 
   draft.finish([], "Station", at(6)) catch _ { return none }

@@ -38,7 +38,7 @@ pub fn Forecast.time_of(self, anchor: Anchor) -> Int {
   }
 
   match anchor {
-    :daylight => @last_sunset()
+    :daylight => @sun.last_set_by(@wind.earliest)
     :wind => @wind.earliest
     :water => @tide_table.soonest_crest(@surge_peak)
   }
@@ -52,7 +52,7 @@ pub fn Forecast.latest_time_of(self, anchor: Anchor) -> Int {
   claim if anchor == :water { result == @tide_table.latest_crest(@surge_peak) }
 
   match anchor {
-    :daylight => @last_sunset()
+    :daylight => @sun.last_set_by(@wind.earliest)
     :wind => @wind.latest
     :water => @tide_table.latest_crest(@surge_peak)
   }
@@ -60,11 +60,11 @@ pub fn Forecast.latest_time_of(self, anchor: Anchor) -> Int {
 
 // The last sunset that's sure to come before the wind. The part of a day that's left before a
 // morning's wind doesn't count, or work that needs light would fall due in the night before it.
-fn Forecast.last_sunset(self) -> Int {
-  claim @wind.earliest - day < result <= @wind.earliest
-  claim (result - @sun.set) % day == 0
+pub fn Sun.last_set_by(self, wind_at: Minute) -> Int {
+  claim wind_at - day < result <= wind_at
+  claim (result - @set) % day == 0
 
-  @wind.earliest - (@wind.earliest - @sun.set).floor_mod(day)
+  wind_at - (wind_at - @set).floor_mod(day)
 }
 
 pub fn Forecast.highest_tide(self) -> Meters { @tide_table.highest_around(@surge_peak) }

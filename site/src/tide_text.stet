@@ -2,11 +2,9 @@
 import time { Date, TimeOfDay }
 import unicode
 import ./local_time
+import ./problem { Problem }
 import ./tides { Tide, TideTable, Turn, max_tides }
 import ./units { Height, Meters }
-
-// Something that the forecaster has to put right, in words for them.
-pub data Problem { message: Text }
 
 type FineMeters = Decimal(6)
 
@@ -53,7 +51,7 @@ table is_wrong_word(word: Str, zone: Str) -> Bool {
 }
 
 fn at_line(index: Int, complaint: Str) -> Problem {
-  Problem { message: "Line {index + 1} of the tide table {complaint}" }
+  Problem("Line {index + 1} of the tide table {complaint}")
 }
 
 fn why_refused(tides: [Tide], tide: Tide) -> Text {

@@ -15,8 +15,8 @@ pub view ForecastForm(on.close) {
   var untouched = Draft.after(desk.forecast, desk.watch.zone)
   var typed = Draft.after(desk.forecast, desk.watch.zone)
   var complaint = ""
-  live is_edited = @typed.as_shown(desk.watch.zone) != @untouched.as_shown(desk.watch.zone)
-  live sun = @typed.shown_sun(desk.watch.zone)
+  live is_edited = not @typed.looks_like(@untouched, desk.watch.zone)
+  live sun = @typed.sun_fields(desk.watch.zone)
 
   action save(watch_id: Text) {
     skip if running
@@ -88,11 +88,17 @@ pub view ForecastForm(on.close) {
         </label>
         <div class="stack">
           <label>
-            "Sunrise" <input type="time" value={@sun.0} on.input={@typed.sunrise = value}/>
+            "Sunrise"
+            <input type="time" value={@sun.sunrise} on.input={@typed.sun.sunrise = value}/>
           </label>
           <label>
             "Sunset"
-            <input type="time" aria-label="Sunset" value={@sun.1} on.input={@typed.sunset = value}/>
+            <input
+              type="time"
+              aria-label="Sunset"
+              value={@sun.sunset}
+              on.input={@typed.sun.sunset = value}
+            />
             <small>"The last one before the earliest wind."</small>
           </label>
           <uploads.FileButton
