@@ -88,10 +88,9 @@ pub fn add_watch(added: Watch) {
 
 pub fn delete_watch(id: Str) { @saved_watches.change(it => shelf.delete(edit it, id)) }
 
-// A restart puts the drill's clock back, and a change that was pressed at a later time is dropped.
-fn change(id: Str, make_change: pure fn(edit Watch), pressed_at: Minute = 0) {
+fn change(id: Str, make_change: pure fn(edit Watch)) {
   if id == drill_id {
-    @saved_drill.change(it => if pressed_at <= it.now { it.change(make_change) })
+    @saved_drill.change(it => it.change(make_change))
   } else {
     @saved_watches.change(it => shelf.change(edit it, id, make_change))
   }
@@ -127,7 +126,14 @@ pub fn remove_duty(watch_id: Str, id: Int) { change(watch_id, it => it.remove_du
 pub fn remove_level(watch_id: Str, id: Str) { change(watch_id, it => it.remove_level(id)) }
 
 pub fn complete(watch_id: Str, pressed: Tick) {
-  change(watch_id, it => pressed.record(edit it), pressed_at: pressed.at)
+  if watch_id == drill_id and is_ahead_of_drill(pressed.at) { return }
+  change(watch_id, it => pressed.record(edit it))
+}
+
+// A restart puts the drill's clock back, and this tab may not have heard of that yet.
+fn is_ahead_of_drill(at: Minute) -> Bool {
+  @saved_drill.read_again()
+  at > @saved_drill.value.now
 }
 
 pub fn record_stand_down(watch_id: Str, pressed: StandDown) {

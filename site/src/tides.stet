@@ -6,7 +6,7 @@ import ./units { Height, Minute, Window, day, hour }
 pub const max_tides = 250
 
 // Some coasts do have tides that are further apart than this, so it's asked about and not refused.
-const longest_usual_gap = 15 * hour
+pub const longest_usual_gap = 15 * hour
 
 pub type Turn = high | low
 pub data Tide { at: Minute, height: Height, turn: Turn }

@@ -5,18 +5,20 @@ import ../checklist
 import ../desk
 import ../draft { Draft, DraftWindow }
 import ../forecast { Forecast }
+import ../tides { longest_usual_gap }
+import ../units { hour }
 import ../words
 import ./complaint { Complaint }
+import ./newer_forecast { newer_forecast_guard }
 import ./unsaved { AskBeforeLeaving, may_discard }
 
 pub view ForecastForm(on.close) {
-  // The forecast that the form started from, or the latest that it has warned of.
-  var seen: Forecast? = desk.forecast
   var untouched = Draft.after(desk.forecast, desk.watch.zone)
   var typed = Draft.after(desk.forecast, desk.watch.zone)
   var complaint = ""
   live is_edited = not @typed.looks_like(@untouched, desk.watch.zone)
   live sun = @typed.sun_fields(desk.watch.zone)
+  live guard = newer_forecast_guard(on.warn: show_warning(value))
 
   action save(watch_id: Text) {
     skip if running
@@ -28,20 +30,12 @@ pub view ForecastForm(on.close) {
 
     // While the question waits, the clock moves on, and another tab may delete the watch.
     if not await accept_gaps(forecast) or desk.open_id != watch_id { return }
-    if desk.add_forecast(@seen, Forecast { ..forecast, entered_at: desk.now }) {
-      await on.close()
-    } else {
-      _ = complain_if_outdated()
-    }
+    if @guard.add(Forecast { ..forecast, entered_at: desk.now }) { await on.close() }
   }
 
-  fn complain_if_outdated() -> Bool {
-    if desk.forecast == @seen { return false }
-    @seen = desk.forecast
-    @complaint = "{@seen?.name else "A change"} has come in since this form was opened. "
-      + "Cancel to see it, or save again to replace it with this one."
+  fn show_warning(warning: Str) {
+    @complaint = warning
     Window.scroll_into_view("forecast-complaint")
-    true
   }
 
   action cancel() {
@@ -114,11 +108,10 @@ pub view ForecastForm(on.close) {
       if @complaint.is_empty() { <Preview typed={@typed}/> }
       <footer>
         <button type="button" class="ghost" on.click={cancel()}>"Cancel"</button>
-        // A click, which Enter makes too, comes before the browser's own complaints. The second
-        // half of a double click would answer a warning that nobody had read.
+        // A click, which Enter makes too, comes before the browser's own complaints.
         <button
           class="primary"
-          on.click={if event.click_count > 1 or complain_if_outdated() { event.prevent_default() }}
+          on.click={if not @guard.admit_press(event.click_count) { event.prevent_default() }}
         >
           "Save forecast"
         </button>
@@ -137,7 +130,7 @@ fn accept_gaps(forecast: Forecast) -> Bool {
   gaps.is_empty()
     or await dialog.confirm(
       "Is the tide table complete?",
-      detail: "The table has no tide {spans.join(", or ")}. That's more than 15 hours, so rows may be missing, and the water may be higher than it says.",
+      detail: "The table has no tide {spans.join(", or ")}. That's more than {longest_usual_gap / hour} hours, so rows may be missing, and the water may be higher than it says.",
       accept: "Save anyway",
       decline: "Keep editing",
       is_destructive: true,

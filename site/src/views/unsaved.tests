@@ -116,3 +116,11 @@ test "the forms for a watch and for an earlier time close with no question, thou
   tab.press("escape")
   expect tab.count(css("dialog")) == 0 and log_entries(tab).size == 4
 }
+
+test "in a full browser, the drill still takes a tick at a time that it couldn't save" {
+  tab = open_tab("/")
+  tab.click("+1 hour")
+  tab.set_storage_full(true)
+  for button in ["+1 hour", "Dismiss", "Mark done: Recall field crews"] { tab.click(button) }
+  expect log_entries(tab)[0] == "Recall field crews | Mon 14 Sep, 13:00 | Advisory 12"
+}
