@@ -16,7 +16,7 @@ import ./views/forecast_list { ForecastList }
 import ./views/forecast_sheet { ForecastSheet }
 import ./views/in_force { StillInForce }
 import ./views/level_list { LevelList }
-import ./views/log { CompletionLog }
+import ./views/log { WatchLog }
 import ./views/opening { opening }
 import ./views/outlook { Outlook }
 import ./views/timeline { Timeline }
@@ -160,7 +160,7 @@ view Panes() {
         <NoForecast/>
       }
       :forecasts => <ForecastList/>
-      :log => <CompletionLog/>
+      :log => <WatchLog/>
       :duties => {
         <LevelList/>
         // The key starts each watch's table on its first page, and in its usual order.

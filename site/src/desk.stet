@@ -10,7 +10,7 @@ import ./forecast { Forecast }
 import ./local_time
 import ./saved_text
 import ./shelf { Entry }
-import ./stand_down { StandDown }
+import ./stand_down { PendingStandDown }
 import ./tick { Tick }
 import ./units { Minute, hour }
 import ./watch { Watch }
@@ -126,7 +126,7 @@ pub fn remove_duty(watch_id: Str, id: Int) { change(watch_id, it => it.remove_du
 pub fn remove_level(watch_id: Str, id: Str) { change(watch_id, it => it.remove_level(id)) }
 
 pub fn complete(watch_id: Str, pressed: Tick) {
-  if watch_id == drill_id and is_ahead_of_drill(pressed.at) { return }
+  if watch_id == drill_id and is_ahead_of_drill(pressed.logged_at) { return }
   change(watch_id, it => pressed.record(edit it))
 }
 
@@ -136,7 +136,7 @@ fn is_ahead_of_drill(at: Minute) -> Bool {
   at > @saved_drill.value.now
 }
 
-pub fn record_stand_down(watch_id: Str, pressed: StandDown) {
+pub fn record_stand_down(watch_id: Str, pressed: PendingStandDown) {
   change(watch_id, it => pressed.record(edit it))
 }
 

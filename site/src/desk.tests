@@ -89,7 +89,8 @@ test "work on one watch reaches neither the others nor the drill" {
   tab.click("Mark done: Public bulletin 1")
   after = stored_watches(tab)
   expect after == [before[0], after[1], before[2]]
-  expect after[1].completions.map(it => (it.title, it.at)) == [("Public bulletin 1", read_clock())]
+  expect after[1].completions.map(it => (it.title, it.logged_at))
+    == [("Public bulletin 1", read_clock())]
   expect tab.stored(:local, "drill") is none
 }
 

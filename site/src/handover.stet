@@ -21,7 +21,7 @@ pub fn note(watch: Watch, forecast: Forecast, now: Minute) -> Text {
     listed = checklist.in_section(items, section)
     text += "\n{section.name.upper_ascii()} ({listed.size})\n"
     for item in listed {
-      text += "- {item.duty.title}: {standing(item, watch, now)}\n"
+      text += "- {item.duty.title}: {describe(item, watch, now)}\n"
       for folded in checklist.folded_into(items, item.id) {
         text += "  supersedes {folded.duty.title}\n"
       }
@@ -31,7 +31,7 @@ pub fn note(watch: Watch, forecast: Forecast, now: Minute) -> Text {
   text
 }
 
-fn standing(item: Item, watch: Watch, now: Minute) -> Text {
+fn describe(item: Item, watch: Watch, now: Minute) -> Text {
   deadline = local_time.short(item.deadline, watch.zone)
   overdue = if item.status == :standby { "OVERDUE if needed" } else { "OVERDUE" }
   due = if item.deadline <= now { "{overdue}, was due {deadline}" } else { "due {deadline}" }

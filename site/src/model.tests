@@ -6,7 +6,7 @@ import ./duty { Duty }
 import ./flood { Level }
 import ./forecast { Forecast }
 import ./samples { at, briefing, bulletin, chore, storm }
-import ./stand_down { StandDown }
+import ./stand_down { PendingStandDown }
 import ./steps { set_need }
 import ./tick { Tick }
 import ./units { Meters, Minute }
@@ -120,7 +120,7 @@ fn take_step(step: Step, edit watch: Watch, edit model: Model) {
       _ = model.done_under[duty].pop()
     }
     :stand_down => {
-      StandDown(watch, at(model.hour)).record(edit watch)
+      PendingStandDown(watch, at(model.hour)).record(edit watch)
       model.waters = [model.water]
     }
     :pass_an_hour => model.hour += 1

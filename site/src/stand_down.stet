@@ -4,7 +4,7 @@ import ./forecast { Forecast }
 import ./units { Minute }
 import ./watch { Watch, keeps_record }
 
-pub type StandDown {
+pub type PendingStandDown {
   at: Minute,
   forecast_index: Size,
   forecast: Forecast,
@@ -12,7 +12,7 @@ pub type StandDown {
   pub readonly released: List<Item>,
 }
 
-pub fn StandDown.new(watch: Watch, now: Minute) -> StandDown {
+pub fn PendingStandDown.new(watch: Watch, now: Minute) -> PendingStandDown {
   require not watch.forecasts.is_empty()
   claim result.at == now and result.forecast_index == watch.forecasts.size - 1
   claim watch.forecasts.last() == result.forecast
@@ -26,11 +26,11 @@ pub fn StandDown.new(watch: Watch, now: Minute) -> StandDown {
       and level.height > forecast.highest_water()
   })
 
-  StandDown { at: now, forecast_index, forecast, released }
+  PendingStandDown { at: now, forecast_index, forecast, released }
 }
 
 // If the drill has been restarted, another forecast may have this one's place. Nothing is recorded.
-pub fn StandDown.record(self, edit watch: Watch) {
+pub fn PendingStandDown.record(self, edit watch: Watch) {
   claim keeps_record(old watch, watch)
   claim watch.forecasts == old watch.forecasts and watch.completions == old watch.completions
   claim every added in watch.stand_downs[old watch.stand_downs.size..] {
@@ -53,7 +53,7 @@ pub proof fn a_stand_down_names_what_goes_on_standby(
   require not watch.forecasts.is_empty()
 
   spec forecast = watch.forecasts[watch.forecasts.size - 1]
-  spec pressed = StandDown(watch, now)
+  spec pressed = PendingStandDown(watch, now)
 
   require checklist.items(watch, forecast, now).has(before)
   require checklist.items(recorded(pressed, watch), forecast, now).has(after)
@@ -63,7 +63,7 @@ pub proof fn a_stand_down_names_what_goes_on_standby(
 }
 
 // Only the claim above uses this.
-fn recorded(pressed: StandDown, watch: Watch) -> Watch {
+fn recorded(pressed: PendingStandDown, watch: Watch) -> Watch {
   var after = watch
   pressed.record(edit after)
   after

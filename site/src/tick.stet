@@ -3,22 +3,22 @@ import ./checklist { Item, waits_for_level }
 import ./duty { Duty }
 import ./forecast { Forecast }
 import ./units { Minute, day }
-import ./watch { Watch, is_before, keeps_record }
+import ./watch { Watch, is_none_or_before, keeps_record }
 
 pub type Tick {
   duty_id: Int,
-  pub readonly at: Minute,
+  pub readonly logged_at: Minute,
   earlier_at: Minute? = none,
   pub readonly forecast_index: Size,
   forecast: Forecast,
   // The bulletins under Next that it would supersede.
   pub readonly overtaken: List<Item>,
 }
-  claim is_before(@earlier_at, @at)
+  claim is_none_or_before(@earlier_at, @logged_at)
 
 pub fn Tick.new(watch: Watch, duty_id: Int, now: Minute) -> Tick {
   require not watch.forecasts.is_empty()
-  claim result.duty_id == duty_id and result.at == now and result.earlier_at is none
+  claim result.duty_id == duty_id and result.logged_at == now and result.earlier_at is none
   claim result.forecast_index == watch.forecasts.size - 1
     and watch.forecasts.last() == result.forecast
   claim every item in checklist.items(watch, watch.forecasts[watch.forecasts.size - 1], now) {
@@ -34,7 +34,7 @@ pub fn Tick.new(watch: Watch, duty_id: Int, now: Minute) -> Tick {
     item.status == :upcoming and watch.duties.get(duty_id) is some(duty) and duty.follows(item.duty)
   })
 
-  Tick { duty_id, at: now, forecast_index, forecast, overtaken }
+  Tick { duty_id, logged_at: now, forecast_index, forecast, overtaken }
 }
 
 pub type Refusal = not_yet | too_long_ago | before_any_forecast | already_done | no_later_forecast
@@ -55,7 +55,7 @@ pub fn Tick.earlier(watch: Watch, duty_id: Int, now: Minute, done_at: Minute) ->
 
   claim if succeeds {
     result.duty_id == duty_id
-      and result.at == now
+      and result.logged_at == now
       and (result.earlier_at else now) == done_at
       and result.overtaken == plain.overtaken
       and watch.forecasts.get(result.forecast_index) == result.forecast
@@ -108,13 +108,13 @@ pub fn Tick.record(self, edit watch: Watch) {
   claim keeps_record(old watch, watch)
   claim every added in watch.completions[old watch.completions.size..] {
     added.duty_id == @duty_id
-      and added.at == @at
+      and added.logged_at == @logged_at
       and added.earlier_at == @earlier_at
       and watch.forecasts[added.forecast_index] == @forecast
   }
 
   if watch.forecasts.get(@forecast_index) == @forecast {
-    watch.complete(@duty_id, @forecast_index, @at, earlier_at: @earlier_at)
+    watch.complete(@duty_id, @forecast_index, @logged_at, earlier_at: @earlier_at)
   }
 }
 

@@ -9,35 +9,37 @@ import ./units { Meters, Minute }
 pub data Completion {
   duty_id: Int,
   title: Text,
-  // When the entry was made.
-  at: Minute,
+  logged_at: Minute,
   forecast_index: Size,
   withdrawn_at: Minute? = none,
   // When the duty was done, if that was before. An older page that drops this field leaves a plain
   // tick, and not an entry that passes for having been made at the time.
   earlier_at: Minute? = none,
-} where is_before(earlier_at, at)
+} where is_none_or_before(earlier_at, logged_at)
 
-pub fn is_before(earlier_at: Minute?, at: Minute) -> Bool {
-  if earlier_at is some(earlier) { earlier < at } else { true }
+// Saved text keeps the name that it has always had.
+pub Completion is Json { logged_at as "at" }
+
+pub fn is_none_or_before(earlier_at: Minute?, logged_at: Minute) -> Bool {
+  if earlier_at is some(earlier) { earlier < logged_at } else { true }
 }
 
 pub fn Completion.done_at(self) -> Minute {
   // No duty is done at a time that hadn't come when it was logged.
-  claim result <= @at
+  claim result <= @logged_at
 
-  @earlier_at else @at
+  @earlier_at else @logged_at
 }
 
 // The minute of saving, for the log to show beside the time of doing.
 pub fn Completion.logged_later_at(self) -> Minute? {
-  claim if @done_at() == @at { result is none } else { result == @at }
+  claim if @done_at() == @logged_at { result is none } else { result == @logged_at }
 
-  if @earlier_at is none { none } else { @at }
+  if @earlier_at is none { none } else { @logged_at }
 }
 
 // The count of completions gives it its place in the log, since entries can share a minute.
-pub data StoodDown { at: Minute, forecast_index: Size, completions_before: Size }
+pub data StandDownRecord { at: Minute, forecast_index: Size, completions_before: Size }
 
 pub type Watch {
   pub readonly storm: Text,
@@ -47,7 +49,7 @@ pub type Watch {
   pub readonly completions: List<Completion> = [],
   next_id: Int = 1,
   pub readonly levels: Levels = Map(),
-  pub readonly stand_downs: List<StoodDown> = [],
+  pub readonly stand_downs: List<StandDownRecord> = [],
 }
   claim flood.are_sound(@levels)
   claim every _, duty in @duties { duty.fits(@levels) }
@@ -232,12 +234,12 @@ pub fn Watch.stand_down(edit self, forecast_index: Size, at: Minute) {
   claim if is_repeat {
     identical(self, old self)
   } else {
-    added = StoodDown { at, forecast_index, completions_before: @completions.size }
+    added = StandDownRecord { at, forecast_index, completions_before: @completions.size }
     @stand_downs == old @stand_downs + [added]
   }
 
   if @stand_downs.any(it => it.forecast_index == forecast_index) { return }
-  @stand_downs.push(StoodDown { at, forecast_index, completions_before: @completions.size })
+  @stand_downs.push(StandDownRecord { at, forecast_index, completions_before: @completions.size })
 }
 
 pub fn Watch.forecast_of(self, completion: Completion) -> read Forecast {
@@ -249,7 +251,7 @@ pub fn Watch.forecast_of(self, completion: Completion) -> read Forecast {
 // The latest time of a forecast, a tick, an Undo or a stand-down.
 pub fn Watch.last_entry_at(self) -> Minute? {
   entered = @forecasts.map(it => it.entered_at)
-  ticked = @completions.map(it => it.at)
+  ticked = @completions.map(it => it.logged_at)
   undone = @completions.filter_map(it => it.withdrawn_at)
   stood_down = @stand_downs.map(it => it.at)
   (entered + ticked + undone + stood_down).max()
@@ -272,15 +274,15 @@ pub fn Watch.complete(
   edit self,
   duty_id: Int,
   forecast_index: Size,
-  at: Minute,
+  logged_at: Minute,
   earlier_at: Minute? = none,
 ) {
-  proved require is_before(earlier_at, at)
+  proved require is_none_or_before(earlier_at, logged_at)
   spec is_repeat = old @standing(duty_id) is some(last) and last.forecast_index >= forecast_index
   claim if @duties.get(duty_id) is some(duty)
       and forecast_index < @forecasts.size
       and not is_repeat {
-    added = Completion { duty_id, title: duty.title, at, forecast_index, earlier_at }
+    added = Completion { duty_id, title: duty.title, logged_at, forecast_index, earlier_at }
     @completions == old @completions + [added] and @standing(duty_id) == added
   } else {
     identical(self, old self)
@@ -289,7 +291,13 @@ pub fn Watch.complete(
   duty = @duties.get(duty_id) else return
   if forecast_index >= @forecasts.size { return }
   if @standing(duty_id) is some(last) and last.forecast_index >= forecast_index { return }
-  @completions.push(Completion { duty_id, title: duty.title, at, forecast_index, earlier_at })
+  @completions.push(Completion {
+    duty_id,
+    title: duty.title,
+    logged_at,
+    forecast_index,
+    earlier_at,
+  })
 }
 
 // Takes back a completion that was ticked by mistake. It stays in the record, marked as withdrawn.

@@ -20,14 +20,14 @@ test "ticking twice under one forecast counts once" {
   var watch = briefed_once()
   watch.complete(1, 1, at(12))
   watch.complete(1, 1, at(13))
-  expect watch.completions.map(it => it.at) == [at(10), at(12)]
+  expect watch.completions.map(it => it.logged_at) == [at(10), at(12)]
 }
 
 test "withdrawing a second briefing leaves the first one standing" {
   var watch = briefed_once()
   watch.complete(1, 1, at(12))
   watch.withdraw(copy watch.completions[1], at(13))
-  expect watch.standing(1)?.at == at(10)
+  expect watch.standing(1)?.logged_at == at(10)
   expect watch.completions[1].withdrawn_at == at(13)
 }
 
@@ -98,4 +98,18 @@ test "a completion reads back with both of its times, unless it was done after i
     == [(at(10), none), (at(12), some(at(14)))]
   expect watch.last_entry_at() == at(14)
   expect json.try_decode<Watch>(saved.replace("{at(12)}", "{at(14) + 1}")) is none
+}
+
+test "completions and stand-downs are saved under the names that older pages read" {
+  var watch = briefed_once()
+  watch.complete(1, 1, at(14), earlier_at: at(12))
+  watch.withdraw(copy watch.completions[1], at(15))
+  watch.stand_down(1, at(16))
+  saved = json.encode(watch)
+  expect saved.contains(
+    `{"duty_id":1,"title":"Briefing","at":1440840,"forecast_index":1,"withdrawn_at":1440900,"earlier_at":1440720}`
+  )
+  expect saved.ends_with(
+    `"stand_downs":[{"at":1440960,"forecast_index":1,"completions_before":2}]}`
+  )
 }

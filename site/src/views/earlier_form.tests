@@ -251,7 +251,7 @@ test "around any change of the clocks, the time that the form starts with is whe
       plant_drill(tab, Drill { watch, now: opened_at + waited })
       tab.click("Save")
       saved = stored_drill(tab)
-      expect saved.watch.completions.map(it => (it.done_at(), it.at))
+      expect saved.watch.completions.map(it => (it.done_at(), it.logged_at))
         == [(opened_at, opened_at + waited)]
     }
   }

@@ -2,14 +2,14 @@
 import widgets/dialog
 import ../desk
 import ../forecast { Forecast }
-import ../stand_down { StandDown }
+import ../stand_down { PendingStandDown }
 import ../words
 
 // This is outside the view, since another tab may take the notice away while the question is open.
 action ask_to_stand_down(watch_id: Text, forecast_name: Text) {
   skip if running
 
-  pressed = StandDown(desk.watch, desk.now)
+  pressed = PendingStandDown(desk.watch, desk.now)
   effect: Text = if pressed.released.is_empty() {
     "No duty will go on standby."
   } else {

@@ -6,40 +6,45 @@ import ../units { Meters }
 import ./forecast_sheet { ForecastLink }
 
 data LogRow {
-  position: Size,
-  at: Int,
+  completions_before: Size,
+  // Its place among all the entries, in the order in which they were recorded.
+  position: Size = 0,
+  done_at: Int,
   title: Text,
   forecast_index: Size,
   wind: Int,
   water: Int,
   height: Meters,
-  logged_at: Int? = none,
+  logged_later_at: Int? = none,
   withdrawn_at: Int? = none,
 }
 
 pub LogRow is fields.Fields
 
-// Each entry's position is its place in the order in which they were recorded.
 fn log_rows() -> List<LogRow> {
   var rows = desk.watch.stand_downs.map(
     it => row_for(it.completions_before, it.at, "Stood down", it.forecast_index)
   )
   for i, it in desk.watch.completions {
     row = row_for(i, it.done_at(), it.title, it.forecast_index)
-    rows.push(LogRow { ..row, logged_at: it.logged_later_at(), withdrawn_at: it.withdrawn_at })
+    rows.push(LogRow {
+      ..row,
+      logged_later_at: it.logged_later_at(),
+      withdrawn_at: it.withdrawn_at,
+    })
   }
 
   // The sort is stable, so a stand-down stays ahead of the completion that came after it.
-  rows.sort_by(row => row.position)
+  rows.sort_by(row => row.completions_before)
   for i in 0..rows.size { rows[i].position = i }
   rows
 }
 
-fn row_for(position: Size, at: Int, title: Str, forecast_index: Size) -> LogRow {
+fn row_for(completions_before: Size, done_at: Int, title: Str, forecast_index: Size) -> LogRow {
   forecast = desk.watch.forecasts[forecast_index]
   LogRow {
-    position,
-    at,
+    completions_before,
+    done_at,
     title,
     forecast_index,
     wind: forecast.time_of(:wind),
@@ -48,7 +53,7 @@ fn row_for(position: Size, at: Int, title: Str, forecast_index: Size) -> LogRow 
   }
 }
 
-pub view CompletionLog() {
+pub view WatchLog() {
   live rows = log_rows()
   live columns = [
     data_table.column("title", "Duty", width: 400, cell_class: "wrap"),
@@ -74,14 +79,14 @@ pub view CompletionLog() {
       match field {
         "title" => {
           "{row.title}"
-          if row.logged_at is some(at) {
+          if row.logged_later_at is some(at) {
             " " <span class="badge">"Logged {desk.short_time(at)}"</span>
           }
           if row.withdrawn_at is some(at) {
             " " <span class="badge">"Withdrawn {desk.short_time(at)}"</span>
           }
         }
-        "position" => "{desk.long_time(row.at)}"
+        "position" => "{desk.long_time(row.done_at)}"
         "forecast_index" => <ForecastLink index={row.forecast_index}/>
         "wind" => "{desk.short_time(row.wind)}"
         "water" => "{desk.short_time(row.water)}"
