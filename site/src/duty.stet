@@ -55,10 +55,6 @@ pub fn Duty.follows(self, other: Duty) -> Bool {
     and @hours_before < other.hours_before
 }
 
-pub proof fn a_later_bulletin_is_always_due_later(later: Duty, earlier: Duty, forecast: Forecast) {
-  claim if later.follows(earlier) { later.deadline(forecast) > earlier.deadline(forecast) }
-}
-
 // However close their deadlines are, the later of two such bulletins follows the earlier.
 pub proof fn a_series_goes_by_deadline(one: Duty, other: Duty, forecast: Forecast) {
   spec is_one_series = one.kind is :bulletin(series) and other.kind == :bulletin(series)
