@@ -2,12 +2,45 @@ import test_tabs { css, open_blank_tab, open_tab, role }
 import ./drill { Drill }
 import ./duty { Duty }
 import ./forecast { Forecast }
-import ./reading { complaint, done_titles }
+import ./reading { complaint, done_titles, place_of, water }
 import ./samples { at, chore, storm }
-import ./steps { plant_drill, restart_drill, start_watch }
+import ./steps { open_new_forecast, plant_drill, restart_drill, start_watch, surge_field }
 import ./watch { Watch }
 
 with test_tabs
+
+test "the README's example runs as shown" {
+  (crews, ensemble) = ("Brief barrier and pump crews", "Run the surge model ensemble")
+  tab = open_new_forecast()
+  tab.type(surge_field, "1.70")
+  tab.type(
+    "Tide table",
+    """
+      2026-09-16 05:04 0.12 L
+      2026-09-16 11:17 1.62 H
+      2026-09-16 17:30 0.18 L
+      2026-09-16 23:43 1.47 H
+      """,
+  )
+  tab.click("Save forecast")
+  expect water(tab) == "3.32 m" and place_of(tab, crews).starts_with("Next")
+  tab.click("Mark done: {crews}")
+  expect place_of(tab, crews) == "Done" and place_of(tab, ensemble) == "Next: in 2 h"
+
+  tab.click("New forecast")
+  tab.type("Earliest wind", "2026-09-15T22:00")
+  tab.type("Earliest surge peak", "2026-09-16T07:00")
+  tab.click("Save forecast")
+  expect tab.texts(css(".outlook .shift")) == ["6 h earlier", "4 h earlier"]
+  expect place_of(tab, crews) == "Now: Reopened"
+  expect tab.texts(css(".about", showing: crews))[0].ends_with(
+    "or 2 h Wind arrives 6 h earlier: Wed 04:00 → Tue 22:00 Highest water 4 h earlier: Wed 11:00 → Wed 07:00"
+  )
+  expect place_of(tab, "Brief the harbor master").starts_with("Now: Reopened")
+  expect place_of(tab, ensemble) == "Now: Overdue by 2 h"
+  expect place_of(tab, "Public bulletin 4") == "Now: Overdue by 1 h"
+  expect tab.texts(css(".section-now .folded s")) == ["Public bulletin 2", "Public bulletin 3"]
+}
 
 test "the drill keeps the station's time, wherever the device is" {
   tab = open_blank_tab()
